@@ -1,0 +1,160 @@
+// A clock that's reset from time to time. Real minutes and what a clock shows have different types,
+// and this module is the only way from one to the other.
+import ./spans { Instant, Span }
+
+pub const hour = 60
+pub const day = 24 * hour
+
+// A date and time on some clock, in minutes from 00:00 on 1 January 1970 on that clock. The
+// difference between two readings isn't a length of real time.
+pub type Reading = distinct Int
+
+// Days count from 1 January 1970.
+pub fn Reading.on_day(day_number: Int, minute_of_day: Int = 0) -> Reading {
+  Reading(day_number * day + minute_of_day)
+}
+
+pub fn Reading.day_number(self) -> Int { Int(self).floor_div(day) }
+
+pub fn Reading.minute_of_day(self) -> Int { Int(self).floor_mod(day) }
+
+// From the minute `at`, the clock is `offset` minutes ahead of UTC.
+pub data Change { at: Instant, offset: Int }
+
+// The changes cut time into stretches, and stretch n is the one that follows n changes. No offset
+// is further from 0 than `reach`, which tells a search where it can start.
+pub type WallClock {
+  pub readonly first_offset: Int,
+  pub readonly changes: List<Change>,
+  reach: Int,
+}
+  claim every i in 0..@changes.size {
+    every j in i + 1..@changes.size { @changes[i].at < @changes[j].at }
+  }
+  claim -@reach <= @first_offset <= @reach
+  claim every change in @changes { -@reach <= change.offset <= @reach }
+
+// What the clock shows during a real minute, going by the latest change.
+pub spec fn WallClock.shown(self, minute: Int) -> Int {
+  latest =
+    @changes.find_last_where(change => change.at <= minute) else return minute + @first_offset
+  minute + @changes[latest].offset
+}
+
+pub fn WallClock.new(offset: Int) -> WallClock {
+  claim every minute: Int { result.shown(minute) == minute + offset }
+
+  WallClock { first_offset: offset, changes: [], reach: offset.abs() }
+}
+
+pub fn WallClock.add_change(edit self, change: Change) {
+  require @changes.last() is none or @changes[@changes.size - 1].at < change.at
+
+  // A change relabels the minutes from then on, and leaves the earlier ones alone.
+  claim every minute: Int {
+    @shown(minute)
+      == if minute < change.at { (old self).shown(minute) } else { minute + change.offset }
+  }
+
+  @reach = max(@reach, change.offset.abs())
+  @changes.push(change)
+}
+
+fn WallClock.stretch_at(self, minute: Instant) -> Int {
+  @changes.partition_point(change => change.at <= minute)
+}
+
+fn WallClock.offset_in(self, stretch: Int) -> Int {
+  if stretch == 0 { @first_offset } else { @changes[stretch - 1].offset }
+}
+
+pub fn WallClock.offset_at(self, minute: Instant) -> Int { @offset_in(@stretch_at(minute)) }
+
+pub fn WallClock.reading_at(self, minute: Instant) -> Reading {
+  claim Int(result) == @shown(minute)
+
+  Reading(minute + @offset_at(minute))
+}
+
+// Returns the real minutes in which the clock shows `reading`, in order. There are none if it's
+// skipped, and several if it's repeated.
+pub fn WallClock.showings(self, reading: Reading) -> List<Instant> {
+  claim every minute: Int { result.has(minute) == (@shown(minute) == Int(reading)) }
+  claim every i in 1..result.size { result[i - 1] < result[i] }
+
+  var minutes = List<Instant>()
+  for stretch in @stretch_at(Int(reading) - @reach)..@stretch_at(Int(reading) + @reach) + 1 {
+    invariant every found in minutes {
+      @shown(found) == Int(reading) and @stretch_at(found) < stretch
+    }
+
+    invariant every i in 1..minutes.size { minutes[i - 1] < minutes[i] }
+    invariant every other: Instant {
+      if @shown(other) == Int(reading) and @stretch_at(other) < stretch { minutes.has(other) }
+    }
+
+    minute = Int(reading) - @offset_in(stretch)
+    if @stretch_at(minute) == stretch { minutes.push(minute) }
+  }
+
+  minutes
+}
+
+// Returns the first minute in which the clock shows `reading` or something later.
+pub fn WallClock.first_reaching(self, reading: Reading) -> Instant {
+  claim @shown(result) >= Int(reading)
+  claim every minute: Int {
+    if minute < result { @shown(minute) < Int(reading) }
+  }
+
+  var stretch = @stretch_at(Int(reading) - @reach)
+  while stretch < @changes.size and Int(reading) - @offset_in(stretch) >= @changes[stretch].at {
+    stretch += 1
+  }
+
+  minute = Int(reading) - @offset_in(stretch)
+  if stretch == 0 { minute } else { max(minute, @changes[stretch - 1].at) }
+}
+
+// Returns the minute from which the clock never again shows anything before `reading`.
+pub fn WallClock.last_reaching(self, reading: Reading) -> Instant {
+  claim @shown(result - 1) < Int(reading)
+  claim every minute: Int {
+    if minute >= result { @shown(minute) >= Int(reading) }
+  }
+
+  var stretch = @stretch_at(Int(reading) + @reach)
+  while stretch > 0 and Int(reading) - @offset_in(stretch) <= @changes[stretch - 1].at {
+    stretch -= 1
+  }
+
+  minute = Int(reading) - @offset_in(stretch)
+  if stretch == @changes.size { minute } else { min(minute, @changes[stretch].at) }
+}
+
+// Returns one unbroken span with every minute that shows a time from `from` up to `to`.
+pub fn WallClock.span_around(self, from: Reading, to: Reading) -> Span? {
+  claim every minute: Int {
+    if Int(from) <= @shown(minute) < Int(to) {
+      result is some(span) and span.start <= minute < span.end
+    }
+  }
+
+  claim if result is some(span) {
+    @shown(span.start) >= Int(from) and @shown(span.end - 1) < Int(to)
+  }
+
+  Span.between(@first_reaching(from), @last_reaching(to))
+}
+
+// Returns a span whose minutes all show a time from `from` up to `to`. Where either end is
+// repeated, it leaves out the minutes that are in doubt.
+pub fn WallClock.span_within(self, from: Reading, to: Reading) -> Span? {
+  claim if result is some(span) {
+    (every minute in span.start..span.end { Int(from) <= @shown(minute) < Int(to) })
+      and @shown(span.start - 1) < Int(from)
+      and @shown(span.end) >= Int(to)
+  }
+
+  Span.between(@last_reaching(from), @first_reaching(to))
+}
