@@ -158,3 +158,25 @@ pub fn WallClock.span_within(self, from: Reading, to: Reading) -> Span? {
 
   Span.between(@last_reaching(from), @first_reaching(to))
 }
+
+// Returns two readings that everything shown during `span` lies between.
+pub fn WallClock.bounds_during(self, span: Span) -> (Reading, Reading) {
+  claim every minute in span.start..span.end { Int(result.0) <= @shown(minute) < Int(result.1) }
+
+  (Reading(span.start - @reach), Reading(span.end + @reach))
+}
+
+// Returns a clock that shows the same time of day as this one, but never crosses the date line. So
+// its days run 1, 2, 3 as they're lived, where this clock's may run 1, 1, 2 or 1, 3, 4.
+pub fn WallClock.hands(self) -> WallClock {
+  var hands = WallClock.new(@first_offset), days_crossed = 0
+  for stretch, change in @changes {
+    days_crossed += nearest_days(change.offset - @offset_in(stretch))
+    hands.add_change(Change { at: change.at, offset: change.offset - days_crossed * day })
+  }
+
+  hands
+}
+
+// A change of -23h is a repeated date with the hands put on an hour. One of 12h is all hands.
+fn nearest_days(shift: Int) -> Int { shift.sign() * ((shift.abs() + day / 2 - 1) / day) }

@@ -32,3 +32,11 @@ test "a period that's wholly skipped has no minutes" {
 }
 
 expect Reading(-1).day_number() == -1 and Reading(-1).minute_of_day() == day - 1
+
+test "the hands leave out the whole days of a change" {
+  expect clock_moved_by(-day).hands().offset_at(day) == 0
+  expect clock_moved_by(-23 * hour).hands().offset_at(day) == hour
+  expect clock_moved_by(23 * hour).hands().offset_at(day) == -hour
+  expect clock_moved_by(12 * hour).hands().offset_at(day) == 12 * hour
+  expect clock_moved_by(-12 * hour).hands().offset_at(day) == -12 * hour
+}

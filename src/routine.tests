@@ -1,0 +1,120 @@
+import ./wall_clock { Change, hour }
+
+// Day 0 is a Thursday. Starts on UTC, and moves by `shift` at that hour of the voyage.
+fn clock_moved(at_hour: Int, shift: Int) -> WallClock {
+  var clock = WallClock.new(0)
+  clock.add_change(Change { at: at_hour * hour, offset: shift * hour })
+  clock
+}
+
+fn routine(start_hour: Int, hours: Int, weekdays: [Weekday] = Weekday.all) -> Routine {
+  Routine {
+    weekdays: copy weekdays,
+    hours: Hours { start: start_hour * hour, length: hours * hour },
+  }
+}
+
+// Returns the real hours at which each turn of a duty starts and ends, over three days.
+fn duty_hours(duty: Routine, clock: WallClock) -> List<(Int, Int)> {
+  turns = duty.turns(clock, Span { start: 0, end: 3 * day }, :blocks)
+  turns.map(turn => (turn.start / hour, turn.end / hour))
+}
+
+test "a night duty is whole, even at the ends of the voyage" {
+  expect duty_hours(routine(22, 8), WallClock.new(0)) == [(-2, 6), (22, 30), (46, 54), (70, 78)]
+}
+
+test "a night duty gains or loses the hour that the clock does" {
+  expect duty_hours(routine(22, 8, [:thu]), clock_moved(26, -1)) == [(22, 31)]
+  expect duty_hours(routine(22, 8, [:thu]), clock_moved(26, 1)) == [(22, 29)]
+}
+
+test "a night duty keeps its length across the date line" {
+  expect duty_hours(routine(22, 8), clock_moved(24, each(-24, 24)))
+    == [(-2, 6), (22, 30), (46, 54), (70, 78)]
+}
+
+test "a repeated date has its duties twice, and a skipped one has none" {
+  expect duty_hours(routine(8, 4, [:thu]), clock_moved(24, -24)) == [(8, 12), (32, 36)]
+  expect duty_hours(routine(8, 4, [:fri]), clock_moved(24, 24)).is_empty()
+  expect duty_hours(routine(8, 4, [:sat]), clock_moved(24, 24)) == [(32, 36)]
+}
+
+test "the date and the hour can change together" {
+  expect duty_hours(routine(0, 4, [:thu]), clock_moved(24, -23)) == [(0, 4), (24, 27)]
+}
+
+test "a routine starts on its first day and on its last" {
+  expect duty_hours(Routine { ..routine(22, 8), first_day: 0, last_day: 1 }, WallClock.new(0))
+    == [(22, 30), (46, 54)]
+}
+
+test "an end in a repeated hour lengthens a duty, and doesn't lengthen signal" {
+  late = Routine { weekdays: [:thu], hours: Hours { start: 22 * hour, length: 210 } }
+  voyage = Span { start: 0, end: 3 * day }
+  expect late.turns(clock_moved(26, -1), voyage, :blocks).map(turn => turn.length()) == [270]
+  expect late.turns(clock_moved(26, -1), voyage, :allows).map(turn => turn.length()) == [210]
+}
+
+// The model lives through the voyage a minute at a time, with a date and a time of day.
+type Crossing = Int where -1 <= it <= 1
+type HalfHours = Int where -4 <= it <= 4
+type Slot = Int where 0 <= it < 48
+type Reset { slot: Slot, days: Crossing, half_hours: HalfHours }
+
+// `lived` is the hands' reading, which the date line doesn't move.
+type LivedMinute { lived: Int, days_ahead: Int }
+
+// Has one reset on each of the real days from the third. Returns the clock, and what it shows.
+fn live_through(resets: [Reset]) -> (WallClock, List<LivedMinute>) {
+  var clock = WallClock.new(0), log = List<LivedMinute>(), lived = 0, reading = 0
+  for minute in 0..(resets.size + 6) * day {
+    if resets.get(minute / day - 2) is some(reset) and minute % day == reset.slot * 30 {
+      lived += reset.half_hours * 30
+      reading += reset.half_hours * 30 + reset.days * day
+      clock.add_change(Change { at: minute, offset: reading - minute })
+    }
+
+    log.push(LivedMinute { lived, days_ahead: reading.floor_div(day) - lived.floor_div(day) })
+    lived += 1
+    reading += 1
+  }
+
+  (clock, log)
+}
+
+test "turns agree with living through each minute" (
+  resets: [Reset; 3],
+  start: Slot,
+  slots: Slot,
+  weekdays: List<Weekday>,
+  effect: Effect,
+) {
+  (clock, log) = live_through(resets)
+  hours = Hours { start: start * 30, length: slots * 30 + 30 }
+  voyage = Span { start: 2 * day, end: 5 * day }
+  var expected = List<Span>()
+  for lived_day in 0..=6 {
+    from = lived_day * day + hours.start
+    to = from + hours.length
+    first = match effect {
+      :blocks => log.find_where(each => each.lived >= from) else panic("the log is too short")
+      :allows => (log.find_last_where(each => each.lived < from) else -1) + 1
+    }
+
+    end = match effect {
+      :blocks => (log.find_last_where(each => each.lived < to) else -1) + 1
+      :allows => log.find_where(each => each.lived >= to) else panic("the log is too short")
+    }
+
+    name = ["thu", "fri", "sat", "sun", "mon", "tue", "wed"][
+      (lived_day + log[first].days_ahead).floor_mod(7)
+    ]
+    is_due = weekdays.any(weekday => weekday.name == name)
+    if is_due and first < end and first < voyage.end and end > voyage.start {
+      expected.push(Span { start: first, end })
+    }
+  }
+
+  expect Routine { weekdays, hours }.turns(clock, voyage, effect) == expected
+}
