@@ -95,8 +95,18 @@ pub fn Minutes.shared_with(self, other: Minutes) -> Minutes {
   Minutes.of(shared)
 }
 
+// Returns the minutes that are in this set and not in the other.
+pub fn Minutes.without(self, other: Minutes) -> Minutes {
+  claim every minute: Int {
+    result.has(minute) == (@has(minute) and not other.has(minute))
+  }
+
+  if @spans.is_empty() { return self }
+  @shared_with(other.gaps_in(Span { start: @spans[0].start, end: @spans[@spans.size - 1].end }))
+}
+
 // Returns the minutes of `whole` that aren't in this set.
-pub fn Minutes.gaps_in(self, whole: Span) -> Minutes {
+fn Minutes.gaps_in(self, whole: Span) -> Minutes {
   claim every minute: Int {
     result.has(minute) == (whole.start <= minute < whole.end and not @has(minute))
   }
@@ -130,4 +140,27 @@ pub fn Minutes.span_at(self, minute: Instant) -> Span? {
 
   span = try @spans.get(@spans.partition_point(each => each.end <= minute))
   if span.has(minute) { span } else { none }
+}
+
+// Returns the unbroken stretches that have at least `length` minutes.
+pub fn Minutes.at_least(self, length: Int) -> Minutes {
+  claim every span in result.spans { @spans.has(span) and span.end - span.start >= length }
+  claim every run: Span {
+    if run.end - run.start >= length and every minute in run.start..run.end { @has(minute) } {
+      any span in result.spans { span.start <= run.start and run.end <= span.end }
+    }
+  } by {
+    unbroken_in_one_span(self, run)
+  }
+
+  Minutes { spans: @spans.filter(span => span.length() >= length) }
+}
+
+// Minutes that follow one another in a set are all in the same span of it.
+proof fn unbroken_in_one_span(set: Minutes, run: Span) {
+  require every minute in run.start..run.end { set.has(minute) }
+  claim any span in set.spans { span.start <= run.start and run.end <= span.end }
+
+  prove set.has(run.start)
+  prove every span in set.spans { not set.has(span.end) }
 }

@@ -1,0 +1,103 @@
+// Finds the call windows, and the one to jump to.
+import ./spans { Instant, Minutes, Span }
+import ./voyage { Track, Voyage }
+
+// The rule for a call, in terms of the plan's own periods. `chosen` has relatives' names.
+pub spec fn can_call(voyage: Voyage, chosen: Set<Text>, minute: Int) -> Bool {
+  voyage.span.start <= minute < voyage.span.end
+    and not voyage.ship.duty.has(minute)
+    and not voyage.ship.sleep.has(minute)
+    and voyage.ship.signal.has(minute)
+    and (any relative in voyage.relatives { chosen.has(relative.name) })
+    and every relative in voyage.relatives {
+      if chosen.has(relative.name) {
+        relative.availability.awake.has(minute) and not relative.availability.busy.has(minute)
+      }
+    }
+}
+
+pub spec fn keeps_clear(offered: Minutes, track: Track) -> Bool {
+  every window in offered.spans {
+    every period in track.periods {
+      window.end <= period.span.start or period.span.end <= window.start
+    }
+  }
+}
+
+proof fn clear_of(offered: Minutes, track: Track) {
+  require every minute: Int { not (offered.has(minute) and track.has(minute)) }
+  claim keeps_clear(offered, track)
+
+  prove every window in offered.spans {
+    every period in track.periods {
+      not (offered.has(max(window.start, period.span.start))
+        and track.has(max(window.start, period.span.start)))
+    }
+  }
+}
+
+pub fn windows(voyage: Voyage, chosen: Set<Text>, shortest: Int) -> Minutes {
+  // A window is long enough, and good for its whole length.
+  claim every window in result.spans { window.end - window.start >= shortest }
+  claim every minute: Int {
+    if result.has(minute) { can_call(voyage, chosen, minute) }
+  }
+
+  // Any call that could be made is inside one window.
+  claim every call: Span {
+    if call.end - call.start >= shortest
+        and every minute in call.start..call.end { can_call(voyage, chosen, minute) } {
+      any window in result.spans { window.start <= call.start and call.end <= window.end }
+    }
+  }
+
+  // Nobody is called away from a duty, or woken up, by any part of a window.
+  claim keeps_clear(result, voyage.ship.duty) by { clear_of(result, voyage.ship.duty) }
+  claim keeps_clear(result, voyage.ship.sleep) by { clear_of(result, voyage.ship.sleep) }
+
+  good_minutes(voyage, chosen).at_least(shortest)
+}
+
+fn good_minutes(voyage: Voyage, chosen: Set<Text>) -> Minutes {
+  claim every minute: Int { result.has(minute) == can_call(voyage, chosen, minute) }
+
+  if not voyage.relatives.any(relative => chosen.has(relative.name)) { return Minutes.of([]) }
+  ship = voyage.ship
+  reachable = Minutes.of([voyage.span])
+    .shared_with(ship.signal.minutes)
+    .without(ship.duty.minutes)
+    .without(ship.sleep.minutes)
+  var good = copy reachable
+  for done, relative in voyage.relatives {
+    invariant every minute: Int {
+      good.has(minute)
+        == (reachable.has(minute) and every earlier in voyage.relatives[..done] {
+          if chosen.has(earlier.name) { earlier.availability.free.has(minute) }
+        })
+    }
+
+    if chosen.has(relative.name) { good = good.shared_with(relative.availability.free) }
+  }
+
+  good
+}
+
+// Returns the first window that starts after `minute`.
+pub fn next(offered: Minutes, minute: Instant) -> Span? {
+  claim if result is some(found) { offered.spans.has(found) and found.start > minute }
+  claim every window in offered.spans {
+    if window.start > minute { result is some(found) and found.start <= window.start }
+  }
+
+  offered.spans.first_where(window => window.start > minute)
+}
+
+// Returns the last window that's over by `minute`.
+pub fn previous(offered: Minutes, minute: Instant) -> Span? {
+  claim if result is some(found) { offered.spans.has(found) and found.end <= minute }
+  claim every window in offered.spans {
+    if window.end <= minute { result is some(found) and found.start >= window.start }
+  }
+
+  offered.spans.last_where(window => window.end <= minute)
+}

@@ -1,0 +1,62 @@
+// A whole voyage, with everything in it laid out in real minutes.
+import time
+import ./spans { Instant, Minutes, Span }
+import ./wall_clock { WallClock }
+
+pub data Period { span: Span, label: Text }
+
+// The periods of one kind, such as all duties. They may overlap, and be in any order.
+pub type Track { pub readonly periods: List<Period>, pub readonly minutes: Minutes }
+  claim every minute: Int { @minutes.has(minute) == @has(minute) }
+
+pub spec fn Track.has(self, minute: Int) -> Bool {
+  any period in @periods { period.span.start <= minute < period.span.end }
+}
+
+pub fn Track.new(take periods: List<Period>) -> Track {
+  claim result.periods == old periods
+
+  minutes = Minutes.of(periods.map(period => period.span))
+  Track { periods, minutes }
+}
+
+// Of the periods that are under way, returns the one that ends last.
+pub fn Track.period_at(self, minute: Instant) -> Period? {
+  @periods.filter(period => period.span.has(minute)).max_by(period => period.span.end)
+}
+
+// A relative's waking hours, and what takes some of them up.
+pub type Availability {
+  pub readonly awake: Track,
+  pub readonly busy: Track,
+  pub readonly free: Minutes,
+}
+  claim every minute: Int {
+    @free.has(minute) == (@awake.has(minute) and not @busy.has(minute))
+  }
+
+pub fn Availability.new(take awake: Track, take busy: Track) -> Availability {
+  free = awake.minutes.without(busy.minutes)
+  Availability { awake, busy, free }
+}
+
+// 2000 was a leap year, so 29 February is allowed.
+pub data Birthday { month: time.Month, day: time.Day } where day <= time.days_in_month(2000, month)
+
+pub data Relative {
+  name: Text,
+  place: Text,  // Relatives with the same place have the same clock.
+  clock: WallClock,
+  availability: Availability,
+  birthday: Birthday? = none,
+}
+
+pub data Ship { clock: WallClock, duty: Track, sleep: Track, signal: Track }
+
+pub data Voyage {
+  title: Text,
+  span: Span,
+  shortest_call: Int,
+  ship: Ship,
+  relatives: List<Relative>,
+}
