@@ -1,0 +1,101 @@
+// One line of a plan: a keyword, some words, and perhaps a label in quotes. A label has to be
+// quoted, so that a misspelled word is reported and isn't taken for one.
+
+pub type Keyword =
+  | voyage
+  | ship
+  | clock
+  | call
+  | watch
+  | duty
+  | sleep
+  | signal
+  | person
+  | birthday
+  | awake
+  | busy
+
+// `line` is none for something that the plan lacks.
+pub data Mistake { line: Int?, message: Text }
+
+pub type Line {
+  pub readonly number: Int,
+  pub readonly keyword: Keyword,
+  words: List<Text>,
+  label: Text?,
+}
+
+// Leaves out blank lines and comments.
+pub fn split(plan: Str) -> List<Line> {
+  var lines = List<Line>()
+  for index, text in plan.trim_prefix("\u{feff}").lines() {
+    number = index + 1
+    (words, label) = words_and_label(number, text)
+    if words.is_empty() and label is none { continue }
+    first = words.first() else fail Mistake { line: number, message: "a label can't stand alone" }
+    keyword = Keyword.from_name(first.lower_ascii()) else {
+      known = Keyword.all.map(each => Text(each.name)).join(", ")
+      fail Mistake {
+        line: number,
+        message: "a line can't start with `{first}`, only with one of {known}",
+      }
+    }
+
+    lines.push(Line { number, keyword, words: copy words[1..], label })
+  }
+
+  lines
+}
+
+fn words_and_label(number: Int, text: Str) -> (List<Text>, Text?) {
+  (unquoted, quoted) = text.cut('"')
+  (before_comment, comment) = unquoted.cut('#')
+  words = before_comment.words().map(word => Text(word))
+  if comment is not none { return (words, none) }
+  rest = quoted else return (words, none)
+  (label, some(after)) = rest.cut('"')
+    else fail Mistake { line: number, message: "the label has no closing quote" }
+  if not after.cut('#').0.is_blank() {
+    fail Mistake { line: number, message: "the label has to come last" }
+  }
+
+  if label.is_blank() { fail Mistake { line: number, message: "the label is blank" } }
+  (words, Text(label.trim()))
+}
+
+pub fn Line.mistake(self, message: Str) -> Mistake { Mistake { line: @number, message } }
+
+// Takes the next word if `parse` accepts it.
+pub fn Line.accept<T: Owned>(edit self, parse: fn(Str) -> T?) -> T? {
+  value = try parse(try @words.first())
+  _ = @words.remove(0)
+  value
+}
+
+// Takes the next word if it's this one.
+pub fn Line.skip(edit self, word: Str) -> Bool {
+  is_next = @words.first() is some(next) and next.equals_no_case_ascii(word)
+  if is_next { _ = @words.remove(0) }
+  is_next
+}
+
+// Takes the next word, which `parse` has to accept. `wanted` describes it.
+pub fn Line.read<T: Owned>(edit self, wanted: Str, parse: fn(Str) -> T?) -> T {
+  @accept(parse) else fail @expected(wanted)
+}
+
+pub fn Line.expected(self, wanted: Str) -> Mistake {
+  found = if @words.first() is some(word) { "`{word}`" } else { "nothing" }
+  @mistake("expected {wanted}, but found {found}")
+}
+
+// Checks that no words are left over, and returns the label.
+pub fn Line.finish_with_label(self) -> Text? {
+  if not @words.is_empty() { fail @expected("a label in quotes or the end of the line") }
+  @label
+}
+
+pub fn Line.finish(self) {
+  if not @words.is_empty() { fail @expected("the end of the line") }
+  if @label is not none { fail @mistake("a `{@keyword.name}` line takes no label") }
+}
