@@ -1,5 +1,6 @@
 // Dates, times and lengths as a plan spells them, and as the screen shows them.
 import time
+import zone
 import ./routine { Hours, Weekday }
 import ./voyage { Birthday }
 import ./wall_clock { Reading, day, hour }
@@ -87,6 +88,14 @@ pub fn time_text(reading: Reading) -> Text {
   minutes = reading.minute_of_day()
   "{(minutes / hour).zero_pad(2)}:{(minutes % hour).zero_pad(2)}"
 }
+
+// Formats the date by a strftime pattern.
+pub fn date_text(reading: Reading, pattern: Str = "%a %-d %b") -> Text {
+  zone.format(pattern, time.Date.from_day_number(reading.day_number()).start_of_day())
+}
+
+// As in Mon 4 Jan 18:30.
+pub fn date_and_time_text(reading: Reading) -> Text { "{date_text(reading)} {time_text(reading)}" }
 
 // As in 2d 4h 30m. A day here is 24 real hours.
 pub fn length_text(minutes: Int) -> Text {

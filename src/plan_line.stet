@@ -65,23 +65,23 @@ fn words_and_label(number: Int, text: Str) -> (List<Text>, Text?) {
 
 pub fn Line.mistake(self, message: Str) -> Mistake { Mistake { line: @number, message } }
 
-// Takes the next word if `parse` accepts it.
-pub fn Line.accept<T: Owned>(edit self, parse: fn(Str) -> T?) -> T? {
-  value = try parse(try @words.first())
-  _ = @words.remove(0)
-  value
+pub fn Line.next_is(self, matches: fn(Str) -> Bool) -> Bool {
+  @words.first() is some(next) and matches(next)
 }
 
 // Takes the next word if it's this one.
 pub fn Line.skip(edit self, word: Str) -> Bool {
-  is_next = @words.first() is some(next) and next.equals_no_case_ascii(word)
+  is_next = @next_is(next => next.equals_no_case_ascii(word))
   if is_next { _ = @words.remove(0) }
   is_next
 }
 
 // Takes the next word, which `parse` has to accept. `wanted` describes it.
 pub fn Line.read<T: Owned>(edit self, wanted: Str, parse: fn(Str) -> T?) -> T {
-  @accept(parse) else fail @expected(wanted)
+  word = @words.first() else fail @expected(wanted)
+  value = parse(word) else fail @expected(wanted)
+  _ = @words.remove(0)
+  value
 }
 
 pub fn Line.expected(self, wanted: Str) -> Mistake {

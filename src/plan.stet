@@ -1,0 +1,168 @@
+// Reads a plan, and lays it out as a Voyage. README.md describes the format.
+import ./notation
+import ./plan_line { Keyword, Line, Mistake }
+import ./routine { Effect, Routine }
+import ./spans { Instant, Span }
+import ./voyage { Period, Ship, Track, Voyage }
+import ./wall_clock { Change, Reading, WallClock, day }
+
+const usual_shortest_call = 15
+const a_date = "a date such as 2027-01-31, from {notation.first_year} to {notation.last_year}"
+
+pub fn parse(plan: Str) -> Voyage {
+  lines = plan_line.split(plan)
+  clock = ship_clock(lines)
+  (title, span) = read_voyage(required(lines, :voyage), clock)
+  Voyage {
+    title,
+    span,
+    shortest_call: if single(lines, :call) is some(line) {
+      read_call(line)
+    } else {
+      usual_shortest_call
+    },
+    ship: Ship {
+      clock,
+      duty: track(lines, [:watch, :duty], clock, span, :blocks),
+      sleep: track(lines, [:sleep], clock, span, :blocks),
+      signal: track(lines, [:signal], clock, span, :allows),
+    },
+    relatives: [],
+  }
+}
+
+fn single(lines: [Line], keyword: Keyword) -> Line? {
+  found = lines.filter(line => line.keyword == keyword)
+  if found is [first, second, ..] {
+    fail second.mistake("there's already a `{keyword.name}` line, at line {first.number}")
+  }
+
+  found.first()
+}
+
+fn required(lines: [Line], keyword: Keyword) -> Line {
+  single(lines, keyword)
+    else fail Mistake { line: none, message: "the plan has no `{keyword.name}` line" }
+}
+
+fn read_voyage(take line: Line, clock: WallClock) -> (Text, Span) {
+  span = read_dated_span(edit line, clock)
+  (line.finish_with_label() else "Voyage", span)
+}
+
+fn read_call(take line: Line) -> Int {
+  length = line.read("a length such as 20m or 1h30m", notation.parse_length)
+  line.finish()
+  length
+}
+
+fn ship_clock(lines: [Line]) -> WallClock {
+  var first = required(lines, :ship)
+  var clock = WallClock.new(read_offset(edit first))
+  first.finish()
+  for line in lines {
+    if line.keyword is :clock { clock.add_change(read_change(line, clock)) }
+  }
+
+  clock
+}
+
+fn read_offset(edit line: Line) -> Int {
+  line.read("a clock such as UTC+8 or UTC-3:30", notation.parse_offset)
+}
+
+// A change is made when the clock, as the change before left it, gets to the time that's given.
+fn read_change(take line: Line, clock: WallClock) -> Change {
+  reading = read_reading(edit line)
+  shift = line.read("a change such as +1h, -30m or -24h", notation.parse_shift)
+  line.finish()
+  offset = clock.changes.last()?.offset else clock.first_offset
+  at = Int(reading) - offset
+  if clock.changes.last() is some(previous) and at <= previous.at {
+    fail line.mistake("the change before this one leaves the clock at or past this time")
+  }
+
+  if (offset + shift).abs() > day {
+    fail line.mistake(
+      "this puts the clock more than a day from UTC; is the date line missing, or crossed the wrong way?"
+    )
+  }
+
+  Change { at, offset: offset + shift }
+}
+
+fn read_reading(edit line: Line) -> Reading {
+  date = line.read(a_date, notation.parse_date)
+  Reading.on_day(date, line.read("a time such as 18:30", notation.parse_time))
+}
+
+// Reads a date and a time, and then UTC, or which showing is meant if the clock repeats it.
+fn read_instant(edit line: Line, clock: WallClock) -> Instant {
+  reading = read_reading(edit line)
+  if line.skip("UTC") { return Int(reading) }
+  showings = clock.showings(reading)
+  for index, minute in showings {
+    if line.skip(notation.ordinal_text(index + 1)) { return minute }
+  }
+
+  shown = notation.date_and_time_text(reading)
+  match showings {
+    [minute] => minute
+    [] => {
+      // A clock that's put on at 02:00 never shows 02:00, but it's plain which moment that is.
+      minute = clock.first_reaching(reading)
+      if clock.reading_at(minute - 1) + 1 != reading {
+        fail line.mistake("the clock skips {shown}")
+      }
+
+      minute
+    }
+    else => fail line.mistake("the clock repeats {shown}, so write 1st or 2nd after the time")
+  }
+}
+
+fn read_dated_span(edit line: Line, clock: WallClock) -> Span {
+  start = read_instant(edit line, clock)
+  if not line.skip("to") { fail line.expected("`to`") }
+  end = read_instant(edit line, clock)
+  Span.between(start, end) else fail line.mistake("this has to end after it starts")
+}
+
+fn read_routine(edit line: Line) -> Routine {
+  weekdays = line.read("days such as daily or mon-fri,sun, or {a_date}", notation.parse_weekdays)
+  hours = line.read("hours such as 22:00-06:00 or 00:00-24:00", notation.parse_hours)
+  first_day = if line.skip("from") { some(line.read(a_date, notation.parse_date)) } else { none }
+  last_day = if line.skip("until") { some(line.read(a_date, notation.parse_date)) } else { none }
+  if first_day is some(first) and last_day is some(last) and last < first {
+    fail line.mistake("the `until` date is before the `from` date")
+  }
+
+  Routine { weekdays, hours, first_day, last_day }
+}
+
+fn read_periods(take line: Line, clock: WallClock, whole: Span, effect: Effect) -> List<Period> {
+  found: List<Span> = if line.next_is(word => notation.parse_date(word) is not none) {
+    [read_dated_span(edit line, clock)]
+  } else {
+    read_routine(edit line).turns(clock, whole, effect)
+  }
+
+  label = line.finish_with_label() else line.keyword.name
+  found.map(span => Period { span, label })
+}
+
+// Gathers the periods of all the lines that have one of these keywords.
+fn track(
+  lines: [Line],
+  keywords: [Keyword],
+  clock: WallClock,
+  whole: Span,
+  effect: Effect,
+) -> Track {
+  var periods = List<Period>()
+  for line in lines {
+    if keywords.has(line.keyword) { periods.append(read_periods(line, clock, whole, effect)) }
+  }
+
+  Track.new(periods)
+}

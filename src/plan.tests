@@ -1,0 +1,87 @@
+import time
+import ./wall_clock { hour }
+
+// Eastbound over the date line, so 12 January comes twice. 02:00 to 03:00 on the 14th is skipped.
+const crossing = """
+  voyage 2027-01-10 00:00 to 2027-01-16 00:00 "MV Test"
+  ship UTC+12
+  clock 2027-01-13 00:00 -24h
+  clock 2027-01-14 02:00 +1h
+  """
+
+fn with_lines(lines: Str) -> Voyage { parse("{crossing}\n{lines}") }
+
+fn utc(minute: Instant) -> Text { time.format(Moment.from_seconds(minute * 60))[5..16] }
+
+fn shown(periods: Track) -> List<Text> {
+  periods.periods.map(period => "{period.label} {utc(period.span.start)} {period.span.length()}m")
+}
+
+fn mistake_in(plan: Str) -> Text {
+  _ = parse(plan) catch e { return "{e.line else 0}: {e.message}" }
+  "none"
+}
+
+fn mistake_after_crossing(lines: Str) -> Text { mistake_in("{crossing}\n{lines}") }
+
+test "the voyage lasts as long as it's lived" {
+  voyage = with_lines("")
+  expect voyage.title == "MV Test" and voyage.shortest_call == 15
+  expect utc(voyage.span.start) == "01-09T12:00" and voyage.span.length() == 7 * day - hour
+  expect with_lines("call 1h5m").shortest_call == 65
+}
+
+test "watches and duties share a track, and follow the ship's clock" {
+  pumps = `duty daily 00:00-04:00 from 2027-01-14 until 2027-01-14 "Pumps"`
+  duty = with_lines("watch tue 22:00-06:00\n{pumps}").ship.duty
+  expect shown(duty)
+    == ["watch 01-12T10:00 480m", "watch 01-13T10:00 480m", "Pumps 01-14T12:00 180m"]
+}
+
+test "a repeated time has to say which showing it means" {
+  expect mistake_after_crossing("signal 2027-01-12 10:00 to 2027-01-13 12:00")
+    == "5: the clock repeats Tue 12 Jan 10:00, so write 1st or 2nd after the time"
+  expect shown(with_lines("signal 2027-01-12 10:00 1st to 2027-01-12 09:00 2nd").ship.signal)
+    == ["signal 01-11T22:00 1380m"]
+}
+
+test "a skipped time is refused, but for the moment of the change" {
+  expect mistake_after_crossing("sleep 2027-01-14 02:30 to 2027-01-14 08:00")
+    == "5: the clock skips Thu 14 Jan 02:30"
+  expect shown(with_lines("sleep 2027-01-13 22:00 to 2027-01-14 02:00").ship.sleep)
+    == ["sleep 01-14T10:00 240m"]
+}
+
+test "a time may be in UTC" {
+  expect shown(with_lines("signal 2027-01-12 10:00 UTC to 2027-01-12 10:40 UTC").ship.signal)
+    == ["signal 01-12T10:00 40m"]
+}
+
+test "a change on a repeated date goes by its place in the list" {
+  start = "voyage 2027-01-10 00:00 to 2027-01-16 00:00\nship UTC+11"
+  before = parse("{start}\nclock 2027-01-12 02:00 +1h\nclock 2027-01-13 00:00 -24h")
+  after = parse("{start}\nclock 2027-01-13 00:00 -24h\nclock 2027-01-12 02:00 +1h")
+  expect before.ship.clock.changes.map(change => utc(change.at)) == ["01-11T15:00", "01-12T12:00"]
+  expect after.ship.clock.changes.map(change => utc(change.at)) == ["01-12T13:00", "01-12T15:00"]
+}
+
+test "mistakes are reported with their line" {
+  expect mistake_in("") == "0: the plan has no `ship` line"
+  expect mistake_in("ship UTC") == "0: the plan has no `voyage` line"
+  for (line, message) in [
+    ("ship UTC", "there's already a `ship` line, at line 2"),
+    ("call 20", "expected a length such as 20m or 1h30m, but found `20`"),
+    (`call 20m "Short"`, "a `call` line takes no label"),
+    ("clock 2027-01-14 03:00 +1h", "the change before this one leaves the clock at or past"),
+    ("clock 2027-01-15 00:00 -24h", "this puts the clock more than a day from UTC"),
+    ("clock 2027-01-15 00:00 +2000000h", "this puts the clock more than a day from UTC"),
+    ("duty 2027-01-15 10:00 to 2027-01-15 10:00", "this has to end after it starts"),
+    ("duty 2027-01-15 10:00 2nd to 2027-01-15 11:00", "expected `to`, but found `2nd`"),
+    ("duty 2027-02-30 10:00 to 2027-03-01 11:00", "expected days such as daily"),
+    ("watch daily", "expected hours such as 22:00-06:00 or 00:00-24:00, but found nothing"),
+    ("watch daily 08:00-12:00 untill 2027-01-15", "expected a label in quotes or the end"),
+    ("watch daily 08:00-12:00 from 2027-01-15 until 2027-01-14", "the `until` date is before"),
+  ] {
+    expect mistake_after_crossing(line).starts_with("5: {message}")
+  }
+}
