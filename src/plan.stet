@@ -1,16 +1,20 @@
 // Reads a plan, and lays it out as a Voyage. README.md describes the format.
+import tzdata
+import zone
 import ./notation
 import ./plan_line { Keyword, Line, Mistake }
 import ./routine { Effect, Routine }
 import ./spans { Instant, Span }
-import ./voyage { Period, Ship, Track, Voyage }
+import ./voyage { Availability, Birthday, Period, Relative, Ship, Track, Voyage }
 import ./wall_clock { Change, Reading, WallClock, day }
+
+pub const sample: Str = embed "sample.txt"
 
 const usual_shortest_call = 15
 const a_date = "a date such as 2027-01-31, from {notation.first_year} to {notation.last_year}"
 
 pub fn parse(plan: Str) -> Voyage {
-  lines = plan_line.split(plan)
+  (lines, people) = sections(plan_line.split(plan))
   clock = ship_clock(lines)
   (title, span) = read_voyage(required(lines, :voyage), clock)
   Voyage {
@@ -27,8 +31,35 @@ pub fn parse(plan: Str) -> Voyage {
       sleep: track(lines, [:sleep], clock, span, :blocks),
       signal: track(lines, [:signal], clock, span, :allows),
     },
-    relatives: [],
+    relatives: read_relatives(people, span),
   }
+}
+
+// Returns the ship's lines, and each person's, which start with the `person` line.
+fn sections(lines: [Line]) -> (List<Line>, List<List<Line>>) {
+  var aboard = List<Line>(), people = List<List<Line>>()
+  for line in lines {
+    match line.keyword {
+      :person => people.push([line])
+      :birthday | :awake | :busy => {
+        edit person = people.last()
+          else fail line.mistake("`{line.keyword.name}` belongs under a `person` line")
+        person.push(line)
+      }
+      :voyage | :ship | :clock | :call | :watch | :duty | :sleep | :signal => {
+        // Otherwise a `sleep` line that was meant for a child would put the seafarer to bed.
+        if not people.is_empty() {
+          fail line.mistake(
+            "`{line.keyword.name}` is about the ship, so it belongs above the first `person` line"
+          )
+        }
+
+        aboard.push(line)
+      }
+    }
+  }
+
+  (aboard, people)
 }
 
 fn single(lines: [Line], keyword: Keyword) -> Line? {
@@ -58,17 +89,13 @@ fn read_call(take line: Line) -> Int {
 
 fn ship_clock(lines: [Line]) -> WallClock {
   var first = required(lines, :ship)
-  var clock = WallClock.new(read_offset(edit first))
+  var clock = WallClock.new(first.read("a clock such as UTC+8 or UTC-3:30", notation.parse_offset))
   first.finish()
   for line in lines {
     if line.keyword is :clock { clock.add_change(read_change(line, clock)) }
   }
 
   clock
-}
-
-fn read_offset(edit line: Line) -> Int {
-  line.read("a clock such as UTC+8 or UTC-3:30", notation.parse_offset)
 }
 
 // A change is made when the clock, as the change before left it, gets to the time that's given.
@@ -165,4 +192,67 @@ fn track(
   }
 
   Track.new(periods)
+}
+
+fn read_relatives(people: [List<Line>], whole: Span) -> List<Relative> {
+  var relatives = List<Relative>(), names = Set<Text>()
+  for lines in people {
+    relative = read_relative(lines, whole)
+    if not names.add(relative.name) {
+      fail lines[0].mistake("there's already a person called {relative.name}")
+    }
+
+    relatives.push(relative)
+  }
+
+  if relatives.is_empty() {
+    fail Mistake { line: none, message: "the plan has no `person` line" }
+  }
+
+  relatives
+}
+
+fn read_relative(lines: [Line], whole: Span) -> Relative {
+  var heading = copy lines[0]
+  (place, clock) =
+    heading.read("a time zone such as Asia/Manila or UTC+8", word => parse_place(word, whole))
+  name = heading.finish_with_label() else fail heading.expected("a name in quotes")
+  if not lines.any(line => line.keyword is :awake) {
+    fail heading.mistake("{name} has no `awake` line")
+  }
+
+  awake = track(lines, [:awake], clock, whole, :allows)
+  busy = track(lines, [:busy], clock, whole, :blocks)
+  birthday = single(lines, :birthday).map(line => read_birthday(line))
+  Relative { name, place, clock, availability: Availability.new(awake, busy), birthday }
+}
+
+fn read_birthday(take line: Line) -> Birthday {
+  birthday = line.read("a month and day such as 03-14", notation.parse_birthday)
+  line.finish()
+  birthday
+}
+
+fn parse_place(word: Str, whole: Span) -> (Text, WallClock)? {
+  if notation.parse_offset(word) is some(offset) {
+    return (notation.offset_text(offset), WallClock.new(offset))
+  }
+
+  (word, zone_clock(try tzdata.load(word), whole))
+}
+
+// The clock is right for the voyage and for any day or night that overlaps either end of it.
+fn zone_clock(rules: zone.Zone, whole: Span) -> WallClock {
+  margin = 3 * day
+  var moment = Moment.from_seconds((whole.start - margin) * 60)
+  var clock = WallClock.new(rules.offset_at(moment).seconds / 60)
+  while rules.next_change(moment) is some(next) and next.seconds() / 60 < whole.end + margin {
+    moment = next
+    change = Change { at: next.seconds() / 60, offset: rules.offset_at(next).seconds / 60 }
+
+    // A zone may change only its name.
+    if change.offset != clock.offset_at(change.at) { clock.add_change(change) }
+  }
+
+  clock
 }

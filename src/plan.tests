@@ -9,7 +9,12 @@ const crossing = """
   clock 2027-01-14 02:00 +1h
   """
 
-fn with_lines(lines: Str) -> Voyage { parse("{crossing}\n{lines}") }
+const ana = """
+  person Asia/Manila "Ana"
+    awake daily 06:00-21:00
+  """
+
+fn with_lines(lines: Str) -> Voyage { parse("{crossing}\n{lines}\n{ana}") }
 
 fn utc(minute: Instant) -> Text { time.format(Moment.from_seconds(minute * 60))[5..16] }
 
@@ -22,7 +27,7 @@ fn mistake_in(plan: Str) -> Text {
   "none"
 }
 
-fn mistake_after_crossing(lines: Str) -> Text { mistake_in("{crossing}\n{lines}") }
+fn mistake_after_crossing(lines: Str) -> Text { mistake_in("{crossing}\n{lines}\n{ana}") }
 
 test "the voyage lasts as long as it's lived" {
   voyage = with_lines("")
@@ -59,8 +64,8 @@ test "a time may be in UTC" {
 
 test "a change on a repeated date goes by its place in the list" {
   start = "voyage 2027-01-10 00:00 to 2027-01-16 00:00\nship UTC+11"
-  before = parse("{start}\nclock 2027-01-12 02:00 +1h\nclock 2027-01-13 00:00 -24h")
-  after = parse("{start}\nclock 2027-01-13 00:00 -24h\nclock 2027-01-12 02:00 +1h")
+  before = parse("{start}\nclock 2027-01-12 02:00 +1h\nclock 2027-01-13 00:00 -24h\n{ana}")
+  after = parse("{start}\nclock 2027-01-13 00:00 -24h\nclock 2027-01-12 02:00 +1h\n{ana}")
   expect before.ship.clock.changes.map(change => utc(change.at)) == ["01-11T15:00", "01-12T12:00"]
   expect after.ship.clock.changes.map(change => utc(change.at)) == ["01-12T13:00", "01-12T15:00"]
 }
@@ -84,4 +89,54 @@ test "mistakes are reported with their line" {
   ] {
     expect mistake_after_crossing(line).starts_with("5: {message}")
   }
+}
+
+test "mistakes about people are reported with their line" {
+  expect mistake_in(crossing) == "0: the plan has no `person` line"
+  for (lines, message) in [
+    ("awake daily 06:00-21:00", "5: `awake` belongs under a `person` line"),
+    ("{ana}\nsleep daily 21:00-06:00", "7: `sleep` is about the ship"),
+    (ana, "7: there's already a person called Ana"),
+    (`person Asia/Manilla "Ben"`, "5: expected a time zone"),
+    ("person UTC+8", "5: expected a name in quotes, but found nothing"),
+    (`person UTC+8 "Ben"`, "5: Ben has no `awake` line"),
+    ("{ana}\nbirthday 14-03", "7: expected a month and day"),
+    ("{ana}\nbirthday 03-14\nbirthday 03-15", "8: there's already a `birthday` line, at line 7"),
+  ] {
+    expect mistake_after_crossing(lines).starts_with(message)
+  }
+}
+
+test "a relative's routine follows summer time" {
+  voyage = parse("""
+    voyage 2027-03-27 00:00 to 2027-03-29 00:00
+    ship UTC
+    person Europe/London "Liza"
+      awake daily 07:00-23:00
+      busy sat 20:00-08:00 "Night shift"
+    """)
+  availability = voyage.relatives[0].availability
+  expect shown(availability.awake) == ["awake 03-27T07:00 960m", "awake 03-28T06:00 960m"]
+  expect shown(availability.busy) == ["Night shift 03-27T20:00 660m"]
+}
+
+test "the sample is a plan, whose repeated and skipped dates cancel out" {
+  voyage = parse(sample)
+  expect voyage.span.length() == 151 * day + 4 * hour
+  expect voyage.relatives.map(each => each.name) == ["Maria", "Ana", "Miguel", "Ate Liza"]
+}
+
+test "a plan with one word out of place is read or refused, and never panics" (to: u8, from: u8) {
+  text = `
+    voyage 2027-01-10 00:00 to 2027-01-16 00:00 "MV" ; ship UTC+12 ; call 20m ;
+    clock 2027-01-13 00:00 -24h ; watch mon-fri 22:00-06:00 from 1973-01-01 until 9998-12-31 ;
+    signal 2027-01-12 10:00 2nd to 2027-01-14 24:00 UTC ;
+    person UTC-24 "Ana" ; birthday 02-29 ; awake daily 00:00-24:00
+    `
+  var words = text.words().list()
+  expect mistake_in(words.join(" ").replace(";", "\n")) == "none"
+
+  // The voyage's own dates stay, since a voyage of thousands of years is slow to lay out.
+  words[6 + to % (words.size - 6)] = words[from % words.size]
+  _ = mistake_in(words.join(" ").replace(";", "\n"))
 }
