@@ -105,6 +105,15 @@ pub fn length_text(minutes: Int) -> Text {
   parts.filter(part => part.0 > 0).map(part => "{part.0}{part.1}").join(" ")
 }
 
+// As a plan spells it, so the date line is -24h and not a day.
+pub fn shift_text(minutes: Int) -> Text {
+  (hours, rest) = (minutes.abs() / hour, minutes.abs() % hour)
+  var text: Text = if minutes > 0 { "+" } else { "-" }
+  if hours > 0 { text.add("{hours}h") }
+  if rest > 0 { text.add("{rest}m") }
+  text
+}
+
 pub fn offset_text(offset: Int) -> Text {
   if offset == 0 { return "UTC" }
   whole = "UTC{if offset > 0 { "+" } else { "-" }}{offset.abs() / hour}"

@@ -29,10 +29,11 @@ expect length_text(day + 5) == "1d 5m" and length_text(90) == "1h 30m"
 expect [1, 2, 3, 4, 12, 21].map(number => ordinal_text(number)).join(" ")
   == "1st 2nd 3rd 4th 12th 21st"
 
-test "every offset and time reads back as it's shown" {
+test "every time, offset and change reads back as it's shown" {
   for minutes in 0..day {
     expect parse_time(time_text(Reading(minutes))) == minutes
     expect parse_offset(offset_text(minutes)) == minutes
     expect parse_offset(offset_text(-minutes)) == -minutes
+    expect parse_shift(shift_text(-minutes - 1)) == -minutes - 1
   }
 }

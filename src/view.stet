@@ -36,7 +36,7 @@ fn title(app: App, shown: Viewport) {
 
 fn timeline(app: App, shown: Viewport) {
   var rows: List<chart.Row> = [chart.overview_row(shown)]
-  rows.append(chart.rows(app, shown))
+  for group in chart.groups(app, shown) { rows.extend(group) }
   rows.push(chart.calls_row(app, shown))
   ui.canvas(height: :fixed(rows.size), (edit frame) => chart.draw(edit frame, rows))
 }

@@ -51,6 +51,11 @@ test "the lanes are stacked, with the calls below" {
   }
 }
 
+test "each clock has one ruler, however many people go by it" {
+  screen = screen_after("")
+  for name in ["Ship", "Manila", "London"] { expect screen.count("\n{name.pad_end(15)}") == 1 }
+}
+
 test "the cursor moves by columns, and stops at the ends" {
   expect app_after(right + right + left).cursor == now + 30
   expect app_after(page_down).cursor == now + 32 * 30

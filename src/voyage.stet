@@ -51,6 +51,8 @@ pub data Relative {
   birthday: Birthday? = none,
 }
 
+pub data Place { name: Text, clock: WallClock, relatives: List<Size> }
+
 pub data Ship { clock: WallClock, duty: Track, sleep: Track, signal: Track }
 
 pub data Voyage {
@@ -59,4 +61,22 @@ pub data Voyage {
   shortest_call: Int,
   ship: Ship,
   relatives: List<Relative>,
+}
+
+// Returns each place once, in the plan's order, with the positions of the relatives who are there.
+pub fn Voyage.places(self) -> List<Place> {
+  var places = Map<Text, Place>()
+  for position, relative in @relatives {
+    // Asia/Ho_Chi_Minh is shown as Ho Chi Minh.
+    name = (relative.place.cut_last('/').1 else relative.place).replace("_", " ")
+    edit place = places.get_or_insert_by(relative.place, () => Place {
+      name,
+      clock: relative.clock,
+      relatives: [],
+    })
+
+    place.relatives.push(position)
+  }
+
+  places.values()
 }

@@ -21,6 +21,12 @@ pub fn Reading.minute_of_day(self) -> Int { Int(self).floor_mod(day) }
 // From the minute `at`, the clock is `offset` minutes ahead of UTC.
 pub data Change { at: Instant, offset: Int }
 
+// How far a change moves the clock.
+pub data Shift { at: Instant, minutes: Int }
+
+// A change of -23h is a repeated date with the hands put on an hour. One of 12h is all hands.
+pub fn Shift.days(self) -> Int { @minutes.sign() * ((@minutes.abs() + day / 2 - 1) / day) }
+
 // The changes cut time into stretches, and stretch n is the one that follows n changes. No offset
 // is further from 0 than `reach`, which tells a search where it can start.
 pub type WallClock {
@@ -171,12 +177,19 @@ pub fn WallClock.bounds_during(self, span: Span) -> (Reading, Reading) {
 pub fn WallClock.hands(self) -> WallClock {
   var hands = WallClock.new(@first_offset), days_crossed = 0
   for stretch, change in @changes {
-    days_crossed += nearest_days(change.offset - @offset_in(stretch))
+    days_crossed += @shift_after(stretch).days()
     hands.add_change(Change { at: change.at, offset: change.offset - days_crossed * day })
   }
 
   hands
 }
 
-// A change of -23h is a repeated date with the hands put on an hour. One of 12h is all hands.
-fn nearest_days(shift: Int) -> Int { shift.sign() * ((shift.abs() + day / 2 - 1) / day) }
+// Returns the changes that are made during `span`.
+pub fn WallClock.shifts_during(self, span: Span) -> List<Shift> {
+  first = @stretch_at(span.start - 1)
+  List.filled_by(@stretch_at(span.end - 1) - first, index => @shift_after(first + index))
+}
+
+fn WallClock.shift_after(self, stretch: Int) -> Shift {
+  Shift { at: @changes[stretch].at, minutes: @changes[stretch].offset - @offset_in(stretch) }
+}

@@ -1,0 +1,50 @@
+import ./wall_clock { Change }
+
+// Starts on UTC at the start of 1970, and moves by `shift` at that hour.
+fn clock_moved(at_hour: Int, shift: Int) -> WallClock {
+  var clock = WallClock.new(0)
+  clock.add_change(Change { at: at_hour * hour, offset: shift * hour })
+  clock
+}
+
+fn from_the_start(step: Int) -> Viewport {
+  Viewport { voyage: Span { start: 0, end: 400 * day }, start: 0, step, columns: 36 }
+}
+
+const off_screen = -1
+
+fn text(row: Frame) -> Text { row.text().trim_end() }
+
+fn upper_text(step: Int, clock: WallClock) -> Text { text(upper(from_the_start(step), clock)) }
+
+fn lower_text(step: Int, clock: WallClock) -> Text {
+  text(lower(from_the_start(step), off_screen, clock))
+}
+
+test "a repeated hour is on the ruler twice, and a skipped one isn't there" {
+  expect lower_text(10, clock_moved(2, -1)) == "▏00   ▏01   ▏01   ▏02   ▏03   ▏04"
+  expect lower_text(10, clock_moved(2, 1)) == "▏00   ▏01   ▏03   ▏04   ▏05   ▏06"
+}
+
+test "so is a repeated date, and a skipped one isn't" {
+  expect upper_text(120, clock_moved(24, each(-24, -23))).starts_with("▏Thu 1 Jan  ▏Thu 1 Jan")
+  expect upper_text(120, clock_moved(24, 24)) == "▏Thu 1 Jan  ▏Sat 3 Jan  ▏Sun 4 Jan"
+  expect lower_text(240, clock_moved(24, -24)) == "▏1    ▏1    ▏2    ▏3    ▏4    ▏5"
+}
+
+test "a clock that's half an hour off has its marks between the others'" {
+  expect lower_text(5, WallClock.new(330)) == "      ▏06:00      ▏07:00      ▏08:00"
+  expect upper_text(5, WallClock.new(330)) == "Thu 1 Jan"
+}
+
+test "months and days replace dates and hours when zoomed out" {
+  expect upper_text(2 * day, WallClock.new(0)) == "▏Jan 1970      ▏Feb 1970     ▏Mar 19"
+  expect lower_text(2 * day, WallClock.new(0)) == "▏1   ▏11  ▏21  ▏1   ▏11  ▏21 ▏1   ▏1"
+}
+
+test "a change says as much as there's room for" {
+  var clock = clock_moved(1, 1)
+  clock.add_change(Change { at: 2 * hour, offset: 30 })
+  clock.add_change(Change { at: 9 * hour, offset: 30 - day })
+  expect text(changes(from_the_start(60), off_screen, clock)) == " ▲▼ -30m ◆ -24h date repeats"
+}
