@@ -14,6 +14,7 @@ pub type App {
   pub readonly zoom: Zoom = :one_day,
 }
   claim @voyage.span.start <= @cursor < @voyage.span.end
+  claim every window in @windows.spans { @voyage.span.start <= window.start < @voyage.span.end }
 
   // The windows on the screen are never left over from an earlier choice.
   claim @windows.value == calls.windows(@voyage.value, @chosen, @shortest_call)
@@ -30,6 +31,11 @@ pub fn App.new(take voyage: Voyage, now: Instant) -> App {
     cursor: now.clamp(voyage.span.start, voyage.span.end - 1),
     voyage: Frozen.of(voyage),
   }
+}
+
+// In the plan's order.
+pub fn App.chosen_names(self) -> List<Text> {
+  @voyage.relatives.map(relative => relative.name).filter(name => @chosen.has(name))
 }
 
 pub fn App.viewport(self, columns: Positive) -> Viewport {
@@ -51,3 +57,16 @@ pub fn App.zoom_in(edit self) { @zoom = @zoom.closer(@voyage.span) }
 pub fn App.zoom_out(edit self) { @zoom = @zoom.wider(@voyage.span) }
 
 pub fn App.show_whole_voyage(edit self) { @zoom = :whole_voyage }
+
+// Stays put if there's none.
+pub fn App.go_to_next_call(edit self) {
+  claim @cursor == (calls.next(@windows.value, old @cursor)?.start else old @cursor)
+
+  if calls.next(@windows.value, @cursor) is some(window) { @move_to(window.start) }
+}
+
+pub fn App.go_to_previous_call(edit self) {
+  claim @cursor == (calls.previous(@windows.value, old @cursor)?.start else old @cursor)
+
+  if calls.previous(@windows.value, @cursor) is some(window) { @move_to(window.start) }
+}

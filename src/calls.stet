@@ -43,6 +43,10 @@ pub fn windows(voyage: Voyage, chosen: Set<Text>, shortest: Int) -> Minutes {
     if result.has(minute) { can_call(voyage, chosen, minute) }
   }
 
+  claim every window in result.spans { voyage.span.start <= window.start < voyage.span.end } by {
+    prove result.has(window.start)
+  }
+
   // Any call that could be made is inside one window.
   claim every call: Span {
     if call.end - call.start >= shortest

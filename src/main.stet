@@ -48,7 +48,7 @@ fn now() -> Instant { Clock.now().seconds().floor_div(60) }
 fn run_on_screen(edit app: App) -> ui.Ending {
   (ending, received) = terminal.full_screen(time_to_stop, screen => with ScreenIo = screen.io() {
     ui.run(edit app, (edit draft, edit provider) => with ui.View = edit provider {
-      view.show(edit draft)
+      view.show(edit draft, now())
     })
   })
 

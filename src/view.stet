@@ -3,14 +3,16 @@ import extra/term_ui as ui
 import extra/tui { Style }
 import ./app { App }
 import ./chart
+import ./details
 import ./notation
+import ./spans { Instant }
 import ./viewport { Viewport }
 
 const least_columns = 40
 const least_rows = 12
 
 // This runs again after every key, so it changes the state only inside a handler.
-pub fn show(edit app: App) {
+pub fn show(edit app: App, now: Instant) {
   ui.with_size((columns, rows) => {
     if columns < least_columns or rows < least_rows {
       return ui.text("Make the window at least {least_columns} by {least_rows}, or press q.")
@@ -19,9 +21,13 @@ pub fn show(edit app: App) {
     shown = app.viewport(columns - chart.name_columns)
     title(app, shown)
     timeline(app, shown)
+    ui.separator()
+    ui.styled_text([details.headline(app)], wraps: false)
+    for line in details.clock_lines(app) { ui.styled_text(line, wraps: false) }
     ui.spacer()
-    ui.label("←→ move  +- zoom  q quit", style: Style { dim: true })
+    ui.label("←→ move  +- zoom  n/p call  q quit", style: Style { dim: true })
     movement_keys(edit app, shown)
+    jump_keys(edit app, now)
   })
 
   if is_typed('q') { ui.quit() }
@@ -53,4 +59,10 @@ fn movement_keys(edit app: App, shown: Viewport) {
   if is_typed('+') or is_typed('=') { app.zoom_in() }
   if is_typed('-') { app.zoom_out() }
   if is_typed('v') { app.show_whole_voyage() }
+}
+
+fn jump_keys(edit app: App, now: Instant) {
+  if is_typed('n') { app.go_to_next_call() }
+  if is_typed('p') { app.go_to_previous_call() }
+  if is_typed('t') { app.move_to(now) }
 }

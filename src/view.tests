@@ -1,7 +1,6 @@
 // A Session runs the view with no terminal.
 import time
 import ./plan
-import ./spans { Instant }
 
 const left = "\x1b[D"
 const right = "\x1b[C"
@@ -27,7 +26,7 @@ fn Viewer.new(text: Str = plan.sample, size: (Int, Int) = (80, 24)) -> Viewer {
 // Returns the text on the screen after these keys.
 fn Viewer.press(edit self, keys: Str) -> Text {
   @session.send_keys(keys)
-  frame = @session.render((edit provider) => with ui.View = edit provider { show(edit @app) })
+  frame = @session.render((edit provider) => with ui.View = edit provider { show(edit @app, now) })
   frame.text()
 }
 
@@ -52,7 +51,7 @@ test "the lanes are stacked, with the calls below" {
 }
 
 test "each clock has one ruler, however many people go by it" {
-  screen = screen_after("")
+  screen = screen_after("").cut_text("\nCalls").0
   for name in ["Ship", "Manila", "London"] { expect screen.count("\n{name.pad_end(15)}") == 1 }
 }
 
@@ -74,4 +73,17 @@ test "a window that's too small says so, and q still quits" {
   expect viewer.press("").contains("at least 40 by 12")
   _ = viewer.press("q")
   expect viewer.session.has_quit()
+}
+
+test "n and p go from call to call, and t comes back to now" {
+  // Signal starts at 17:00, and Miguel goes to bed at 20:30.
+  screen = screen_after("n")
+  expect screen.contains("3h 30m to call Maria, Ana and Miguel")
+  expect screen.contains("Ship           Wed 6 Jan 17:00 to 20:30")
+  expect app_after("nnp").cursor == app_after("n").cursor
+  expect app_after("nnt").cursor == now
+}
+
+test "after the last call, n stays put" {
+  expect app_after(end + "pnn").cursor == app_after(end + "p").cursor
 }

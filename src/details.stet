@@ -1,0 +1,127 @@
+// Says in words what's at the cursor: the call, or else what's in the way of one.
+import extra/tui { Run, Style }
+import ./app { App }
+import ./calls
+import ./chart
+import ./notation
+import ./spans { Instant, Span }
+import ./voyage { Period, Place, Relative }
+import ./wall_clock { WallClock }
+
+const good = Style { color: :green }
+const bad = Style { color: :red }
+
+pub fn headline(app: App) -> Run {
+  names = app.chosen_names()
+  if names.is_empty() { return Run { text: "Choose who to call." } }
+  who = name_list(names)
+  if app.windows.span_at(app.cursor) is some(window) {
+    text = "{notation.length_text(window.length())} to call {who}"
+    return Run { text, style: Style { color: :magenta, bold: true } }
+  }
+
+  if calls.next(app.windows.value, app.cursor) is some(next) {
+    return Run { text: "Next call in {notation.length_text(next.start - app.cursor)}, with {who}" }
+  }
+
+  Run { text: "No {if app.windows.spans.is_empty() { "" } else { "more " }}calls with {who}" }
+}
+
+fn name_list(names: [Text]) -> Text {
+  if names.size == 1 { return names[0] }
+  "{names[..names.size - 1].join(", ")} and {names[names.size - 1]}"
+}
+
+// Returns a line for the ship's clock, and one for each place where someone is chosen.
+pub fn clock_lines(app: App) -> List<List<Run>> {
+  ship = app.voyage.ship
+  var lines: List<List<Run>> = [clock_line(app, "Ship", ship.clock, ship_states(app))]
+  for place in app.voyage.places() {
+    states = chosen_at(app, place).map(relative => relative_state(app, relative))
+    if not states.is_empty() { lines.push(clock_line(app, place.name, place.clock, states)) }
+  }
+
+  lines
+}
+
+fn chosen_at(app: App, place: Place) -> List<Relative> {
+  place.relatives
+    .filter(position => app.chosen.has(app.voyage.relatives[position].name))
+    .map(position => app.voyage.relatives[position])
+}
+
+fn clock_line(app: App, name: Str, clock: WallClock, states: [Run]) -> List<Run> {
+  short_name = tui.truncate(name, chart.name_columns - 1)
+  padding = " ".repeat(chart.name_columns - tui.display_width(short_name))
+  var line: List<Run> = [Run { text: "{short_name}{padding}", style: Style { bold: true } }]
+  if app.windows.span_at(app.cursor) is some(window) {
+    line.push(Run { text: window_text(clock, window) })
+    return line
+  }
+
+  line.push(Run { text: "{instant_text(clock, app.cursor)}  " })
+  for index, state in states {
+    if index > 0 { line.push(Run { text: ", " }) }
+    line.push(state)
+  }
+
+  line
+}
+
+// Says which showing it is, if the clock shows this time more than once.
+pub fn instant_text(clock: WallClock, minute: Instant) -> Text {
+  reading = clock.reading_at(minute)
+  text = notation.date_and_time_text(reading)
+  showings = clock.showings(reading)
+  if showings.size == 1 { return text }
+  "{text} ({notation.ordinal_text(showings.count(each => each <= minute))})"
+}
+
+// Leaves out the date if it's the one that the clock shows at `from`, and nothing changes between.
+fn end_text(clock: WallClock, from: Instant, end: Instant) -> Text {
+  reading = clock.reading_at(end)
+  is_same_day = reading.day_number() == clock.reading_at(from).day_number()
+    and clock.shifts_during(Span { start: from + 1, end: end + 1 }).is_empty()
+  if is_same_day { notation.time_text(reading) } else { instant_text(clock, end) }
+}
+
+// Names the clock's changes, since they make the times disagree with the window's real length.
+fn window_text(clock: WallClock, window: Span) -> Text {
+  var text = "{instant_text(clock, window.start)} to {end_text(clock, window.start, window.end)}"
+  for shift in clock.shifts_during(Span { start: window.start + 1, end: window.end + 1 }) {
+    text.add(", clock {notation.shift_text(shift.minutes)}")
+  }
+
+  text
+}
+
+fn ship_states(app: App) -> List<Run> {
+  ship = app.voyage.ship
+  own = match ship.duty.period_at(app.cursor) else ship.sleep.period_at(app.cursor) {
+    some(period) => Run { text: until_text(app, period), style: bad }
+    none => Run { text: "free", style: good }
+  }
+
+  signal = match ship.signal.period_at(app.cursor) {
+    some(_) => Run { text: "signal", style: good }
+    none => Run { text: "no signal", style: bad }
+  }
+
+  [own, signal]
+}
+
+fn until_text(app: App, period: Period) -> Text {
+  "{period.label} until {end_text(app.voyage.ship.clock, app.cursor, period.span.end)}"
+}
+
+fn relative_state(app: App, relative: Relative) -> Run {
+  if relative.availability.busy.period_at(app.cursor) is some(period) {
+    return Run { text: "{relative.name}: {period.label}", style: bad }
+  }
+
+  if relative.availability.awake.period_at(app.cursor) is none {
+    return Run { text: "{relative.name}: asleep", style: bad }
+  }
+
+  Run { text: "{relative.name}: free", style: good }
+}
