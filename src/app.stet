@@ -4,6 +4,8 @@ import ./spans { Instant, Minutes }
 import ./viewport { Positive, Viewport, Zoom }
 import ./voyage { Voyage }
 
+const length_step = 5
+
 // The state is copied before each key, so its large parts are Frozen.
 pub type App {
   pub readonly voyage: Frozen<Voyage>,
@@ -12,6 +14,7 @@ pub type App {
   pub readonly windows: Frozen<Minutes>,
   pub readonly cursor: Instant,
   pub readonly zoom: Zoom = :one_day,
+  pub readonly marked: Size = 0,  // The position of the relative that Space acts on.
 }
   claim @voyage.span.start <= @cursor < @voyage.span.end
   claim every window in @windows.spans { @voyage.span.start <= window.start < @voyage.span.end }
@@ -69,4 +72,28 @@ pub fn App.go_to_previous_call(edit self) {
   claim @cursor == (calls.previous(@windows.value, old @cursor)?.start else old @cursor)
 
   if calls.previous(@windows.value, @cursor) is some(window) { @move_to(window.start) }
+}
+
+// The mark stops at the first relative and at the last.
+pub fn App.move_mark(edit self, by: Int) {
+  if 0 <= @marked + by < @voyage.relatives.size { @marked += by }
+}
+
+// Adds the relative at this position to the call, or takes them off it.
+pub fn App.toggle(edit self, position: Size) {
+  relative = @voyage.relatives.get(position) else return
+  if not @chosen.add(relative.name) { _ = @chosen.swap_remove(relative.name) }
+  @marked = position
+  @windows = Frozen.of(calls.windows(@voyage.value, @chosen, @shortest_call))
+}
+
+pub fn App.ask_for_longer_calls(edit self) { @set_shortest_call(@shortest_call + length_step) }
+
+pub fn App.ask_for_shorter_calls(edit self) {
+  if @shortest_call > length_step { @set_shortest_call(@shortest_call - length_step) }
+}
+
+fn App.set_shortest_call(edit self, minutes: Int) {
+  @shortest_call = minutes
+  @windows = Frozen.of(calls.windows(@voyage.value, @chosen, minutes))
 }

@@ -5,15 +5,40 @@ import ./lanes
 import ./notation
 import ./rulers
 import ./viewport { Viewport }
-import ./voyage { Relative }
 import ./wall_clock { WallClock }
 
 pub const name_columns = 15
 
-pub data Row { name: Text, style: Style = Style {}, timeline: Frame }
+pub data Row { name: Text, style: Style = Style {}, timeline: Frame, is_marked: Bool = false }
+
+// Returns at most `height` rows. The overview and the calls stay in place. What's between them is
+// spaced out if there's room, and scrolls to the marked relative if there isn't.
+pub fn rows(app: App, shown: Viewport, height: Int) -> List<Row> {
+  require height >= 3
+
+  var all = groups(app, shown)
+  all.insert(0, [overview_row(shown)])
+  all.push([calls_row(app, shown)])
+  gap = Row { name: "", timeline: lanes.empty(shown, shown.column_of(app.cursor)) }
+  spaced = all.join([gap])
+  if spaced.size <= height { return spaced }
+  var tight = all.flat_map(group => group)
+  if tight.size > height { scroll(edit tight, height) }
+  tight
+}
+
+fn scroll(edit all: List<Row>, height: Int) {
+  marked = all.find_where(row => row.is_marked) else panic("one relative is always marked")
+  hidden_above = max(0, marked - (height - 2))
+  hidden_below = all.size - height - hidden_above
+  all.remove_range(all.size - 1 - hidden_below, all.size - 1)
+  all.remove_range(1, 1 + hidden_above)
+  if hidden_above > 0 { all[0].name.add(" ↑{hidden_above}") }
+  if hidden_below > 0 { all[all.size - 1].name.add(" ↓{hidden_below}") }
+}
 
 // Returns a group of rows for each clock: its ruler, and then the lanes that go by it.
-pub fn groups(app: App, shown: Viewport) -> List<List<Row>> {
+fn groups(app: App, shown: Viewport) -> List<List<Row>> {
   cursor = shown.column_of(app.cursor)
   ship = app.voyage.ship
   var aboard = ruler_rows("Ship", ship.clock, app, shown)
@@ -25,8 +50,7 @@ pub fn groups(app: App, shown: Viewport) -> List<List<Row>> {
 
   var all: List<List<Row>> = [aboard]
   for place in app.voyage.places() {
-    people =
-      place.relatives.map(position => relative_row(app.voyage.relatives[position], shown, cursor))
+    people = place.relatives.map(position => relative_row(app, shown, position))
     all.push(ruler_rows(place.name, place.clock, app, shown) + people)
   }
 
@@ -52,19 +76,28 @@ fn ruler_rows(name: Str, clock: WallClock, app: App, shown: Viewport) -> List<Ro
   rows
 }
 
-fn relative_row(relative: Relative, shown: Viewport, cursor: Int) -> Row {
+fn relative_row(app: App, shown: Viewport, position: Size) -> Row {
+  relative = app.voyage.relatives[position]
+  is_chosen = app.chosen.has(relative.name)
+  is_marked = position == app.marked
+  pointer = if is_marked { "›" } else { " " }
+  key = if position < 9 { "{position + 1}" } else { " " }
+  (dot, style) = if is_chosen { ("●", Style { color: :green }) } else { ("○", Style { dim: true }) }
   Row {
-    name: "  {relative.name}",
-    timeline: lanes.free_time(shown, cursor, relative.availability, :green),
+    name: "{pointer} {key} {dot} {relative.name}",
+    style: Style { dim: not is_chosen },
+    timeline: lanes.free_time(shown, shown.column_of(app.cursor), relative.availability, style),
+    is_marked,
   }
 }
 
-pub fn overview_row(shown: Viewport) -> Row {
+fn overview_row(shown: Viewport) -> Row {
   Row { name: "Voyage", style: Style { dim: true }, timeline: lanes.overview(shown) }
 }
 
-pub fn calls_row(app: App, shown: Viewport) -> Row {
-  timeline = lanes.bars(shown, shown.column_of(app.cursor), app.windows.value, :magenta)
+fn calls_row(app: App, shown: Viewport) -> Row {
+  timeline =
+    lanes.bars(shown, shown.column_of(app.cursor), app.windows.value, Style { color: :magenta })
   Row { name: "Calls", style: Style { color: :magenta, bold: true }, timeline }
 }
 

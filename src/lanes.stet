@@ -21,21 +21,21 @@ pub fn empty(shown: Viewport, cursor_column: Int) -> Frame {
   row
 }
 
-pub fn bars(shown: Viewport, cursor_column: Int, minutes: Minutes, color: Color) -> Frame {
+pub fn bars(shown: Viewport, cursor_column: Int, minutes: Minutes, style: Style) -> Frame {
   var row = empty(shown, cursor_column)
   for column in 0..shown.columns {
     span = shown.minutes_in(column) else continue
     count = minutes.count_in(span)
     if count == 0 { continue }
-    style = if column == cursor_column { Style {} } else { Style { color } }
-    row.put(column, 0, block(count, span.length()), style)
+    glyph = block(count, span.length())
+    row.put(column, 0, glyph, if column == cursor_column { Style {} } else { style })
   }
 
   row
 }
 
 pub fn labeled_bars(shown: Viewport, cursor_column: Int, track: Track, color: Color) -> Frame {
-  var row = bars(shown, cursor_column, track.minutes, color)
+  var row = bars(shown, cursor_column, track.minutes, Style { color })
   put_labels(edit row, shown, track, Style { color, reverse: true })
   row
 }
@@ -45,9 +45,9 @@ pub fn free_time(
   shown: Viewport,
   cursor_column: Int,
   availability: Availability,
-  color: Color,
+  style: Style,
 ) -> Frame {
-  var row = bars(shown, cursor_column, availability.free, color)
+  var row = bars(shown, cursor_column, availability.free, style)
   for column in 0..shown.columns {
     span = shown.minutes_in(column) else continue
     if availability.free.count_in(span) == 0 and availability.busy.minutes.count_in(span) > 0 {

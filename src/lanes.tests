@@ -24,7 +24,7 @@ test "a label stays inside its bar, and clear of other labels" {
 
 test "a relative is free, busy or asleep" {
   availability = Availability.new(track([(0, 100, "awake")]), track([(20, 80, "Mass")]))
-  expect free_time(two_hours, 11, availability, :green).text().trim_end() == "██─Mass─██ │"
+  expect free_time(two_hours, 11, availability, Style {}).text().trim_end() == "██─Mass─██ │"
 }
 
 test "the overview marks what's on the screen" {

@@ -194,6 +194,7 @@ fn track(
   Track.new(periods)
 }
 
+// Keeps those at one place together, as they're shown under one ruler.
 fn read_relatives(people: [List<Line>], whole: Span) -> List<Relative> {
   var relatives = List<Relative>(), names = Set<Text>()
   for lines in people {
@@ -202,7 +203,11 @@ fn read_relatives(people: [List<Line>], whole: Span) -> List<Relative> {
       fail lines[0].mistake("there's already a person called {relative.name}")
     }
 
-    relatives.push(relative)
+    neighbor = relatives.find_last_where(other => other.place == relative.place)
+    relatives.insert(
+      if neighbor is some(position) { position + 1 } else { relatives.size },
+      relative,
+    )
   }
 
   if relatives.is_empty() {

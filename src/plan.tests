@@ -107,6 +107,16 @@ test "mistakes about people are reported with their line" {
   }
 }
 
+test "people at one place are kept together" {
+  voyage = with_lines(`
+    person Asia/Manila "Ben"
+      awake daily 06:00-21:00
+    person UTC "Liza"
+      awake daily 06:00-21:00
+    `)
+  expect voyage.relatives.map(each => each.name) == ["Ben", "Ana", "Liza"]
+}
+
 test "a relative's routine follows summer time" {
   voyage = parse("""
     voyage 2027-03-27 00:00 to 2027-03-29 00:00

@@ -20,14 +20,11 @@ pub fn show(edit app: App, now: Instant) {
 
     shown = app.viewport(columns - chart.name_columns)
     title(app, shown)
-    timeline(app, shown)
-    ui.separator()
-    ui.styled_text([details.headline(app)], wraps: false)
-    for line in details.clock_lines(app) { ui.styled_text(line, wraps: false) }
-    ui.spacer()
-    ui.label("←→ move  +- zoom  n/p call  q quit", style: Style { dim: true })
+    body(app, shown, rows - 2)
+    ui.label("←→ move  +- zoom  n/p call  1-9 who  q quit", style: Style { dim: true })
     movement_keys(edit app, shown)
     jump_keys(edit app, now)
+    choice_keys(edit app)
   })
 
   if is_typed('q') { ui.quit() }
@@ -36,15 +33,24 @@ pub fn show(edit app: App, now: Instant) {
 fn title(app: App, shown: Viewport) {
   ui.row(gap: 2, () => {
     ui.label(app.voyage.title, style: Style { bold: true }, width: :fill)
+    ui.label("calls of {notation.length_text(app.shortest_call)} or more", style: Style {
+      dim: true,
+    })
+
     ui.label("1 column = {notation.length_text(shown.step)}", style: Style { dim: true })
   })
 }
 
-fn timeline(app: App, shown: Viewport) {
-  var rows: List<chart.Row> = [chart.overview_row(shown)]
-  for group in chart.groups(app, shown) { rows.extend(group) }
-  rows.push(chart.calls_row(app, shown))
+fn body(app: App, shown: Viewport, height: Int) {
+  clock_lines = details.clock_lines(app)
+  details_height = min(2 + clock_lines.size, height / 2)
+  rows = chart.rows(app, shown, height - details_height)
   ui.canvas(height: :fixed(rows.size), (edit frame) => chart.draw(edit frame, rows))
+  ui.column(height: :fill, () => {
+    ui.separator()
+    ui.styled_text([details.headline(app)], wraps: false)
+    for line in clock_lines { ui.styled_text(line, wraps: false) }
+  })
 }
 
 fn is_typed(char: Char) -> Bool { ui.is_pressed(:char(char)) }
@@ -65,4 +71,16 @@ fn jump_keys(edit app: App, now: Instant) {
   if is_typed('n') { app.go_to_next_call() }
   if is_typed('p') { app.go_to_previous_call() }
   if is_typed('t') { app.move_to(now) }
+}
+
+fn choice_keys(edit app: App) {
+  if ui.is_pressed(:up) { app.move_mark(-1) }
+  if ui.is_pressed(:down) { app.move_mark(1) }
+  if is_typed(' ') { app.toggle(app.marked) }
+  for position, digit in "123456789".char_list() {
+    if is_typed(digit) { app.toggle(position) }
+  }
+
+  if is_typed('[') { app.ask_for_shorter_calls() }
+  if is_typed(']') { app.ask_for_longer_calls() }
 }

@@ -2,6 +2,8 @@
 import time
 import ./plan
 
+const up = "\x1b[A"
+const down = "\x1b[B"
 const left = "\x1b[D"
 const right = "\x1b[C"
 const home = "\x1b[H"
@@ -86,4 +88,29 @@ test "n and p go from call to call, and t comes back to now" {
 
 test "after the last call, n stays put" {
   expect app_after(end + "pnn").cursor == app_after(end + "p").cursor
+}
+
+test "a digit or Space changes who's on the call" {
+  expect screen_after("3n").contains("4h 30m to call Maria and Ana")
+  expect screen_after(down.repeat(9) + up + " n").contains("4h 30m to call Maria and Ana")
+  expect screen_after("1234n").contains("London         Thu 7 Jan 09:00 to 13:30")
+  expect screen_after("123n").contains("Choose who to call.")
+  expect app_after("9").chosen == app_after("").chosen
+}
+
+test "asking for longer calls drops the short windows" {
+  expect screen_after("]]").contains("calls of 30m or more")
+  expect screen_after("[[[[[").contains("calls of 5m or more")
+  expect screen_after("]".repeat(38) + "n").contains("Wed 6 Jan 17:00 to 20:30")
+  expect not screen_after("]".repeat(39) + "n").contains("Wed 6 Jan 17:00 to 20:30")
+}
+
+test "a short window scrolls to the marked relative, and keeps the calls in sight" {
+  var viewer = Viewer.new(size: (80, 18))
+  top = viewer.press("")
+  expect top.contains("\nShip") and top.contains("› 1 ● Maria") and top.contains("Calls ↓5")
+  bottom = viewer.press(down.repeat(3))
+  expect bottom.contains("Voyage ↑5")
+    and bottom.contains("› 4 ○ Ate Liza")
+    and bottom.contains("Calls  ")
 }
