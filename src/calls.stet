@@ -105,3 +105,22 @@ pub fn previous(offered: Minutes, minute: Instant) -> Span? {
 
   offered.spans.last_where(window => window.end <= minute)
 }
+
+// The real minutes between two spans. If they overlap, it's minus the minutes that they share.
+pub spec fn distance(a: Span, b: Span) -> Int { max(a.start, b.start) - min(a.end, b.end) }
+
+// Returns the window with the most time on `day`, or else the nearest. The earlier wins a tie.
+pub fn nearest(offered: Minutes, day: Span) -> Span? {
+  claim (result is none) == offered.spans.is_empty()
+  claim if result is some(found) {
+    offered.spans.has(found)
+      and every window in offered.spans { distance(found, day) <= distance(window, day) }
+  }
+
+  // Only the windows on the day, and one on each side of those, can be nearest.
+  first = max(offered.spans.partition_point(window => window.end <= day.start) - 1, 0)
+  end = min(offered.spans.partition_point(window => window.start < day.end) + 1, offered.spans.size)
+  offered.spans[first..end].min_by(
+    window => max(window.start, day.start) - min(window.end, day.end)
+  )
+}

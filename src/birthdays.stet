@@ -1,0 +1,53 @@
+// The birthdays that fall in a voyage, and the call that's nearest to each.
+import time
+import ./calls
+import ./spans { Instant, Span }
+import ./voyage { Birthday, Relative, Voyage }
+import ./wall_clock { Reading }
+
+// `day` is the birthday as it's lived at home, whatever date the ship has, or skips.
+pub data Occasion { name: Text, date: Reading, day: Span, call: Span? }
+
+// Returns them in order. Each call is with the chosen relatives and the one whose birthday it is.
+pub fn occasions(voyage: Voyage, chosen: Set<Text>, shortest: Int) -> List<Occasion> {
+  var all = List<Occasion>()
+  for relative in voyage.relatives {
+    offered = calls.windows(voyage, chosen.union(Set.of([relative.name])), shortest)
+    for (date, day) in days_during(relative, voyage.span) {
+      all.push(Occasion { name: relative.name, date, day, call: calls.nearest(offered, day) })
+    }
+  }
+
+  all.sorted_by(occasion => occasion.day.start)
+}
+
+fn days_during(relative: Relative, whole: Span) -> List<(Reading, Span)> {
+  birthday = relative.birthday else return []
+  (earliest, latest) = relative.clock.bounds_during(whole)
+  var days = List<(Reading, Span)>()
+  for year in year_of(earliest)..=year_of(latest) {
+    number = date_in(birthday, year).day_number()
+    date = Reading.on_day(number)
+    day = relative.clock.span_around(date, Reading.on_day(number + 1)) else continue
+    if day.overlap(whole) is not none { days.push((date, day)) }
+  }
+
+  days
+}
+
+fn year_of(reading: Reading) -> Int { time.Date.from_day_number(reading.day_number()).year }
+
+// 29 February is kept on the 28th in other years.
+fn date_in(birthday: Birthday, year: Int) -> time.Date {
+  time.Date {
+    year,
+    month: birthday.month,
+    day: min(birthday.day, time.days_in_month(year, birthday.month)),
+  }
+}
+
+// Returns the call's first minute on the birthday, or its very first if it's on another day.
+pub fn Occasion.call_start(self) -> Instant? {
+  call = try @call
+  (call.overlap(@day) else call).start
+}
