@@ -1,4 +1,5 @@
 // The viewer's state, and what the user can do to it. This module knows nothing about the screen.
+import ./birthdays { Occasion }
 import ./calls
 import ./spans { Instant, Minutes }
 import ./viewport { Positive, Viewport, Zoom }
@@ -96,4 +97,12 @@ pub fn App.ask_for_shorter_calls(edit self) {
 fn App.set_shortest_call(edit self, minutes: Int) {
   @shortest_call = minutes
   @windows = Frozen.of(calls.windows(@voyage.value, @chosen, minutes))
+}
+
+// The one whose birthday it is joins the call, so that the windows shown are those it was found in.
+pub fn App.go_to_birthday_call(edit self, occasion: Occasion) {
+  start = occasion.call_start() else return
+  _ = @chosen.add(occasion.name)
+  @windows = Frozen.of(calls.windows(@voyage.value, @chosen, @shortest_call))
+  @move_to(start)
 }

@@ -2,8 +2,8 @@
 import time
 import ./calls
 import ./spans { Instant, Span }
-import ./voyage { Birthday, Relative, Voyage }
-import ./wall_clock { Reading }
+import ./voyage { Birthday, Voyage }
+import ./wall_clock { Reading, WallClock }
 
 // `day` is the birthday as it's lived at home, whatever date the ship has, or skips.
 pub data Occasion { name: Text, date: Reading, day: Span, call: Span? }
@@ -12,8 +12,9 @@ pub data Occasion { name: Text, date: Reading, day: Span, call: Span? }
 pub fn occasions(voyage: Voyage, chosen: Set<Text>, shortest: Int) -> List<Occasion> {
   var all = List<Occasion>()
   for relative in voyage.relatives {
-    offered = calls.windows(voyage, chosen.union(Set.of([relative.name])), shortest)
-    for (date, day) in days_during(relative, voyage.span) {
+    birthday = relative.birthday else continue
+    offered = calls.windows(voyage, Set.of([relative.name]).union(chosen), shortest)
+    for (date, day) in days_during(birthday, relative.clock, voyage.span) {
       all.push(Occasion { name: relative.name, date, day, call: calls.nearest(offered, day) })
     }
   }
@@ -21,14 +22,13 @@ pub fn occasions(voyage: Voyage, chosen: Set<Text>, shortest: Int) -> List<Occas
   all.sorted_by(occasion => occasion.day.start)
 }
 
-fn days_during(relative: Relative, whole: Span) -> List<(Reading, Span)> {
-  birthday = relative.birthday else return []
-  (earliest, latest) = relative.clock.bounds_during(whole)
+fn days_during(birthday: Birthday, clock: WallClock, whole: Span) -> List<(Reading, Span)> {
+  (earliest, latest) = clock.bounds_during(whole)
   var days = List<(Reading, Span)>()
   for year in year_of(earliest)..=year_of(latest) {
     number = date_in(birthday, year).day_number()
     date = Reading.on_day(number)
-    day = relative.clock.span_around(date, Reading.on_day(number + 1)) else continue
+    day = clock.span_around(date, Reading.on_day(number + 1)) else continue
     if day.overlap(whole) is not none { days.push((date, day)) }
   }
 

@@ -1,6 +1,7 @@
 // Says in words what's at the cursor: the call, or else what's in the way of one.
 import extra/tui { Run, Style }
 import ./app { App }
+import ./birthdays { Occasion }
 import ./calls
 import ./chart
 import ./notation
@@ -124,4 +125,23 @@ fn relative_state(app: App, relative: Relative) -> Run {
   }
 
   Run { text: "{relative.name}: free", style: good }
+}
+
+// As in: 1h 30m call, 2d 4h before the day.
+pub fn birthday_call_text(occasion: Occasion) -> Text {
+  call = occasion.call else return "no call on this voyage"
+  day = occasion.day
+  when: Text = if call.overlap(day) is not none {
+    "on the day"
+  } else if call.start < day.start {
+    "{gap_text(day.start - call.end)} before the day"
+  } else {
+    "{gap_text(call.start - day.end)} after the day"
+  }
+
+  "{notation.length_text(call.length())} call, {when}"
+}
+
+fn gap_text(minutes: Int) -> Text {
+  if minutes == 0 { "just" } else { notation.length_text(minutes) }
 }

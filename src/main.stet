@@ -11,7 +11,7 @@ import ./app { App }
 import ./plan
 import ./plan_line { Mistake }
 import ./spans { Instant }
-import ./view
+import ./view { Viewer }
 import ./voyage { Voyage }
 
 // Shows when to call home during the voyage in PLAN, or during a sample voyage if there's none.
@@ -45,9 +45,9 @@ fn load(file: cli.File?) -> Voyage {
 fn now() -> Instant { Clock.now().seconds().floor_div(60) }
 
 // Takes over the terminal, runs the view until it ends, and then puts the terminal back.
-fn run_on_screen(edit app: App) -> ui.Ending {
+fn run_on_screen(edit viewer: Viewer) -> ui.Ending {
   (ending, received) = terminal.full_screen(time_to_stop, screen => with ScreenIo = screen.io() {
-    ui.run(edit app, (edit draft, edit provider) => with ui.View = edit provider {
+    ui.run(edit viewer, (edit draft, edit provider) => with ui.View = edit provider {
       view.show(edit draft, now())
     })
   })
@@ -68,8 +68,8 @@ fn main() -> u8 {
     return io.report(1, "callhome: {system.unquoted_line(e.message)}")
   }
 
-  var app = App.new(loaded, now())
-  ending = run_on_screen(edit app) catch e {
+  var viewer = Viewer.new(App.new(loaded, now()))
+  ending = run_on_screen(edit viewer) catch e {
     return io.report(1, "callhome: can't use the terminal: {e}")
   }
 

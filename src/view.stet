@@ -2,6 +2,7 @@
 import extra/term_ui as ui
 import extra/tui { Style }
 import ./app { App }
+import ./birthdays { Occasion }
 import ./chart
 import ./details
 import ./notation
@@ -11,23 +12,44 @@ import ./viewport { Viewport }
 const least_columns = 40
 const least_rows = 12
 
+const birthday_columns = [
+  ui.TableColumn { title: "Who", width: :at_most(16) },
+  ui.TableColumn { title: "Birthday", width: :fixed(15) },
+  ui.TableColumn { title: "Nearest call" },
+]
+
+type BirthdayMenu { occasions: List<Occasion>, selected: Size }
+type Dialog = closed | birthdays(BirthdayMenu)
+
+// `notice` stands in for the line of keys, until the next key.
+pub type Viewer { pub app: App, pub notice: Text? = none, dialog: Dialog = :closed }
+
+pub fn Viewer.new(take app: App) -> Viewer { Viewer { app } }
+
 // This runs again after every key, so it changes the state only inside a handler.
-pub fn show(edit app: App, now: Instant) {
+pub fn show(edit viewer: Viewer, now: Instant) {
+  ui.intercept_keys(_ => {
+    viewer.notice = none
+    false
+  })
+
   ui.with_size((columns, rows) => {
     if columns < least_columns or rows < least_rows {
       return ui.text("Make the window at least {least_columns} by {least_rows}, or press q.")
     }
 
-    shown = app.viewport(columns - chart.name_columns)
-    title(app, shown)
-    body(app, shown, rows - 2)
-    ui.label("←→ move  +- zoom  n/p call  1-9 who  q quit", style: Style { dim: true })
-    movement_keys(edit app, shown)
-    jump_keys(edit app, now)
-    choice_keys(edit app)
+    shown = viewer.app.viewport(columns - chart.name_columns)
+    title(viewer.app, shown)
+    body(viewer.app, shown, rows - 2)
+    footer(viewer.notice)
+    movement_keys(edit viewer.app, shown)
+    jump_keys(edit viewer.app, now)
+    choice_keys(edit viewer.app)
+    if is_typed('b') { viewer.open_birthdays() }
   })
 
   if is_typed('q') { ui.quit() }
+  if viewer.dialog is :birthdays(_) { birthday_dialog(edit viewer) }
 }
 
 fn title(app: App, shown: Viewport) {
@@ -51,6 +73,15 @@ fn body(app: App, shown: Viewport, height: Int) {
     ui.styled_text([details.headline(app)], wraps: false)
     for line in clock_lines { ui.styled_text(line, wraps: false) }
   })
+}
+
+fn footer(notice: Text?) {
+  match notice {
+    some(text) => ui.label(text, style: Style { color: :yellow })
+    none => ui.label("←→ move  +- zoom  n/p call  b birthday  1-9 who  q quit", style: Style {
+      dim: true,
+    })
+  }
 }
 
 fn is_typed(char: Char) -> Bool { ui.is_pressed(:char(char)) }
@@ -83,4 +114,53 @@ fn choice_keys(edit app: App) {
 
   if is_typed('[') { app.ask_for_shorter_calls() }
   if is_typed(']') { app.ask_for_longer_calls() }
+}
+
+// Selects the first birthday that isn't over at the cursor, or else the last.
+fn Viewer.open_birthdays(edit self) {
+  occasions = birthdays.occasions(@app.voyage.value, @app.chosen, @app.shortest_call)
+  if occasions.is_empty() {
+    @notice = "Nobody has a birthday during this voyage."
+    return
+  }
+
+  selected = occasions.find_where(each => each.day.end > @app.cursor) else occasions.size - 1
+  @dialog = :birthdays(BirthdayMenu { occasions, selected })
+}
+
+fn birthday_dialog(edit viewer: Viewer) {
+  ui.dialog("birthdays", "Birthdays", width: :fixed(74), () => {
+    if edit viewer.dialog is :birthdays(menu) {
+      birthday_table(edit menu)
+      ui.label("↑↓ choose  Enter go to the call  Esc close", style: Style { dim: true })
+      if ui.is_pressed(:enter) { viewer.choose_birthday(menu.occasions[menu.selected]) }
+    }
+
+    if ui.is_pressed(:escape) or is_typed('b') or is_typed('q') { viewer.dialog = :closed }
+  })
+}
+
+fn birthday_table(edit menu: BirthdayMenu) {
+  count = menu.occasions.size
+  menu.selected = ui.table_list(
+    "birthdays",
+    birthday_columns,
+    count,
+    menu.selected,
+    height: :at_most(9),
+    (row, column) => {
+      occasion = menu.occasions[row]
+      ui.label(match column {
+        0 => occasion.name
+        1 => notation.date_text(occasion.date, "%a %-d %b %Y")
+        else => details.birthday_call_text(occasion)
+      })
+    },
+  )
+}
+
+fn Viewer.choose_birthday(edit self, occasion: Occasion) {
+  @app.go_to_birthday_call(occasion)
+  @notice = "{occasion.name}'s birthday is {notation.date_text(occasion.date)}: {details.birthday_call_text(occasion)}."
+  @dialog = :closed
 }

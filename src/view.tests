@@ -2,6 +2,7 @@
 import time
 import ./plan
 
+const escape = "\x1b"
 const up = "\x1b[A"
 const down = "\x1b[B"
 const left = "\x1b[D"
@@ -17,30 +18,35 @@ fn utc(text: Str) -> Instant {
 // 14:00 on Wednesday, both aboard and in Manila.
 const now = utc("2027-01-06T06:00")
 
-type Viewer { app: App, session: ui.Session }
+type Harness { viewer: Viewer, session: ui.Session }
 
-fn Viewer.new(text: Str = plan.sample, size: (Int, Int) = (80, 24)) -> Viewer {
-  var viewer = Viewer { app: App.new(plan.parse(text), now), session: ui.Session.new(size) }
-  _ = viewer.press("")
-  viewer
+fn Harness.new(text: Str = plan.sample, size: (Int, Int) = (80, 24)) -> Harness {
+  var harness = Harness {
+    viewer: Viewer.new(App.new(plan.parse(text), now)),
+    session: ui.Session.new(size),
+  }
+
+  _ = harness.press("")
+  harness
 }
 
 // Returns the text on the screen after these keys.
-fn Viewer.press(edit self, keys: Str) -> Text {
+fn Harness.press(edit self, keys: Str) -> Text {
   @session.send_keys(keys)
-  frame = @session.render((edit provider) => with ui.View = edit provider { show(edit @app, now) })
+  frame =
+    @session.render((edit provider) => with ui.View = edit provider { show(edit @viewer, now) })
   frame.text()
 }
 
 fn screen_after(keys: Str) -> Text {
-  var viewer = Viewer.new()
-  viewer.press(keys)
+  var harness = Harness.new()
+  harness.press(keys)
 }
 
 fn app_after(keys: Str) -> App {
-  var viewer = Viewer.new()
-  _ = viewer.press(keys)
-  viewer.app
+  var harness = Harness.new()
+  _ = harness.press(keys)
+  harness.viewer.app
 }
 
 test "the lanes are stacked, with the calls below" {
@@ -71,10 +77,10 @@ test "zooming runs from an hour to the whole voyage, and leaves the cursor alone
 }
 
 test "a window that's too small says so, and q still quits" {
-  var viewer = Viewer.new(size: (39, 24))
-  expect viewer.press("").contains("at least 40 by 12")
-  _ = viewer.press("q")
-  expect viewer.session.has_quit()
+  var harness = Harness.new(size: (39, 24))
+  expect harness.press("").contains("at least 40 by 12")
+  _ = harness.press("q")
+  expect harness.session.has_quit()
 }
 
 test "n and p go from call to call, and t comes back to now" {
@@ -106,11 +112,38 @@ test "asking for longer calls drops the short windows" {
 }
 
 test "a short window scrolls to the marked relative, and keeps the calls in sight" {
-  var viewer = Viewer.new(size: (80, 18))
-  top = viewer.press("")
+  var harness = Harness.new(size: (80, 18))
+  top = harness.press("")
   expect top.contains("\nShip") and top.contains("› 1 ● Maria") and top.contains("Calls ↓5")
-  bottom = viewer.press(down.repeat(3))
+  bottom = harness.press(down.repeat(3))
   expect bottom.contains("Voyage ↑5")
     and bottom.contains("› 4 ○ Ate Liza")
     and bottom.contains("Calls  ")
+}
+
+test "b lists the birthdays, each with its nearest call" {
+  screen = screen_after("b")
+  expect screen.contains("Thu 11 Feb 2027") and screen.contains("Sun 9 May 2027")
+  expect screen.contains("call, on the day")
+  expect not screen_after("b" + escape).contains("Nearest call")
+}
+
+test "a birthday with no signal goes to the nearest call" {
+  // The last signal is on the ship's Friday, which is Saturday in Manila. The first call after
+  // the gap is on the 16th at 16:00 there, which is seven hours further from the day.
+  screen = screen_after("b\r")
+  expect screen.contains("Ana's birthday is Thu 11 Feb: 4h call, 4d 9h before the day.")
+  expect screen.contains("Manila         Sat 6 Feb 11:00 to 15:00")
+  expect not screen_after("b\r" + right).contains("Ana's birthday")
+}
+
+test "the one whose birthday it is joins the call" {
+  screen = screen_after("123b" + down + down + "\r")
+  expect screen.contains("Ate Liza's birthday is Sat 24 Apr")
+    and screen.contains("to call Ate Liza")
+}
+
+test "with no birthdays, b says so" {
+  var harness = Harness.new(plan.sample.replace("birthday ", "# "))
+  expect harness.press("b").contains("Nobody has a birthday during this voyage.")
 }
