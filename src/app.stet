@@ -4,8 +4,10 @@ import ./calls
 import ./spans { Instant, Minutes }
 import ./viewport { Positive, Viewport, Zoom }
 import ./voyage { Voyage }
+import ./wall_clock { Reading, hour }
 
 const length_step = 5
+const middle_of_evening = 19 * hour + 30
 
 // The state is copied before each key, so its large parts are Frozen.
 pub type App {
@@ -61,6 +63,14 @@ pub fn App.zoom_in(edit self) { @zoom = @zoom.closer(@voyage.span) }
 pub fn App.zoom_out(edit self) { @zoom = @zoom.wider(@voyage.span) }
 
 pub fn App.show_whole_voyage(edit self) { @zoom = :whole_voyage }
+
+// Shows the evening of the cursor's date, on the marked relative's clock.
+pub fn App.show_evening(edit self) {
+  clock = @voyage.relatives[@marked].clock
+  today = clock.reading_at(@cursor).day_number()
+  @move_to(clock.first_reaching(Reading.on_day(today, middle_of_evening)))
+  @zoom = :evening
+}
 
 // Stays put if there's none.
 pub fn App.go_to_next_call(edit self) {

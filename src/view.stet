@@ -12,6 +12,24 @@ import ./viewport { Viewport }
 const least_columns = 40
 const least_rows = 12
 
+const help = """
+  n  p          the next call, and the previous one
+  b             the call that's nearest to a birthday
+  1-9           add someone to the call, or take them off
+  ↑  ↓  Space   the same, for the one marked ›
+  [  ]          ask for shorter or longer calls
+
+  +  -          zoom in and out
+  v  e          the whole voyage, or this evening at home
+  ←  →          move a column, or half a screen by PgUp and PgDn
+  Home  End  t  the start, the end, and the time now
+
+  q             quit
+
+  █  all of a column     ▃  part of it     ─  a relative is busy
+  ▲  clock put on        ▼  put back       ◆  the date line
+  """
+
 const birthday_columns = [
   ui.TableColumn { title: "Who", width: :at_most(16) },
   ui.TableColumn { title: "Birthday", width: :fixed(15) },
@@ -19,7 +37,7 @@ const birthday_columns = [
 ]
 
 type BirthdayMenu { occasions: List<Occasion>, selected: Size }
-type Dialog = closed | birthdays(BirthdayMenu)
+type Dialog = closed | help | birthdays(BirthdayMenu)
 
 // `notice` stands in for the line of keys, until the next key.
 pub type Viewer { pub app: App, pub notice: Text? = none, dialog: Dialog = :closed }
@@ -46,10 +64,15 @@ pub fn show(edit viewer: Viewer, now: Instant) {
     jump_keys(edit viewer.app, now)
     choice_keys(edit viewer.app)
     if is_typed('b') { viewer.open_birthdays() }
+    if is_typed('?') { viewer.dialog = :help }
   })
 
   if is_typed('q') { ui.quit() }
-  if viewer.dialog is :birthdays(_) { birthday_dialog(edit viewer) }
+  match viewer.dialog {
+    :closed => {}
+    :help => help_dialog(edit viewer)
+    :birthdays(_) => birthday_dialog(edit viewer)
+  }
 }
 
 fn title(app: App, shown: Viewport) {
@@ -78,9 +101,10 @@ fn body(app: App, shown: Viewport, height: Int) {
 fn footer(notice: Text?) {
   match notice {
     some(text) => ui.label(text, style: Style { color: :yellow })
-    none => ui.label("←→ move  +- zoom  n/p call  b birthday  1-9 who  q quit", style: Style {
-      dim: true,
-    })
+    none => ui.label(
+      "←→ move  +- zoom  n/p call  b birthday  1-9 who  ? help  q quit",
+      style: Style { dim: true },
+    )
   }
 }
 
@@ -96,6 +120,7 @@ fn movement_keys(edit app: App, shown: Viewport) {
   if is_typed('+') or is_typed('=') { app.zoom_in() }
   if is_typed('-') { app.zoom_out() }
   if is_typed('v') { app.show_whole_voyage() }
+  if is_typed('e') { app.show_evening() }
 }
 
 fn jump_keys(edit app: App, now: Instant) {
@@ -114,6 +139,13 @@ fn choice_keys(edit app: App) {
 
   if is_typed('[') { app.ask_for_shorter_calls() }
   if is_typed(']') { app.ask_for_longer_calls() }
+}
+
+fn help_dialog(edit viewer: Viewer) {
+  ui.dialog("help", "Keys (Esc closes)", width: :fixed(70), () => {
+    ui.text(help)
+    if ui.is_pressed(:escape) or is_typed('?') or is_typed('q') { viewer.dialog = :closed }
+  })
 }
 
 // Selects the first birthday that isn't over at the cursor, or else the last.

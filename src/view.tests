@@ -147,3 +147,14 @@ test "with no birthdays, b says so" {
   var harness = Harness.new(plan.sample.replace("birthday ", "# "))
   expect harness.press("b").contains("Nobody has a birthday during this voyage.")
 }
+
+test "e goes from the whole voyage to the marked relative's evening" {
+  expect screen_after("ve").contains("1 column = 5m")
+  expect app_after("ve").cursor == utc("2027-01-06T11:30")
+  expect app_after("v4e").cursor == utc("2027-01-06T19:30")
+}
+
+test "? shows the keys, and they do nothing until it's closed" {
+  expect screen_after("?").contains("the date line")
+  expect app_after("?n").cursor == now and app_after("??n").cursor != now
+}
