@@ -101,6 +101,10 @@ fn calls_row(app: App, shown: Viewport) -> Row {
   Row { name: "Calls", style: Style { color: :magenta, bold: true }, timeline }
 }
 
+pub fn baseline_row(app: App, shown: Viewport) -> Row {
+  Row { name: "", timeline: lanes.baseline(shown, shown.column_of(app.cursor)) }
+}
+
 pub fn draw(edit frame: Frame, all: [Row]) {
   for line, row in all {
     frame.put(0, line, tui.truncate(row.name, name_columns - 1), row.style)

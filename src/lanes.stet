@@ -4,7 +4,8 @@ import ./spans { Minutes }
 import ./viewport { Viewport }
 import ./voyage { Availability, Track }
 
-const shortest_label = 4
+// A label is cut short only if this much of it is left.
+const shortest_cut_label = 7
 
 const partial_blocks = ["▁", "▂", "▃", "▄", "▅", "▆", "▇"]
 
@@ -67,18 +68,26 @@ fn put_labels(edit row: Frame, shown: Viewport, track: Track, style: Style) {
     span = try period.span.overlap(visible)
     first = shown.column_of(span.start - 1) + 1
     end = shown.column_of(span.end)
-    if end - first >= shortest_label { some((first, end, period.label)) } else { none }
+    if first < end { some((first, end, period.label)) } else { none }
   })
 
   var free_from = 0
   for (first, end, label) in labels.sorted_by(each => each.0) {
     start = max(first, free_from)
-    if end - start < shortest_label { continue }
+    if end - start < min(tui.display_width(label), shortest_cut_label) { continue }
     text = tui.truncate(label, end - start)
     column = start + (end - start - tui.display_width(text)) / 2
     row.put(column, 0, text, style)
     free_from = column + tui.display_width(text) + 1
   }
+}
+
+// A line under the lanes, with a tick that shows the cursor even where bars hide it.
+pub fn baseline(shown: Viewport, cursor_column: Int) -> Frame {
+  var row = Frame.new((shown.columns, 1))
+  row.put(0, 0, "─".repeat(shown.columns), Style { dim: true })
+  row.put(cursor_column, 0, "┸", Style { bold: true })
+  row
 }
 
 // Shows which part of the voyage is on the screen.

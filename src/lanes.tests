@@ -18,7 +18,7 @@ test "a single minute shows, and so does a single missing one" {
 
 test "a label stays inside its bar, and clear of other labels" {
   expect drawn([(5, 85, "watch")]) == "▅█watch█▅  │"
-  expect drawn([(0, 50, "Bunkering"), (60, 90, "Drill")]) == "Bunk… ███  │"
+  expect drawn([(0, 70, "Bunkering"), (80, 110, "Drill")]) == "Bunker… ███│"
   expect drawn([(30, 110, "Pumps"), (0, 50, "watch")]) == "watch█Pumps│"
 }
 

@@ -64,14 +64,14 @@ fn marks(shown: Viewport, clock: WallClock, unit: Unit) -> List<Mark> {
   found
 }
 
-// Leaves out a label that would touch the one before.
+// Leaves out a label that would cover the one before, or be cut short, as 17 would be to 1.
 fn put_marks(edit row: Frame, all: [Mark], style: Style, label: fn(Reading) -> Text) {
   var free_from = 0
   for mark in all {
     if mark.column < free_from { continue }
     text = "▏{label(mark.reading)}"
-    row.put(mark.column, 0, text, style)
-    free_from = mark.column + tui.display_width(text) + 1
+    free_from = mark.column + tui.display_width(text)
+    row.put(mark.column, 0, if free_from <= row.columns { text } else { "▏" }, style)
   }
 }
 

@@ -38,8 +38,8 @@ test "a clock that's half an hour off has its marks between the others'" {
 }
 
 test "months and days replace dates and hours when zoomed out" {
-  expect upper_text(2 * day, WallClock.new(0)) == "▏Jan 1970      ▏Feb 1970     ▏Mar 19"
-  expect lower_text(2 * day, WallClock.new(0)) == "▏1   ▏11  ▏21  ▏1   ▏11  ▏21 ▏1   ▏1"
+  expect upper_text(2 * day, WallClock.new(0)) == "▏Jan 1970      ▏Feb 1970     ▏"
+  expect lower_text(2 * day, WallClock.new(0)) == "▏1   ▏11  ▏21  ▏1   ▏11  ▏21 ▏1   ▏"
 }
 
 test "a change says as much as there's room for" {

@@ -61,7 +61,7 @@ pub fn show(edit viewer: Viewer, now: Instant) {
     body(viewer.app, shown, rows - 2)
     footer(viewer.notice)
     movement_keys(edit viewer.app, shown)
-    jump_keys(edit viewer.app, now)
+    jump_keys(edit viewer, now)
     choice_keys(edit viewer.app)
     if is_typed('b') { viewer.open_birthdays() }
     if is_typed('?') { viewer.dialog = :help }
@@ -89,10 +89,9 @@ fn title(app: App, shown: Viewport) {
 fn body(app: App, shown: Viewport, height: Int) {
   clock_lines = details.clock_lines(app)
   details_height = min(2 + clock_lines.size, height / 2)
-  rows = chart.rows(app, shown, height - details_height)
+  rows = chart.rows(app, shown, height - details_height) + [chart.baseline_row(app, shown)]
   ui.canvas(height: :fixed(rows.size), (edit frame) => chart.draw(edit frame, rows))
   ui.column(height: :fill, () => {
-    ui.separator()
     ui.styled_text([details.headline(app)], wraps: false)
     for line in clock_lines { ui.styled_text(line, wraps: false) }
   })
@@ -123,10 +122,22 @@ fn movement_keys(edit app: App, shown: Viewport) {
   if is_typed('e') { app.show_evening() }
 }
 
-fn jump_keys(edit app: App, now: Instant) {
-  if is_typed('n') { app.go_to_next_call() }
-  if is_typed('p') { app.go_to_previous_call() }
-  if is_typed('t') { app.move_to(now) }
+fn jump_keys(edit viewer: Viewer, now: Instant) {
+  from = viewer.app.cursor
+  if is_typed('n') {
+    viewer.app.go_to_next_call()
+    if viewer.app.cursor == from { viewer.notice = "There's no later call." }
+  }
+
+  if is_typed('p') {
+    viewer.app.go_to_previous_call()
+    if viewer.app.cursor == from { viewer.notice = "There's no earlier call." }
+  }
+
+  if is_typed('t') {
+    viewer.app.move_to(now)
+    if viewer.app.cursor != now { viewer.notice = "The voyage isn't under way now." }
+  }
 }
 
 fn choice_keys(edit app: App) {

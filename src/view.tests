@@ -94,6 +94,8 @@ test "n and p go from call to call, and t comes back to now" {
 
 test "after the last call, n stays put" {
   expect app_after(end + "pnn").cursor == app_after(end + "p").cursor
+  expect screen_after(end + "n").contains("There's no later call.")
+  expect screen_after(home + "p").contains("There's no earlier call.")
 }
 
 test "a digit or Space changes who's on the call" {
