@@ -39,6 +39,16 @@ pub fn App.new(take voyage: Voyage, now: Instant) -> App {
   }
 }
 
+// Takes up a changed plan, and keeps the cursor, the zoom and who's chosen.
+pub fn App.replace_voyage(edit self, take voyage: Voyage) {
+  self = App {
+    ..App.new(voyage, @cursor),
+    zoom: @zoom,
+    chosen: @chosen,
+    windows: Frozen.of(calls.windows(voyage, @chosen, voyage.shortest_call)),
+  }
+}
+
 // In the plan's order.
 pub fn App.chosen_names(self) -> List<Text> {
   @voyage.relatives.map(relative => relative.name).filter(name => @chosen.has(name))

@@ -44,11 +44,23 @@ fn load(file: cli.File?) -> Voyage {
 
 fn now() -> Instant { Clock.now().seconds().floor_div(60) }
 
+// Schedules change at sea. A plan with a mistake leaves the last good one on the screen.
+fn reload(edit viewer: Viewer, file: cli.File?) {
+  loaded = load(file) catch e {
+    viewer.notice = "Not reloaded: {e.message}"
+    return
+  }
+
+  viewer.app.replace_voyage(loaded)
+  viewer.notice = "Reloaded the plan."
+}
+
 // Takes over the terminal, runs the view until it ends, and then puts the terminal back.
-fn run_on_screen(edit viewer: Viewer) -> ui.Ending {
+fn run_on_screen(edit viewer: Viewer, file: cli.File?) -> ui.Ending {
   (ending, received) = terminal.full_screen(time_to_stop, screen => with ScreenIo = screen.io() {
     ui.run(edit viewer, (edit draft, edit provider) => with ui.View = edit provider {
       view.show(edit draft, now())
+      if ui.is_pressed(:char('r')) { reload(edit draft, file) }
     })
   })
 
@@ -69,7 +81,7 @@ fn main() -> u8 {
   }
 
   var viewer = Viewer.new(App.new(loaded, now()))
-  ending = run_on_screen(edit viewer) catch e {
+  ending = run_on_screen(edit viewer, options.plan) catch e {
     return io.report(1, "callhome: can't use the terminal: {e}")
   }
 

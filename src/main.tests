@@ -1,7 +1,9 @@
 // These tests run the real main on a fake terminal. Time is simulated, so waiting takes no time.
 import sockets { FakeSignals }
 import system { FakeDisk, FakeEnv, FakeLog, FakeStdin, FakeStdout }
+import tasks
 import unix { FakeTerminal }
+import extra/tui
 
 with Env = FakeEnv.new(),
   Fs, Disk = FakeDisk.new(),
@@ -66,4 +68,38 @@ test "a missing plan is reported" {
 test "--sample prints the sample" {
   Env.arguments = ["--sample"]
   expect main() == 0 and Stdout.out.utf8() == plan.sample
+}
+
+// Runs main on the sample, which is replaced by `edited` before r is pressed.
+fn reload_as(edited: Str) {
+  run_as_written()
+  start_with_plan(plan.sample)
+  Stdin.after(1s, "1")
+  Stdin.after(3s, "r")
+  Stdin.after(4s, "q")
+  (exit_code, _) = tasks.all(
+    () => main(),
+    () => {
+      _ = tasks.sleep(2s)
+      io.save("plan.txt", edited)
+    },
+  )
+
+  expect exit_code == 0
+}
+
+fn last_screen() -> Text {
+  var pane = tui.Pane.new(80, 24, 0)
+  _ = pane.push(Stdout.out.cut_bytes("\x1b[?1049l").0)
+  pane.frame(0).text()
+}
+
+test "r reads the plan again, and keeps who's chosen" {
+  reload_as(plan.sample.replace("Bayanihan", "Mabuhay"))
+  expect last_screen().contains("MV Mabuhay Star") and last_screen().contains("○ Maria")
+}
+
+test "a plan that's been broken leaves the old one on the screen" {
+  reload_as(plan.sample.replace("call 20m", "call soon"))
+  expect last_screen().contains("MV Bayanihan Star") and Stdout.out.contains("Not reloaded: line 3")
 }

@@ -24,7 +24,7 @@ const help = """
   ←  →          move a column, or half a screen by PgUp and PgDn
   Home  End  t  the start, the end, and the time now
 
-  q             quit
+  r  q          read the plan again, and quit
 
   █  all of a column     ▃  part of it     ─  a relative is busy
   ▲  clock put on        ▼  put back       ◆  the date line
@@ -99,7 +99,7 @@ fn body(app: App, shown: Viewport, height: Int) {
 
 fn footer(notice: Text?) {
   match notice {
-    some(text) => ui.label(text, style: Style { color: :yellow })
+    some(text) => ui.text(text, style: Style { color: :yellow })
     none => ui.label(
       "←→ move  +- zoom  n/p call  b birthday  1-9 who  ? help  q quit",
       style: Style { dim: true },
