@@ -160,3 +160,43 @@ test "? shows the keys, and they do nothing until it's closed" {
   expect screen_after("?").contains("the date line")
   expect app_after("?n").cursor == now and app_after("??n").cursor != now
 }
+
+// The voyages are as short, as early and as late as a plan allows, with clocks a day from UTC.
+fn odd_plan(voyage: Str) -> Text {
+  var text = "voyage {voyage}\nship UTC+24\nsignal daily 00:00-24:00\nwatch daily 23:00-01:00\n"
+  for number, place in ["UTC-24", "UTC+24", "Pacific/Apia", "Australia/Lord_Howe", "UTC", "UTC"] {
+    for name in ["祖母 {number}", "Someone with a long name {number}"] {
+      text.add("person {place} \"{name}\"\nawake daily 05:00-04:00\nbirthday 12-30\n")
+    }
+  }
+
+  text
+}
+
+table Trip   | dates: Str {
+  one_minute | "1973-01-01 00:00 to 1973-01-01 00:01"
+  last_days  | "9998-12-29 00:00 to 9998-12-31 24:00"
+  samoa_jump | "2011-12-27 00:00 to 2012-01-03 00:00"
+}
+
+type Columns = Int where 0 <= it <= 140
+type Rows = Int where 0 <= it <= 50
+
+test "no keys at any size panic, or lose the row of calls" (
+  trip: Trip?,
+  columns: Columns,
+  rows: Rows,
+  choices: [u8; 12],
+) {
+  text: Text = if trip is some(odd) { odd_plan(odd.dates) } else { plan.sample }
+  var harness = Harness.new(text, (columns, rows))
+  for choice in choices {
+    events = harness.session.active_events()
+    harness.session.send_event(events[choice % events.size])
+    screen = harness.press("")
+    if harness.session.has_quit() { return }
+    if columns >= 40 and rows >= 12 and harness.viewer.dialog is :closed {
+      expect screen.contains("\nCalls") and screen.contains("┸")
+    }
+  }
+}
