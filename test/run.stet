@@ -1,10 +1,10 @@
 // Types into the built program, PROGRAM, on a terminal of its own, and checks what it draws.
-//
-// Keep this to starting, a key or two and quitting. Test whole screens with a ui.Session.
 import exec
+import io
 import net
 import settings
 import tasks
+import time
 import extra/tui
 
 // Plays the program's output on `screen`, which is a terminal emulator, until that shows `text`.
@@ -15,8 +15,8 @@ fn wait_for(terminal: net.Conn, edit screen: tui.Pane, text: Str) {
   }
 }
 
-fn main() {
-  program = settings.program("PROGRAM") else panic("PROGRAM isn't set")
+// Each step has keys to type, and some text that the screen then has to show.
+fn play(command: Command, steps: [(Str, Str)]) {
   options = exec.Start {
     input: :terminal,
     output: :terminal,
@@ -25,15 +25,55 @@ fn main() {
     input_permit: exec.any_input(),
   }
 
-  :started(child) = exec.start(program, options) else panic("it didn't start")
+  :started(child) = exec.start(command, options) else panic("it didn't start")
   terminal = Exec.stream(child, :input) else panic("it has no terminal")
   var screen = tui.Pane.new(80, 24, 0)
-  wait_for(terminal, edit screen, "1 column = 30m")
-  terminal.add("+".bytes)
-  wait_for(terminal, edit screen, "1 column = 15m")
+  for (keys, text) in steps {
+    terminal.add(keys.bytes)
+    wait_for(terminal, edit screen, text)
+  }
+
   terminal.add("q".bytes)
 
   // Read to the end, since it can't end while the terminal's buffer is full.
   while tasks.limit_waits(10s, () => terminal.next()) is not none {}
   if not exec.wait_for_end(child) is :exited(0) { panic("it didn't end cleanly") }
+}
+
+// Forty years at sea, with the clock changed every third day and thirty relatives to call.
+fn long_plan() -> Text {
+  var plan = """
+    voyage 2030-01-01 00:00 to 2070-01-01 00:00
+    ship UTC
+    watch daily 22:00-06:00
+    signal daily 08:00-20:00
+
+    """
+  first = time.Date { year: 2030, month: 1, day: 2 }.day_number()
+  for change in 0..40 * 365 / 3 {
+    date = time.Date.from_day_number(first + 3 * change)
+    plan.add("clock {date} 02:00 {if change % 16 < 8 { "+" } else { "-" }}1h\n")
+  }
+
+  for number in 0..30 {
+    place = ["Asia/Manila", "Europe/London", "America/Toronto"][number % 3]
+    plan.add("person {place} \"Cousin {number}\"\nbirthday 06-{(number + 1).zero_pad(2)}\n")
+    plan.add("awake daily 06:00-22:00\nbusy mon-fri 09:00-17:00\n")
+  }
+
+  plan
+}
+
+fn main() {
+  program = settings.program("PROGRAM") else panic("PROGRAM isn't set")
+  play(program, [("", "1 column = 30m"), ("\x1b[Hn", "to call Maria"), ("+", "1 column = 15m")])
+
+  io.save("long.txt", long_plan())
+  play("{program} long.txt", [
+    ("", "Cousin 0"),
+    ("\x1b[Hn", "Manila         Tue 1 Jan 17:00 to 22:00"),
+    ("v", "1 column = 224d"),
+    ("b", "Nearest call"),
+    ("\r", "Cousin 0's birthday is Sat 1 Jun"),
+  ])
 }
