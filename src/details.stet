@@ -17,7 +17,11 @@ pub fn headline(app: App) -> Run {
   if names.is_empty() { return Run { text: "Choose who to call." } }
   who = name_list(names)
   if app.windows.span_at(app.cursor) is some(window) {
-    text = "{notation.length_text(window.length())} to call {who}"
+    var text = "{notation.length_text(window.length())} to call {who}"
+    if app.cursor > window.start {
+      text.add(", {notation.length_text(window.end - app.cursor)} left")
+    }
+
     return Run { text, style: Style { color: :magenta, bold: true } }
   }
 

@@ -26,7 +26,7 @@ fn details_at(utc: Str) -> List<Text> {
 
 test "a call has its real length, and its times on each clock" {
   expect details_at("10T01:00") == [
-    "2h to call Ana and Ben",
+    "2h to call Ana and Ben, 1h 30m left",
     "Ship           Sun 10 Jan 00:30 to Sun 10 Jan 01:30 (2nd), clock -1h",
     "Manila         Sun 10 Jan 08:30 to 10:30",
   ]

@@ -30,6 +30,9 @@ const help = """
   ▲  clock put on        ▼  put back       ◆  the date line
   """
 
+const main_keys = "←→ move  +- zoom  n/p call  b birthday  1-9 who  ? help  q quit"
+const muted = Style { dim: true }
+
 const birthday_columns = [
   ui.TableColumn { title: "Who", width: :at_most(16) },
   ui.TableColumn { title: "Birthday", width: :fixed(15) },
@@ -78,11 +81,8 @@ pub fn show(edit viewer: Viewer, now: Instant) {
 fn title(app: App, shown: Viewport) {
   ui.row(gap: 2, () => {
     ui.label(app.voyage.title, style: Style { bold: true }, width: :fill)
-    ui.label("calls of {notation.length_text(app.shortest_call)} or more", style: Style {
-      dim: true,
-    })
-
-    ui.label("1 column = {notation.length_text(shown.step)}", style: Style { dim: true })
+    ui.label("calls of {notation.length_text(app.shortest_call)} or more", style: muted)
+    ui.label("1 column = {notation.length_text(shown.step)}", style: muted)
   })
 }
 
@@ -100,10 +100,7 @@ fn body(app: App, shown: Viewport, height: Int) {
 fn footer(notice: Text?) {
   match notice {
     some(text) => ui.text(text, style: Style { color: :yellow })
-    none => ui.label(
-      "←→ move  +- zoom  n/p call  b birthday  1-9 who  ? help  q quit",
-      style: Style { dim: true },
-    )
+    none => ui.label(main_keys, style: muted)
   }
 }
 
@@ -175,7 +172,7 @@ fn birthday_dialog(edit viewer: Viewer) {
   ui.dialog("birthdays", "Birthdays", width: :fixed(74), () => {
     if edit viewer.dialog is :birthdays(menu) {
       birthday_table(edit menu)
-      ui.label("↑↓ choose  Enter go to the call  Esc close", style: Style { dim: true })
+      ui.label("↑↓ choose  Enter go to the call  Esc close", style: muted)
       if ui.is_pressed(:enter) { viewer.choose_birthday(menu.occasions[menu.selected]) }
     }
 
