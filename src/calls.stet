@@ -55,7 +55,8 @@ pub fn windows(voyage: Voyage, chosen: Set<Text>, shortest: Int) -> Minutes {
     }
   }
 
-  // Nobody is called away from a duty, or woken up, by any part of a window.
+  // Nobody is called away from a duty, or woken up, by any part of a window. Both follow from the
+  // rule for each minute, since spans that overlap share the later of their starts.
   claim keeps_clear(result, voyage.ship.duty) by { clear_of(result, voyage.ship.duty) }
   claim keeps_clear(result, voyage.ship.sleep) by { clear_of(result, voyage.ship.sleep) }
 

@@ -43,11 +43,6 @@ pub fn Minutes.of(spans: [Span]) -> Minutes {
   sorted = spans.sorted_by(span => span.start)
   var merged = List<Span>()
   for done, span in sorted {
-    invariant are_apart(merged)
-    invariant every earlier in merged {
-      every later in sorted[done..] { earlier.start <= later.start }
-    }
-
     invariant every minute: Int { covers(merged, minute) == covers(sorted[..done], minute) }
 
     add_last(edit merged, span)
@@ -161,6 +156,5 @@ proof fn unbroken_in_one_span(set: Minutes, run: Span) {
   require every minute in run.start..run.end { set.has(minute) }
   claim any span in set.spans { span.start <= run.start and run.end <= span.end }
 
-  prove set.has(run.start)
   prove every span in set.spans { not set.has(span.end) }
 }

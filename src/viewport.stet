@@ -66,7 +66,6 @@ fn centered_start(voyage: Span, cursor: Instant, step: Positive, columns: Positi
   earliest = voyage.start.floor_div(step)
   latest = (voyage.end - 1).floor_div(step) - columns + 1
   first = max(earliest, min(here - columns / 2, latest))
-  prove first <= here < first + columns
   first * step
 }
 

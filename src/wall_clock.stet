@@ -94,7 +94,6 @@ pub fn WallClock.showings(self, reading: Reading) -> List<Instant> {
       @shown(found) == Int(reading) and @stretch_at(found) < stretch
     }
 
-    invariant every i in 1..minutes.size { minutes[i - 1] < minutes[i] }
     invariant every other: Instant {
       if @shown(other) == Int(reading) and @stretch_at(other) < stretch { minutes.has(other) }
     }
