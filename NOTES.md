@@ -15,3 +15,20 @@
 4. An overnight duty stays in one piece, whatever the clock does during it.
 5. "Next call" never skips one, and no call is nearer to a birthday than the one I'm taken to.
 6. A mistake in my plan is reported with its line, and never guessed at.
+
+## Other rules
+- A clock change of more than 12 hours crosses the date line: -23h is a repeated date with the hands
+  put on an hour. The ship's clock has to stay within a day of UTC.
+- A routine's `from` and `until` dates are both included. One that ends at an earlier time than it
+  starts runs overnight, and a whole day is written 00:00-24:00.
+- A dated time that the clock skips is refused, but for the very time at which it's put on.
+- Dates run from 1973, since when every zone has been whole minutes from UTC, to 9998.
+- The viewer opens at the time now, or the nearer end of the voyage, with everyone at the first
+  relative's place chosen. With nobody chosen there are no calls. Past windows are still shown.
+- A birthday is a day on that relative's clock, and 29 February is kept on the 28th in other years.
+  Only birthdays during the voyage are listed.
+- A birthday's call is the window with the most time on the day, or else the nearest, and the earlier
+  in a tie. The one whose birthday it is has to be free too, and joins those chosen.
+- Reading the plan again keeps the cursor, the zoom and who's chosen, and takes the plan's shortest
+  call. If it has a mistake, the last good plan stays.
+- The screen needs 40 columns and 12 rows.
