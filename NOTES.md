@@ -4,6 +4,8 @@
 - **Which reading of a repeated hour does a routine mean?** The spec doesn't say. Whichever offers
   fewer calls: a duty, sleep or busy time runs from the first showing of its start to the last of
   its end, and signal or waking hours from the last showing of the start to the first of the end.
+  The very time that the clock goes back to always means its first showing, since the clock never
+  again shows anything earlier. So if 02:00 becomes 01:00, a watch until 01:00 ends at the first.
 - **Is a watch stood twice on a repeated date?** Yes, once on each of the two days, and not at all
   on a skipped one. A routine goes by the date that the clock shows when it starts.
 

@@ -130,6 +130,53 @@ test "a relative's routine follows summer time" {
   expect shown(availability.busy) == ["Night shift 03-27T20:00 660m"]
 }
 
+// The ship and London both show 01:00 to 02:00 twice on Sunday, from 00:00 to 02:00 in UTC. Returns
+// the minutes that this line adds to its track.
+fn minutes_over_repeated_hour(keyword: Keyword, hours: Str) -> List<Text> {
+  line = "{keyword.name} {hours}"
+  (aboard, at_home) = if keyword is :awake | :busy { ("", line[..]) } else { (line[..], "") }
+  voyage = parse("""
+    voyage 2027-10-30 12:00 to 2027-10-31 12:00
+    ship UTC+1
+    clock 2027-10-31 02:00 -1h
+    {aboard}
+    person Europe/London "Liza"
+      awake wed 07:00-23:00
+      {at_home}
+    """)
+  (ship, liza) = (voyage.ship, voyage.relatives[0].availability)
+  own = match keyword {
+    :watch | :duty => ship.duty
+    :sleep => ship.sleep
+    :signal => ship.signal
+    :awake => liza.awake
+    :busy => liza.busy
+    else => panic("this keyword has no periods")
+  }
+
+  own.minutes.spans.map(span => "{utc(span.start)} to {utc(span.end)}")
+}
+
+test "what stands in the way of a call takes both showings of a repeated time" {
+  keyword = each(Keyword.watch, :duty, :sleep, :busy)
+  expect minutes_over_repeated_hour(keyword, "sat 22:00-01:30") == ["10-30T21:00 to 10-31T01:30"]
+  expect minutes_over_repeated_hour(keyword, "sun 01:30-05:00") == ["10-31T00:30 to 10-31T05:00"]
+  expect minutes_over_repeated_hour(keyword, "sun 01:15-01:45") == ["10-31T00:15 to 10-31T01:45"]
+}
+
+test "signal and waking hours leave out what a repeated time puts in doubt" {
+  keyword = each(Keyword.signal, :awake)
+  expect minutes_over_repeated_hour(keyword, "sat 22:00-01:30") == ["10-30T21:00 to 10-31T00:30"]
+  expect minutes_over_repeated_hour(keyword, "sun 01:30-05:00") == ["10-31T01:30 to 10-31T05:00"]
+  expect minutes_over_repeated_hour(keyword, "sun 01:15-01:45").is_empty()
+}
+
+test "the time that a clock goes back to isn't in doubt, since it never shows an earlier one" {
+  keyword = each(Keyword.watch, :duty, :sleep, :busy, :signal, :awake)
+  expect minutes_over_repeated_hour(keyword, "sat 22:00-01:00") == ["10-30T21:00 to 10-31T00:00"]
+  expect minutes_over_repeated_hour(keyword, "sun 01:00-05:00") == ["10-31T00:00 to 10-31T05:00"]
+}
+
 test "the sample is a plan, whose repeated and skipped dates cancel out" {
   voyage = parse(sample)
   expect voyage.span.length() == 151 * day + 4 * hour
