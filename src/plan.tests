@@ -130,6 +130,51 @@ test "a relative's routine follows summer time" {
   expect shown(availability.busy) == ["Night shift 03-27T20:00 660m"]
 }
 
+// Returns when someone in `place` gets up at 07:00, in UTC, on each of the two days from `date`.
+fn rising_times(place: Str, date: Str) -> Text {
+  first = time.Date.parse(date) else panic("a bad date")
+  voyage = parse("""
+    voyage {first} 00:00 to {first.plus_days(2) else panic("too late")} 00:00
+    ship UTC
+    person {place} "Liza"
+      awake daily 07:00-08:00
+    """)
+  voyage.relatives[0].availability.awake.periods.map(period => utc(period.span.start)).join(" ")
+}
+
+test rising_times {
+  "Asia/Kolkata", "2027-01-04"        => "01-04T01:30 01-05T01:30"
+  "Asia/Kathmandu", "2027-01-04"      => "01-04T01:15 01-05T01:15"
+  "UTC-3:30", "2027-01-04"            => "01-04T10:30 01-05T10:30"
+  "America/St_Johns", "2027-03-13"    => "03-13T10:30 03-14T09:30"
+  "Australia/Lord_Howe", "2027-04-02" => "04-02T20:00 04-03T20:30"
+  "Pacific/Apia", "2011-12-29"        => "12-29T17:00 12-30T17:00"
+}
+
+test "every zone's clock agrees with the database, as far as a night beyond the voyage" {
+  // The first voyage has every change from 1973 to 2037, and the second is between two of Europe's.
+  (from, to) = each(("1973-01-01", "2038-01-01"), ("2027-03-30", "2027-10-30"))
+  start = (notation.parse_date(from) else panic("a bad date")) * day
+  end = (notation.parse_date(to) else panic("a bad date")) * day
+  for name in tzdata.names() {
+    rules = tzdata.load(name) else panic("a listed zone is missing")
+    (_, clock) = parse_place(name, Span { start, end }) else panic("{name} is refused")
+
+    // Goes backward, where the program goes forward, and looks at each side of every change.
+    var minutes: List<Instant> = [start - 2 * day, end + 2 * day]
+    var moment = Moment.from_seconds((end + 2 * day) * 60)
+    while rules.previous_change(moment) is some(at) and at.seconds() > (start - 2 * day) * 60 {
+      minutes.extend([at.seconds() / 60 - 1, at.seconds() / 60])
+      moment = at
+    }
+
+    for minute in minutes {
+      expect (name, clock.offset_at(minute) * 60)
+        == (name, rules.offset_at(Moment.from_seconds(minute * 60)).seconds)
+    }
+  }
+}
+
 // The ship and London both show 01:00 to 02:00 twice on Sunday, from 00:00 to 02:00 in UTC. Returns
 // the minutes that this line adds to its track.
 fn minutes_over_repeated_hour(keyword: Keyword, hours: Str) -> List<Text> {
