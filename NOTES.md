@@ -8,6 +8,9 @@
   again shows anything earlier. So if 02:00 becomes 01:00, a watch until 01:00 ends at the first.
 - **Is a watch stood twice on a repeated date?** Yes, once on each of the two days, and not at all
   on a skipped one. A routine goes by the date that the clock shows when it starts.
+- **Is the time at which a clock is put back shown twice?** No. If 02:00 becomes 01:00, a dated 02:00
+  means an hour after the change, with no `1st` or `2nd`. Where the date line is crossed at midnight
+  that's a day after, so write the end of the first day as `24:00 1st`.
 
 ## Rules that must always hold
 1. A call is offered only if I'm free, there's signal and everyone I chose is free, for every minute
@@ -24,6 +27,7 @@
 - A routine's `from` and `until` dates are both included. One that ends at an earlier time than it
   starts runs overnight, and a whole day is written 00:00-24:00.
 - A dated time that the clock skips is refused, but for the very time at which it's put on.
+- A dated 24:00 is the end of its date. If that comes twice, it needs `1st` or `2nd`.
 - Dates run from 1973, since when every zone has been whole minutes from UTC, to 9998.
 - The viewer opens at the time now, or the nearer end of the voyage, with everyone at the first
   relative's place chosen. With nobody chosen there are no calls. Past windows are still shown.

@@ -100,11 +100,11 @@ fn ship_clock(lines: [Line]) -> WallClock {
 
 // A change is made when the clock, as the change before left it, gets to the time that's given.
 fn read_change(take line: Line, clock: WallClock) -> Change {
-  reading = read_reading(edit line)
+  (date, time) = read_date_and_time(edit line)
   shift = line.read("a change such as +1h, -30m or -24h", notation.parse_shift)
   line.finish()
   offset = clock.changes.last()?.offset else clock.first_offset
-  at = Int(reading) - offset
+  at = Int(Reading.on_day(date, time)) - offset
   if clock.changes.last() is some(previous) and at <= previous.at {
     fail line.mistake("the change before this one leaves the clock at or past this time")
   }
@@ -118,21 +118,28 @@ fn read_change(take line: Line, clock: WallClock) -> Change {
   Change { at, offset: offset + shift }
 }
 
-fn read_reading(edit line: Line) -> Reading {
+// Returns a day number, and the minutes from 00:00 to 24:00.
+fn read_date_and_time(edit line: Line) -> (Int, Int) {
   date = line.read(a_date, notation.parse_date)
-  Reading.on_day(date, line.read("a time such as 18:30", notation.parse_time))
+  (date, line.read("a time such as 18:30", notation.parse_time))
 }
 
 // Reads a date and a time, and then UTC, or which showing is meant if the clock repeats it.
 fn read_instant(edit line: Line, clock: WallClock) -> Instant {
-  reading = read_reading(edit line)
+  (date, time) = read_date_and_time(edit line)
+  reading = Reading.on_day(date, time)
   if line.skip("UTC") { return Int(reading) }
-  showings = clock.showings(reading)
+  showings = if time == day { ends_of_date(clock, date) } else { clock.showings(reading) }
   for index, minute in showings {
     if line.skip(notation.ordinal_text(index + 1)) { return minute }
   }
 
-  shown = notation.date_and_time_text(reading)
+  shown = if time == day {
+    "{notation.date_text(Reading.on_day(date))} 24:00"
+  } else {
+    notation.date_and_time_text(reading)
+  }
+
   match showings {
     [minute] => minute
     [] => {
@@ -146,6 +153,16 @@ fn read_instant(edit line: Line, clock: WallClock) -> Instant {
     }
     else => fail line.mistake("the clock repeats {shown}, so write 1st or 2nd after the time")
   }
+}
+
+// Returns the minutes that 24:00 could mean, in order. A date that's repeated ends twice, though
+// the clock shows the next date's 00:00 only once.
+fn ends_of_date(clock: WallClock, date: Int) -> List<Instant> {
+  midnight = Reading.on_day(date + 1)
+  after_last_minute = clock.showings(midnight - 1).map(minute => minute + 1)
+  var ends = (after_last_minute + clock.showings(midnight)).sorted()
+  ends.dedup()
+  ends
 }
 
 fn read_dated_span(edit line: Line, clock: WallClock) -> Span {

@@ -50,6 +50,26 @@ test "a repeated time has to say which showing it means" {
     == ["signal 01-11T22:00 1380m"]
 }
 
+test "a date that's repeated has two ends, so its 24:00 has to say which" {
+  evening = "signal 2027-01-12 20:00 1st to 2027-01-12 24:00"
+  expect mistake_after_crossing(evening)
+    == "5: the clock repeats Tue 12 Jan 24:00, so write 1st or 2nd after the time"
+  expect shown(with_lines("{evening} 1st").ship.signal) == ["signal 01-12T08:00 240m"]
+  expect shown(with_lines("{evening} 2nd").ship.signal) == ["signal 01-12T08:00 1680m"]
+}
+
+test "any other 24:00 is plain, even if the clock is put on at it or up to it" {
+  for (change, length) in [
+    ("", 240),
+    ("2027-01-15 24:00 +24h", 240),
+    ("2027-01-15 23:00 +1h", 180),
+  ] {
+    line: Text = if change.is_empty() { "" } else { "clock {change}" }
+    voyage = with_lines("{line}\nsignal 2027-01-15 20:00 to 2027-01-15 24:00")
+    expect shown(voyage.ship.signal) == ["signal 01-16T07:00 {length}m"]
+  }
+}
+
 test "a skipped time is refused, but for the moment of the change" {
   expect mistake_after_crossing("sleep 2027-01-14 02:30 to 2027-01-14 08:00")
     == "5: the clock skips Thu 14 Jan 02:30"
