@@ -28,14 +28,12 @@ const time_to_stop = 5s
 type LoadError { message: Text }
 
 fn load(file: cli.File?) -> Voyage {
-  text: Text = match file {
-    some(named) => io.read_text(named.path()) catch e {
-      fail LoadError { message: "{e.unquoted()}" }
-    }
-    none => plan.sample
+  bytes: List<u8> = match file {
+    some(named) => io.read(named.path()) catch e { fail LoadError { message: "{e.unquoted()}" } }
+    none => copy plan.sample.bytes
   }
 
-  plan.parse(text) catch Mistake { line, message } {
+  plan.parse(plan_line.decode(bytes)) catch Mistake { line, message } {
     fail LoadError {
       message: if line is some(number) { "line {number}: {message}" } else { message },
     }

@@ -59,6 +59,20 @@ test "a mistake in the plan is reported, and the screen is left alone" {
   expect Log.lines == ["callhome: line 3: expected a length such as 20m or 1h30m, but found `soon`"]
 }
 
+test "a name that isn't in UTF-8 is reported with its line" {
+  run_as_written()
+  Env.arguments = ["plan.txt"]
+  Fs.files["plan.txt"] = concat(["# Niño\r\n\r\nperson UTC \"Ni", [0xf1], "o\"\r\n"])
+  expect main() == 1
+  expect Log.lines == ["callhome: line 3: this isn't UTF-8 text, so save the plan as UTF-8"]
+}
+
+test "something that the plan lacks is reported with no line" {
+  run_as_written()
+  start_with_plan("ship UTC")
+  expect main() == 1 and Log.lines == ["callhome: the plan has no `voyage` line"]
+}
+
 test "a missing plan is reported" {
   run_as_written()
   Env.arguments = ["plan.txt"]

@@ -25,6 +25,15 @@ pub type Line {
   label: Text?,
 }
 
+// An editor may save a name such as Niño in another encoding.
+pub fn decode(plan: [u8]) -> Str {
+  plan.utf8() else {
+    index = plan.split('\n').list().find_where(line => line.utf8() is none)
+      else panic("lines that are each UTF-8 make a text that is")
+    fail Mistake { line: index + 1, message: "this isn't UTF-8 text, so save the plan as UTF-8" }
+  }
+}
+
 // Leaves out blank lines and comments.
 pub fn split(plan: Str) -> List<Line> {
   var lines = List<Line>()
