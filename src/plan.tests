@@ -262,3 +262,35 @@ test "a plan with one word out of place is read or refused, and never panics" (t
   words[6 + to % (words.size - 6)] = words[from % words.size]
   _ = mistake_in(words.join(" ").replace(";", "\n"))
 }
+
+// Has every kind of line, and every word that may be left out.
+const every_kind_of_line = `
+  voyage 2027-01-10 00:00 to 2027-01-16 00:00 UTC "MV"
+  call 20m
+  ship UTC+12
+  clock 2027-01-13 00:00 -24h
+  watch mon-fri 22:00-06:00 from 2027-01-11 until 2027-01-14 "Bridge"
+  duty 2027-01-11 10:00 to 2027-01-11 12:00
+  sleep daily 08:00-14:00
+  signal 2027-01-12 10:00 1st to 2027-01-12 24:00 2nd
+  person Asia/Manila "Ana"
+  birthday 02-11
+  awake daily 06:00-21:00
+  busy sat,sun 09:00-10:00 until 2027-01-14
+  `
+
+test "a stray or misspelled word is reported with its line, wherever it is" {
+  lines = every_kind_of_line.lines().map(line => Text(line))
+  expect mistake_in(lines.join("\n")) == "none"
+  for index, line in lines {
+    words = line.words().map(word => Text(word))
+    for at, word in words {
+      for slip in ["x {word}", "{word} x", "x{word}", "{word}x"] {
+        var plan = copy lines, slipped = copy words
+        slipped[at] = slip
+        plan[index] = slipped.join(" ")
+        expect (plan[index], mistake_in(plan.join("\n")).cut(':').0) == (plan[index], "{index + 1}")
+      }
+    }
+  }
+}
