@@ -171,11 +171,38 @@ pub fn WallClock.bounds_during(self, span: Span) -> (Reading, Reading) {
   (Reading(span.start - @reach), Reading(span.end + @reach))
 }
 
+pub spec fn WallClock.offset_after(self, count: Int) -> Int {
+  if 0 < count <= @changes.size { @changes[count - 1].offset } else { @first_offset }
+}
+
+pub spec fn WallClock.moved_by(self, change: Int) -> Int {
+  @offset_after(change + 1) - @offset_after(change)
+}
+
+// As far as their changes go, the hands move when the clock does, and end up whole days from it.
+// They move by at most 12 hours, and so by just what the clock does unless that's more.
+pub spec fn follows(hands: WallClock, clock: WallClock) -> Bool {
+  hands.changes.size <= clock.changes.size and every i in 0..hands.changes.size {
+    hands.changes[i].at == clock.changes[i].at
+      and (clock.changes[i].offset - hands.changes[i].offset) % day == 0
+      and -12 * hour <= hands.moved_by(i) <= 12 * hour
+      and if -12 * hour <= clock.moved_by(i) <= 12 * hour { hands.moved_by(i) == clock.moved_by(i) }
+  }
+}
+
 // Returns a clock that shows the same time of day as this one, but never crosses the date line. So
 // its days run 1, 2, 3 as they're lived, where this clock's may run 1, 1, 2 or 1, 3, 4.
 pub fn WallClock.hands(self) -> WallClock {
+  claim every minute: Int { (@shown(minute) - result.shown(minute)) % day == 0 }
+  claim result.first_offset == @first_offset and result.changes.size == @changes.size
+  claim follows(result, self)
+
   var hands = WallClock.new(@first_offset), days_crossed = 0
   for stretch, change in @changes {
+    invariant hands.first_offset == @first_offset and hands.changes.size == stretch
+    invariant hands.offset_after(stretch) == @offset_after(stretch) - days_crossed * day
+    invariant follows(hands, self)
+
     days_crossed += @shift_after(stretch).days()
     hands.add_change(Change { at: change.at, offset: change.offset - days_crossed * day })
   }
