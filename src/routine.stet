@@ -23,7 +23,45 @@ pub data Routine {
 // calls is taken at its longest, and one that allows them at its shortest.
 pub type Effect = blocks | allows
 
+// Day 4 was a Monday.
+pub spec fn Routine.is_due(self, date: Int) -> Bool {
+  (any weekday in @weekdays { (date - 4 - Int(weekday)) % 7 == 0 })
+    and (@first_day else date) <= date <= (@last_day else date)
+}
+
+// Whether `span` runs from the first of these two times on one of the days of `hands` to the
+// second.
+pub spec fn Hours.run_over(
+  self,
+  span: Span,
+  hands: WallClock,
+  lived_day: Int,
+  effect: Effect,
+) -> Bool {
+  from = lived_day * day + @start
+  to = from + @length
+  match effect {
+    :blocks => hands.first_reaches(from, span.start) and hands.last_reaches(to, span.end)
+    :allows => hands.last_reaches(from, span.start) and hands.first_reaches(to, span.end)
+  }
+}
+
+// A turn is due by the date that `clock` gives its day when it starts.
+pub spec fn Routine.has_turn(
+  self,
+  span: Span,
+  clock: WallClock,
+  hands: WallClock,
+  lived_day: Int,
+  effect: Effect,
+) -> Bool {
+  @hours.run_over(span, hands, lived_day, effect)
+    and @is_due(lived_day + (clock.shown(span.start) - hands.shown(span.start)) / day)
+}
+
 fn Routine.is_due_on(self, day_number: Int) -> Bool {
+  claim result == @is_due(day_number)
+
   if @first_day is some(first) and day_number < first { return false }
   if @last_day is some(last) and day_number > last { return false }
   @weekdays.has(Weekday.on(day_number))
@@ -31,6 +69,11 @@ fn Routine.is_due_on(self, day_number: Int) -> Bool {
 
 // Returns the real minutes of these hours on one of the days of `hands`.
 fn Hours.on_day(self, hands: WallClock, lived_day: Int, effect: Effect) -> Span? {
+  claim if result is some(span) { @run_over(span, hands, lived_day, effect) }
+  claim every span: Span {
+    if @run_over(span, hands, lived_day, effect) { result == span }
+  }
+
   // A duty is one unbroken span, with every minute in which the hands are between its two times.
   claim every minute: Int {
     if effect is :blocks and 0 <= hands.shown(minute) - (lived_day * day + @start) < @length {
@@ -58,10 +101,40 @@ fn Hours.on_day(self, hands: WallClock, lived_day: Int, effect: Effect) -> Span?
 // Turns are laid out by the clock's hands, which ignore the date line, so a night watch ends the
 // next morning whatever that morning is called. The date only decides whether a turn is due.
 pub fn Routine.turns(self, clock: WallClock, voyage: Span, effect: Effect) -> List<Span> {
+  // Each span is a turn that's due, with no minute more or less, and no such turn is left out.
+  claim every turn in result {
+    turn.start < voyage.end
+      and voyage.start < turn.end
+      and any lived_day: Int { @has_turn(turn, clock, clock.hands(), lived_day, effect) }
+  }
+
+  claim every turn: Span, lived_day: Int {
+    if turn.start < voyage.end
+        and voyage.start < turn.end
+        and @has_turn(turn, clock, clock.hands(), lived_day, effect) {
+      result.has(turn)
+    }
+  }
+
   hands = clock.hands()
   (earliest, latest) = hands.bounds_during(voyage)
   var turns = List<Span>()
   for lived_day in earliest.day_number() - 1..=latest.day_number() {
+    invariant every turn in turns {
+      turn.start < voyage.end
+        and voyage.start < turn.end
+        and any other: Int { @has_turn(turn, clock, hands, other, effect) }
+    }
+
+    invariant every turn: Span, other: Int {
+      if other < lived_day
+          and turn.start < voyage.end
+          and voyage.start < turn.end
+          and @has_turn(turn, clock, hands, other, effect) {
+        turns.has(turn)
+      }
+    }
+
     span = @hours.on_day(hands, lived_day, effect) else continue
     date = lived_day + days_ahead(clock, hands, span.start)
     if @is_due_on(date) and span.overlap(voyage) is not none { turns.push(span) }
@@ -71,5 +144,7 @@ pub fn Routine.turns(self, clock: WallClock, voyage: Span, effect: Effect) -> Li
 }
 
 fn days_ahead(clock: WallClock, hands: WallClock, minute: Instant) -> Int {
+  claim result == (clock.shown(minute) - hands.shown(minute)) / day
+
   (clock.offset_at(minute) - hands.offset_at(minute)) / day
 }

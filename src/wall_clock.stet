@@ -105,12 +105,21 @@ pub fn WallClock.showings(self, reading: Reading) -> List<Instant> {
   minutes
 }
 
+pub spec fn WallClock.first_reaches(self, reading: Int, at: Int) -> Bool {
+  @shown(at) >= reading and every minute: Int {
+    if minute < at { @shown(minute) < reading }
+  }
+}
+
+pub spec fn WallClock.last_reaches(self, reading: Int, at: Int) -> Bool {
+  @shown(at - 1) < reading and every minute: Int {
+    if minute >= at { @shown(minute) >= reading }
+  }
+}
+
 // Returns the first minute in which the clock shows `reading` or something later.
 pub fn WallClock.first_reaching(self, reading: Reading) -> Instant {
-  claim @shown(result) >= Int(reading)
-  claim every minute: Int {
-    if minute < result { @shown(minute) < Int(reading) }
-  }
+  claim @first_reaches(Int(reading), result)
 
   var stretch = @stretch_at(Int(reading) - @reach)
   while stretch < @changes.size and Int(reading) - @offset_in(stretch) >= @changes[stretch].at {
@@ -123,10 +132,7 @@ pub fn WallClock.first_reaching(self, reading: Reading) -> Instant {
 
 // Returns the minute from which the clock never again shows anything before `reading`.
 pub fn WallClock.last_reaching(self, reading: Reading) -> Instant {
-  claim @shown(result - 1) < Int(reading)
-  claim every minute: Int {
-    if minute >= result { @shown(minute) >= Int(reading) }
-  }
+  claim @last_reaches(Int(reading), result)
 
   var stretch = @stretch_at(Int(reading) + @reach)
   while stretch > 0 and Int(reading) - @offset_in(stretch) <= @changes[stretch - 1].at {
@@ -164,9 +170,13 @@ pub fn WallClock.span_within(self, from: Reading, to: Reading) -> Span? {
   Span.between(@last_reaching(from), @first_reaching(to))
 }
 
-// Returns two readings that everything shown during `span` lies between.
+// Returns a reading that the clock never goes below once `span` starts, and one that it doesn't
+// reach until `span` is over.
 pub fn WallClock.bounds_during(self, span: Span) -> (Reading, Reading) {
-  claim every minute in span.start..span.end { Int(result.0) <= @shown(minute) < Int(result.1) }
+  claim every minute: Int {
+    (if minute >= span.start { Int(result.0) <= @shown(minute) })
+      and if minute < span.end { @shown(minute) < Int(result.1) }
+  }
 
   (Reading(span.start - @reach), Reading(span.end + @reach))
 }
