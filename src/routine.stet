@@ -1,5 +1,5 @@
 // Turns "22:00-06:00 on weekdays" into real minutes, on a clock that changes.
-import ./spans { Instant, Span }
+import ./spans { Instant, Span, covers }
 import ./wall_clock { Reading, WallClock, day }
 
 pub type Weekday = mon | tue | wed | thu | fri | sat | sun
@@ -59,6 +59,20 @@ pub spec fn Routine.has_turn(
     and @is_due(lived_day + (clock.shown(span.start) - hands.shown(span.start)) / day)
 }
 
+pub spec fn Routine.is_daily(self) -> Bool {
+  @weekdays == Weekday.all and @first_day is none and @last_day is none
+}
+
+// Whether the face of `clock` shows a time of day that's within these hours.
+pub spec fn Hours.are_shown(self, clock: WallClock, minute: Int) -> Bool {
+  (clock.shown(minute) - @start).floor_mod(day) < @length
+}
+
+// The last day on which the face of `clock` would have shown the start of these hours.
+pub spec fn Hours.day_begun(self, clock: WallClock, minute: Int) -> Int {
+  (clock.shown(minute) - @start).floor_div(day)
+}
+
 fn Routine.is_due_on(self, day_number: Int) -> Bool {
   claim result == @is_due(day_number)
 
@@ -86,6 +100,13 @@ fn Hours.on_day(self, hands: WallClock, lived_day: Int, effect: Effect) -> Span?
     every minute in span.start..span.end {
       0 <= hands.shown(minute) - (lived_day * day + @start) < @length
     }
+  }
+
+  // If the hands are left alone, there's no doubt.
+  claim if hands.is_steady() {
+    result is some(span)
+      and span.start == lived_day * day + @start - hands.first_offset
+      and span.end == span.start + @length
   }
 
   from = Reading.on_day(lived_day, @start)
@@ -116,6 +137,31 @@ pub fn Routine.turns(self, clock: WallClock, voyage: Span, effect: Effect) -> Li
     }
   }
 
+  // The rest say what that means to someone who watches the clock, with no word of its hands. A
+  // daily duty is never missed, and signal is never expected outside its hours.
+  claim every minute in voyage.start..voyage.end {
+    if effect is :blocks and @is_daily() and @hours.are_shown(clock, minute) {
+      covers(result, minute)
+    }
+  }
+
+  claim every minute: Int {
+    if effect is :allows and covers(result, minute) { @hours.are_shown(clock, minute) }
+  }
+
+  // The date line makes no turn longer or shorter.
+  claim if clock.moves_by_whole_days() {
+    every turn in result { turn.end - turn.start == @hours.length }
+  }
+
+  // On a clock that's left alone, the turns are just what a calendar would say.
+  claim every minute in voyage.start..voyage.end {
+    if clock.is_steady() {
+      covers(result, minute)
+        == (@hours.are_shown(clock, minute) and @is_due(@hours.day_begun(clock, minute)))
+    }
+  }
+
   hands = clock.hands()
   (earliest, latest) = hands.bounds_during(voyage)
   var turns = List<Span>()
@@ -132,6 +178,32 @@ pub fn Routine.turns(self, clock: WallClock, voyage: Span, effect: Effect) -> Li
           and voyage.start < turn.end
           and @has_turn(turn, clock, hands, other, effect) {
         turns.has(turn)
+      }
+    }
+
+    invariant every minute in voyage.start..voyage.end {
+      if effect is :blocks
+          and @is_daily()
+          and @hours.are_shown(hands, minute)
+          and @hours.day_begun(hands, minute) < lived_day {
+        covers(turns, minute)
+      }
+    }
+
+    invariant every minute: Int {
+      if effect is :allows and covers(turns, minute) { @hours.are_shown(hands, minute) }
+    }
+
+    invariant if clock.moves_by_whole_days() {
+      every turn in turns { turn.end - turn.start == @hours.length }
+    }
+
+    invariant every minute in voyage.start..voyage.end {
+      if clock.is_steady() {
+        covers(turns, minute)
+          == (@hours.are_shown(clock, minute)
+            and @is_due(@hours.day_begun(clock, minute))
+            and @hours.day_begun(clock, minute) < lived_day)
       }
     }
 

@@ -200,18 +200,28 @@ pub spec fn follows(hands: WallClock, clock: WallClock) -> Bool {
   }
 }
 
+pub spec fn WallClock.is_steady(self) -> Bool {
+  every change in @changes { change.offset == @first_offset }
+}
+
+pub spec fn WallClock.moves_by_whole_days(self) -> Bool {
+  every change in @changes { (change.offset - @first_offset) % day == 0 }
+}
+
 // Returns a clock that shows the same time of day as this one, but never crosses the date line. So
 // its days run 1, 2, 3 as they're lived, where this clock's may run 1, 1, 2 or 1, 3, 4.
 pub fn WallClock.hands(self) -> WallClock {
   claim every minute: Int { (@shown(minute) - result.shown(minute)) % day == 0 }
   claim result.first_offset == @first_offset and result.changes.size == @changes.size
   claim follows(result, self)
+  claim if @moves_by_whole_days() { result.is_steady() }
 
   var hands = WallClock.new(@first_offset), days_crossed = 0
   for stretch, change in @changes {
     invariant hands.first_offset == @first_offset and hands.changes.size == stretch
     invariant hands.offset_after(stretch) == @offset_after(stretch) - days_crossed * day
     invariant follows(hands, self)
+    invariant if @moves_by_whole_days() { hands.is_steady() }
 
     days_crossed += @shift_after(stretch).days()
     hands.add_change(Change { at: change.at, offset: change.offset - days_crossed * day })
