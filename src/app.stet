@@ -121,8 +121,24 @@ fn App.set_shortest_call(edit self, minutes: Int) {
 
 // The one whose birthday it is joins the call, so that the windows shown are those it was found in.
 pub fn App.go_to_birthday_call(edit self, occasion: Occasion) {
+  claim @shortest_call == old @shortest_call and identical(@voyage, old @voyage)
+
+  // If the occasion is up to date, the cursor lands in a window that's shown, and none is nearer.
+  claim if occasion.call is some(call)
+      and occasion.call == calls.nearest(
+        calls.windows(@voyage.value, birthdays.company(old @chosen, occasion.name), @shortest_call),
+        occasion.day,
+      ) {
+    @cursor == occasion.call_start()
+      and @windows.spans.has(call)
+      and call.has(@cursor)
+      and every window in @windows.spans {
+        calls.distance(call, occasion.day) <= calls.distance(window, occasion.day)
+      }
+  }
+
   start = occasion.call_start() else return
-  _ = @chosen.add(occasion.name)
+  @chosen = birthdays.company(@chosen, occasion.name)
   @windows = Frozen.of(calls.windows(@voyage.value, @chosen, @shortest_call))
   @move_to(start)
 }

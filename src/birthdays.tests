@@ -37,6 +37,65 @@ test "the one whose birthday it is has to be free" {
   expect first_call("signal thu 22:00-23:00") is none
 }
 
+test "so do those who are chosen" {
+  var voyage = with_signal("signal thu 05:00-06:00\nsignal sat 10:00-11:00")
+  voyage.relatives[0].birthday = Birthday { month: 2, day: 10 }
+
+  // Ana is still asleep on Thursday.
+  for (chosen, hours_after) in [("Maria", 5), ("Ana", 2 * 24 + 10)] {
+    found = occasions(voyage, Set.of([Text(chosen)]), 15)[0]
+    expect found.name == "Maria" and found.call_start() == found.day.end + hours_after * hour
+  }
+}
+
+test "a window that's too short is passed over, even on the day" {
+  expect first_call("signal thu 10:00-10:14\nsignal sat 10:00-10:15") == "Sat 13 Feb 10:00"
+  expect first_call("signal thu 10:00-10:14") is none
+}
+
+test "a call that runs into the birthday is joined at midnight, and any other at its start" {
+  birthday = Span { start: 10 * day, end: 11 * day }
+  for (start, end, joined) in [
+    (-60, 60, 0),
+    (-60, 0, -60),
+    (5, 60, 5),
+    (day - 1, day + 60, day - 1),
+  ] {
+    call = Span { start: birthday.start + start, end: birthday.start + end }
+    occasion = Occasion { name: "Ana", date: Reading.on_day(10), day: birthday, call }
+    expect occasion.call_start() == birthday.start + joined
+  }
+}
+
+// Returns the real length of each birthday that's listed, for a ship that keeps UTC.
+fn birthdays_in(dates: Str, place: Str, birthday: Str) -> List<Int> {
+  voyage = plan.parse("""
+    voyage {dates}
+    ship UTC
+    person {place} "Ana"
+      birthday {birthday}
+      awake daily 06:00-21:00
+    """)
+  occasions(voyage, Set(), 15).map(each => each.day.length())
+}
+
+test "a birthday is as long as the day at home, and is listed if any of it is in the voyage" {
+  for (place, date, hours) in [
+    ("Europe/London", "03-28", 23),
+    ("Europe/London", "10-31", 25),
+    ("America/Santiago", "09-05", 23),  // It starts at 01:00.
+    ("America/Santiago", "04-03", 25),  // Its last hour is repeated.
+    ("America/Havana", "11-07", 25),    // Its first hour is repeated.
+  ] {
+    expect birthdays_in("2027-01-01 00:00 to 2028-01-01 00:00", place, date) == [hours * hour]
+  }
+
+  expect birthdays_in("2027-01-01 11:59 to 2027-01-02 00:00", "UTC-12", "12-31") == [day]
+  expect birthdays_in("2027-01-01 12:00 to 2027-01-02 00:00", "UTC-12", "12-31").is_empty()
+  expect birthdays_in("2027-12-31 00:00 to 2027-12-31 16:01", "UTC+8", "01-01") == [day]
+  expect birthdays_in("2027-12-31 00:00 to 2027-12-31 16:00", "UTC+8", "01-01").is_empty()
+}
+
 test "each year has its birthday, even one on 29 February" {
   found = occasions(with_signal("", "02-29"), Set(), 15)
   expect found.map(each => notation.date_text(each.date, "%F")) == ["2027-02-28", "2028-02-29"]

@@ -118,6 +118,12 @@ pub fn nearest(offered: Minutes, day: Span) -> Span? {
       and every window in offered.spans { distance(found, day) <= distance(window, day) }
   }
 
+  claim every window in offered.spans {
+    if result is some(found) and distance(found, day) == distance(window, day) {
+      found.start <= window.start
+    }
+  }
+
   // Only the windows on the day, and one on each side of those, can be nearest.
   first = max(offered.spans.partition_point(window => window.end <= day.start) - 1, 0)
   end = min(offered.spans.partition_point(window => window.start < day.end) + 1, offered.spans.size)
