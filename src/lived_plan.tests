@@ -1,0 +1,260 @@
+// Makes up a plan, along with what it means to people who live through it and watch their clocks.
+// This is a model, so it calls none of the program's code. It counts time in ticks of 15 minutes,
+// which is coarse enough that ends and changes often meet.
+import random { Rng }
+import time
+
+pub const tick_minutes = 15
+const day = 96
+
+// The logs run from Tuesday 23 March 2027, with four days to spare on each side of the voyage.
+const first_date = 20_900
+const log_size = 17 * day
+
+pub fn minute_of(tick: Int) -> Int { (first_date * day + tick) * tick_minutes }
+
+// What a clock shows in one tick. The date line moves `face`, but not `hands`.
+pub data Sight { face: Int, hands: Int }
+
+// A flag for each tick.
+pub type Ticks = List<Bool>
+
+pub data Person { name: Text, log: List<Sight>, awake: Ticks, busy: Ticks }
+
+pub data LivedPlan {
+  text: Text,
+  start: Int,
+  end: Int,
+  shortest: Int,
+  log: List<Sight>,
+  duty: Ticks,
+  sleep: Ticks,
+  signal: Ticks,
+  people: List<Person>,
+}
+
+// Offsets are in ticks. These zones' changes were looked up by hand, and are at a tick of the log.
+table Zone  | word: Str             | before: Int | at: Int       | after: Int {
+  manila    | "Asia/Manila"         | 32          | 0             | 32
+  kathmandu | "Asia/Kathmandu"      | 23          | 0             | 23
+  fixed     | "UTC-3:30"            | -14         | 0             | -14
+  london    | "Europe/London"       | 0           | 5 * day + 4   | 4
+  azores    | "Atlantic/Azores"     | -4          | 5 * day + 4   | 0
+  lord_howe | "Australia/Lord_Howe" | 44          | 11 * day + 60 | 42
+  adelaide  | "Australia/Adelaide"  | 42          | 11 * day + 66 | 38
+  santiago  | "America/Santiago"    | -12         | 12 * day + 12 | -16
+}
+
+fn Zone.log(self) -> List<Sight> {
+  List.filled_by(log_size, tick => {
+    face = tick + if tick < @at { @before } else { @after }
+    Sight { face, hands: face }
+  })
+}
+
+fn date_text(date: Int) -> Text { "{time.Date.from_day_number(first_date + date)}" }
+
+fn time_text(ticks: Int) -> Text { "{ticks / 4}:{(ticks % 4 * tick_minutes).zero_pad(2)}" }
+
+fn face_text(face: Int) -> Text { "{date_text(face / day)} {time_text(face % day)}" }
+
+fn sign_text(number: Int) -> Str {
+  if number < 0 { "-" } else { "+" }
+}
+
+// Writes the plan as it's made up.
+type Author { rng: Rng, text: Text = "" }
+
+fn Author.between(edit self, low: Int, high: Int) -> Int { low + @rng.below(high - low + 1) }
+
+fn Author.one_in(edit self, count: Int) -> Bool { @rng.below(count) == 0 }
+
+// The clock is changed at any time of day, sometimes twice within an hour, and often at midnight.
+fn Author.ship_log(edit self) -> List<Sight> {
+  offset = @between(-48, 56)
+  @text.add("ship UTC{sign_text(offset)}{time_text(offset.abs())}\n")
+  var log = List<Sight>(), face = offset, hands = offset, last_change = 0
+  for tick in 0..log_size {
+    odds = if face % day == 0 { 4 } else if tick - last_change < 4 { 12 } else { 2 * day }
+    if 3 * day <= tick < 14 * day and @one_in(odds) {
+      turned = if @one_in(4) { 0 } else { @between(-8, 8) }
+      crossed = if turned == 0 or @one_in(4) {
+        if face > tick { -day } else { day }
+      } else {
+        0
+      }
+
+      shift = turned + crossed
+      if (face + shift - tick).abs() <= day {
+        @text.add("clock {face_text(face)} {sign_text(shift)}{shift.abs() * tick_minutes}m\n")
+        (face, hands, last_change) = (face + shift, hands + turned, tick)
+      }
+    }
+
+    log.push(Sight { face, hands })
+    (face, hands) = (face + 1, hands + 1)
+  }
+
+  log
+}
+
+// Returns a tick that's within two hours of one of the clock's changes, if it has any.
+fn Author.near_a_change(edit self, log: [Sight]) -> Int {
+  var changes = List<Int>()
+  for tick in 1..log_size {
+    if log[tick].face != log[tick - 1].face + 1 { changes.push(tick) }
+  }
+
+  (@rng.choice(changes) else (8 * day)) + @between(-8, 8)
+}
+
+fn Author.any_tick(edit self, log: [Sight]) -> Int {
+  if @one_in(2) { @near_a_change(log) } else { @between(3 * day, 14 * day) }
+}
+
+// Spells a tick in one of the ways that a plan may.
+fn Author.moment_text(edit self, log: [Sight], tick: Int) -> Text {
+  if @one_in(5) { return "{face_text(tick)} UTC" }
+  reached = log[tick - 1].face + 1
+  is_end_of_date = reached % day == 0 and @one_in(2)
+  face = if is_end_of_date { reached } else { log[tick].face }
+  var alike = List<Int>()
+  for other in 1..log_size {
+    if log[other].face == face or (is_end_of_date and log[other - 1].face + 1 == face) {
+      alike.push(other)
+    }
+  }
+
+  text = if is_end_of_date { "{date_text(face / day - 1)} 24:00" } else { face_text(face) }
+  if alike.size == 1 { return text }
+  "{text} {["1st", "2nd", "3rd", "4th", "5th", "6th", "7th", "8th"][alike.count(other => other < tick)]}"
+}
+
+fn Author.dated(edit self, log: [Sight], edit ticks: Ticks) {
+  (one, length) = (@any_tick(log), @between(1, 60))
+  (start, end) = if @one_in(2) { (one, one + length) } else { (one - length, one) }
+  (from, to) = (@moment_text(log, start), @moment_text(log, end))
+  @text.add("{from} to {to}")
+  for tick in start..end { ticks[tick] = true }
+}
+
+const weekday_names = ["tue", "wed", "thu", "fri", "sat", "sun", "mon"]
+
+// What stands in the way of a call is short, and what allows one is long, so that there are calls.
+fn Author.routine(edit self, log: [Sight], blocks: Bool, edit ticks: Ticks) {
+  (weekday, more) = (@between(0, 6), @between(if blocks { 0 } else { 4 }, 6))
+  days: Text = match more {
+    0 => weekday_names[weekday]
+    1 => "{weekday_names[weekday]},{weekday_names[(weekday + 1) % 7]}"
+    6 => "daily"
+    else => "{weekday_names[weekday]}-{weekday_names[(weekday + more) % 7]}"
+  }
+
+  length = if blocks { @between(1, 32) } else { @between(48, day) }
+  (one, is_start) = (log[@any_tick(log)].face, @one_in(2))
+  start = if length == day { 0 } else if is_start { one % day } else { (one - length) % day }
+  @text.add("{days} {time_text(start)}-{time_text((start + length - 1) % day + 1)}")
+  var first = -day, last = day
+  if @one_in(3) {
+    first = @between(3, 9)
+    @text.add(" from {date_text(first)}")
+  }
+
+  if @one_in(3) {
+    last = @between(max(first, 6), 13)
+    @text.add(" until {date_text(last)}")
+  }
+
+  // The latest that the hands have shown so far, and the earliest that they're still to show.
+  var latest = log.map(sight => sight.hands), earliest = copy latest
+  for tick in 1..log_size { latest[tick] = max(latest[tick], latest[tick - 1]) }
+  for tick in reverse 1..log_size { earliest[tick - 1] = min(earliest[tick - 1], earliest[tick]) }
+  for lived_day in 0..log_size / day {
+    from = lived_day * day + start
+    var is_due: Bool? = none
+    for tick, sight in log {
+      is_under_way = if blocks {
+        latest[tick] >= from and earliest[tick] < from + length  // It might be.
+      } else {
+        earliest[tick] >= from and latest[tick] < from + length  // It's sure to be.
+      }
+
+      if not is_under_way { continue }
+      date = lived_day + (sight.face - sight.hands) / day
+      if is_due is none {
+        is_due = (date - weekday).floor_mod(7) <= more and first <= date <= last
+      }
+
+      if is_due == true { ticks[tick] = true }
+    }
+  }
+}
+
+// Writes a routine and perhaps more lines, and returns the ticks that they cover between them.
+fn Author.periods(edit self, keywords: [Str], log: [Sight], blocks: Bool) -> Ticks {
+  var ticks = List.filled(log_size, false)
+  for line in 0..@between(1, 3) {
+    keyword = keywords[@rng.below(keywords.size)]
+    @text.add("{keyword} ")
+    if line > 0 and @one_in(2) {
+      @dated(log, edit ticks)
+    } else {
+      @routine(log, blocks, edit ticks)
+    }
+
+    @text.add("\n")
+  }
+
+  ticks
+}
+
+fn Author.person(edit self, name: Str) -> Person {
+  zone = Zone.all[@rng.below(Zone.all.size)]
+  @text.add("person {zone.word} \"{name}\"\n")
+  log = zone.log()
+  awake = @periods(["awake"], log, false)
+  Person { name, awake, busy: @periods(["busy"], log, true), log }
+}
+
+pub fn make_up(seed: u64) -> LivedPlan {
+  var author = Author { rng: random.new(seed) }
+  log = author.ship_log()
+  (start, end) = (author.between(4 * day, 5 * day), author.between(12 * day, 13 * day))
+  (from, to) = (author.moment_text(log, start), author.moment_text(log, end))
+  shortest = author.between(1, 12) * 10
+  author.text.add("voyage {from} to {to}\ncall {shortest}m\n")
+  duty = author.periods(["watch", "duty"], log, true)
+  sleep = author.periods(["sleep"], log, true)
+  signal = author.periods(["signal"], log, false)
+  var people = List<Person>()
+  for name in ["Ana", "Ben", "Cora"] { people.push(author.person(name)) }
+  LivedPlan { text: author.text, start, end, shortest, log, duty, sleep, signal, people }
+}
+
+// Returns each unbroken run of the voyage's ticks that pass, from its first minute to its end.
+pub fn LivedPlan.runs(self, passes: fn(Int) -> Bool) -> List<(Int, Int)> {
+  var runs = List<(Int, Int)>()
+  for tick in @start..@end {
+    if not passes(tick) { continue }
+    if edit runs.last() is some(run) and run.1 == minute_of(tick) {
+      run.1 = minute_of(tick + 1)
+    } else {
+      runs.push((minute_of(tick), minute_of(tick + 1)))
+    }
+  }
+
+  runs
+}
+
+pub fn LivedPlan.windows(self, names: [Text]) -> List<(Int, Int)> {
+  called = @people.filter(person => names.has(person.name))
+  good = @runs(tick => {
+    @signal[tick]
+      and not @duty[tick]
+      and not @sleep[tick]
+      and not called.is_empty()
+      and called.all(person => person.awake[tick] and not person.busy[tick])
+  })
+
+  good.filter(run => run.1 - run.0 >= @shortest)
+}
