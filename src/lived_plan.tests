@@ -19,7 +19,7 @@ pub data Sight { face: Int, hands: Int }
 // A flag for each tick.
 pub type Ticks = List<Bool>
 
-pub data Person { name: Text, log: List<Sight>, awake: Ticks, busy: Ticks }
+pub data Person { name: Text, log: List<Sight>, awake: Ticks, busy: Ticks, birthday: Ticks }
 
 pub data LivedPlan {
   text: Text,
@@ -213,7 +213,10 @@ fn Author.person(edit self, name: Str) -> Person {
   @text.add("person {zone.word} \"{name}\"\n")
   log = zone.log()
   awake = @periods(["awake"], log, false)
-  Person { name, awake, busy: @periods(["busy"], log, true), log }
+  busy = @periods(["busy"], log, true)
+  date = @between(3, 13)
+  @text.add("birthday {date_text(date)[5..]}\n")
+  Person { name, awake, busy, birthday: log.map(sight => sight.face.floor_div(day) == date), log }
 }
 
 pub fn make_up(seed: u64) -> LivedPlan {
@@ -257,4 +260,24 @@ pub fn LivedPlan.windows(self, names: [Text]) -> List<(Int, Int)> {
   })
 
   good.filter(run => run.1 - run.0 >= @shortest)
+}
+
+// Returns the minute that a birthday's call should be joined at, if there's any call.
+pub fn LivedPlan.birthday_call(self, person: Person, names: [Text]) -> Int? {
+  var minutes = List<Int>()
+  for tick, is_birthday in person.birthday {
+    if is_birthday { minutes.push(minute_of(tick)) }
+  }
+
+  var best: Int? = none, best_rank = (0, 0)
+  for (start, end) in @windows(names) {
+    on_the_day = minutes.filter(minute => start <= minute < end)
+    wait = max(max(minutes[0] - end, start - minutes[minutes.size - 1] - tick_minutes), 0)
+    rank = (-on_the_day.size, wait)
+    if best is none or rank < best_rank {
+      (best, best_rank) = (on_the_day.first() else start, rank)
+    }
+  }
+
+  best
 }

@@ -84,12 +84,12 @@ test "--sample prints the sample" {
   expect main() == 0 and Stdout.out.utf8() == plan.sample
 }
 
-// Runs main on the sample, which is replaced by `edited` before r is pressed.
-fn reload_as(edited: Str) {
+// Runs main on the sample, which is replaced by `edited` between the first keys and the second.
+fn reload_as(edited: Str, first_keys: Str = "1", second_keys: Str = "r") {
   run_as_written()
   start_with_plan(plan.sample)
-  Stdin.after(1s, "1")
-  Stdin.after(3s, "r")
+  Stdin.after(1s, first_keys)
+  Stdin.after(3s, second_keys)
   Stdin.after(4s, "q")
   (exit_code, _) = tasks.all(
     () => main(),
@@ -116,4 +116,10 @@ test "r reads the plan again, and keeps who's chosen" {
 test "a plan that's been broken leaves the old one on the screen" {
   reload_as(plan.sample.replace("call 20m", "call soon"))
   expect last_screen().contains("MV Bayanihan Star") and Stdout.out.contains("Not reloaded: line 3")
+}
+
+// The proof that a birthday leads to a window relies on this.
+test "the plan can't change under the list of birthdays" {
+  reload_as(plan.sample.replace("Bayanihan", "Mabuhay").replace("\nsignal", "\n#"), "b", "r\r")
+  expect last_screen().contains("MV Bayanihan Star") and last_screen().contains("to call Maria")
 }

@@ -145,6 +145,17 @@ test "the one whose birthday it is joins the call" {
     and screen.contains("to call Ate Liza")
 }
 
+test "a birthday's call is for the length and the people that are chosen now" {
+  // The calls on the 6th and the 16th last only four hours, and Liza isn't free until the 18th.
+  expect screen_after("]".repeat(45) + "b\r").contains("4h 30m call, 5d 16h after the day.")
+  expect screen_after("4b\r").contains("4h 30m call, 6d 16h after the day.")
+}
+
+test "nothing can be chosen while the birthdays are listed, which would leave them out of date" {
+  (app, expected) = (app_after("b" + each("1", "4", " ", "]", "[") + "\r"), app_after("b\r"))
+  expect app.chosen == expected.chosen and app.shortest_call == expected.shortest_call
+}
+
 test "with no birthdays, b says so" {
   var harness = Harness.new(plan.sample.replace("birthday ", "# "))
   expect harness.press("b").contains("Nobody has a birthday during this voyage.")
