@@ -3,6 +3,7 @@
 // which is coarse enough that ends and changes often meet.
 import random { Rng }
 import time
+import zone
 
 pub const tick_minutes = 15
 const day = 96
@@ -51,6 +52,9 @@ fn Zone.log(self) -> List<Sight> {
     Sight { face, hands: face }
   })
 }
+
+const weekday_names = ["tue", "wed", "thu", "fri", "sat", "sun", "mon"]
+const ordinals = ["1st", "2nd", "3rd", "4th", "5th", "6th", "7th", "8th"]
 
 fn date_text(date: Int) -> Text { "{time.Date.from_day_number(first_date + date)}" }
 
@@ -127,7 +131,7 @@ fn Author.moment_text(edit self, log: [Sight], tick: Int) -> Text {
 
   text = if is_end_of_date { "{date_text(face / day - 1)} 24:00" } else { face_text(face) }
   if alike.size == 1 { return text }
-  "{text} {["1st", "2nd", "3rd", "4th", "5th", "6th", "7th", "8th"][alike.count(other => other < tick)]}"
+  "{text} {ordinals[alike.count(other => other < tick)]}"
 }
 
 fn Author.dated(edit self, log: [Sight], edit ticks: Ticks) {
@@ -137,8 +141,6 @@ fn Author.dated(edit self, log: [Sight], edit ticks: Ticks) {
   @text.add("{from} to {to}")
   for tick in start..end { ticks[tick] = true }
 }
-
-const weekday_names = ["tue", "wed", "thu", "fri", "sat", "sun", "mon"]
 
 // What stands in the way of a call is short, and what allows one is long, so that there are calls.
 fn Author.routine(edit self, log: [Sight], blocks: Bool, edit ticks: Ticks) {
@@ -209,9 +211,9 @@ fn Author.periods(edit self, keywords: [Str], log: [Sight], blocks: Bool) -> Tic
 }
 
 fn Author.person(edit self, name: Str) -> Person {
-  zone = Zone.all[@rng.below(Zone.all.size)]
-  @text.add("person {zone.word} \"{name}\"\n")
-  log = zone.log()
+  place = Zone.all[@rng.below(Zone.all.size)]
+  @text.add("person {place.word} \"{name}\"\n")
+  log = place.log()
   awake = @periods(["awake"], log, false)
   busy = @periods(["busy"], log, true)
   date = @between(3, 13)
@@ -280,4 +282,13 @@ pub fn LivedPlan.birthday_call(self, person: Person, names: [Text]) -> Int? {
   }
 
   best
+}
+
+// What the screen should say that a clock shows, as in Fri 2 Apr 17:00 (2nd).
+pub fn shown_at(log: [Sight], minute: Int) -> Text {
+  tick = (minute - minute_of(0)) / tick_minutes
+  face = log[tick].face
+  text = zone.format("%a %-d %b %H:%M", Moment.from_seconds(minute_of(face) * 60))
+  if log.count(sight => sight.face == face) == 1 { return text }
+  "{text} ({ordinals[log[..tick].count(sight => sight.face == face)]})"
 }

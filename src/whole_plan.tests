@@ -2,9 +2,12 @@
 import ./app { App }
 import ./birthdays
 import ./calls
-import ./lived_plan { LivedPlan, minute_of }
+import ./chart { Row }
+import ./details
+import ./lived_plan { LivedPlan, minute_of, shown_at, tick_minutes }
 import ./plan
 import ./spans { Minutes }
+import ./viewport { Viewport }
 import ./voyage { Relative, Voyage }
 
 fn pairs(minutes: Minutes) -> List<(Int, Int)> { minutes.spans.map(span => (span.start, span.end)) }
@@ -113,5 +116,99 @@ test "the viewer goes to the calls that are lived" (seed: u64, actions: [Action;
 
     expect app.chosen_names().sorted() == names.sorted()
     expect pairs(app.windows.value) == lived.windows(names) and app.cursor == cursor
+  }
+}
+
+// Returns the ticks whose cells in this row are drawn, with a column for each tick of the voyage.
+fn drawn(lived: LivedPlan, rows: [Row], name: Str, is_drawn: fn(Char) -> Bool) -> List<(Int, Int)> {
+  row = rows.first_where(each => each.name.ends_with(name)) else panic("there's no row for {name}")
+  cells = row.timeline.text().char_list()
+  lived.runs(tick => is_drawn(cells.get(tick - lived.start) else ' '))
+}
+
+// A label is drawn over its bar.
+fn is_bar(cell: Char) -> Bool { cell is not ' ' | '│' }
+
+test "each lane draws its own minutes, and so does the row of calls" (
+  seed: u64,
+  toggled: Position,
+) {
+  lived = lived_plan.make_up(seed)
+  var app = App.new(plan.parse(lived.text), 0)
+  app.toggle(toggled)
+  span = app.voyage.span
+  shown = Viewport {
+    voyage: span,
+    start: span.start,
+    step: tick_minutes,
+    columns: lived.end - lived.start,
+  }
+
+  rows = chart.rows(app, shown, 50)
+  expect drawn(lived, rows, "Calls", is_bar) == lived.windows(app.chosen_names())
+  expect drawn(lived, rows, "Duty", is_bar) == lived.runs(tick => lived.duty[tick])
+  expect drawn(lived, rows, "Sleep", is_bar) == lived.runs(tick => lived.sleep[tick])
+  expect drawn(lived, rows, "Signal", is_bar) == lived.runs(tick => lived.signal[tick])
+  for person in lived.people {
+    name = "{if app.chosen.has(person.name) { "●" } else { "○" }} {person.name}"
+    expect drawn(lived, rows, name, cell => cell == '█')
+      == lived.runs(tick => person.awake[tick] and not person.busy[tick])
+    expect drawn(lived, rows, name, cell => is_bar(cell) and cell != '█')
+      == lived.runs(tick => person.busy[tick])
+  }
+}
+
+fn length_text(minutes: Int) -> Text {
+  parts = ["{minutes / 1440}d", "{minutes / 60 % 24}h", "{minutes % 60}m"]
+  parts.filter(part => not part.starts_with("0")).join(" ")
+}
+
+test "the words at the cursor offer a call only in a window, with its real length" (
+  seed: u64,
+  position: Position,
+) {
+  lived = lived_plan.make_up(seed)
+  person = lived.people[position]
+  var app = App.new(plan.parse(lived.text), 0)
+  for at, relative in copy app.voyage.relatives {
+    if app.chosen.has(relative.name) != (relative.name == person.name) { app.toggle(at) }
+  }
+
+  windows = lived.windows([person.name])
+  for tick in lived.start..lived.end by 7 {
+    now = minute_of(tick)
+    app.move_to(now)
+    headline = details.headline(app).text
+    [aboard, at_home] = details.clock_lines(app)
+        .map(line => line[1..].map(run => run.text).join(""))
+      else panic("there should be a line for each of two clocks")
+    coming = windows.first_where(window => window.1 > now)
+    if coming is some((start, end)) and start <= now {
+      left: Text = if start < now { ", {length_text(end - now)} left" } else { "" }
+      expect headline == "{length_text(end - start)} to call {person.name}{left}"
+      for (line, log) in [(aboard, lived.log), (at_home, person.log)] {
+        (from, to) = line.cut_text(" to ")
+        expect from == shown_at(log, start)
+        expect (to else "").contains(shown_at(log, end).words().get(3) else "a time")
+      }
+    } else {
+      expect headline == match coming {
+        some((start, _)) => "Next call in {length_text(start - now)}, with {person.name}"
+        none => "No {if windows.is_empty() { "" } else { "more " }}calls with {person.name}"
+      }
+
+      expect aboard.starts_with("{shown_at(lived.log, now)}  ")
+      expect aboard.contains("free") == not (lived.duty[tick] or lived.sleep[tick])
+      expect aboard.ends_with("no signal") == not lived.signal[tick]
+      state = if person.busy[tick] {
+        "busy"
+      } else if person.awake[tick] {
+        "free"
+      } else {
+        "asleep"
+      }
+
+      expect at_home == "{shown_at(person.log, now)}  {person.name}: {state}"
+    }
   }
 }
