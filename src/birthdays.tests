@@ -90,6 +90,10 @@ test "a birthday is as long as the day at home, and is listed if any of it is in
     expect birthdays_in("2027-01-01 00:00 to 2028-01-01 00:00", place, date) == [hours * hour]
   }
 
+  // Until 2011, Newfoundland's clocks went back from a minute past midnight into the day before.
+  expect birthdays_in("2010-11-01 00:00 to 2010-12-01 00:00", "America/St_Johns", "11-06")
+    == [25 * hour]
+
   expect birthdays_in("2027-01-01 11:59 to 2027-01-02 00:00", "UTC-12", "12-31") == [day]
   expect birthdays_in("2027-01-01 12:00 to 2027-01-02 00:00", "UTC-12", "12-31").is_empty()
   expect birthdays_in("2027-12-31 00:00 to 2027-12-31 16:01", "UTC+8", "01-01") == [day]

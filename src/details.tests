@@ -1,5 +1,6 @@
 import time
 import ./plan
+import ./wall_clock { Change, Reading, day, hour }
 
 // The ship is on UTC until its clock goes back on Sunday, in the middle of a call window.
 const weekend = `
@@ -40,4 +41,34 @@ test "between calls it says what's in the way, and how long the wait is" {
   ]
   expect details_at("09T01:00")[2] == "Manila         Sat 9 Jan 09:00  Ana: free, Ben: Choir"
   expect details_at("10T12:00")[0] == "No more calls with Ana and Ben"
+}
+
+test "a window names a change that puts its times out, even at its very end, and no other" {
+  var clock = WallClock.new(0)
+  clock.add_change(Change { at: 2 * hour, offset: hour })
+  expect window_text(clock, Span { start: hour, end: 2 * hour })
+    == "Thu 1 Jan 01:00 to Thu 1 Jan 03:00, clock +1h"
+  expect window_text(clock, Span { start: hour, end: 2 * hour - 1 }) == "Thu 1 Jan 01:00 to 01:59"
+  expect window_text(clock, Span { start: 2 * hour, end: 3 * hour }) == "Thu 1 Jan 03:00 to 04:00"
+}
+
+// The call lasts an hour, from this many minutes after the birthday starts.
+fn birthday_text(start: Int?) -> Text {
+  call = start.map(minute => Span { start: minute, end: minute + hour })
+  birthday_call_text(Occasion {
+    name: "Ana",
+    date: Reading(0),
+    day: Span { start: 0, end: day },
+    call,
+  })
+}
+
+test birthday_text {
+  none    => "no call on this voyage"
+  -61     => "1h call, 1m before the day"
+  -60     => "1h call, just before the day"
+  -59     => "1h call, on the day"
+  day - 1 => "1h call, on the day"
+  day     => "1h call, just after the day"
+  day + 1 => "1h call, 1m after the day"
 }

@@ -9,6 +9,7 @@ const left = "\x1b[D"
 const right = "\x1b[C"
 const home = "\x1b[H"
 const end = "\x1b[F"
+const page_up = "\x1b[5~"
 const page_down = "\x1b[6~"
 
 fn utc(text: Str) -> Instant {
@@ -63,9 +64,14 @@ test "each clock has one ruler, however many people go by it" {
   for name in ["Ship", "Manila", "London"] { expect screen.count("\n{name.pad_end(15)}") == 1 }
 }
 
+test "a ruler gives its clock's offset at the cursor" {
+  expect screen_after("").contains("\n  UTC ") and screen_after(end).contains("\n  UTC+1 ")
+}
+
 test "the cursor moves by columns, and stops at the ends" {
   expect app_after(right + right + left).cursor == now + 30
   expect app_after(page_down).cursor == now + 32 * 30
+  expect app_after(page_up).cursor == now - 32 * 30
   expect app_after(home + left).cursor == utc("2027-01-04T00:00")
   expect app_after(end + right).cursor == utc("2027-06-04T03:59")
 }
@@ -101,6 +107,7 @@ test "after the last call, n stays put" {
 test "a digit or Space changes who's on the call" {
   expect screen_after("3n").contains("4h 30m to call Maria and Ana")
   expect screen_after(down.repeat(9) + up + " n").contains("4h 30m to call Maria and Ana")
+  expect screen_after(down + up + up + " n").contains("3h 30m to call Ana and Miguel")
   expect screen_after("1234n").contains("London         Thu 7 Jan 09:00 to 13:30")
   expect screen_after("123n").contains("Choose who to call.")
   expect app_after("9").chosen == app_after("").chosen
@@ -128,6 +135,11 @@ test "b lists the birthdays, each with its nearest call" {
   expect screen.contains("Thu 11 Feb 2027") and screen.contains("Sun 9 May 2027")
   expect screen.contains("call, on the day")
   expect not screen_after("b" + escape).contains("Nearest call")
+}
+
+test "the list opens at the birthday that's coming, or else at the last" {
+  expect screen_after("b\r" + page_down.repeat(12) + "b\r").contains("Miguel's birthday is")
+  expect screen_after(end + "b\r").contains("Maria's birthday is")
 }
 
 test "a birthday with no signal goes to the nearest call" {
@@ -165,6 +177,14 @@ test "e goes from the whole voyage to the marked relative's evening" {
   expect screen_after("ve").contains("1 column = 5m")
   expect app_after("ve").cursor == utc("2027-01-06T11:30")
   expect app_after("v4e").cursor == utc("2027-01-06T19:30")
+}
+
+test "a new plan keeps the cursor, the zoom and who's chosen, and sets the shortest call" {
+  before = app_after("n+4]")
+  var after = copy before
+  after.replace_voyage(plan.parse(plan.sample.replace("call 20m", "call 1h")))
+  expect (after.cursor, after.zoom, after.chosen) == (before.cursor, before.zoom, before.chosen)
+  expect after.shortest_call == 60
 }
 
 test "? shows the keys, and they do nothing until it's closed" {
