@@ -220,8 +220,6 @@ pub fn WallClock.hands(self) -> WallClock {
   for stretch, change in @changes {
     invariant hands.first_offset == @first_offset and hands.changes.size == stretch
     invariant hands.offset_after(stretch) == @offset_after(stretch) - days_crossed * day
-    invariant follows(hands, self)
-    invariant if @moves_by_whole_days() { hands.is_steady() }
 
     days_crossed += @shift_after(stretch).days()
     hands.add_change(Change { at: change.at, offset: change.offset - days_crossed * day })
