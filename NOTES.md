@@ -7,10 +7,11 @@
   The very time that the clock goes back to always means its first showing, since the clock never
   again shows anything earlier. So if 02:00 becomes 01:00, a watch until 01:00 ends at the first.
 - **Is a watch stood twice on a repeated date?** Yes, once on each of the two days, and not at all
-  on a skipped one. A routine goes by the date that the clock shows when it starts.
-- **Is the time at which a clock is put back shown twice?** No. If 02:00 becomes 01:00, a dated 02:00
-  means an hour after the change, with no `1st` or `2nd`. Where the date line is crossed at midnight
-  that's a day after, so write the end of the first day as `24:00 1st`.
+  on a skipped one. A routine goes by the date that the clock shows when it starts. If the
+  clock is put on over that start and past midnight, it still belongs to the day before.
+- **Is the time at which a clock is put back shown twice?** No. If 02:00 becomes 01:00, a dated
+  02:00 means an hour after the change, with no `1st` or `2nd`. Where the date line is crossed at
+  midnight that's a day after, so write the end of the first day as `24:00 1st`.
 
 ## Rules that must always hold
 1. A call is offered only if I'm free, there's signal and everyone I chose is free, for every minute

@@ -74,7 +74,7 @@ person Asia/Manila "Ana"      # a time zone's name, which follows summer time, o
 Times above the first `person` are on the ship's clock, and those under a person are on theirs.
 `watch`, `duty`, `sleep`, `signal`, `awake` and `busy` each take a weekly routine or one dated
 period, and then perhaps a label in quotes. If the clock shows a dated time twice, write `1st` or
-`2nd` after it. A mistake is reported with its line.
+`2nd` after it. The plan has to be in UTF-8, and a mistake is reported with its line.
 
 ## What's proved
 
@@ -82,17 +82,47 @@ Once the plan's periods have been laid out in real minutes:
 - In every minute of a window you're off duty and awake, there's signal, and everyone chosen is
   awake and not busy. Any call that meets that rule and is long enough lies inside one window.
 - The viewer's windows are always those for the people and the length that are chosen now.
-- `n` and `p` never skip a window, and the search for a birthday's call finds the nearest.
+- Going to the next call or the previous one never skips a window.
+- Each listed birthday's call is long enough, and good for those chosen and the one whose birthday
+  it is. No window with them is nearer to the day, and the earlier wins a tie. Going to it puts the
+  cursor in that window, and on the birthday if any of the window is. That takes the list to be up
+  to date, which is only tested.
 
-About the clocks:
-- A clock change only relabels the real minutes that follow it. Looking up a time finds exactly the
+Once a clock's changes have been read:
+- A change only relabels the real minutes that follow it. Looking up a time finds exactly the
   minutes that show it: none if it's skipped, and each one if it's repeated.
-- Each turn of a routine duty is one unbroken span, with every minute in which the clock's hands are
-  between its two times.
+- Routines go by the clock's hands, which always show its time of day. They follow a change of up to
+  12 hours exactly, and leave out the whole days of a larger one.
+
+Once a routine has been read, and is known to block calls or to allow them:
+- Each turn is one unbroken span from its start to its end, with a repeated time taken as NOTES.md
+  says. Every turn that's due during the voyage is there, by its weekdays, `from` and `until`, and
+  there are no others.
+- A daily duty with no `from` or `until` has every minute of the voyage in which the clock shows its
+  hours. Signal and waking hours have no minute in which the clock shows another time of day.
+- If a clock only ever moves by whole days, every turn lasts just as long as it's written. If it
+  never moves, the turns have just the minutes that a calendar gives.
+
+The stretch of time that's picked for the screen always has the cursor, and at the widest zoom it
+has the whole voyage.
+
+The proofs are about the answers that are given. They don't rule out a panic.
 
 ## What's only tested
 
-Reading the plan and the time zones, telling the date line from a change of the hands, choosing the
-days on which a routine is due, finding a birthday's day and going to its call, and all that's drawn.
-Routines, and the whole way from a plan's text to its windows, are compared with models that live
-through generated voyages and watch the clock.
+- Reading the plan: its words, its dated times, the line that a mistake is reported on, and which
+  keywords block calls and which allow them.
+- Making a relative's clock from a time zone. Every zone is compared with the database that it comes
+  from, and a few with times that were worked out by hand.
+- Which birthdays are listed, and which real minutes each one has.
+- Which key does what, choosing people, reading the plan again, and all that's drawn.
+
+Two models live through generated voyages and watch the clocks, without any of the program's code.
+The fuller one has every kind of line, changes at any time of day and relatives on summer time. The
+program has to agree with it on the periods, the windows, where each jump lands, the lanes and the
+words at the cursor. Its voyages last about eight days, and its times are on the quarter hour.
+
+## What's checked as it runs
+
+A span ends after it starts, and a clock's changes are in order. A plan that breaks either is refused
+with its line, so only a bug could fail those checks, or those on indexes and overflow, which panic.
