@@ -77,6 +77,47 @@ test "a skipped time is refused, but for the moment of the change" {
     == ["sleep 01-14T10:00 240m"]
 }
 
+// The clock is put on at 02:00 on one of the two days that are called 12 January.
+const put_on_then_repeated = "clock 2027-01-12 02:00 +1h\nclock 2027-01-13 00:00 -24h"
+const repeated_then_put_on = "clock 2027-01-13 00:00 -24h\nclock 2027-01-12 02:00 +1h"
+
+// Returns how long this signal lasts, or else the mistake in it.
+fn signal_with(changes: Str, period: Str) -> Text {
+  start = "voyage 2027-01-10 00:00 to 2027-01-16 00:00\nship UTC+12"
+  voyage = parse("{start}\n{changes}\nsignal {period}\n{ana}") catch e { return e.message }
+  notation.length_text(voyage.ship.signal.periods[0].span.length())
+}
+
+test "a time on a repeated date has to say which day, even if one of them skips it" {
+  night = "2027-01-11 22:00 to 2027-01-12"
+  expect signal_with(put_on_then_repeated, "{night} 02:00 1st") == "4h"
+  expect signal_with(put_on_then_repeated, "{night} 02:00 2nd") == "1d 3h"
+  expect signal_with(repeated_then_put_on, "{night} 02:00 2nd") == "1d 4h"
+  expect signal_with(put_on_then_repeated, "{night} 02:30 1st")
+    == "the clock skips Tue 12 Jan 02:30 (1st)"
+  time = each("02:00", "02:30")
+  expect signal_with(each(put_on_then_repeated, repeated_then_put_on), "{night} {time}")
+    == "the clock repeats Tue 12 Jan {time}, so write 1st or 2nd after the time"
+}
+
+test "a time that comes only once can't be called 1st" {
+  refusal = "expected a label in quotes or the end of the line, but found `1st`"
+  expect signal_with("clock 2027-01-13 00:00 -24h", "2027-01-12 20:00 1st to 2027-01-13 00:00 1st")
+    == refusal
+  expect signal_with("clock 2027-01-12 02:00 -1h", "2027-01-11 22:00 to 2027-01-12 02:00 1st")
+    == refusal
+}
+
+test "the day before a repeated date ends only once" {
+  expect signal_with("clock 2027-01-13 00:00 -24h", "2027-01-11 20:00 to 2027-01-11 24:00") == "4h"
+}
+
+test "a time that comes three times isn't said to come twice" {
+  changes = "clock 2027-01-12 02:00 -1h\nclock 2027-01-13 00:00 -24h"
+  expect signal_with(changes, "2027-01-11 22:00 to 2027-01-12 01:30")
+    == "the clock repeats Tue 12 Jan 01:30, so write 1st, 2nd or 3rd after the time"
+}
+
 test "a time may be in UTC" {
   expect shown(with_lines("signal 2027-01-12 10:00 UTC to 2027-01-12 10:40 UTC").ship.signal)
     == ["signal 01-12T10:00 40m"]
