@@ -54,7 +54,15 @@ fn Zone.log(self) -> List<Sight> {
 }
 
 const weekday_names = ["tue", "wed", "thu", "fri", "sat", "sun", "mon"]
-const ordinals = ["1st", "2nd", "3rd", "4th", "5th", "6th", "7th", "8th"]
+
+fn ordinal(index: Int) -> Text {
+  match index {
+    0 => "1st"
+    1 => "2nd"
+    2 => "3rd"
+    else => "{index + 1}th"
+  }
+}
 
 fn date_text(date: Int) -> Text { "{time.Date.from_day_number(first_date + date)}" }
 
@@ -116,22 +124,67 @@ fn Author.any_tick(edit self, log: [Sight]) -> Int {
   if @one_in(2) { @near_a_change(log) } else { @between(3 * day, 14 * day) }
 }
 
+// Returns the ticks at which a time comes round: the clock shows it, or is wound on through it.
+pub fn comings(log: [Sight], face: Int) -> List<Int> {
+  var ticks = List<Int>()
+  for tick in 1..log_size {
+    wound_from = min(log[tick - 1].face + 1, log[tick].face)
+    if wound_from <= face <= log[tick].face { ticks.push(tick) }
+  }
+
+  ticks
+}
+
+// Returns the ticks at which a date is over, even if the clock is then put back into it.
+pub fn endings(log: [Sight], date: Int) -> List<Int> {
+  var ticks = List<Int>()
+  for tick in 1..log_size {
+    furthest = max(log[tick - 1].face + 1, log[tick].face)
+    if log[tick - 1].face / day <= date < furthest / day { ticks.push(tick) }
+  }
+
+  ticks
+}
+
 // Spells a tick in one of the ways that a plan may.
 fn Author.moment_text(edit self, log: [Sight], tick: Int) -> Text {
   if @one_in(5) { return "{face_text(tick)} UTC" }
-  reached = log[tick - 1].face + 1
-  is_end_of_date = reached % day == 0 and @one_in(2)
-  face = if is_end_of_date { reached } else { log[tick].face }
-  var alike = List<Int>()
-  for other in 1..log_size {
-    if log[other].face == face or (is_end_of_date and log[other - 1].face + 1 == face) {
-      alike.push(other)
+  before = log[tick - 1].face
+  (text, alike) = if before % day == day - 1 and @one_in(2) {
+    ("{date_text(before / day)} 24:00", endings(log, before / day))
+  } else {
+    (face_text(log[tick].face), comings(log, log[tick].face))
+  }
+
+  if alike.size == 1 { return text }
+  "{text} {ordinal(alike.count(other => other < tick))}"
+}
+
+// Returns every way to write a time on the ship's clock, with the minute that it means, or none if
+// it has to be refused.
+pub fn LivedPlan.spellings(self) -> List<(Text, Int?)> {
+  var all = List<(Text, Int?)>()
+  for date in 3..14 {
+    for ticks in 0..=day {
+      face = date * day + ticks
+      alike = if ticks == day { endings(@log, date) } else { comings(@log, face) }
+
+      // A time that the clock is wound through never happens, but for the one it's wound from.
+      meanings = alike.map(tick => {
+        happens = face == @log[tick].face or face == @log[tick - 1].face + 1
+        if happens { some(minute_of(tick)) } else { none }
+      })
+
+      text = "{date_text(date)} {time_text(ticks)}"
+      all.push((text, if meanings is [only] { only } else { none }))
+      for index in 0..=alike.size {
+        is_needed = alike.size > 1 and index < alike.size
+        all.push(("{text} {ordinal(index)}", if is_needed { meanings[index] } else { none }))
+      }
     }
   }
 
-  text = if is_end_of_date { "{date_text(face / day - 1)} 24:00" } else { face_text(face) }
-  if alike.size == 1 { return text }
-  "{text} {ordinals[alike.count(other => other < tick)]}"
+  all
 }
 
 fn Author.dated(edit self, log: [Sight], edit ticks: Ticks) {
@@ -289,6 +342,7 @@ pub fn shown_at(log: [Sight], minute: Int) -> Text {
   tick = (minute - minute_of(0)) / tick_minutes
   face = log[tick].face
   text = zone.format("%a %-d %b %H:%M", Moment.from_seconds(minute_of(face) * 60))
-  if log.count(sight => sight.face == face) == 1 { return text }
-  "{text} ({ordinals[log[..tick].count(sight => sight.face == face)]})"
+  alike = comings(log, face)
+  if alike.size == 1 { return text }
+  "{text} ({ordinal(alike.count(other => other < tick))})"
 }

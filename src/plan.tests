@@ -1,4 +1,5 @@
 import time
+import ./lived_plan
 import ./wall_clock { hour }
 
 // Eastbound over the date line, so 12 January comes twice. 02:00 to 03:00 on the 14th is skipped.
@@ -116,6 +117,34 @@ test "a time that comes three times isn't said to come twice" {
   changes = "clock 2027-01-12 02:00 -1h\nclock 2027-01-13 00:00 -24h"
   expect signal_with(changes, "2027-01-11 22:00 to 2027-01-12 01:30")
     == "the clock repeats Tue 12 Jan 01:30, so write 1st, 2nd or 3rd after the time"
+}
+
+fn check_spellings(seed: u64) {
+  lived = lived_plan.make_up(seed)
+  clock = ship_clock(plan_line.split(lived.text))
+  for (text, meaning) in lived.spellings() {
+    expect (text, minute_meant(text, clock)) == (text, meaning)
+  }
+}
+
+fn minute_meant(text: Str, clock: WallClock) -> Instant? {
+  {
+    var line = copy plan_line.split("duty {text}")[0]
+    minute = read_instant(edit line, clock)
+    line.finish()
+    some(minute)
+  } catch _ {
+    none
+  }
+}
+
+test "every dated time means the one moment that was lived, or is refused" (seed: u64) {
+  check_spellings(seed)
+}
+
+// A quick run may give the test above only a few seeds.
+test "so does every dated time on twenty ships" {
+  for seed in 0..20 { check_spellings(u64(seed)) }
 }
 
 test "a time may be in UTC" {
