@@ -28,7 +28,9 @@
 - A routine's `from` and `until` dates are both included. One that ends at an earlier time than it
   starts runs overnight, and a whole day is written 00:00-24:00.
 - A dated time that the clock skips is refused, but for the very time at which it's put on.
-- A dated 24:00 is the end of its date. If that comes twice, it needs `1st` or `2nd`.
+- A dated time needs `1st` or `2nd` if it comes round twice, and is refused with one if it doesn't.
+  Being skipped counts, so on a repeated date `2nd` is the second day even if the first skips it.
+- A dated 24:00 is the end of its date, so it needs `1st` or `2nd` only if that date ends twice.
 - Dates run from 1973, since when every zone has been whole minutes from UTC, to 9998.
 - The viewer opens at the time now, or the nearer end of the voyage, with everyone at the first
   relative's place chosen. With nobody chosen there are no calls. Past windows are still shown.

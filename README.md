@@ -73,7 +73,7 @@ person Asia/Manila "Ana"      # a time zone's name, which follows summer time, o
 
 Times above the first `person` are on the ship's clock, and those under a person are on theirs.
 `watch`, `duty`, `sleep`, `signal`, `awake` and `busy` each take a weekly routine or one dated
-period, and then perhaps a label in quotes. If the clock shows a dated time twice, write `1st` or
+period, and then perhaps a label in quotes. If a dated time comes round twice, write `1st` or
 `2nd` after it. The plan has to be in UTF-8, and a mistake is reported with its line.
 
 ## What's proved
@@ -90,7 +90,7 @@ Once the plan's periods have been laid out in real minutes:
 
 Once a clock's changes have been read:
 - A change only relabels the real minutes that follow it. Looking up a time finds exactly the
-  minutes that show it: none if it's skipped, and each one if it's repeated.
+  minutes at which the clock shows it or is put on past it, in order.
 - Routines go by the clock's hands, which always show its time of day. They follow a change of up to
   12 hours exactly, and leave out the whole days of a larger one.
 

@@ -73,13 +73,13 @@ fn clock_line(app: App, name: Str, clock: WallClock, states: [Run]) -> List<Run>
   line
 }
 
-// Says which showing it is, if the clock shows this time more than once.
+// Says which one it is, as a plan would, if this time comes round more than once.
 pub fn instant_text(clock: WallClock, minute: Instant) -> Text {
   reading = clock.reading_at(minute)
   text = notation.date_and_time_text(reading)
-  showings = clock.showings(reading)
-  if showings.size == 1 { return text }
-  "{text} ({notation.ordinal_text(showings.count(each => each <= minute))})"
+  passings = clock.passings(reading)
+  if passings.size == 1 { return text }
+  "{text} ({notation.ordinal_text(passings.count(each => each <= minute))})"
 }
 
 // Leaves out the date if it's the one that the clock shows at `from`, and nothing changes between.

@@ -124,43 +124,53 @@ fn read_date_and_time(edit line: Line) -> (Int, Int) {
   (date, line.read("a time such as 18:30", notation.parse_time))
 }
 
-// Reads a date and a time, and then UTC, or which showing is meant if the clock repeats it.
+// Reads a date and a time, and then UTC, or which one is meant if it comes round more than once.
 fn read_instant(edit line: Line, clock: WallClock) -> Instant {
   (date, time) = read_date_and_time(edit line)
   reading = Reading.on_day(date, time)
   if line.skip("UTC") { return Int(reading) }
-  showings = if time == day { ends_of_date(clock, date) } else { clock.showings(reading) }
-  for index, minute in showings {
-    if line.skip(notation.ordinal_text(index + 1)) { return minute }
-  }
-
-  shown = if time == day {
-    "{notation.date_text(Reading.on_day(date))} 24:00"
+  (passings, written): (List<Instant>, Text) = if time == day {
+    (ends_of_date(clock, date), "{notation.date_text(Reading.on_day(date))} 24:00")
   } else {
-    notation.date_and_time_text(reading)
+    (clock.passings(reading), notation.date_and_time_text(reading))
   }
 
-  match showings {
-    [minute] => minute
-    [] => {
-      // A clock that's put on at 02:00 never shows 02:00, but it's plain which moment that is.
-      minute = clock.first_reaching(reading)
-      if clock.reading_at(minute - 1) + 1 != reading {
-        fail line.mistake("the clock skips {shown}")
-      }
-
-      minute
-    }
-    else => fail line.mistake("the clock repeats {shown}, so write 1st or 2nd after the time")
+  (minute, meant) = if passings is [only] {
+    (only, written)
+  } else {
+    index = read_ordinal(edit line, passings.size, written)
+    (passings[index], "{written} ({notation.ordinal_text(index + 1)})")
   }
+
+  // A clock that's put on at 02:00 never shows 02:00, but it's plain which moment that is.
+  if clock.reading_at(minute) != reading and clock.reading_at(minute - 1) + 1 != reading {
+    fail line.mistake("the clock skips {meant}")
+  }
+
+  minute
+}
+
+// Returns 0 for 1st, and so on.
+fn read_ordinal(edit line: Line, count: Int, repeated_time: Str) -> Int {
+  require count > 1
+
+  ordinals = List.filled_by(count, index => notation.ordinal_text(index + 1))
+  for index, ordinal in ordinals {
+    if line.skip(ordinal) { return index }
+  }
+
+  choices = "{ordinals[..count - 1].join(", ")} or {ordinals[count - 1]}"
+  fail line.mistake("the clock repeats {repeated_time}, so write {choices} after the time")
 }
 
 // Returns the minutes that 24:00 could mean, in order. A date that's repeated ends twice, though
-// the clock shows the next date's 00:00 only once.
+// the clock shows the next date's 00:00 only once. The date before it ends only once.
 fn ends_of_date(clock: WallClock, date: Int) -> List<Instant> {
   midnight = Reading.on_day(date + 1)
   after_last_minute = clock.showings(midnight - 1).map(minute => minute + 1)
-  var ends = (after_last_minute + clock.showings(midnight)).sorted()
+  into_next_date =
+    clock.passings(midnight).filter(minute => clock.reading_at(minute - 1) < midnight)
+  var ends = (after_last_minute + into_next_date).sorted()
   ends.dedup()
   ends
 }

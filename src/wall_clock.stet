@@ -105,6 +105,42 @@ pub fn WallClock.showings(self, reading: Reading) -> List<Instant> {
   minutes
 }
 
+// Whether the clock shows `reading`, or has just been put on past it.
+pub spec fn WallClock.passes(self, reading: Int, at: Int) -> Bool {
+  @shown(at) == reading or @shown(at - 1) < reading < @shown(at)
+}
+
+// Returns the real minutes in which `reading` comes round, in order. There's always at least one.
+// These are what 1st and 2nd count, so that a time on the second of two days with one date is the
+// 2nd even if the first day skipped it.
+pub fn WallClock.passings(self, reading: Reading) -> List<Instant> {
+  claim every minute: Int { result.has(minute) == @passes(Int(reading), minute) }
+  claim every i in 1..result.size { result[i - 1] < result[i] }
+
+  var minutes = List<Instant>()
+  for stretch in @stretch_at(Int(reading) - @reach)..@stretch_at(Int(reading) + @reach) + 1 {
+    invariant every found in minutes {
+      @passes(Int(reading), found) and @stretch_at(found) < stretch
+    }
+
+    invariant every other: Instant {
+      if @passes(Int(reading), other) and @stretch_at(other) < stretch { minutes.has(other) }
+    }
+
+    minute = @earliest_in(stretch, reading)
+    is_passing = @reading_at(minute) == reading or @reading_at(minute - 1) < reading
+    if @stretch_at(minute) == stretch and is_passing { minutes.push(minute) }
+  }
+
+  minutes
+}
+
+// Returns the first minute from the start of a stretch that its offset puts at or past `reading`.
+fn WallClock.earliest_in(self, stretch: Int, reading: Reading) -> Instant {
+  minute = Int(reading) - @offset_in(stretch)
+  if stretch == 0 { minute } else { max(minute, @changes[stretch - 1].at) }
+}
+
 pub spec fn WallClock.first_reaches(self, reading: Int, at: Int) -> Bool {
   @shown(at) >= reading and every minute: Int {
     if minute < at { @shown(minute) < reading }
@@ -126,8 +162,7 @@ pub fn WallClock.first_reaching(self, reading: Reading) -> Instant {
     stretch += 1
   }
 
-  minute = Int(reading) - @offset_in(stretch)
-  if stretch == 0 { minute } else { max(minute, @changes[stretch - 1].at) }
+  @earliest_in(stretch, reading)
 }
 
 // Returns the minute from which the clock never again shows anything before `reading`.
