@@ -32,6 +32,15 @@ test "so is a repeated date, and a skipped one isn't" {
   expect lower_text(240, clock_moved(24, -24)) == "▏1    ▏1    ▏2    ▏3    ▏4    ▏5"
 }
 
+test "a date that the date line cuts short doesn't lend its name to the day after" {
+  expect upper_text(120, clock_moved(26, -24)) == "▏Thu 1 Jan  ▏▏Thu 1 Jan ▏Fri 2 Jan"
+  expect upper_text(120, clock_moved(26, 24)) == "▏Thu 1 Jan  ▏▏Sat 3 Jan ▏Sun 4 Jan"
+}
+
+test "a repeated date is marked twice when zoomed out, even if the line is crossed after midnight" {
+  expect lower_text(240, clock_moved(26, -24)) == "▏1    ▏1    ▏2    ▏3    ▏4    ▏5"
+}
+
 test "a clock that's half an hour off has its marks between the others'" {
   expect lower_text(5, WallClock.new(330)) == "      ▏06:00      ▏07:00      ▏08:00"
   expect upper_text(5, WallClock.new(330)) == "Thu 1 Jan"
