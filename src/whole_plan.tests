@@ -1,14 +1,17 @@
 // Reads made-up plans, and compares what the program makes of them with what was lived.
+import zone
 import ./app { App }
 import ./birthdays
 import ./calls
 import ./chart { Row }
 import ./details
-import ./lived_plan { LivedPlan, minute_of, shown_at, tick_minutes }
+import ./lived_plan { LivedPlan, Sight, minute_of, shown_at, tick_minutes }
 import ./plan
+import ./rulers
 import ./spans { Minutes }
 import ./viewport { Viewport }
 import ./voyage { Relative, Voyage }
+import ./wall_clock { WallClock }
 
 fn pairs(minutes: Minutes) -> List<(Int, Int)> { minutes.spans.map(span => (span.start, span.end)) }
 
@@ -156,6 +159,59 @@ test "each lane draws its own minutes, and so does the row of calls" (
     expect drawn(lived, rows, name, cell => is_bar(cell) and cell != '█')
       == lived.runs(tick => person.busy[tick])
   }
+}
+
+// Reads a row of dates or months as a person would: a column goes by the nearest tick on its left.
+// A tick needn't have a name, unless there's room for one before the next.
+fn check_names(log: [Sight], shown: Viewport, row: Str, pattern: Str) {
+  var column = 0
+  for index, part in row.pad_end(shown.columns).split_text("▏").list() {
+    width = part.char_count() + min(index, 1)
+    name = part.trim()
+    for under in column..column + width {
+      span = shown.minutes_in(under) else continue
+      face = log[(span.end - 1 - minute_of(0)) / tick_minutes].face
+      lived_name = zone.format(pattern, Moment.from_seconds(minute_of(face) * 60))
+      has_room = index > 0 and width > lived_name.size
+      if has_room or not name.is_empty() { expect (row, name) == (row, lived_name) }
+    }
+
+    column += width
+  }
+}
+
+fn check_rulers(lived: LivedPlan) {
+  voyage = plan.parse(lived.text)
+  var clocks: List<(WallClock, List<Sight>)> = [(voyage.ship.clock, lived.log)]
+  for person in lived.people { clocks.push((named(voyage, person.name).clock, person.log)) }
+  for step in [30, 60, 90, 120, 180, 240, 360] {
+    span = voyage.span
+    shown = Viewport {
+      voyage: span,
+      start: span.start,
+      step,
+      columns: span.length().ceil_div(step),
+    }
+
+    for (clock, log) in clocks {
+      upper = rulers.upper(shown, clock).text()
+      check_names(log, shown, upper, if step <= 120 { "%a %-d %b" } else { "%b %Y" })
+      if step <= 120 { continue }
+
+      // The lower half then has the days.
+      lower = rulers.lower(shown, -1, clock).text()
+      check_names(log, shown, lower, if step == 180 { "%a %-d" } else { "%-d" })
+    }
+  }
+}
+
+test "a ruler gives each column the date that's lived in it" (seed: u64) {
+  check_rulers(lived_plan.make_up(seed))
+}
+
+// A quick run may give the test above only a few seeds.
+test "so do the rulers of twenty plans" {
+  for seed in 0..20 { check_rulers(lived_plan.make_up(u64(seed))) }
 }
 
 fn length_text(minutes: Int) -> Text {
