@@ -119,8 +119,9 @@ The proofs are about the answers that are given. They don't rule out a panic.
 
 Two models live through generated voyages and watch the clocks, without any of the program's code.
 The fuller one has every kind of line, changes at any time of day and relatives on summer time. The
-program has to agree with it on the periods, the windows, where each jump lands, the lanes and the
-words at the cursor. Its voyages last about eight days, and its times are on the quarter hour.
+program has to agree with it on the periods, the windows, where each jump lands, the lanes, the
+dates on the rulers and the words at the cursor. Its voyages last about eight days, and its times
+are on the quarter hour.
 
 ## What's checked as it runs
 

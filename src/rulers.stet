@@ -20,6 +20,10 @@ const widest_step_for_dates = 2 * hour
 const short_label = 4
 const long_label = 7
 
+// The room for a tick and a label such as Feb 2027.
+const month_label = 9
+
+const shortest_month = 28 * day
 const last_marked_day = 29
 
 // Returns the reading at which the unit began.
@@ -47,7 +51,7 @@ fn Unit.begun_in(self, clock: WallClock, minutes: Span) -> Reading? {
   // A date may begin with a jump that skips its midnight, but an hour's mark has to be exact.
   has_jumped = match self {
     :minutes(_) => false
-    :date => @start(before) != start or Int(before - last) > day / 2
+    :date | :days_of_month(1) => @start(before) != start or Int(before - last) > day / 2
     :days_of_month(_) | :month => @start(before) != start
   }
 
@@ -64,22 +68,39 @@ fn marks(shown: Viewport, clock: WallClock, unit: Unit) -> List<Mark> {
   found
 }
 
-// Leaves out a label that would cover the one before, or be cut short, as 17 would be to 1.
+// Leaves out a label that would be cut short, as 17 would be to 1, or that would cover the next
+// tick and so seem to name what follows it.
 fn put_marks(edit row: Frame, all: [Mark], style: Style, label: fn(Reading) -> Text) {
-  var free_from = 0
-  for mark in all {
-    if mark.column < free_from { continue }
+  for index, mark in all {
     text = "▏{label(mark.reading)}"
-    free_from = mark.column + tui.display_width(text)
-    row.put(mark.column, 0, if free_from <= row.columns { text } else { "▏" }, style)
+    end = all.get(index + 1)?.column else row.columns
+    row.put(
+      mark.column,
+      0,
+      if mark.column + tui.display_width(text) <= end { text } else { "▏" },
+      style,
+    )
   }
+}
+
+// Where months are narrower than their names, only some are marked.
+fn month_marks(shown: Viewport, clock: WallClock) -> List<Mark> {
+  all = marks(shown, clock, :month)
+  if shortest_month / shown.step >= month_label { return all }
+  var kept = List<Mark>()
+  for mark in all {
+    if kept.last() is some(last) and mark.column < last.column + month_label { continue }
+    kept.push(mark)
+  }
+
+  kept
 }
 
 // The upper half of a ruler: dates, or months when zoomed out.
 pub fn upper(shown: Viewport, clock: WallClock) -> Frame {
   has_dates = shown.step <= widest_step_for_dates
   pattern = if has_dates { "%a %-d %b" } else { "%b %Y" }
-  all = marks(shown, clock, if has_dates { :date } else { :month })
+  all = if has_dates { marks(shown, clock, :date) } else { month_marks(shown, clock) }
   style = Style { bold: true }
   var row = Frame.new((shown.columns, 1))
 

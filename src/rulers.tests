@@ -51,6 +51,10 @@ test "months and days replace dates and hours when zoomed out" {
   expect lower_text(2 * day, WallClock.new(0)) == "▏1   ▏11  ▏21  ▏1   ▏11  ▏21 ▏1   ▏"
 }
 
+test "months that are too narrow for their names are thinned out" {
+  expect upper_text(6 * day, WallClock.new(0)) == "▏Jan 1970▏Mar 1970  ▏May 1970 ▏"
+}
+
 test "a change says as much as there's room for" {
   var clock = clock_moved(1, 1)
   clock.add_change(Change { at: 2 * hour, offset: 30 })
