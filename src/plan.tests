@@ -312,6 +312,17 @@ test "the time that a clock goes back to isn't in doubt, since it never shows an
   expect minutes_over_repeated_hour(keyword, "sun 01:00-05:00") == ["10-31T00:00 to 10-31T05:00"]
 }
 
+test "signal around the clock has no gap where midnight is repeated" {
+  signal = with_lines("clock 2027-01-15 00:30 -1h\nsignal daily 00:00-24:00").ship.signal
+  expect signal.minutes.spans.size == 1
+}
+
+test "nor is there one where a routine takes over from another in a repeated hour" {
+  keyword = each(Keyword.signal, :awake)
+  lines = "sat 22:00-01:30\n{keyword.name} sun {each("01:30", "01:15")}-05:00"
+  expect minutes_over_repeated_hour(keyword, lines) == ["10-30T21:00 to 10-31T05:00"]
+}
+
 test "the sample is a plan, whose repeated and skipped dates cancel out" {
   voyage = parse(sample)
   expect voyage.span.length() == 151 * day + 4 * hour
