@@ -195,8 +195,9 @@ fn Author.dated(edit self, log: [Sight], edit ticks: Ticks) {
   for tick in start..end { ticks[tick] = true }
 }
 
-// What stands in the way of a call is short, and what allows one is long, so that there are calls.
-fn Author.routine(edit self, log: [Sight], blocks: Bool, edit ticks: Ticks) {
+// Adds the times on the hands that it covers to `due`. What stands in the way of a call is short, and
+// what allows one is long, so that there are calls.
+fn Author.routine(edit self, log: [Sight], blocks: Bool, edit due: Set<Int>) {
   (weekday, more) = (@between(0, 6), @between(if blocks { 0 } else { 4 }, 6))
   days: Text = match more {
     0 => weekday_names[weekday]
@@ -220,44 +221,48 @@ fn Author.routine(edit self, log: [Sight], blocks: Bool, edit ticks: Ticks) {
     @text.add(" until {date_text(last)}")
   }
 
-  // The latest that the hands have shown so far, and the earliest that they're still to show.
-  var latest = log.map(sight => sight.hands), earliest = copy latest
-  for tick in 1..log_size { latest[tick] = max(latest[tick], latest[tick - 1]) }
-  for tick in reverse 1..log_size { earliest[tick - 1] = min(earliest[tick - 1], earliest[tick]) }
+  (earliest, latest) = doubts(log)
   for lived_day in 0..log_size / day {
     from = lived_day * day + start
-    var is_due: Bool? = none
-    for tick, sight in log {
-      is_under_way = if blocks {
-        latest[tick] >= from and earliest[tick] < from + length  // It might be.
-      } else {
-        earliest[tick] >= from and latest[tick] < from + length  // It's sure to be.
-      }
 
-      if not is_under_way { continue }
-      date = lived_day + (sight.face - sight.hands) / day
-      if is_due is none {
-        is_due = (date - weekday).floor_mod(7) <= more and first <= date <= last
-      }
-
-      if is_due == true { ticks[tick] = true }
+    // A duty starts as soon as it might have, and signal once it's sure to have.
+    begun = (if blocks { latest } else { earliest }).find_where(hands => hands >= from) else continue
+    date = lived_day + (log[begun].face - log[begun].hands) / day
+    if (date - weekday).floor_mod(7) <= more and first <= date <= last {
+      for hands in from..from + length { _ = due.add(hands) }
     }
   }
 }
 
+// For each tick, the earliest that the hands are still to show, and the latest that they've shown.
+fn doubts(log: [Sight]) -> (List<Int>, List<Int>) {
+  var latest = log.map(sight => sight.hands), earliest = copy latest
+  for tick in 1..log_size { latest[tick] = max(latest[tick], latest[tick - 1]) }
+  for tick in reverse 1..log_size { earliest[tick - 1] = min(earliest[tick - 1], earliest[tick]) }
+  (earliest, latest)
+}
+
 // Writes a routine and perhaps more lines, and returns the ticks that they cover between them.
 fn Author.periods(edit self, keywords: [Str], log: [Sight], blocks: Bool) -> Ticks {
-  var ticks = List.filled(log_size, false)
+  var ticks = List.filled(log_size, false), due = Set<Int>()
   for line in 0..@between(1, 3) {
     keyword = keywords[@rng.below(keywords.size)]
     @text.add("{keyword} ")
     if line > 0 and @one_in(2) {
       @dated(log, edit ticks)
     } else {
-      @routine(log, blocks, edit ticks)
+      @routine(log, blocks, edit due)
     }
 
     @text.add("\n")
+  }
+
+  // A tick is blocked if any time that it might stand for is, and allowed only if they all are.
+  (earliest, latest) = doubts(log)
+  for tick in 0..log_size {
+    times = List.filled_by(latest[tick] - earliest[tick] + 1, step => earliest[tick] + step)
+    due_count = times.count(hands => due.has(hands))
+    if due_count == times.size or (blocks and due_count > 0) { ticks[tick] = true }
   }
 
   ticks

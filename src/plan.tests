@@ -1,5 +1,6 @@
 import time
 import ./lived_plan
+import ./spans { Minutes }
 import ./wall_clock { hour }
 
 // Eastbound over the date line, so 12 January comes twice. 02:00 to 03:00 on the 14th is skipped.
@@ -321,6 +322,29 @@ test "nor is there one where a routine takes over from another in a repeated hou
   keyword = each(Keyword.signal, :awake)
   lines = "sat 22:00-01:30\n{keyword.name} sun {each("01:30", "01:15")}-05:00"
   expect minutes_over_repeated_hour(keyword, lines) == ["10-30T21:00 to 10-31T05:00"]
+}
+
+type Quarter = Int where 0 <= it < 96
+
+fn quarter_text(quarter: Int) -> Text { notation.time_text(Reading(quarter % 96 * 15)) }
+
+test "hours that are split between two lines have the minutes that they had on one" (
+  seed: u64,
+  start: Quarter,
+) {
+  changes = lived_plan.make_up(seed).text.cut_text("voyage").0
+  head = "{changes}voyage 2027-03-27 00:00 UTC to 2027-04-05 00:00 UTC\n"
+  keyword = each("signal", "duty")
+  (from, to) = (quarter_text(start), quarter_text(start + 80))
+  whole = parse("{head}{keyword} daily {from}-{to}\n{ana}")
+  during = Minutes.of([whole.span])
+  for step in 1..80 by 3 {
+    middle = quarter_text(start + step)
+    split = parse("{head}{keyword} daily {from}-{middle}\n{keyword} daily {middle}-{to}\n{ana}")
+    for (one, two) in [(whole.ship.signal, split.ship.signal), (whole.ship.duty, split.ship.duty)] {
+      expect two.minutes.shared_with(during).spans == one.minutes.shared_with(during).spans
+    }
+  }
 }
 
 test "the sample is a plan, whose repeated and skipped dates cancel out" {
