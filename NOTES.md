@@ -27,6 +27,7 @@
   put on an hour. The ship's clock has to stay within a day of UTC.
 - A routine's `from` and `until` dates are both included. One that ends at an earlier time than it
   starts runs overnight, and a whole day is written 00:00-24:00.
+- Signal or waking routines that meet or overlap count as one, so a repeated hour leaves no gap there.
 - A dated time that the clock skips is refused, but for the very time at which it's put on.
 - A dated time needs `1st` or `2nd` if it comes round twice, and is refused with one if it doesn't.
   Being skipped counts, so on a repeated date `2nd` is the second day even if the first skips it.

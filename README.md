@@ -112,6 +112,8 @@ The proofs are about the answers that are given. They don't rule out a panic.
 
 - Reading the plan: its words, its dated times, the line that a mistake is reported on, and which
   keywords block calls and which allow them.
+- That signal and waking hours have no gap where one turn runs into the next in a repeated hour.
+  What's added there is proved to be within a routine's hours, but not to be on a day that it's due.
 - Making a relative's clock from a time zone. Every zone is compared with the database that it comes
   from, and a few with times that were worked out by hand.
 - Which birthdays are listed, and which real minutes each one has.

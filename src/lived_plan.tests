@@ -195,8 +195,8 @@ fn Author.dated(edit self, log: [Sight], edit ticks: Ticks) {
   for tick in start..end { ticks[tick] = true }
 }
 
-// Adds the times on the hands that it covers to `due`. What stands in the way of a call is short, and
-// what allows one is long, so that there are calls.
+// Adds the times on the hands that it covers to `due`. What stands in the way of a call is short,
+// and what allows one is long, so that there are calls.
 fn Author.routine(edit self, log: [Sight], blocks: Bool, edit due: Set<Int>) {
   (weekday, more) = (@between(0, 6), @between(if blocks { 0 } else { 4 }, 6))
   days: Text = match more {
@@ -226,7 +226,8 @@ fn Author.routine(edit self, log: [Sight], blocks: Bool, edit due: Set<Int>) {
     from = lived_day * day + start
 
     // A duty starts as soon as it might have, and signal once it's sure to have.
-    begun = (if blocks { latest } else { earliest }).find_where(hands => hands >= from) else continue
+    begun =
+      (if blocks { latest } else { earliest }).find_where(hands => hands >= from) else continue
     date = lived_day + (log[begun].face - log[begun].hands) / day
     if (date - weekday).floor_mod(7) <= more and first <= date <= last {
       for hands in from..from + length { _ = due.add(hands) }
@@ -248,11 +249,7 @@ fn Author.periods(edit self, keywords: [Str], log: [Sight], blocks: Bool) -> Tic
   for line in 0..@between(1, 3) {
     keyword = keywords[@rng.below(keywords.size)]
     @text.add("{keyword} ")
-    if line > 0 and @one_in(2) {
-      @dated(log, edit ticks)
-    } else {
-      @routine(log, blocks, edit due)
-    }
+    if line > 0 and @one_in(2) { @dated(log, edit ticks) } else { @routine(log, blocks, edit due) }
 
     @text.add("\n")
   }

@@ -4,7 +4,7 @@ import zone
 import ./notation
 import ./plan_line { Keyword, Line, Mistake }
 import ./routine { Effect, Routine }
-import ./spans { Instant, Span }
+import ./spans { Instant, Minutes, Span }
 import ./voyage { Availability, Birthday, Period, Relative, Ship, Track, Voyage }
 import ./wall_clock { Change, Reading, WallClock, day }
 
@@ -194,17 +194,6 @@ fn read_routine(edit line: Line) -> Routine {
   Routine { weekdays, hours, first_day, last_day }
 }
 
-fn read_periods(take line: Line, clock: WallClock, whole: Span, effect: Effect) -> List<Period> {
-  found: List<Span> = if line.next_is(word => notation.parse_date(word) is not none) {
-    [read_dated_span(edit line, clock)]
-  } else {
-    read_routine(edit line).turns(clock, whole, effect)
-  }
-
-  label = line.finish_with_label() else line.keyword.name
-  found.map(span => Period { span, label })
-}
-
 // Gathers the periods of all the lines that have one of these keywords.
 fn track(
   lines: [Line],
@@ -213,9 +202,27 @@ fn track(
   whole: Span,
   effect: Effect,
 ) -> Track {
-  var periods = List<Period>()
-  for line in lines {
-    if keywords.has(line.keyword) { periods.append(read_periods(line, clock, whole, effect)) }
+  var periods = List<Period>(), routines = List<Routine>()
+  for each in lines {
+    if not keywords.has(each.keyword) { continue }
+    var line = copy each
+    found: List<Span> = if line.next_is(word => notation.parse_date(word) is not none) {
+      [read_dated_span(edit line, clock)]
+    } else {
+      weekly = read_routine(edit line)
+      routines.push(weekly)
+      weekly.turns(clock, whole, effect)
+    }
+
+    label = line.finish_with_label() else line.keyword.name
+    periods.append(found.map(span => Period { span, label }))
+  }
+
+  // A repeated time at which one turn runs into the next belongs to neither, so it has no label.
+  if effect is :allows {
+    in_a_period = Minutes.of(periods.map(period => period.span))
+    between = routine.allowed_by_any(routines, clock, whole).without(in_a_period)
+    periods.append(between.spans.map(span => Period { span, label: "" }))
   }
 
   Track.new(periods)

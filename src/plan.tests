@@ -1,6 +1,5 @@
 import time
 import ./lived_plan
-import ./spans { Minutes }
 import ./wall_clock { hour }
 
 // Eastbound over the date line, so 12 January comes twice. 02:00 to 03:00 on the 14th is skipped.

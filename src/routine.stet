@@ -1,5 +1,5 @@
 // Turns "22:00-06:00 on weekdays" into real minutes, on a clock that changes.
-import ./spans { Instant, Span, covers }
+import ./spans { Instant, Minutes, Span, covers }
 import ./wall_clock { Reading, WallClock, day }
 
 pub type Weekday = mon | tue | wed | thu | fri | sat | sun
@@ -63,9 +63,13 @@ pub spec fn Routine.is_daily(self) -> Bool {
   @weekdays == Weekday.all and @first_day is none and @last_day is none
 }
 
+pub spec fn Hours.include(self, reading: Int) -> Bool {
+  (reading - @start).floor_mod(day) < @length
+}
+
 // Whether the face of `clock` shows a time of day that's within these hours.
 pub spec fn Hours.are_shown(self, clock: WallClock, minute: Int) -> Bool {
-  (clock.shown(minute) - @start).floor_mod(day) < @length
+  @include(clock.shown(minute))
 }
 
 // The last day on which the face of `clock` would have shown the start of these hours.
@@ -210,6 +214,66 @@ pub fn Routine.turns(self, clock: WallClock, voyage: Span, effect: Effect) -> Li
     span = @hours.on_day(hands, lived_day, effect) else continue
     date = lived_day + days_ahead(clock, hands, span.start)
     if @is_due_on(date) and span.overlap(voyage) is not none { turns.push(span) }
+  }
+
+  turns
+}
+
+// Returns the minutes of `voyage` in which these routines, taken together, allow a call.
+//
+// Each turn alone leaves out a repeated time at either end. But where one runs into the next, as
+// 00:00-24:00 does every night, it doesn't matter which showing is meant. So turns are joined on
+// the clock's face, before they're laid out in real minutes.
+pub fn allowed_by_any(routines: [Routine], clock: WallClock, voyage: Span) -> Minutes {
+  claim every minute: Int {
+    if result.has(minute) {
+      any routine in routines { routine.hours.are_shown(clock, minute) }
+    }
+  }
+
+  hands = clock.hands()
+  var on_the_face = List<Span>()
+  for routine in routines {
+    invariant every reading: Int {
+      if covers(on_the_face, reading) {
+        any one in routines { one.hours.include(reading) }
+      }
+    }
+
+    on_the_face.append(routine.allowed_readings(clock, hands, voyage))
+  }
+
+  var allowed = List<Span>()
+  for run in Minutes.of(on_the_face).spans {
+    invariant every minute: Int {
+      if covers(allowed, minute) { covers(on_the_face, hands.shown(minute)) }
+    }
+
+    span = hands.span_within(Reading(run.start), Reading(run.end)) else continue
+    if span.overlap(voyage) is some(part) { allowed.push(part) }
+  }
+
+  Minutes.of(allowed)
+}
+
+// Returns the turns that are due around `voyage`. These spans have readings of `hands`, and not
+// real minutes.
+fn Routine.allowed_readings(self, clock: WallClock, hands: WallClock, voyage: Span) -> List<Span> {
+  claim every reading: Int {
+    if covers(result, reading) { @hours.include(reading) }
+  }
+
+  (earliest, latest) = hands.bounds_during(voyage)
+  var turns = List<Span>()
+  for lived_day in earliest.day_number() - 1..=latest.day_number() {
+    invariant every reading: Int {
+      if covers(turns, reading) { @hours.include(reading) }
+    }
+
+    from = Reading.on_day(lived_day, @hours.start)
+    if @is_due_on(lived_day + days_ahead(clock, hands, hands.last_reaching(from))) {
+      turns.push(Span { start: Int(from), end: Int(from) + @hours.length })
+    }
   }
 
   turns
