@@ -220,6 +220,13 @@ test "a relative's routine follows summer time" {
   expect shown(availability.busy) == ["Night shift 03-27T20:00 660m"]
 }
 
+test "a relative's dated time follows summer time, even if it's outside the voyage" {
+  liza = "{crossing}\nperson Europe/London \"Liza\"\nawake daily 07:00-23:00"
+  voyage = parse("{liza}\nbusy 2026-10-25 01:30 2nd to 2027-07-01 09:00")
+  span = voyage.relatives[0].availability.busy.periods[0].span
+  expect (utc(span.start), utc(span.end)) == ("10-25T01:30", "07-01T08:00")
+}
+
 // Returns when someone in `place` gets up at 07:00, in UTC, on each of the two days from `date`.
 fn rising_times(place: Str, date: Str) -> Text {
   first = time.Date.parse(date) else panic("a bad date")
