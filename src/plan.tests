@@ -227,6 +227,23 @@ test "a relative's dated time follows summer time, even if it's outside the voya
   expect (utc(span.start), utc(span.end)) == ("10-25T01:30", "07-01T08:00")
 }
 
+test "what a relative's dated lines mean doesn't depend on when the voyage is" (seed: u64) {
+  lived = lived_plan.make_up(seed)
+  rest = lived.text.lines().filter(line => not line.starts_with("voyage")).join("\n")
+  year = each(2025, 2030)
+  moved = parse("voyage {year}-07-01 00:00 UTC to {year}-07-02 00:00 UTC\n{rest}")
+  for at, relative in parse(lived.text).relatives {
+    (near, far) = (relative.availability, moved.relatives[at].availability)
+    for (one, other) in [(near.awake, far.awake), (near.busy, far.busy)] {
+      // Routines are laid out only during the voyage, so what's left in 2027 is dated.
+      left = other.periods.filter(
+        period => (period.span.start - lived_plan.minute_of(0)).abs() < 30 * day
+      )
+      expect left.all(period => one.periods.has(period))
+    }
+  }
+}
+
 // Returns when someone in `place` gets up at 07:00, in UTC, on each of the two days from `date`.
 fn rising_times(place: Str, date: Str) -> Text {
   first = time.Date.parse(date) else panic("a bad date")
