@@ -194,6 +194,8 @@ fn read_routine(edit line: Line) -> Routine {
   Routine { weekdays, hours, first_day, last_day }
 }
 
+fn is_dated(line: Line) -> Bool { line.next_is(word => notation.parse_date(word) is not none) }
+
 // Gathers the periods of all the lines that have one of these keywords.
 fn track(
   lines: [Line],
@@ -206,7 +208,7 @@ fn track(
   for each in lines {
     if not keywords.has(each.keyword) { continue }
     var line = copy each
-    found: List<Span> = if line.next_is(word => notation.parse_date(word) is not none) {
+    found: List<Span> = if is_dated(line) {
       [read_dated_span(edit line, clock)]
     } else {
       weekly = read_routine(edit line)
@@ -253,8 +255,9 @@ fn read_relatives(people: [List<Line>], whole: Span) -> List<Relative> {
 
 fn read_relative(lines: [Line], whole: Span) -> Relative {
   var heading = copy lines[0]
+  needed = with_dates_named(whole, lines)
   (place, clock) =
-    heading.read("a time zone such as Asia/Manila or UTC+8", word => parse_place(word, whole))
+    heading.read("a time zone such as Asia/Manila or UTC+8", word => parse_place(word, needed))
   name = heading.finish_with_label() else fail heading.expected("a name in quotes")
   if not lines.any(line => line.keyword is :awake) {
     fail heading.mistake("{name} has no `awake` line")
@@ -266,26 +269,39 @@ fn read_relative(lines: [Line], whole: Span) -> Relative {
   Relative { name, place, clock, availability: Availability.new(awake, busy), birthday }
 }
 
+// Stretches the voyage to reach every dated period, since one may start or end outside it.
+fn with_dates_named(whole: Span, lines: [Line]) -> Span {
+  var start = whole.start, end = whole.end
+  for line in lines {
+    if not is_dated(line) { continue }
+    for date in line.look_for(notation.parse_date) {
+      (start, end) = (min(start, date * day), max(end, date * day))
+    }
+  }
+
+  Span { start, end }
+}
+
 fn read_birthday(take line: Line) -> Birthday {
   birthday = line.read("a month and day such as 03-14", notation.parse_birthday)
   line.finish()
   birthday
 }
 
-fn parse_place(word: Str, whole: Span) -> (Text, WallClock)? {
+fn parse_place(word: Str, needed: Span) -> (Text, WallClock)? {
   if notation.parse_offset(word) is some(offset) {
     return (notation.offset_text(offset), WallClock.new(offset))
   }
 
-  (word, zone_clock(try tzdata.load(word), whole))
+  (word, zone_clock(try tzdata.load(word), needed))
 }
 
-// The clock is right for the voyage and for any day or night that overlaps either end of it.
-fn zone_clock(rules: zone.Zone, whole: Span) -> WallClock {
+// The clock is right during `needed`, and for any day or night that overlaps either end of it.
+fn zone_clock(rules: zone.Zone, needed: Span) -> WallClock {
   margin = 3 * day
-  var moment = Moment.from_seconds((whole.start - margin) * 60)
+  var moment = Moment.from_seconds((needed.start - margin) * 60)
   var clock = WallClock.new(rules.offset_at(moment).seconds / 60)
-  while rules.next_change(moment) is some(next) and next.seconds() / 60 < whole.end + margin {
+  while rules.next_change(moment) is some(next) and next.seconds() / 60 < needed.end + margin {
     moment = next
     change = Change { at: next.seconds() / 60, offset: rules.offset_at(next).seconds / 60 }
 

@@ -78,6 +78,11 @@ pub fn Line.next_is(self, matches: fn(Str) -> Bool) -> Bool {
   @words.first() is some(next) and matches(next)
 }
 
+// Returns the value of each word that `parse` accepts, and takes none of them.
+pub fn Line.look_for<T: Owned>(self, parse: fn(Str) -> T?) -> List<T> {
+  @words.filter_map(word => parse(word))
+}
+
 // Takes the next word if it's this one.
 pub fn Line.skip(edit self, word: Str) -> Bool {
   is_next = @next_is(next => next.equals_no_case_ascii(word))

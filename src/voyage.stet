@@ -45,7 +45,7 @@ pub data Birthday { month: time.Month, day: time.Day } where day <= time.days_in
 
 pub data Relative {
   name: Text,
-  place: Text,  // Relatives with the same place have the same clock.
+  place: Text,  // During the voyage, those with the same place have the same clock.
   clock: WallClock,
   availability: Availability,
   birthday: Birthday? = none,
