@@ -1,5 +1,6 @@
 // Types into the built program, PROGRAM, on a terminal of its own, and checks what it draws.
 import exec
+import file_details
 import io
 import net
 import settings
@@ -76,4 +77,10 @@ fn main() {
     ("b", "Nearest call"),
     ("\r", "Cousin 0's birthday is Sat 1 Jun"),
   ])
+
+  // A named pipe gives its plan once, and opening it again would wait for another writer.
+  file_details.make_pipe("piped.txt", 0x180)
+  :started(_writer) =
+    exec.start("cp long.txt piped.txt", exec.Start {}) else panic("cp didn't start")
+  play("{program} piped.txt", [("", "Cousin 0"), ("r", "Not reloaded")])
 }
