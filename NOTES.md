@@ -40,5 +40,5 @@
 - A birthday's call is the window with the most time on the day, or else the nearest, and the earlier
   in a tie. The one whose birthday it is has to be free too, and joins those chosen.
 - Reading the plan again keeps the cursor, the zoom and who's chosen, and takes the plan's shortest
-  call. If it has a mistake, the last good plan stays.
+  call. If it has a mistake, or came through a pipe, the last good plan stays.
 - The screen needs 40 columns and 12 rows.

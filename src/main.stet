@@ -2,6 +2,7 @@
 //
 // Lines up a ship's clock, duties and signal with the waking hours of family at home.
 import cli
+import file_details
 import io
 import screen_io { ScreenIo }
 import system
@@ -27,9 +28,9 @@ const time_to_stop = 5s
 
 type LoadError { message: Text }
 
-fn load(file: cli.File?) -> Voyage {
+fn load(file: cli.File?, read: fn(Path) -> List<u8> fails io.Error) -> Voyage {
   bytes: List<u8> = match file {
-    some(named) => io.read(named.path()) catch e { fail LoadError { message: "{e.unquoted()}" } }
+    some(named) => read(named.path()) catch e { fail LoadError { message: "{e.unquoted()}" } }
     none => copy plan.sample.bytes
   }
 
@@ -44,7 +45,8 @@ fn now() -> Instant { Clock.now().seconds().floor_div(60) }
 
 // Schedules change at sea. A plan with a mistake leaves the last good one on the screen.
 fn reload(edit viewer: Viewer, file: cli.File?) {
-  loaded = load(file) catch e {
+  // A pipe is refused, since opening it again would wait for a writer while no key is read.
+  loaded = load(file, path => file_details.open_regular_file(path).read_all()) catch e {
     viewer.notice = "Not reloaded: {e.message}"
     return
   }
@@ -74,7 +76,7 @@ fn main() -> u8 {
     return 0
   }
 
-  loaded = load(options.plan) catch e {
+  loaded = load(options.plan, path => io.read(path)) catch e {
     return io.report(1, "callhome: {system.unquoted_line(e.message)}")
   }
 
