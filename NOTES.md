@@ -8,10 +8,21 @@
   again shows anything earlier. So if 02:00 becomes 01:00, a watch until 01:00 ends at the first.
 - **Is a watch stood twice on a repeated date?** Yes, once on each of the two days, and not at all
   on a skipped one. A routine goes by the date that the clock shows when it starts. If the
-  clock is put on over that start and past midnight, it still belongs to the day before.
+  clock is put on over that start and past midnight, it still belongs to the day before. So a
+  Thursday duty isn't stood again when Friday noon becomes Thursday noon, and a Thursday 23:30 watch
+  is dropped by +25h at 23:00. Calls are offered during both. They could be blocked to be safe.
 - **Is the time at which a clock is put back shown twice?** No. If 02:00 becomes 01:00, a dated
   02:00 means an hour after the change, with no `1st` or `2nd`. Where the date line is crossed at
-  midnight that's a day after, so write the end of the first day as `24:00 1st`.
+  midnight that's a day after, so write the end of the first day as `24:00 1st`. Signal from
+  `20:00 1st` to the next date's `00:00` lasts 28 hours. The plan could be made to say which it means.
+- **Should a line that's possible but unlikely be refused?** None of these is, and each can offer a
+  call that can't be made: a dated duty wholly outside the voyage, as when its year is mistyped; a
+  `clock ... -1h` line that's there twice, which makes two changes; and `UTC` after just one end of a
+  period, which leaves the other on the local clock.
+- **Should the chart scroll by itself?** It only follows the marked relative. So the sample needs 17
+  rows for the ship's dates to be seen, and at 12 its duties and sleep can't be seen either.
+- **Should someone who's renamed stay on the call when the plan is read again?** They don't, since
+  people are known by name, and the notice doesn't mention it.
 
 ## Rules that must always hold
 1. A call is offered only if I'm free, there's signal and everyone I chose is free, for every minute
@@ -27,7 +38,7 @@
   put on an hour. The ship's clock has to stay within a day of UTC.
 - A routine's `from` and `until` dates are both included. One that ends at an earlier time than it
   starts runs overnight, and a whole day is written 00:00-24:00.
-- Signal or waking routines that meet or overlap count as one, so a repeated hour leaves no gap there.
+- Signal or waking routines that meet or overlap count as one, so a repeated hour leaves no gap.
 - A dated time that the clock skips is refused, but for the very time at which it's put on.
 - A dated time needs `1st` or `2nd` if it comes round twice, and is refused with one if it doesn't.
   Being skipped counts, so on a repeated date `2nd` is the second day even if the first skips it.
@@ -41,4 +52,6 @@
   in a tie. The one whose birthday it is has to be free too, and joins those chosen.
 - Reading the plan again keeps the cursor, the zoom and who's chosen, and takes the plan's shortest
   call. If it has a mistake, or came through a pipe, the last good plan stays.
+- A ruler's tick has no label if the next tick is too near, as for a date that the date line cuts
+  short. Where all months are too narrow for their names, only some are marked.
 - The screen needs 40 columns and 12 rows.
