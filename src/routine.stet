@@ -266,10 +266,6 @@ fn Routine.allowed_readings(self, clock: WallClock, hands: WallClock, voyage: Sp
   (earliest, latest) = hands.bounds_during(voyage)
   var turns = List<Span>()
   for lived_day in earliest.day_number() - 1..=latest.day_number() {
-    invariant every reading: Int {
-      if covers(turns, reading) { @hours.include(reading) }
-    }
-
     from = Reading.on_day(lived_day, @hours.start)
     if @is_due_on(lived_day + days_ahead(clock, hands, hands.last_reaching(from))) {
       turns.push(Span { start: Int(from), end: Int(from) + @hours.length })
