@@ -80,7 +80,8 @@ fn main() {
 
   // A named pipe gives its plan once, and opening it again would wait for another writer.
   file_details.make_pipe("piped.txt", 0x180)
-  :started(_writer) =
+  :started(writer) =
     exec.start("cp long.txt piped.txt", exec.Start {}) else panic("cp didn't start")
   play("{program} piped.txt", [("", "Cousin 0"), ("r", "Not reloaded")])
+  if not exec.wait_for_end(writer) is :exited(0) { panic("cp didn't end cleanly") }
 }
