@@ -19,6 +19,8 @@
   call that can't be made: a dated duty wholly outside the voyage, as when its year is mistyped; a
   `clock ... -1h` line that's there twice, which makes two changes; and `UTC` after just one end of a
   period, which leaves the other on the local clock.
+- **Is there a longest voyage?** No. The sample with 3027 for its last year takes about 2 seconds and
+  440 MB to load, and both grow with the length.
 - **Should the chart scroll by itself?** It only follows the marked relative. So the sample needs 17
   rows for the ship's dates to be seen, and at 12 its duties and sleep can't be seen either.
 - **Should someone who's renamed stay on the call when the plan is read again?** They don't, since
