@@ -160,27 +160,49 @@ fn Author.moment_text(edit self, log: [Sight], tick: Int) -> Text {
   "{text} {ordinal(alike.count(other => other < tick))}"
 }
 
+// Returns the ticks at which the clock gets to a time, and is then put back more than 12 hours.
+pub fn crossings_at(log: [Sight], face: Int) -> List<Int> {
+  var ticks = List<Int>()
+  for tick in 1..log_size {
+    if log[tick - 1].face + 1 == face and face - log[tick].face > day / 2 { ticks.push(tick) }
+  }
+
+  ticks
+}
+
+// Spells a period in one of the ways that leave no doubt about it.
+fn Author.period_text(edit self, log: [Sight], start: Int, end: Int) -> Text {
+  (from, to) = (@moment_text(log, start), @moment_text(log, end))
+  is_in_doubt = not to.contains("24:00") and crossings_at(log, log[end].face).any(at => at > start)
+  if is_in_doubt { "{face_text(start)} UTC to {face_text(end)} UTC" } else { "{from} to {to}" }
+}
+
 // Returns every way to write a time on the ship's clock, with the minute that it means, or none if
 // it has to be refused.
 pub fn LivedPlan.spellings(self) -> List<(Text, Int?)> {
   var all = List<(Text, Int?)>()
-  for date in 3..14 {
-    for ticks in 0..=day {
-      face = date * day + ticks
-      alike = if ticks == day { endings(@log, date) } else { comings(@log, face) }
+  for face in 3 * day..=14 * day { all.append(spellings_of(@log, face)) }
+  all
+}
 
-      // A time that the clock is wound through never happens, but for the one it's wound from.
-      meanings = alike.map(tick => {
-        happens = face == @log[tick].face or face == @log[tick - 1].face + 1
-        if happens { some(minute_of(tick)) } else { none }
-      })
+// The same for one time. Midnight is also the 24:00 of the date before.
+pub fn spellings_of(log: [Sight], face: Int) -> List<(Text, Int?)> {
+  var ways: List<(Text, List<Int>)> = [(face_text(face), comings(log, face))]
+  date = (face - 1) / day
+  if face % day == 0 { ways.push(("{date_text(date)} 24:00", endings(log, date))) }
 
-      text = "{date_text(date)} {time_text(ticks)}"
-      all.push((text, if meanings is [only] { only } else { none }))
-      for index in 0..=alike.size {
-        is_needed = alike.size > 1 and index < alike.size
-        all.push(("{text} {ordinal(index)}", if is_needed { meanings[index] } else { none }))
-      }
+  var all = List<(Text, Int?)>()
+  for (text, alike) in ways {
+    // A time that the clock is wound through never happens, but for the one it's wound from.
+    meanings = alike.map(tick => {
+      happens = face == log[tick].face or face == log[tick - 1].face + 1
+      if happens { some(minute_of(tick)) } else { none }
+    })
+
+    all.push((text, if meanings is [only] { only } else { none }))
+    for index in 0..=alike.size {
+      is_needed = alike.size > 1 and index < alike.size
+      all.push(("{text} {ordinal(index)}", if is_needed { meanings[index] } else { none }))
     }
   }
 
@@ -190,8 +212,8 @@ pub fn LivedPlan.spellings(self) -> List<(Text, Int?)> {
 fn Author.dated(edit self, log: [Sight], edit ticks: Ticks) {
   (one, length) = (@any_tick(log), @between(1, 60))
   (start, end) = if @one_in(2) { (one, one + length) } else { (one - length, one) }
-  (from, to) = (@moment_text(log, start), @moment_text(log, end))
-  @text.add("{from} to {to}")
+  period = @period_text(log, start, end)
+  @text.add(period)
   for tick in start..end { ticks[tick] = true }
 }
 
@@ -280,9 +302,9 @@ pub fn make_up(seed: u64) -> LivedPlan {
   var author = Author { rng: random.new(seed) }
   log = author.ship_log()
   (start, end) = (author.between(4 * day, 5 * day), author.between(12 * day, 13 * day))
-  (from, to) = (author.moment_text(log, start), author.moment_text(log, end))
+  period = author.period_text(log, start, end)
   shortest = author.between(1, 12) * 10
-  author.text.add("voyage {from} to {to}\ncall {shortest}m\n")
+  author.text.add("voyage {period}\ncall {shortest}m\n")
   duty = author.periods(["watch", "duty"], log, true)
   sleep = author.periods(["sleep"], log, true)
   signal = author.periods(["signal"], log, false)
