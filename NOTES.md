@@ -11,10 +11,6 @@
   clock is put on over that start and past midnight, it still belongs to the day before. So a
   Thursday duty isn't stood again when Friday noon becomes Thursday noon, and a Thursday 23:30 watch
   is dropped by +25h at 23:00. Calls are offered during both. They could be blocked to be safe.
-- **Is the time at which a clock is put back shown twice?** No. If 02:00 becomes 01:00, a dated
-  02:00 means an hour after the change, with no `1st` or `2nd`. Where the date line is crossed at
-  midnight that's a day after, so write the end of the first day as `24:00 1st`. Signal from
-  `20:00 1st` to the next date's `00:00` lasts 28 hours. The plan could be made to say which it means.
 - **Should a line that's possible but unlikely be refused?** None of these is, and each can offer a
   call that can't be made: a dated duty wholly outside the voyage, as when its year is mistyped; a
   `clock ... -1h` line that's there twice, which makes two changes; and `UTC` after just one end of a
@@ -45,6 +41,8 @@
 - A dated time needs `1st` or `2nd` if it comes round twice, and is refused with one if it doesn't.
   Being skipped counts, so on a repeated date `2nd` is the second day even if the first skips it.
 - A dated 24:00 is the end of its date, so it needs `1st` or `2nd` only if that date ends twice.
+- The time at which a clock is put back comes only once. If 02:00 becomes 01:00, a dated 02:00 means
+  an hour after the change. Where README.md refuses it as an end, `1st` or `2nd` doesn't help.
 - Dates run from 1973, since when every zone has been whole minutes from UTC, to 9998.
 - The viewer opens at the time now, or the nearer end of the voyage, with everyone at the first
   relative's place chosen. With nobody chosen there are no calls. Past windows are still shown.

@@ -76,6 +76,11 @@ Times above the first `person` are on the ship's clock, and those under a person
 period, and then perhaps a label in quotes. If a dated time comes round twice, write `1st` or
 `2nd` after it. The plan has to be in UTF-8, and a mistake is reported with its line.
 
+These slips are refused too, since they could offer a call that you can't make:
+- A dated period, or the voyage, that starts before the ship's clock is put back more than 12 hours,
+  and ends at the very date and time of that change. The clock gets there twice, so the message says
+  how to write each. At midnight that's `24:00 1st` or `24:00 2nd`, on the date before.
+
 ## What's proved
 
 Once the plan's periods have been laid out in real minutes:

@@ -97,6 +97,9 @@ pub fn date_text(reading: Reading, pattern: Str = "%a %-d %b") -> Text {
 // As in Mon 4 Jan 18:30.
 pub fn date_and_time_text(reading: Reading) -> Text { "{date_text(reading)} {time_text(reading)}" }
 
+// As a plan spells it, such as 2027-01-04 18:30.
+pub fn dated_text(reading: Reading) -> Text { "{date_text(reading, "%F")} {time_text(reading)}" }
+
 // As in 2d 4h 30m. A day here is 24 real hours.
 pub fn length_text(minutes: Int) -> Text {
   require minutes > 0

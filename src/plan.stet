@@ -178,8 +178,51 @@ fn ends_of_date(clock: WallClock, date: Int) -> List<Instant> {
 fn read_dated_span(edit line: Line, clock: WallClock) -> Span {
   start = read_instant(edit line, clock)
   if not line.skip("to") { fail line.expected("`to`") }
+  refuse_end_at_date_line(line, clock, start)
   end = read_instant(edit line, clock)
   Span.between(start, end) else fail line.mistake("this has to end after it starts")
+}
+
+// The time at which the date is put back could mean that moment, or about a day later, when the
+// clock gets there again. The next words of `line` are the period's end.
+fn refuse_end_at_date_line(take line: Line, clock: WallClock, start: Instant) {
+  (date, time) = read_date_and_time(edit line)
+  written = Reading.on_day(date, time)
+  if time == day or line.skip("UTC") or not is_end_in_doubt(clock, start, written) { return }
+  var meanings =
+    (clock.showings(written - 1).map(minute => minute + 1) + clock.showings(written)).sorted()
+  meanings.dedup()
+  choices = meanings.filter_map(end => {
+    span = try Span.between(start, end)
+    some("`{spelling_of_end(clock, span, written)}` for {notation.length_text(span.length())}")
+  })
+
+  fail line.mistake("this ends at the date line, so write {choices.join(", or ")}")
+}
+
+fn is_end_in_doubt(clock: WallClock, start: Instant, end: Reading) -> Bool {
+  clock.crossings_back_from(end).any(crossing => start < crossing)
+}
+
+// Returns what to put in place of `written`, so that a period means `span` and nothing else.
+fn spelling_of_end(clock: WallClock, span: Span, written: Reading) -> Text {
+  midnights = ends_of_date(clock, written.day_number() - 1)
+  if written.minute_of_day() == 0 and midnights.has(span.end) {
+    return "to {notation.date_text(written - 1, "%F")} 24:00{ordinal_among(midnights, span.end)}"
+  }
+
+  shown = clock.reading_at(span.end)
+  if not is_end_in_doubt(clock, span.start, shown) {
+    return "to {notation.dated_text(shown)}{ordinal_among(clock.passings(shown), span.end)}"
+  }
+
+  "{notation.dated_text(Reading(span.start))} UTC to {notation.dated_text(Reading(span.end))} UTC"
+}
+
+// Returns what has to follow a time for it to mean `meant`, such as " 2nd".
+fn ordinal_among(passings: [Instant], meant: Instant) -> Text {
+  if passings.size == 1 { return "" }
+  " {notation.ordinal_text(passings.count(passing => passing <= meant))}"
 }
 
 fn read_routine(edit line: Line) -> Routine {

@@ -103,7 +103,7 @@ test "a time on a repeated date has to say which day, even if one of them skips 
 
 test "a time that comes only once can't be called 1st" {
   refusal = "expected a label in quotes or the end of the line, but found `1st`"
-  expect signal_with("clock 2027-01-13 00:00 -24h", "2027-01-12 20:00 1st to 2027-01-13 00:00 1st")
+  expect signal_with("clock 2027-01-13 00:00 -24h", "2027-01-12 20:00 2nd to 2027-01-13 00:00 1st")
     == refusal
   expect signal_with("clock 2027-01-12 02:00 -1h", "2027-01-11 22:00 to 2027-01-12 02:00 1st")
     == refusal
@@ -273,6 +273,9 @@ test "every zone's clock agrees with the database, as far as a night beyond the 
   for name in tzdata.names() {
     rules = tzdata.load(name) else panic("a listed zone is missing")
     (_, clock) = parse_place(name, Span { start, end }) else panic("{name} is refused")
+
+    // An end is refused at the date line only on the ship's clock, since no zone has crossed back.
+    expect clock.shifts_during(Span { start, end }).all(shift => shift.days() >= 0)
 
     // Goes backward, where the program goes forward, and looks at each side of every change.
     var minutes: List<Instant> = [start - 2 * day, end + 2 * day]

@@ -74,13 +74,17 @@ fn spelled(log: [Sight], tick: Int) -> Text {
 // Tries every way to write `face` as the end of a period. Returns how many were in doubt.
 fn check_ends(lived: LivedPlan, keyword: Str, start: Int, face: Int) -> Int {
   from = spelled(lived.log, start)
-  ends = spellings_of(lived.log, face)
-  crossings = crossings_at(lived.log, face).filter(tick => tick > start).map(minute_of)
-  meanings = crossings + ends.filter_map(end => end.1).filter(end => end > minute_of(start))
-  var in_doubt = 0
-  for (to, meaning) in ends {
+  is_crossed = crossings_at(lived.log, face).any(tick => tick > start)
+  var meanings = Set<Int>(), in_doubt = 0
+  for tick in start + 1..lived.log.size {
+    if face == lived.log[tick].face or face == lived.log[tick - 1].face + 1 {
+      _ = meanings.add(minute_of(tick))
+    }
+  }
+
+  for (to, meaning) in spellings_of(lived.log, face) {
     period = "{from} to {to}"
-    if crossings.is_empty() or to.contains("24:00") {
+    if not is_crossed or to.contains("24:00") {
       read = some(span_aboard(lived, keyword, period)) catch _ { none }
       lived_span = if meaning is some(end) { Span.between(minute_of(start), end) } else { none }
       expect (period, read) == (period, lived_span)
@@ -105,7 +109,7 @@ fn check_ends(lived: LivedPlan, keyword: Str, start: Int, face: Int) -> Int {
       expect span.start == minute_of(start) and suggested.add(span.end)
     }
 
-    expect (refusal, suggested) == (refusal, Set.of(meanings))
+    expect (refusal, suggested) == (refusal, meanings)
   }
 
   in_doubt

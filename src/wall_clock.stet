@@ -135,6 +135,18 @@ pub fn WallClock.passings(self, reading: Reading) -> List<Instant> {
   minutes
 }
 
+// Returns the real minutes in which the clock gets to `reading` and is put back over the date line.
+pub fn WallClock.crossings_back_from(self, reading: Reading) -> List<Instant> {
+  claim every minute: Int {
+    result.has(minute)
+      == (@shown(minute - 1) + 1 == Int(reading) and @shown(minute) < Int(reading) - 12 * hour)
+  }
+
+  @showings(reading - 1)
+    .map(minute => minute + 1)
+    .filter(at => Shift { at, minutes: Int(@reading_at(at) - reading) }.days() < 0)
+}
+
 // Returns the first minute from the start of a stretch that its offset puts at or past `reading`.
 fn WallClock.earliest_in(self, stretch: Int, reading: Reading) -> Instant {
   minute = Int(reading) - @offset_in(stretch)
