@@ -147,3 +147,17 @@ test "so are those on fifty ships" {
 
   expect in_doubt > 100
 }
+
+const one_utc = "write `UTC` after both ends or neither"
+
+test "UTC can't follow just one end" {
+  expect outcome(["signal 2027-01-15 03:10 to 2027-01-15 03:50 UTC"]) == "line 3: {one_utc}"
+  expect outcome(["duty 2027-01-15 03:10 UTC to 2027-01-15 18:00"]) == "line 3: {one_utc}"
+  expect outcome(["signal 2027-01-15 03:10 UTC to 2027-01-15 03:50 UTC"])
+    .starts_with("40m to call Maria: Fri 15 Jan 15:10 to 15:50 aboard")
+}
+
+test "UTC in a label or a comment follows neither end" {
+  pass = "signal 2027-01-15 03:10 to 2027-01-15 03:50 {each(`"UTC"`, "# UTC")}"
+  expect outcome([pass]).starts_with("40m to call")
+}
