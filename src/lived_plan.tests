@@ -146,9 +146,8 @@ pub fn endings(log: [Sight], date: Int) -> List<Int> {
   ticks
 }
 
-// Spells a tick in one of the ways that a plan may.
+// Spells a tick on this clock, in one of the ways that a plan may.
 fn Author.moment_text(edit self, log: [Sight], tick: Int) -> Text {
-  if @one_in(5) { return "{face_text(tick)} UTC" }
   before = log[tick - 1].face
   (text, alike) = if before % day == day - 1 and @one_in(2) {
     ("{date_text(before / day)} 24:00", endings(log, before / day))
@@ -174,7 +173,11 @@ pub fn crossings_at(log: [Sight], face: Int) -> List<Int> {
 fn Author.period_text(edit self, log: [Sight], start: Int, end: Int) -> Text {
   (from, to) = (@moment_text(log, start), @moment_text(log, end))
   is_in_doubt = not to.contains("24:00") and crossings_at(log, log[end].face).any(at => at > start)
-  if is_in_doubt { "{face_text(start)} UTC to {face_text(end)} UTC" } else { "{from} to {to}" }
+  if is_in_doubt or @one_in(5) {
+    "{face_text(start)} UTC to {face_text(end)} UTC"
+  } else {
+    "{from} to {to}"
+  }
 }
 
 // Returns every way to write a time on the ship's clock, with the minute that it means, or none if

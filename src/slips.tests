@@ -161,3 +161,46 @@ test "UTC in a label or a comment follows neither end" {
   pass = "signal 2027-01-15 03:10 to 2027-01-15 03:50 {each(`"UTC"`, "# UTC")}"
   expect outcome([pass]).starts_with("40m to call")
 }
+
+// Returns the mistake in a plan, once the line at `index` is replaced.
+fn mistake_with(lines: [Str], index: Int, replacement: Str) -> Text {
+  var slipped = lines.map(line => Text(line))
+  slipped[index] = replacement
+  _ = plan.parse(slipped.join("\n")) catch e { return "line {e.line else 0}: {e.message}" }
+  "none"
+}
+
+// Gives one end of each dated line the other clock. Returns the keywords of those lines.
+fn check_mixed_clocks(seed: u64) -> List<Text> {
+  lived = lived_plan.make_up(seed)
+  lines = lived.text.lines()
+  var keywords = List<Text>()
+  for index, line in lines {
+    (from, some(to)) = line.cut_text(" to ") else continue
+    slips = if from.ends_with(" UTC") {
+      ["{from.trim_suffix(" UTC")} to {to}", "{from} to {to.trim_suffix(" UTC")}"]
+    } else {
+      [
+        "{from.words().list()[..3].join(" ")} UTC to {to}",
+        "{from} to {to.words().list()[..2].join(" ")} utc",
+      ]
+    }
+
+    for slip in slips {
+      expect (slip, mistake_with(lines, index, slip)) == (slip, "line {index + 1}: {one_utc}")
+    }
+
+    keywords.push(from.cut(' ').0)
+  }
+
+  keywords
+}
+
+test "no dated line may have its ends on two clocks" (seed: u64) { _ = check_mixed_clocks(seed) }
+
+// A quick run may give the test above only a few seeds.
+test "nor may those of twenty plans, which have all seven kinds" {
+  var keywords = Set<Text>()
+  for seed in 0..20 { keywords.extend(check_mixed_clocks(u64(seed))) }
+  expect keywords.size == 7
+}
