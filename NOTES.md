@@ -12,9 +12,8 @@
   Thursday duty isn't stood again when Friday noon becomes Thursday noon, and a Thursday 23:30 watch
   is dropped by +25h at 23:00. Calls are offered during both. They could be blocked to be safe.
 - **Should a line that's possible but unlikely be refused?** None of these is, and each can offer a
-  call that can't be made: a dated duty wholly outside the voyage, as when its year is mistyped; a
-  `clock ... -1h` line that's there twice, which makes two changes; and `UTC` after just one end of a
-  period, which leaves the other on the local clock.
+  call that can't be made: a dated duty wholly outside the voyage, as when its year is mistyped; and
+  a `clock ... -1h` line that's there twice, which makes two changes.
 - **Is there a longest voyage?** No. The sample with 3027 for its last year takes about 2 seconds and
   440 MB to load, and both grow with the length.
 - **Should the chart scroll by itself?** It only follows the marked relative. So the sample needs 17

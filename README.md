@@ -80,6 +80,7 @@ These slips are refused too, since they could offer a call that you can't make:
 - A dated period, or the voyage, that starts before the ship's clock is put back more than 12 hours,
   and ends at the very date and time of that change. The clock gets there twice, so the message says
   how to write each. At midnight that's `24:00 1st` or `24:00 2nd`, on the date before.
+- A dated period, or the voyage, with `UTC` after just one end. Write it after both or neither.
 
 ## What's proved
 

@@ -176,6 +176,11 @@ fn ends_of_date(clock: WallClock, date: Int) -> List<Instant> {
 }
 
 fn read_dated_span(edit line: Line, clock: WallClock) -> Span {
+  // This comes first, since an end that's read on the wrong clock may seem to have another mistake.
+  if line.count("to") == 1 and line.count("UTC") == 1 {
+    fail line.mistake("write `UTC` after both ends or neither")
+  }
+
   start = read_instant(edit line, clock)
   if not line.skip("to") { fail line.expected("`to`") }
   refuse_end_at_date_line(line, clock, start)

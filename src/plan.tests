@@ -172,6 +172,7 @@ test "mistakes are reported with their line" {
     ("clock 2027-01-15 00:00 +2000000h", "this puts the clock more than a day from UTC"),
     ("duty 2027-01-15 10:00 to 2027-01-15 10:00", "this has to end after it starts"),
     ("duty 2027-01-15 10:00 2nd to 2027-01-15 11:00", "expected `to`, but found `2nd`"),
+    ("duty 2027-01-15 10:00 UTC", "expected `to`, but found nothing"),
     ("duty 2027-02-30 10:00 to 2027-03-01 11:00", "expected days such as daily"),
     ("watch daily", "expected hours such as 22:00-06:00 or 00:00-24:00, but found nothing"),
     ("watch daily 08:00-12:00 untill 2027-01-15", "expected a label in quotes or the end"),
@@ -383,7 +384,8 @@ test "a plan with one word out of place is read or refused, and never panics" (t
   text = `
     voyage 2027-01-10 00:00 to 2027-01-16 00:00 "MV" ; ship UTC+12 ; call 20m ;
     clock 2027-01-13 00:00 -24h ; watch mon-fri 22:00-06:00 from 1973-01-01 until 9998-12-31 ;
-    signal 2027-01-12 10:00 2nd to 2027-01-14 24:00 UTC ;
+    signal 2027-01-12 10:00 2nd to 2027-01-14 24:00 ;
+    sleep 2027-01-12 10:00 UTC to 2027-01-14 24:00 UTC ;
     person UTC-24 "Ana" ; birthday 02-29 ; awake daily 00:00-24:00
     `
   var words = text.words().list()
@@ -396,7 +398,7 @@ test "a plan with one word out of place is read or refused, and never panics" (t
 
 // Has every kind of line, and every word that may be left out.
 const every_kind_of_line = `
-  voyage 2027-01-10 00:00 to 2027-01-16 00:00 UTC "MV"
+  voyage 2027-01-10 00:00 UTC to 2027-01-16 00:00 UTC "MV"
   call 20m
   ship UTC+12
   clock 2027-01-13 00:00 -24h

@@ -78,6 +78,9 @@ pub fn Line.next_is(self, matches: fn(Str) -> Bool) -> Bool {
   @words.first() is some(next) and matches(next)
 }
 
+// Returns how many of the words that are left are this one.
+pub fn Line.count(self, word: Str) -> Int { @words.count(each => each.equals_no_case_ascii(word)) }
+
 // Returns the value of each word that `parse` accepts, and takes none of them.
 pub fn Line.look_for<T: Owned>(self, parse: fn(Str) -> T?) -> List<T> {
   @words.filter_map(word => parse(word))
