@@ -84,10 +84,15 @@ test "--sample prints the sample" {
   expect main() == 0 and Stdout.out.utf8() == plan.sample
 }
 
-// Runs main on the sample, which is replaced by `edited` between the first keys and the second.
-fn reload_as(edited: Str, first_keys: Str = "1", second_keys: Str = "r") {
+// Runs main on `original`, which is replaced by `edited` between the first keys and the second.
+fn reload_as(
+  edited: Str,
+  first_keys: Str = "1",
+  second_keys: Str = "r",
+  original: Str = plan.sample,
+) {
   run_as_written()
-  start_with_plan(plan.sample)
+  start_with_plan(original)
   Stdin.after(1s, first_keys)
   Stdin.after(3s, second_keys)
   Stdin.after(4s, "q")
@@ -122,4 +127,38 @@ test "a plan that's been broken leaves the old one on the screen" {
 test "the plan can't change under the list of birthdays" {
   reload_as(plan.sample.replace("Bayanihan", "Mabuhay").replace("\nsignal", "\n#"), "b", "r\r")
   expect last_screen().contains("MV Bayanihan Star") and last_screen().contains("to call Maria")
+}
+
+const mistyped_year = """
+  voyage 2027-01-14 00:00 to 2027-01-19 00:00
+  ship UTC+12
+  signal 2027-01-15 18:00 to 2027-01-15 20:00
+  duty 2026-01-15 18:00 to 2026-01-15 20:00
+  person Asia/Manila "Maria"
+  awake daily 00:00-24:00
+  """
+
+test "a duty with a mistyped year is pointed out when the plan is opened, until the next key" {
+  run_as_written()
+  start_with_plan(mistyped_year)
+  Stdin.after(1s, "p")
+  Signals.after(2s, :term)
+  _ = main()
+  expect Stdout.out.contains("Not during the voyage: line 4")
+  expect last_screen().contains("2h to call Maria") and not last_screen().contains("Not during")
+}
+
+test "what's not during the voyage is pointed out again by r" {
+  more = """
+    watch daily 16:00-20:00 until 2026-03-06
+    clock 2028-01-17 02:00 +1h
+    sleep 2027-01-13 22:00 to 2027-01-14 00:01
+    """
+  reload_as(mistyped_year.replace("person", "{more}\nperson"), original: mistyped_year)
+  expect Stdout.out.contains("Reloaded the plan. Not during the voyage: line 4 and 2 more")
+}
+
+test "once the year is mended, r says only that the plan was reloaded" {
+  reload_as(mistyped_year.replace("2026", "2027"), original: mistyped_year)
+  expect Stdout.out.contains("Reloaded the plan.") and not Stdout.out.contains("plan. Not during")
 }
