@@ -22,6 +22,10 @@ pub type Ticks = List<Bool>
 
 pub data Person { name: Text, log: List<Sight>, awake: Ticks, busy: Ticks, birthday: Ticks }
 
+// What one line of the plan brings about.
+pub type Event = change(tick: Int) | period(Ticks)
+pub data LivedLine { number: Int, event: Event }
+
 pub data LivedPlan {
   text: Text,
   start: Int,
@@ -32,6 +36,7 @@ pub data LivedPlan {
   sleep: Ticks,
   signal: Ticks,
   people: List<Person>,
+  lines: List<LivedLine>,
 }
 
 // Offsets are in ticks. These zones' changes were looked up by hand, and are at a tick of the log.
@@ -75,7 +80,9 @@ fn sign_text(number: Int) -> Str {
 }
 
 // Writes the plan as it's made up.
-type Author { rng: Rng, text: Text = "" }
+type Author { rng: Rng, text: Text = "", lines: List<LivedLine> = [] }
+
+fn Author.line_number(self) -> Int { @text.count("\n") + 1 }
 
 fn Author.between(edit self, low: Int, high: Int) -> Int { low + @rng.below(high - low + 1) }
 
@@ -98,6 +105,7 @@ fn Author.ship_log(edit self) -> List<Sight> {
 
       shift = turned + crossed
       if (face + shift - tick).abs() <= day {
+        @lines.push(LivedLine { number: @line_number(), event: :change(tick) })
         @text.add("clock {face_text(face)} {sign_text(shift)}{shift.abs() * tick_minutes}m\n")
         (face, hands, last_change) = (face + shift, hands + turned, tick)
       }
@@ -169,15 +177,15 @@ pub fn crossings_at(log: [Sight], face: Int) -> List<Int> {
   ticks
 }
 
+pub fn utc_period_text(start: Int, end: Int) -> Text {
+  "{face_text(start)} UTC to {face_text(end)} UTC"
+}
+
 // Spells a period in one of the ways that leave no doubt about it.
 fn Author.period_text(edit self, log: [Sight], start: Int, end: Int) -> Text {
   (from, to) = (@moment_text(log, start), @moment_text(log, end))
   is_in_doubt = not to.contains("24:00") and crossings_at(log, log[end].face).any(at => at > start)
-  if is_in_doubt or @one_in(5) {
-    "{face_text(start)} UTC to {face_text(end)} UTC"
-  } else {
-    "{from} to {to}"
-  }
+  if is_in_doubt or @one_in(5) { utc_period_text(start, end) } else { "{from} to {to}" }
 }
 
 // Returns every way to write a time on the ship's clock, with the minute that it means, or none if
@@ -212,17 +220,17 @@ pub fn spellings_of(log: [Sight], face: Int) -> List<(Text, Int?)> {
   all
 }
 
-fn Author.dated(edit self, log: [Sight], edit ticks: Ticks) {
+fn Author.dated(edit self, log: [Sight]) -> Ticks {
   (one, length) = (@any_tick(log), @between(1, 60))
   (start, end) = if @one_in(2) { (one, one + length) } else { (one - length, one) }
   period = @period_text(log, start, end)
   @text.add(period)
-  for tick in start..end { ticks[tick] = true }
+  List.filled_by(log_size, tick => start <= tick < end)
 }
 
-// Adds the times on the hands that it covers to `due`. What stands in the way of a call is short,
+// Returns the times on the hands that it covers. What stands in the way of a call is short,
 // and what allows one is long, so that there are calls.
-fn Author.routine(edit self, log: [Sight], blocks: Bool, edit due: Set<Int>) {
+fn Author.routine(edit self, log: [Sight], blocks: Bool) -> Set<Int> {
   (weekday, more) = (@between(0, 6), @between(if blocks { 0 } else { 4 }, 6))
   days: Text = match more {
     0 => weekday_names[weekday]
@@ -247,6 +255,7 @@ fn Author.routine(edit self, log: [Sight], blocks: Bool, edit due: Set<Int>) {
   }
 
   (earliest, latest) = doubts(log)
+  var due = Set<Int>()
   for lived_day in 0..log_size / day {
     from = lived_day * day + start
 
@@ -258,6 +267,8 @@ fn Author.routine(edit self, log: [Sight], blocks: Bool, edit due: Set<Int>) {
       for hands in from..from + length { _ = due.add(hands) }
     }
   }
+
+  due
 }
 
 // For each tick, the earliest that the hands are still to show, and the latest that they've shown.
@@ -270,24 +281,41 @@ fn doubts(log: [Sight]) -> (List<Int>, List<Int>) {
 
 // Writes a routine and perhaps more lines, and returns the ticks that they cover between them.
 fn Author.periods(edit self, keywords: [Str], log: [Sight], blocks: Bool) -> Ticks {
-  var ticks = List.filled(log_size, false), due = Set<Int>()
+  var due = Set<Int>(), routines = List<(Int, Set<Int>)>(), lines = List<(Int, Ticks)>()
   for line in 0..@between(1, 3) {
     keyword = keywords[@rng.below(keywords.size)]
     @text.add("{keyword} ")
-    if line > 0 and @one_in(2) { @dated(log, edit ticks) } else { @routine(log, blocks, edit due) }
+    number = @line_number()
+    if line > 0 and @one_in(2) {
+      lines.push((number, @dated(log)))
+    } else {
+      own = @routine(log, blocks)
+      due.add_all(own)
+      routines.push((number, own))
+    }
 
     @text.add("\n")
   }
 
-  // A tick is blocked if any time that it might stand for is, and allowed only if they all are.
-  (earliest, latest) = doubts(log)
-  for tick in 0..log_size {
-    times = List.filled_by(latest[tick] - earliest[tick] + 1, step => earliest[tick] + step)
-    due_count = times.count(hands => due.has(hands))
-    if due_count == times.size or (blocks and due_count > 0) { ticks[tick] = true }
+  // Routines that allow calls count as one, and each has those of the ticks that show its hours.
+  for (number, own) in routines {
+    whole = covered(log, if blocks { own } else { due }, blocks)
+    share = List.filled_by(log_size, tick => whole[tick] and (blocks or own.has(log[tick].hands)))
+    lines.push((number, share))
   }
 
-  ticks
+  for (number, ticks) in lines { @lines.push(LivedLine { number, event: :period(ticks) }) }
+  List.filled_by(log_size, tick => lines.any(line => line.1[tick]))
+}
+
+// A tick is blocked if any time that it might stand for is, and allowed only if they all are.
+fn covered(log: [Sight], due: Set<Int>, blocks: Bool) -> Ticks {
+  (earliest, latest) = doubts(log)
+  List.filled_by(log_size, tick => {
+    times = List.filled_by(latest[tick] - earliest[tick] + 1, step => earliest[tick] + step)
+    due_count = times.count(hands => due.has(hands))
+    due_count == times.size or (blocks and due_count > 0)
+  })
 }
 
 fn Author.person(edit self, name: Str) -> Person {
@@ -313,7 +341,18 @@ pub fn make_up(seed: u64) -> LivedPlan {
   signal = author.periods(["signal"], log, false)
   var people = List<Person>()
   for name in ["Ana", "Ben", "Cora"] { people.push(author.person(name)) }
-  LivedPlan { text: author.text, start, end, shortest, log, duty, sleep, signal, people }
+  LivedPlan {
+    text: author.text,
+    start,
+    end,
+    shortest,
+    log,
+    duty,
+    sleep,
+    signal,
+    people,
+    lines: author.lines,
+  }
 }
 
 // Returns each unbroken run of the voyage's ticks that pass, from its first minute to its end.

@@ -4,6 +4,7 @@ import ./details
 import ./lived_plan { LivedPlan, Sight, crossings_at, minute_of, spellings_of }
 import ./plan
 import ./spans { Span }
+import ./view { Viewer }
 
 // These lines start at line 3.
 fn plan_with(lines: [Str]) -> Text {
@@ -204,3 +205,70 @@ test "nor may those of twenty plans, which have all seven kinds" {
   for seed in 0..20 { keywords.extend(check_mixed_clocks(u64(seed))) }
   expect keywords.size == 7
 }
+
+fn opening_notice(text: Str) -> Text? { Viewer.new(App.new(plan.parse(text), 0)).notice }
+
+// Moves the voyage to these ticks, and compares the notice with the lines that aren't lived then.
+fn check_notice(lived: LivedPlan, start: Int, end: Int) {
+  outside = lived.lines.filter_map(line => {
+    is_lived = match line.event {
+      :change(tick) => start <= tick <= end
+      :period(ticks) => ticks[start..end].has(true)
+    }
+
+    if is_lived { none } else { some(line.number) }
+  })
+
+  more: Text = if outside.size > 1 { " and {outside.size - 1} more" } else { "" }
+  expected = outside.min().map(first => "Not during the voyage: line {first}{more}")
+  voyage = "voyage {lived_plan.utc_period_text(start, end)}"
+  expect (voyage, opening_notice(lived.text.replace("voyage", "{voyage} #"))) == (voyage, expected)
+}
+
+// Tries the plan's own voyage, and short ones around each change and an end of each period.
+fn check_notices(seed: u64) {
+  lived = lived_plan.make_up(seed)
+  check_notice(lived, lived.start, lived.end)
+  for line in lived.lines {
+    edge = match line.event {
+      :change(tick) => tick
+      :period(ticks) => lived.start + (ticks[lived.start..].find(not ticks[lived.start]) else 0)
+    }
+
+    if edge >= lived.end { continue }
+    for start in edge - 2..=edge + 1 { check_notice(lived, start, start + 1) }
+  }
+}
+
+test "the notice counts just the lines that aren't lived during the voyage" (seed: u64) {
+  check_notices(seed)
+}
+
+// A quick run may give the test above only a few seeds.
+test "so do the notices of twenty plans" {
+  for seed in 0..20 { check_notices(u64(seed)) }
+}
+
+test "the notice names the first line in the file, though people are shown by place" {
+  people = """
+    person UTC "Liza"
+    awake daily 07:00-23:00 from 2028-01-01
+    person Asia/Manila "Ana"
+    awake daily 06:00-21:00 until 2026-12-31
+    """
+  expect opening_notice("{plan_with(["# nothing"])}\n{people}")
+    == "Not during the voyage: line 7 and 1 more"
+}
+
+test "signal inside a repeated hour has a minute only if it joins other signal" {
+  (change, inside) = ("clock 2027-01-16 02:00 -1h", "signal sat 01:15-01:45")
+  expect opening_notice(plan_with([change, inside])) == "Not during the voyage: line 4"
+  expect opening_notice(plan_with([
+    change,
+    inside,
+    "signal fri 22:00-01:15",
+    "signal sat 01:45-05:00",
+  ])) is none
+}
+
+expect opening_notice(plan.sample) is none
