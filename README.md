@@ -82,6 +82,12 @@ These slips are refused too, since they could offer a call that you can't make:
   how to write each. At midnight that's `24:00 1st` or `24:00 2nd`, on the date before.
 - A dated period, or the voyage, with `UTC` after just one end. Write it after both or neither.
 
+A line that's outside the voyage isn't refused, since the voyage's dates may move. But its year may
+be mistyped, so when the plan is opened or read again, a notice such as
+`Not during the voyage: line 4 and 2 more` names the first, until the next key. It counts each
+routine or dated period that has no minute in the voyage, and each `clock` line whose change is made
+before the start or after the end.
+
 ## What's proved
 
 Once the plan's periods have been laid out in real minutes:

@@ -51,8 +51,7 @@ fn reload(edit viewer: Viewer, file: cli.File?) {
     return
   }
 
-  viewer.app.replace_voyage(loaded)
-  viewer.notice = "Reloaded the plan."
+  viewer.replace_voyage(loaded)
 }
 
 // Takes over the terminal, runs the view until it ends, and then puts the terminal back.

@@ -17,6 +17,7 @@ pub fn parse(plan: Str) -> Voyage {
   (lines, people) = sections(plan_line.split(plan))
   clock = ship_clock(lines)
   (title, span) = read_voyage(required(lines, :voyage), clock)
+  var outside = changes_outside(lines, clock, span)
   Voyage {
     title,
     span,
@@ -27,11 +28,12 @@ pub fn parse(plan: Str) -> Voyage {
     },
     ship: Ship {
       clock,
-      duty: track(lines, [:watch, :duty], clock, span, :blocks),
-      sleep: track(lines, [:sleep], clock, span, :blocks),
-      signal: track(lines, [:signal], clock, span, :allows),
+      duty: track(lines, [:watch, :duty], clock, span, :blocks, edit outside),
+      sleep: track(lines, [:sleep], clock, span, :blocks, edit outside),
+      signal: track(lines, [:signal], clock, span, :allows, edit outside),
     },
-    relatives: read_relatives(people, span),
+    relatives: read_relatives(people, span, edit outside),
+    lines_outside: outside.sorted(),
   }
 }
 
@@ -116,6 +118,16 @@ fn read_change(take line: Line, clock: WallClock) -> Change {
   }
 
   Change { at, offset: offset + shift }
+}
+
+// Returns the numbers of the `clock` lines whose change is made before the voyage or after it.
+fn changes_outside(lines: [Line], clock: WallClock, whole: Span) -> List<Int> {
+  var outside = List<Int>()
+  for index, line in lines.filter(each => each.keyword is :clock) {
+    if not (whole.start <= clock.changes[index].at <= whole.end) { outside.push(line.number) }
+  }
+
+  outside
 }
 
 // Returns a day number, and the minutes from 00:00 to 24:00.
@@ -244,15 +256,17 @@ fn read_routine(edit line: Line) -> Routine {
 
 fn is_dated(line: Line) -> Bool { line.next_is(word => notation.parse_date(word) is not none) }
 
-// Gathers the periods of all the lines that have one of these keywords.
+// Gathers the periods of all the lines that have one of these keywords. Adds to `outside` the
+// numbers of those that have no minute in the voyage.
 fn track(
   lines: [Line],
   keywords: [Keyword],
   clock: WallClock,
   whole: Span,
   effect: Effect,
+  edit outside: List<Int>,
 ) -> Track {
-  var periods = List<Period>(), routines = List<Routine>()
+  var periods = List<Period>(), routines = Map<Int, Routine>(), unused = List<Int>()
   for each in lines {
     if not keywords.has(each.keyword) { continue }
     var line = copy each
@@ -260,29 +274,37 @@ fn track(
       [read_dated_span(edit line, clock)]
     } else {
       weekly = read_routine(edit line)
-      routines.push(weekly)
+      routines[line.number] = weekly
       weekly.turns(clock, whole, effect)
     }
 
     label = line.finish_with_label() else line.keyword.name
     periods.append(found.map(span => Period { span, label }))
+    if found.all(span => span.overlap(whole) is none) { unused.push(line.number) }
   }
 
   // A repeated time at which one turn runs into the next belongs to neither, so it has no label.
   if effect is :allows {
     in_a_period = Minutes.of(periods.map(period => period.span))
-    between = routine.allowed_by_any(routines, clock, whole).without(in_a_period)
-    periods.append(between.spans.map(span => Period { span, label: "" }))
+    allowed = routine.allowed_by_any(routines.values(), clock, whole)
+    periods.append(allowed.without(in_a_period).spans.map(span => Period { span, label: "" }))
+
+    // Those may be the only minutes that a routine has.
+    unused.retain(number => {
+      weekly = routines.get(number) else return true
+      not weekly.has_share_of(allowed, clock, whole)
+    })
   }
 
+  outside.append(unused)
   Track.new(periods)
 }
 
 // Keeps those at one place together, as they're shown under one ruler.
-fn read_relatives(people: [List<Line>], whole: Span) -> List<Relative> {
+fn read_relatives(people: [List<Line>], whole: Span, edit outside: List<Int>) -> List<Relative> {
   var relatives = List<Relative>(), names = Set<Text>()
   for lines in people {
-    relative = read_relative(lines, whole)
+    relative = read_relative(lines, whole, edit outside)
     if not names.add(relative.name) {
       fail lines[0].mistake("there's already a person called {relative.name}")
     }
@@ -301,7 +323,7 @@ fn read_relatives(people: [List<Line>], whole: Span) -> List<Relative> {
   relatives
 }
 
-fn read_relative(lines: [Line], whole: Span) -> Relative {
+fn read_relative(lines: [Line], whole: Span, edit outside: List<Int>) -> Relative {
   var heading = copy lines[0]
   needed = with_dates_named(whole, lines)
   (place, clock) =
@@ -311,8 +333,8 @@ fn read_relative(lines: [Line], whole: Span) -> Relative {
     fail heading.mistake("{name} has no `awake` line")
   }
 
-  awake = track(lines, [:awake], clock, whole, :allows)
-  busy = track(lines, [:busy], clock, whole, :blocks)
+  awake = track(lines, [:awake], clock, whole, :allows, edit outside)
+  busy = track(lines, [:busy], clock, whole, :blocks, edit outside)
   birthday = single(lines, :birthday).map(line => read_birthday(line))
   Relative { name, place, clock, availability: Availability.new(awake, busy), birthday }
 }

@@ -256,6 +256,20 @@ pub fn allowed_by_any(routines: [Routine], clock: WallClock, voyage: Span) -> Mi
   Minutes.of(allowed)
 }
 
+// Whether the clock shows one of this routine's turns in any minute of `allowed`, which is what
+// `allowed_by_any` returned for all of its track's routines.
+pub fn Routine.has_share_of(self, allowed: Minutes, clock: WallClock, voyage: Span) -> Bool {
+  hands = clock.hands()
+  for turn in @allowed_readings(clock, hands, voyage) {
+    for reading in turn.start..turn.end {
+      showings = hands.showings(Reading(reading))
+      if showings.any(minute => allowed.span_at(minute) is not none) { return true }
+    }
+  }
+
+  false
+}
+
 // Returns the turns that are due around `voyage`. These spans have readings of `hands`, and not
 // real minutes.
 fn Routine.allowed_readings(self, clock: WallClock, hands: WallClock, voyage: Span) -> List<Span> {

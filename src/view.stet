@@ -8,6 +8,7 @@ import ./details
 import ./notation
 import ./spans { Instant }
 import ./viewport { Viewport }
+import ./voyage { Voyage }
 
 const least_columns = 40
 const least_rows = 12
@@ -45,7 +46,23 @@ type Dialog = closed | help | birthdays(BirthdayMenu)
 // `notice` stands in for the line of keys, until the next key.
 pub type Viewer { pub app: App, pub notice: Text? = none, dialog: Dialog = :closed }
 
-pub fn Viewer.new(take app: App) -> Viewer { Viewer { app } }
+pub fn Viewer.new(take app: App) -> Viewer {
+  Viewer { notice: outside_notice(app.voyage.lines_outside), app }
+}
+
+pub fn Viewer.replace_voyage(edit self, take voyage: Voyage) {
+  var notice = "Reloaded the plan."
+  if outside_notice(voyage.lines_outside) is some(outside) { notice.add(" {outside}") }
+  @notice = notice
+  @app.replace_voyage(voyage)
+}
+
+// Such a line may have a mistyped year, or be left over from when the voyage had other dates.
+fn outside_notice(lines: [Int]) -> Text? {
+  var notice = "Not during the voyage: line {try lines.first()}"
+  if lines.size > 1 { notice.add(" and {lines.size - 1} more") }
+  notice
+}
 
 // This runs again after every key, so it changes the state only inside a handler.
 pub fn show(edit viewer: Viewer, now: Instant) {

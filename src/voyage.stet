@@ -61,6 +61,7 @@ pub data Voyage {
   shortest_call: Int,
   ship: Ship,
   relatives: List<Relative>,
+  lines_outside: List<Int> = [],  // The plan's lines that aren't during the voyage, in order.
 }
 
 // Returns each place once, in the plan's order, with the positions of the relatives who are there.
