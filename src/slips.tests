@@ -272,3 +272,19 @@ test "signal inside a repeated hour has a minute only if it joins other signal" 
 }
 
 expect opening_notice(plan.sample) is none
+
+test "a clock line that's there twice is refused, however it's spelled" {
+  (first, second) = each(
+    ("2027-01-16 02:00 -1h", "2027-01-16 02:00 -60m"),
+    ("2027-01-15 24:00 -1h", "2027-01-16 00:00 -1h"),
+  )
+
+  expect outcome(["clock {first}", "clock {second}"])
+    == "line 4: this change is already made at line 3"
+}
+
+test "a change may be made again on a repeated date, or be followed by another at the same time" {
+  back = "clock 2027-01-15 02:00 -1h"
+  expect opening_notice(plan_with([back, date_line, back])) is none
+  expect opening_notice(plan_with([back, "clock 2027-01-15 02:00 {each("-30m", "+1h")}"])) is none
+}
