@@ -92,7 +92,7 @@ fn Author.one_in(edit self, count: Int) -> Bool { @rng.below(count) == 0 }
 fn Author.ship_log(edit self) -> List<Sight> {
   offset = @between(-48, 56)
   @text.add("ship UTC{sign_text(offset)}{time_text(offset.abs())}\n")
-  var log = List<Sight>(), face = offset, hands = offset, last_change = 0
+  var log = List<Sight>(), face = offset, hands = offset, last_change = 0, last_line = ""
   for tick in 0..log_size {
     odds = if face % day == 0 { 4 } else if tick - last_change < 4 { 12 } else { 2 * day }
     if 3 * day <= tick < 14 * day and @one_in(odds) {
@@ -104,10 +104,11 @@ fn Author.ship_log(edit self) -> List<Sight> {
       }
 
       shift = turned + crossed
-      if (face + shift - tick).abs() <= day {
+      line = "clock {face_text(face)} {sign_text(shift)}{shift.abs() * tick_minutes}m\n"
+      if (face + shift - tick).abs() <= day and line != last_line {
         @lines.push(LivedLine { number: @line_number(), event: :change(tick) })
-        @text.add("clock {face_text(face)} {sign_text(shift)}{shift.abs() * tick_minutes}m\n")
-        (face, hands, last_change) = (face + shift, hands + turned, tick)
+        @text.add(line)
+        (face, hands, last_change, last_line) = (face + shift, hands + turned, tick, line)
       }
     }
 

@@ -1,5 +1,6 @@
 // Slips in a plan that could offer a call that can't be made. Each is reported with its line.
 import ./app { App }
+import ./calls
 import ./details
 import ./lived_plan { LivedPlan, Sight, crossings_at, minute_of, spellings_of }
 import ./plan
@@ -287,4 +288,24 @@ test "a change may be made again on a repeated date, or be followed by another a
   back = "clock 2027-01-15 02:00 -1h"
   expect opening_notice(plan_with([back, date_line, back])) is none
   expect opening_notice(plan_with([back, "clock 2027-01-15 02:00 {each("-30m", "+1h")}"])) is none
+}
+
+test "no line that's pasted twice changes a call without a word" (seed: u64) {
+  lived = lived_plan.make_up(seed)
+  lines = lived.text.lines()
+  for index, line in lines {
+    if line.starts_with("clock") {
+      refusal = "this change is already made at line {index + 1}"
+      expect mistake_with(lines, index, "{line}\n{line}") == "line {index + 2}: {refusal}"
+      expect mistake_with(lines, index, "{line}\nsleep daily 01:00-02:00\n{line}")
+        == "line {index + 3}: {refusal}"
+      continue
+    }
+
+    voyage = plan.parse((lines[..index + 1] + lines[index..]).join("\n")) catch _ { continue }
+    for person in lived.people {
+      windows = calls.windows(voyage, Set.of([person.name]), voyage.shortest_call)
+      expect windows.spans.map(span => (span.start, span.end)) == lived.windows([person.name])
+    }
+  }
 }
