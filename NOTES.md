@@ -11,7 +11,6 @@
   clock is put on over that start and past midnight, it still belongs to the day before. So a
   Thursday duty isn't stood again when Friday noon becomes Thursday noon, and a Thursday 23:30 watch
   is dropped by +25h at 23:00. Calls are offered during both. They could be blocked to be safe.
-- **Should a `clock ... -1h` line that's there twice be refused?** It isn't, and makes two changes.
 - **Is there a longest voyage?** No. The sample with 3027 for its last year takes about 2 seconds and
   440 MB to load, and both grow with the length.
 - **Should the chart scroll by itself?** It only follows the marked relative. So the sample needs 17
@@ -40,6 +39,7 @@
 - A dated 24:00 is the end of its date, so it needs `1st` or `2nd` only if that date ends twice.
 - The time at which a clock is put back comes only once. If 02:00 becomes 01:00, a dated 02:00 means
   an hour after the change. Where README.md refuses it as an end, `1st` or `2nd` doesn't help.
+- A `clock` line is the same as the one before however it's spelled, so 24:00 is the next 00:00.
 - A change at the voyage's very start or end is during it, but a period that only touches it isn't.
   Nor is a routine whose every turn is skipped, or is left out as being in doubt in a repeated hour.
 - Dates run from 1973, since when every zone has been whole minutes from UTC, to 9998.

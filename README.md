@@ -81,6 +81,7 @@ These slips are refused too, since they could offer a call that you can't make:
   and ends at the very date and time of that change. The clock gets there twice, so the message says
   how to write each. At midnight that's `24:00 1st` or `24:00 2nd`, on the date before.
 - A dated period, or the voyage, with `UTC` after just one end. Write it after both or neither.
+- A `clock` line with the same date, time and change as the `clock` line before it.
 
 A line that's outside the voyage isn't refused, since the voyage's dates may move. But its year may
 be mistyped, so when the plan is opened or read again, a notice such as
