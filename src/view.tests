@@ -130,6 +130,49 @@ test "a short window scrolls to the marked relative, and keeps the calls in sigh
     and bottom.contains("Calls  ")
 }
 
+// Returns the names down the left of the chart, from the overview to the calls.
+fn row_names(screen: Str) -> List<Text> {
+  names = screen.lines()[1..]
+    .map(line => Text(tui.truncate(line, chart.name_columns).trim_suffix("…").trim()))
+  calls = names.find_where(name => name.starts_with("Calls")) else panic("there's no row of calls")
+  copy names[..calls + 1]
+}
+
+test "from the first relative, ↑ scrolls up as far as the ship's dates" {
+  var harness = Harness.new(size: (80, 12))
+  expect row_names(harness.press(""))[0] == "Voyage ↑5" and harness.viewer.notice is none
+  expect row_names(harness.press(up + up))
+    == ["Voyage ↑3", "Duty", "Sleep", "Signal", "Manila", "Calls ↓8"]
+  top = harness.press(up.repeat(3))
+  expect row_names(top)[..2] == ["Voyage", "Ship"] and harness.press(up) == top
+  expect row_names(harness.press("n+"))[..2] == ["Voyage", "Ship"]
+  expect row_names(harness.press(down)).has("› 2 ● Ana")
+}
+
+test "the chart stays scrolled while I move, zoom and jump, even if it gets shorter" {
+  var harness = Harness.new(size: (80, 12))
+  to_lizas_birthday = "b{down}{down}\r"
+  keys = each(left, page_down, end, "-", "v", "e", "p", "t", "]", "??", to_lizas_birthday[..])
+  expect row_names(harness.press(up + up + keys))[..2] == ["Voyage ↑3", "Duty"]
+  harness.viewer.replace_voyage(plan.parse(plan.sample))
+  expect row_names(harness.press(""))[..2] == ["Voyage ↑3", "Duty"]
+}
+
+test "↓, Space and the digits bring the mark back, even if they change nothing else" {
+  text = each(plan.sample, plan.sample.cut_text(`person Asia/Manila "Ana"`).0)
+  key = each(down, " ", "1", "4", "9")
+  var scrolled = Harness.new(text, (80, 12)), left_alone = Harness.new(text, (80, 12))
+  expect scrolled.press(up.repeat(5) + key) == left_alone.press(key)
+}
+
+test "London's dates can be seen, even if the chart has less room than its ruler and Liza need" {
+  var harness = Harness.new(size: (80, 12))
+  expect row_names(harness.press("4"))
+    == ["Voyage ↑12", "UTC", "Changes", "› 4 ● Ate Liza", "Calls"]
+  expect row_names(harness.press(up))
+    == ["Voyage ↑9", "2 ● Ana", "› 3 ● Miguel", "London", "Calls ↓3"]
+}
+
 test "b lists the birthdays, each with its nearest call" {
   screen = screen_after("b")
   expect screen.contains("Thu 11 Feb 2027") and screen.contains("Sun 9 May 2027")
