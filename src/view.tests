@@ -173,6 +173,66 @@ test "London's dates can be seen, even if the chart has less room than its ruler
     == ["Voyage ↑9", "2 ● Ana", "› 3 ● Miguel", "London", "Calls ↓3"]
 }
 
+// A clock that changes during the voyage has a row more in its ruler.
+table Home | zone: Str {
+  manila   | "Asia/Manila"
+  dubai    | "Asia/Dubai"
+  london   | "Europe/London"
+  toronto  | "America/Toronto"
+  sydney   | "Australia/Sydney"
+}
+
+type Cousin { home: Home, is_chosen: Bool }
+type Family = List<Cousin> where 1 <= it.size <= 10
+
+// Goes down the family and then up to the top, and compares what's seen with a tall screen's chart.
+fn check_every_row_is_seen(family: [Cousin], size: (Int, Int)) {
+  var text = Text(plan.sample.cut_text("\nperson").0)
+  for number, cousin in family {
+    text.add("\nperson {cousin.home.zone} \"Cousin {number}\"\nawake daily 06:00-21:00")
+  }
+
+  var harness = Harness.new(text, size)
+  for position, cousin in reverse family {
+    edit app = harness.viewer.app
+    app.toggle(position)
+    if app.chosen.has(app.voyage.relatives[position].name) != cousin.is_chosen {
+      app.toggle(position)
+    }
+  }
+
+  var seen = Set<Int>(), row_count = 0
+  moves = family.size - 1
+  for step in 0..=2 * moves + 9 {
+    names = row_names(harness.press(if step == 0 { "" } else if step <= moves { down } else { up }))
+    app = harness.viewer.app
+    all = chart.rows(app, app.viewport(25), 99)
+      .map(row => Text(row.name.trim()))
+      .filter(name => name != "")
+    in_view = names[1..names.size - 1].filter(name => name != "")
+    first = 1 + (names[0].trim_prefix("Voyage ↑").to_int() else 0)
+    expect in_view == all[first..first + in_view.size]
+    if step <= 2 * moves { expect in_view.any(name => name.starts_with("›")) }
+    for row in first..first + in_view.size { _ = seen.add(row) }
+    row_count = all.size - 2
+  }
+
+  expect seen.size == row_count
+}
+
+test "each row of the chart can be brought into view, whoever is chosen" (
+  family: Family,
+  columns: Columns,
+  rows: Rows,
+) {
+  check_every_row_is_seen(family, (least_columns + columns, least_rows + each(0, rows)))
+}
+
+test "so it can at every height, with a place for each relative" {
+  family = Home.all.map(place => Cousin { home: place, is_chosen: true })
+  check_every_row_is_seen(each(family, family.reversed()), (least_columns, each(least_rows..45)))
+}
+
 test "b lists the birthdays, each with its nearest call" {
   screen = screen_after("b")
   expect screen.contains("Thu 11 Feb 2027") and screen.contains("Sun 9 May 2027")
