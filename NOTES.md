@@ -13,8 +13,6 @@
   is dropped by +25h at 23:00. Calls are offered during both. They could be blocked to be safe.
 - **Is there a longest voyage?** No. The sample with 3027 for its last year takes about 2 seconds and
   440 MB to load, and both grow with the length.
-- **Should the chart scroll by itself?** It only follows the marked relative. So the sample needs 17
-  rows for the ship's dates to be seen, and at 12 its duties and sleep can't be seen either.
 - **Should someone who's renamed stay on the call when the plan is read again?** They don't, since
   people are known by name, and the notice doesn't mention it.
 
@@ -26,6 +24,7 @@
 4. An overnight duty stays in one piece, whatever the clock does during it.
 5. "Next call" never skips one, and no call is nearer to a birthday than the one I'm taken to.
 6. A mistake in my plan is reported with its line, and never guessed at.
+7. At every screen size that's allowed, I can bring each row of the chart into view.
 
 ## Other rules
 - A clock change of more than 12 hours crosses the date line: -23h is a repeated date with the hands
@@ -53,4 +52,6 @@
   call. If it has a mistake, or came through a pipe, the last good plan stays.
 - A ruler's tick has no label if the next tick is too near, as for a date that the date line cuts
   short. Where all months are too narrow for their names, only some are marked.
+- A chart that's scrolled above the mark stays so until ↓, Space or a digit, even if the plan is read
+  again.
 - The screen needs 40 columns and 12 rows.

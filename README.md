@@ -41,6 +41,7 @@ Manila         Sat 16 Jan 13:00 to 15:00
 | `n` `p` | Go to the next call, or the previous one |
 | `b` | List the birthdays, and go to the call that's nearest to one |
 | `1`-`9`, or `↑` `↓` and Space | Add someone to the call, or take them off |
+| `↑` at the first relative | Scroll a short screen up, as far as the ship's dates. `↓`, Space or a digit goes back to the mark |
 | `[` `]` | Ask for shorter or longer calls |
 | `+` `-` | Zoom, from the whole voyage to one hour |
 | `v` `e` | Show the whole voyage, or this evening at home |

@@ -9,11 +9,18 @@ import ./wall_clock { WallClock }
 
 pub const name_columns = 15
 
-pub data Row { name: Text, style: Style = Style {}, timeline: Frame, is_marked: Bool = false }
+// `relative` is the position of the one whose lane this is.
+pub data Row { name: Text, style: Style = Style {}, timeline: Frame, relative: Size? = none }
+
+// Where the chart is scrolled to, if its rows don't all fit.
+pub type Scroll =
+  | to_mark
+  | up_to_mark  // The mark has come from the relative below.
+  | above_mark(hidden_above: Size)
 
 // Returns at most `height` rows. The overview and the calls stay in place. What's between them is
-// spaced out if there's room, and scrolls to the marked relative if there isn't.
-pub fn rows(app: App, shown: Viewport, height: Int) -> List<Row> {
+// spaced out if there's room, and scrolls if there isn't.
+pub fn rows(app: App, shown: Viewport, height: Int, scroll: Scroll = :to_mark) -> List<Row> {
   require height >= 3
 
   var all = groups(app, shown)
@@ -23,13 +30,37 @@ pub fn rows(app: App, shown: Viewport, height: Int) -> List<Row> {
   spaced = all.join([gap])
   if spaced.size <= height { return spaced }
   var tight = all.flat_map(group => group)
-  if tight.size > height { scroll(edit tight, height) }
+  if tight.size > height {
+    hidden_above = scroll.hidden_above(tight[1..], app.marked, height - 2)
+    crop(edit tight, hidden_above, height)
+  }
+
   tight
 }
 
-fn scroll(edit all: List<Row>, height: Int) {
-  marked = all.find_where(row => row.is_marked) else panic("one relative is always marked")
-  hidden_above = max(0, marked - (height - 2))
+// Returns where the chart is once it's scrolled up a row, if any is hidden above.
+pub fn Scroll.up_a_row(self, app: App, shown: Viewport, height: Int) -> Scroll {
+  hidden = @hidden_above(groups(app, shown).flat_map(group => group), app.marked, height - 2)
+  if hidden > 0 { :above_mark(hidden - 1) } else { self }
+}
+
+// Of the rows below the overview, returns how many come before the `room` that are in view.
+fn Scroll.hidden_above(self, all: [Row], marked: Size, room: Int) -> Int {
+  mark = all.find_where(row => row.relative == marked) else panic("one relative is always marked")
+  fewest = max(0, mark + 1 - room)
+  match self {
+    :to_mark => fewest
+    :above_mark(hidden) => min(hidden, fewest)
+    :up_to_mark => {
+      // Going up by more than `room` would pass over the top of a ruler.
+      came_from = all.find_where(row => row.relative == marked + 1) else return fewest
+      hidden_before = came_from + 1 - room
+      max(fewest, hidden_before - room)
+    }
+  }
+}
+
+fn crop(edit all: List<Row>, hidden_above: Int, height: Int) {
   hidden_below = all.size - height - hidden_above
   all.remove_range(all.size - 1 - hidden_below, all.size - 1)
   all.remove_range(1, 1 + hidden_above)
@@ -79,15 +110,14 @@ fn ruler_rows(name: Str, clock: WallClock, app: App, shown: Viewport) -> List<Ro
 fn relative_row(app: App, shown: Viewport, position: Size) -> Row {
   relative = app.voyage.relatives[position]
   is_chosen = app.chosen.has(relative.name)
-  is_marked = position == app.marked
-  pointer = if is_marked { "›" } else { " " }
+  pointer = if position == app.marked { "›" } else { " " }
   key = if position < 9 { "{position + 1}" } else { " " }
   (dot, style) = if is_chosen { ("●", Style { color: :green }) } else { ("○", Style { dim: true }) }
   Row {
     name: "{pointer} {key} {dot} {relative.name}",
     style: Style { dim: not is_chosen },
     timeline: lanes.free_time(shown, shown.column_of(app.cursor), relative.availability, style),
-    is_marked,
+    relative: position,
   }
 }
 

@@ -3,7 +3,7 @@ import extra/term_ui as ui
 import extra/tui { Style }
 import ./app { App }
 import ./birthdays { Occasion }
-import ./chart
+import ./chart { Scroll }
 import ./details
 import ./notation
 import ./spans { Instant }
@@ -17,7 +17,7 @@ const help = """
   n  p          the next call, and the previous one
   b             the call that's nearest to a birthday
   1-9           add someone to the call, or take them off
-  ↑  ↓  Space   the same, for the one marked ›
+  ↑  ↓  Space   the same, for the one marked ›; ↑ also scrolls up
   [  ]          ask for shorter or longer calls
 
   +  -          zoom in and out
@@ -44,7 +44,12 @@ type BirthdayMenu { occasions: List<Occasion>, selected: Size }
 type Dialog = closed | help | birthdays(BirthdayMenu)
 
 // `notice` stands in for the line of keys, until the next key.
-pub type Viewer { pub app: App, pub notice: Text? = none, dialog: Dialog = :closed }
+pub type Viewer {
+  pub app: App,
+  pub notice: Text? = none,
+  dialog: Dialog = :closed,
+  scroll: Scroll = :to_mark,
+}
 
 pub fn Viewer.new(take app: App) -> Viewer {
   Viewer { notice: outside_notice(app.voyage.lines_outside), app }
@@ -78,11 +83,12 @@ pub fn show(edit viewer: Viewer, now: Instant) {
 
     shown = viewer.app.viewport(columns - chart.name_columns)
     title(viewer.app, shown)
-    body(viewer.app, shown, rows - 2)
+    chart_height = body(viewer.app, shown, viewer.scroll, rows - 2)
     footer(viewer.notice)
     movement_keys(edit viewer.app, shown)
     jump_keys(edit viewer, now)
-    choice_keys(edit viewer.app)
+    mark_keys(edit viewer, shown, chart_height)
+    choice_keys(edit viewer)
     if is_typed('b') { viewer.open_birthdays() }
     if is_typed('?') { viewer.dialog = :help }
   })
@@ -103,15 +109,19 @@ fn title(app: App, shown: Viewport) {
   })
 }
 
-fn body(app: App, shown: Viewport, height: Int) {
+// Returns the height that the chart is given.
+fn body(app: App, shown: Viewport, scroll: Scroll, height: Int) -> Int {
   clock_lines = details.clock_lines(app)
   details_height = min(2 + clock_lines.size, height / 2)
-  rows = chart.rows(app, shown, height - details_height) + [chart.baseline_row(app, shown)]
+  chart_height = height - details_height
+  rows = chart.rows(app, shown, chart_height, scroll) + [chart.baseline_row(app, shown)]
   ui.canvas(height: :fixed(rows.size), (edit frame) => chart.draw(edit frame, rows))
   ui.column(height: :fill, () => {
     ui.styled_text([details.headline(app)], wraps: false)
     for line in clock_lines { ui.styled_text(line, wraps: false) }
   })
+
+  chart_height
 }
 
 fn footer(notice: Text?) {
@@ -154,16 +164,35 @@ fn jump_keys(edit viewer: Viewer, now: Instant) {
   }
 }
 
-fn choice_keys(edit app: App) {
-  if ui.is_pressed(:up) { app.move_mark(-1) }
-  if ui.is_pressed(:down) { app.move_mark(1) }
-  if is_typed(' ') { app.toggle(app.marked) }
-  for position, digit in "123456789".char_list() {
-    if is_typed(digit) { app.toggle(position) }
+fn mark_keys(edit viewer: Viewer, shown: Viewport, chart_height: Int) {
+  if ui.is_pressed(:up) {
+    if viewer.app.marked == 0 {
+      viewer.scroll = viewer.scroll.up_a_row(viewer.app, shown, chart_height)
+    } else {
+      viewer.app.move_mark(-1)
+      viewer.scroll = :up_to_mark
+    }
   }
 
-  if is_typed('[') { app.ask_for_shorter_calls() }
-  if is_typed(']') { app.ask_for_longer_calls() }
+  if ui.is_pressed(:down) {
+    viewer.app.move_mark(1)
+    viewer.scroll = :to_mark
+  }
+}
+
+fn choice_keys(edit viewer: Viewer) {
+  if is_typed(' ') { viewer.toggle(viewer.app.marked) }
+  for position, digit in "123456789".char_list() {
+    if is_typed(digit) { viewer.toggle(position) }
+  }
+
+  if is_typed('[') { viewer.app.ask_for_shorter_calls() }
+  if is_typed(']') { viewer.app.ask_for_longer_calls() }
+}
+
+fn Viewer.toggle(edit self, position: Size) {
+  @app.toggle(position)
+  @scroll = :to_mark
 }
 
 fn help_dialog(edit viewer: Viewer) {
