@@ -1,20 +1,7 @@
 # Notes
 
 ## Open questions
-- **Which reading of a repeated hour does a routine mean?** The spec doesn't say. Whichever offers
-  fewer calls: a duty, sleep or busy time runs from the first showing of its start to the last of
-  its end, and signal or waking hours from the last showing of the start to the first of the end.
-  The very time that the clock goes back to always means its first showing, since the clock never
-  again shows anything earlier. So if 02:00 becomes 01:00, a watch until 01:00 ends at the first.
-- **Is a watch stood twice on a repeated date?** Yes, once on each of the two days, and not at all
-  on a skipped one. A routine goes by the date that the clock shows when it starts. If the
-  clock is put on over that start and past midnight, it still belongs to the day before. So a
-  Thursday duty isn't stood again when Friday noon becomes Thursday noon, and a Thursday 23:30 watch
-  is dropped by +25h at 23:00. Calls are offered during both. They could be blocked to be safe.
-- **Is there a longest voyage?** No. The sample with 3027 for its last year takes about 2 seconds and
-  440 MB to load, and both grow with the length.
-- **Should someone who's renamed stay on the call when the plan is read again?** They don't, since
-  people are known by name, and the notice doesn't mention it.
+None.
 
 ## Rules that must always hold
 1. A call is offered only if I'm free, there's signal and everyone I chose is free, for every minute
@@ -31,6 +18,14 @@
   put on an hour. The ship's clock has to stay within a day of UTC.
 - A routine's `from` and `until` dates are both included. One that ends at an earlier time than it
   starts runs overnight, and a whole day is written 00:00-24:00.
+- A routine takes whichever reading of a repeated hour offers fewer calls: a duty, sleep or busy time
+  runs from the first showing of its start to the last of its end, and signal or waking hours from the
+  last showing of the start to the first of the end. The very time that the clock goes back to means
+  its first showing, so if 02:00 becomes 01:00, a watch until 01:00 ends at the first.
+- A routine is due on both days of a repeated date, and not on a skipped one. It goes by the date that
+  the clock shows when it starts, or by the day before if the clock is put on over that start and past
+  midnight. So a Thursday duty isn't stood again when Friday noon becomes Thursday noon, and a
+  Thursday 23:30 watch is dropped by +25h at 23:00.
 - Signal or waking routines that meet or overlap count as one, so a repeated hour leaves no gap.
 - A dated time that the clock skips is refused, but for the very time at which it's put on.
 - A dated time needs `1st` or `2nd` if it comes round twice, and is refused with one if it doesn't.
@@ -41,7 +36,8 @@
 - A `clock` line is the same as the one before however it's spelled, so 24:00 is the next 00:00.
 - A change at the voyage's very start or end is during it, but a period that only touches it isn't.
   Nor is a routine whose every turn is skipped, or is left out as being in doubt in a repeated hour.
-- Dates run from 1973, since when every zone has been whole minutes from UTC, to 9998.
+- Dates run from 1973, since when every zone has been whole minutes from UTC, to 9998. Within those
+  years there's no longest voyage.
 - The viewer opens at the time now, or the nearer end of the voyage, with everyone at the first
   relative's place chosen. With nobody chosen there are no calls. Past windows are still shown.
 - A birthday is a day on that relative's clock, and 29 February is kept on the 28th in other years.
@@ -49,7 +45,8 @@
 - A birthday's call is the window with the most time on the day, or else the nearest, and the earlier
   in a tie. The one whose birthday it is has to be free too, and joins those chosen.
 - Reading the plan again keeps the cursor, the zoom and who's chosen, and takes the plan's shortest
-  call. If it has a mistake, or came through a pipe, the last good plan stays.
+  call. If it has a mistake, or came through a pipe, the last good plan stays. People are known by
+  name, so someone who's renamed leaves the call, with no notice.
 - A ruler's tick has no label if the next tick is too near, as for a date that the date line cuts
   short. Where all months are too narrow for their names, only some are marked.
 - A chart that's scrolled above the mark stays so until ↓, Space or a digit, even if the plan is read
