@@ -48,6 +48,7 @@ fn long_plan() -> Text {
     ship UTC
     watch daily 22:00-06:00
     signal daily 08:00-20:00
+    signal daily 20:00-22:00 until 2029-12-31
 
     """
   first = time.Date { year: 2030, month: 1, day: 2 }.day_number()
@@ -72,6 +73,8 @@ fn main() {
   io.save("long.txt", long_plan())
   play("{program} long.txt", [
     ("", "Cousin 0"),
+    ("", "Not during the voyage: line 5"),
+    ("r", "Reloaded the plan. Not during the voyage: line 5"),
     ("\x1b[Hn", "Manila         Tue 1 Jan 17:00 to 22:00"),
     ("v", "1 column = 224d"),
     ("b", "Nearest call"),
