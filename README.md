@@ -104,7 +104,8 @@ Once the plan's periods have been laid out in real minutes:
 
 Once a clock's changes have been read:
 - A change only relabels the real minutes that follow it. Looking up a time finds exactly the
-  minutes at which the clock shows it or is put on past it, in order.
+  minutes at which the clock shows it or is put on past it, in order. The minutes at which it's put
+  back more than 12 hours from that time are found exactly too.
 - Routines go by the clock's hands, which always show its time of day. They follow a change of up to
   12 hours exactly, and leave out the whole days of a larger one.
 
@@ -126,18 +127,21 @@ The proofs are about the answers that are given. They don't rule out a panic.
 
 - Reading the plan: its words, its dated times, the line that a mistake is reported on, and which
   keywords block calls and which allow them.
+- That the slips above are refused, that the spellings in the message mean what it says, and which
+  lines aren't during the voyage.
 - That signal and waking hours have no gap where one turn runs into the next in a repeated hour.
   What's added there is proved to be within a routine's hours, but not to be on a day that it's due.
 - Making a relative's clock from a time zone. Every zone is compared with the database that it comes
   from, and a few with times that were worked out by hand.
 - Which birthdays are listed, and which real minutes each one has.
-- Which key does what, choosing people, reading the plan again, and all that's drawn.
+- Which key does what, choosing people, reading the plan again, and all that's drawn. That includes
+  bringing each row of the chart into view, for generated families and screens.
 
 Two models live through generated voyages and watch the clocks, without any of the program's code.
 The fuller one has every kind of line, changes at any time of day and relatives on summer time. The
 program has to agree with it on the periods, the windows, where each jump lands, the lanes, the
-dates on the rulers and the words at the cursor. Its voyages last about eight days, and its times
-are on the quarter hour.
+dates on the rulers, the words at the cursor and the lines that aren't during the voyage. Its voyages
+last about eight days, and its times are on the quarter hour.
 
 ## What's checked as it runs
 
