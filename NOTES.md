@@ -1,7 +1,10 @@
 # Notes
 
 ## Open questions
-None.
+- Is "the plan's order" of names that of its `person` lines? It's taken to be, for a new promise and
+  for an unknown name. The chart's order differs if people at one place aren't written together.
+- Should a past promise still be seen? It stays in the row and the list, marked as past and as neither
+  good nor broken, so that `x` can remove it.
 
 ## Rules that must always hold
 1. A call is offered only if I'm free, there's signal and everyone I chose is free, for every minute
@@ -12,6 +15,11 @@ None.
 5. "Next call" never skips one, and no call is nearer to a birthday than the one I'm taken to.
 6. A mistake in my plan is reported with its line, and never guessed at.
 7. At every screen size that's allowed, I can bring each row of the chart into view.
+8. A promise is shown or sent as good only if it is, and Enter and `m` never make one that's broken or
+   overlaps another.
+9. A promise stays at the same real minutes, for everyone, until I move or remove it.
+10. Saving changes only that promise's line. I never lose anything else in my plan, even if saving
+    fails.
 
 ## Other rules
 - A clock change of more than 12 hours crosses the date line: -23h is a repeated date with the hands
@@ -51,4 +59,18 @@ None.
   short. Where all months are too narrow for their names, only some are marked.
 - A chart that's scrolled above the mark stays so until ↓, Space or a digit, even if the plan is read
   again.
+- Now is the minute that's under way, so a call may be promised from it. A promise that has begun is
+  still judged by all of its minutes, and is sent whole, as is a stretch with no signal.
+- A past or broken promise still keeps others out of its minutes.
+- A promise outside the voyage is reported as broken, and isn't counted as `Not during the voyage`.
+  Going to it stops at the nearer end, with a notice.
+- A promise's people are listed and sent in the order of its line.
+- Where promises share a column, a broken one is drawn before a good one, and that before a past one.
+- The list opens at the first promise that isn't over at the cursor, or else the last. It stays open
+  after `m` and `x`, unless it's empty or the change couldn't be saved.
+- A new line ends as the plan's last ended line does. `m` rewrites just the times, and `x` takes the
+  line's comment with it.
+- The plan has changed if its bytes aren't those of the plan on the screen, so nothing is saved after
+  an `r` that found a mistake. Nor is a promise whose date in UTC would be after 9998.
+- Saving keeps the cursor, the zoom, the mark, who's chosen and the length that's asked for.
 - The screen needs 40 columns and 12 rows.
