@@ -27,6 +27,7 @@ fn small_voyage() -> Voyage {
       signal: track([(45, 200), (-50, 45)]),
     },
     relatives: [relative("Ana", [(-50, 200)], [(25, 30)]), relative("Ben", [(40, 90)], [])],
+    names: ["Ana", "Ben"],
   }
 }
 

@@ -5,7 +5,7 @@ import ./notation
 import ./plan_line { Keyword, Line, Mistake }
 import ./routine { Effect, Routine }
 import ./spans { Instant, Minutes, Span }
-import ./voyage { Availability, Birthday, Period, Relative, Ship, Track, Voyage }
+import ./voyage { Availability, Birthday, Period, Promise, Relative, Ship, Track, Voyage }
 import ./wall_clock { Change, Reading, WallClock, day }
 
 pub const sample: Str = embed "sample.txt"
@@ -14,34 +14,37 @@ const usual_shortest_call = 15
 const a_date = "a date such as 2027-01-31, from {notation.first_year} to {notation.last_year}"
 
 pub fn parse(plan: Str) -> Voyage {
-  (lines, people) = sections(plan_line.split(plan))
+  (lines, people, promised) = sections(plan_line.split(plan))
   clock = ship_clock(lines)
   (title, span) = read_voyage(required(lines, :voyage), clock)
   var outside = changes_outside(lines, clock, span)
+  shortest_call = single(lines, :call).map(line => read_call(line)) else usual_shortest_call
+  ship = Ship {
+    clock,
+    duty: track(lines, [:watch, :duty], clock, span, :blocks, edit outside),
+    sleep: track(lines, [:sleep], clock, span, :blocks, edit outside),
+    signal: track(lines, [:signal], clock, span, :allows, edit outside),
+  }
+
+  (relatives, names) = read_relatives(people, span, with_dates_named(span, promised), edit outside)
   Voyage {
     title,
     span,
-    shortest_call: if single(lines, :call) is some(line) {
-      read_call(line)
-    } else {
-      usual_shortest_call
-    },
-    ship: Ship {
-      clock,
-      duty: track(lines, [:watch, :duty], clock, span, :blocks, edit outside),
-      sleep: track(lines, [:sleep], clock, span, :blocks, edit outside),
-      signal: track(lines, [:signal], clock, span, :allows, edit outside),
-    },
-    relatives: read_relatives(people, span, edit outside),
+    shortest_call,
+    ship,
+    relatives,
+    promises: read_promises(promised, names),
+    names: names.keys(),
     lines_outside: outside.sorted(),
   }
 }
 
-// Returns the ship's lines, and each person's, which start with the `person` line.
-fn sections(lines: [Line]) -> (List<Line>, List<List<Line>>) {
-  var aboard = List<Line>(), people = List<List<Line>>()
+// Returns the ship's lines, each person's, which start with the `person` line, and the promises.
+fn sections(lines: [Line]) -> (List<Line>, List<List<Line>>, List<Line>) {
+  var aboard = List<Line>(), people = List<List<Line>>(), promised = List<Line>()
   for line in lines {
     match line.keyword {
+      :promise => promised.push(line)
       :person => people.push([line])
       :birthday | :awake | :busy => {
         edit person = people.last()
@@ -61,7 +64,7 @@ fn sections(lines: [Line]) -> (List<Line>, List<List<Line>>) {
     }
   }
 
-  (aboard, people)
+  (aboard, people, promised)
 }
 
 fn single(lines: [Line], keyword: Keyword) -> Line? {
@@ -316,11 +319,18 @@ fn track(
   Track.new(periods)
 }
 
-// Keeps those at one place together, as they're shown under one ruler.
-fn read_relatives(people: [List<Line>], whole: Span, edit outside: List<Int>) -> List<Relative> {
+// Keeps those at one place together, as they're shown under one ruler, and also returns the names
+// as they come. Each clock has to be right during `sent`, since a promise is sent on it even if
+// it's outside the voyage.
+fn read_relatives(
+  people: [List<Line>],
+  whole: Span,
+  sent: Span,
+  edit outside: List<Int>,
+) -> (List<Relative>, Set<Text>) {
   var relatives = List<Relative>(), names = Set<Text>()
   for lines in people {
-    relative = read_relative(lines, whole, edit outside)
+    relative = read_relative(lines, whole, sent, edit outside)
     if not names.add(relative.name) {
       fail lines[0].mistake("there's already a person called {relative.name}")
     }
@@ -336,12 +346,12 @@ fn read_relatives(people: [List<Line>], whole: Span, edit outside: List<Int>) ->
     fail Mistake { line: none, message: "the plan has no `person` line" }
   }
 
-  relatives
+  (relatives, names)
 }
 
-fn read_relative(lines: [Line], whole: Span, edit outside: List<Int>) -> Relative {
+fn read_relative(lines: [Line], whole: Span, sent: Span, edit outside: List<Int>) -> Relative {
   var heading = copy lines[0]
-  needed = with_dates_named(whole, lines)
+  needed = with_dates_named(sent, lines)
   (place, clock) =
     heading.read("a time zone such as Asia/Manila or UTC+8", word => parse_place(word, needed))
   name = heading.finish_with_label() else fail heading.expected("a name in quotes")
@@ -396,4 +406,44 @@ fn zone_clock(rules: zone.Zone, needed: Span) -> WallClock {
   }
 
   clock
+}
+
+// Returns them in time order.
+fn read_promises(lines: [Line], names: Set<Text>) -> List<Promise> {
+  promises = lines.map(line => read_promise(line, names)).sorted_by(promise => promise.span.start)
+  for index in 1..promises.size {
+    (one, other) = (promises[index - 1], promises[index])
+    if one.span.overlap(other.span) is not none {
+      fail Mistake {
+        line: max(one.line, other.line),
+        message: "this overlaps the promise at line {min(one.line, other.line)}",
+      }
+    }
+  }
+
+  promises
+}
+
+fn read_promise(take line: Line, names: Set<Text>) -> Promise {
+  start = read_promised_instant(edit line)
+  if not line.skip("to") { fail line.expected("`to`") }
+  end = read_promised_instant(edit line)
+  span = Span.between(start, end) else fail line.mistake("this has to end after it starts")
+  var people = Set<Text>()
+  for name in line.finish_with_names() {
+    if not names.has(name) { fail line.mistake("there's no person called {name}") }
+    if not people.add(name) { fail line.mistake("{name} is named twice") }
+  }
+
+  Promise { line: line.number, span, people }
+}
+
+// On any other clock, a change to the plan could move a promise.
+fn read_promised_instant(edit line: Line) -> Instant {
+  (date, time) = read_date_and_time(edit line)
+  if not line.skip("UTC") {
+    fail line.mistake("a promise has to be in UTC, with `UTC` after both ends")
+  }
+
+  Int(Reading.on_day(date, time))
 }

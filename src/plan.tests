@@ -1,4 +1,5 @@
 import time
+import ./family_plan
 import ./lived_plan
 import ./wall_clock { hour }
 
@@ -408,6 +409,7 @@ const every_kind_of_line = `
   signal 2027-01-12 10:00 1st to 2027-01-12 24:00 2nd
   person Asia/Manila "Ana"
   birthday 02-11
+  promise 2027-01-11 10:00 UTC to 2027-01-11 10:30 UTC "Ana"
   awake daily 06:00-21:00
   busy sat,sun 09:00-10:00 until 2027-01-14
   `
@@ -426,4 +428,57 @@ test "a stray or misspelled word is reported with its line, wherever it is" {
       }
     }
   }
+}
+
+fn promises_in(plan: Str) -> List<Text> {
+  parse(plan).promises.map(
+    each => "{each.line}: {utc(each.span.start)} {each.span.length()}m {each.people.keys().join("+")}"
+  )
+}
+
+test "a promise may stand anywhere, and they're kept in time order" {
+  var lines = family_plan.text.lines().map(line => Text(line))
+  at = each(0..=12)
+  lines.insert(at, family_plan.promise("03-28 04:00", "03-28 04:30", ["Liza", "Maria"]))
+  lines.push(family_plan.promise("03-27 23:50", "03-27 24:00", ["Ana"]))
+  text = lines.join("\n")
+  expect promises_in(text) == ["14: 03-27T23:50 10m Ana", "{at + 1}: 03-28T04:00 30m Liza+Maria"]
+  expect parse(text).relatives == parse(family_plan.text).relatives
+}
+
+fn mistake_in_promises(lines: [Text]) -> Text { mistake_in(family_plan.with_lines(lines)) }
+
+test "a promise has to be in UTC, and end after it starts" {
+  (from, to) = each(("", ""), (" UTC", ""), ("", " UTC"))
+  expect mistake_in_promises(["promise 2027-03-25 10:00{from} to 2027-03-25 10:30{to} \"Maria\""])
+    == "13: a promise has to be in UTC, with `UTC` after both ends"
+  expect mistake_in_promises([
+    family_plan.promise("03-28 04:00", each("03-28 04:00", "03-28 03:59"), ["Ana"]),
+  ]) == "13: this has to end after it starts"
+}
+
+test "a promise names people in the plan, each once" {
+  (names, message): (List<Text>, Str) = each(
+    ([], "expected a name in quotes, but found nothing"),
+    (["Marie"], "there's no person called Marie"),
+    (["Ana", "Ana"], "Ana is named twice"),
+  )
+
+  expect mistake_in_promises([family_plan.promise("03-28 04:00", "03-28 04:30", names)])
+    == "13: {message}"
+}
+
+test "promises may touch, but not share a minute" {
+  first = family_plan.promise("03-28 04:00", "03-28 04:30", ["Maria", "Liza"])
+  second = family_plan.promise("03-28 04:29", "03-28 05:00", ["Ana"])
+  far_off = family_plan.promise("03-29 04:00", "03-29 04:30", ["Ana"])
+  expect mistake_in_promises([first, second]) == "14: this overlaps the promise at line 13"
+  expect mistake_in_promises([second, far_off, first]) == "15: this overlaps the promise at line 13"
+  expect mistake_in_promises([first, first]) == "14: this overlaps the promise at line 13"
+  expect mistake_in_promises([first, second.replace("04:29", "04:30")]) == "none"
+}
+
+test "names keep the order of their lines, though people are shown by place" {
+  voyage = parse(family_plan.with_lines([`person Asia/Manila "Ben"`, "awake daily 06:00-21:00"]))
+  expect voyage.names == ["Maria", "Ana", "Liza", "Ben"] and voyage.relatives[2].name == "Ben"
 }

@@ -1,5 +1,6 @@
 // One line of a plan: a keyword, some words, and perhaps a label in quotes. A label has to be
-// quoted, so that a misspelled word is reported and isn't taken for one.
+// quoted, so that a misspelled word is reported and isn't taken for one. Only a promise has
+// several, which are its people's names.
 
 pub type Keyword =
   | voyage
@@ -14,6 +15,7 @@ pub type Keyword =
   | birthday
   | awake
   | busy
+  | promise
 
 // `line` is none for something that the plan lacks.
 pub data Mistake { line: Int?, message: Text }
@@ -22,7 +24,7 @@ pub type Line {
   pub readonly number: Int,
   pub readonly keyword: Keyword,
   words: List<Text>,
-  label: Text?,
+  labels: List<Text>,
 }
 
 // An editor may save a name such as Niño in another encoding.
@@ -39,8 +41,8 @@ pub fn split(plan: Str) -> List<Line> {
   var lines = List<Line>()
   for index, text in plan.trim_prefix("\u{feff}").lines() {
     number = index + 1
-    (words, label) = words_and_label(number, text)
-    if words.is_empty() and label is none { continue }
+    (words, labels) = words_and_labels(number, text)
+    if words.is_empty() and labels.is_empty() { continue }
     first = words.first() else fail Mistake { line: number, message: "a label can't stand alone" }
     keyword = Keyword.from_name(first.lower_ascii()) else {
       known = Keyword.all.map(each => Text(each.name)).join(", ")
@@ -50,26 +52,32 @@ pub fn split(plan: Str) -> List<Line> {
       }
     }
 
-    lines.push(Line { number, keyword, words: copy words[1..], label })
+    lines.push(Line { number, keyword, words: copy words[1..], labels })
   }
 
   lines
 }
 
-fn words_and_label(number: Int, text: Str) -> (List<Text>, Text?) {
+fn words_and_labels(number: Int, text: Str) -> (List<Text>, List<Text>) {
   (unquoted, quoted) = text.cut('"')
   (before_comment, comment) = unquoted.cut('#')
   words = before_comment.words().map(word => Text(word))
-  if comment is not none { return (words, none) }
-  rest = quoted else return (words, none)
-  (label, some(after)) = rest.cut('"')
-    else fail Mistake { line: number, message: "the label has no closing quote" }
-  if not after.cut('#').0.is_blank() {
-    fail Mistake { line: number, message: "the label has to come last" }
-  }
+  if comment is not none { return (words, []) }
+  takes_several = words.first()?.lower_ascii() == Keyword.promise.name
+  var rest = quoted else return (words, [])
+  var labels = List<Text>()
+  loop {
+    (label, some(after)) = rest.cut('"')
+      else fail Mistake { line: number, message: "the label has no closing quote" }
+    next = if takes_several { after.trim_start().strip_prefix("\"") } else { none }
+    if next is none and not after.cut('#').0.is_blank() {
+      fail Mistake { line: number, message: "the label has to come last" }
+    }
 
-  if label.is_blank() { fail Mistake { line: number, message: "the label is blank" } }
-  (words, Text(label.trim()))
+    if label.is_blank() { fail Mistake { line: number, message: "the label is blank" } }
+    labels.push(label.trim())
+    rest = next else return (words, labels)
+  }
 }
 
 pub fn Line.mistake(self, message: Str) -> Mistake { Mistake { line: @number, message } }
@@ -109,10 +117,15 @@ pub fn Line.expected(self, wanted: Str) -> Mistake {
 // Checks that no words are left over, and returns the label.
 pub fn Line.finish_with_label(self) -> Text? {
   if not @words.is_empty() { fail @expected("a label in quotes or the end of the line") }
-  @label
+  @labels.first()
+}
+
+pub fn Line.finish_with_names(self) -> List<Text> {
+  if not @words.is_empty() or @labels.is_empty() { fail @expected("a name in quotes") }
+  @labels
 }
 
 pub fn Line.finish(self) {
   if not @words.is_empty() { fail @expected("the end of the line") }
-  if @label is not none { fail @mistake("a `{@keyword.name}` line takes no label") }
+  if not @labels.is_empty() { fail @mistake("a `{@keyword.name}` line takes no label") }
 }

@@ -5,9 +5,17 @@ fn mistake_in(plan: Str) -> Text {
 
 test "comments and blank lines are left out, and still counted" {
   expect split("\u{feff}# a \"plan\r\n\r\n  Duty a b \" Pump #2 \" # why\r\nsleep c # \"d\"") == [
-    Line { number: 3, keyword: :duty, words: ["a", "b"], label: "Pump #2" },
-    Line { number: 4, keyword: :sleep, words: ["c"], label: none },
+    Line { number: 3, keyword: :duty, words: ["a", "b"], labels: ["Pump #2"] },
+    Line { number: 4, keyword: :sleep, words: ["c"], labels: [] },
   ]
+}
+
+test "a promise may have several labels, and no other line may" {
+  expect split(`Promise a "Ana #2"  " Ben ""Cora" # not "Dan"`)
+    == [Line { number: 1, keyword: :promise, words: ["a"], labels: ["Ana #2", "Ben", "Cora"] }]
+  expect mistake_in(`duty "Pump" "Valve"`) == "1: the label has to come last"
+  expect mistake_in(`promise "Ana" and "Ben"`) == "1: the label has to come last"
+  expect mistake_in(`promise "Ana" "Ben`) == "1: the label has no closing quote"
 }
 
 test "a line that can't be split is reported" {

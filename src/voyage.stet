@@ -55,12 +55,18 @@ pub data Place { name: Text, clock: WallClock, relatives: List<Size> }
 
 pub data Ship { clock: WallClock, duty: Track, sleep: Track, signal: Track }
 
+// A call that's been promised. `line` is where the plan has it, and `people` are in that line's
+// order.
+pub data Promise { line: Int, span: Span, people: Set<Text> }
+
 pub data Voyage {
   title: Text,
   span: Span,
   shortest_call: Int,
   ship: Ship,
   relatives: List<Relative>,
+  names: List<Text>,              // The relatives' names, in the order of their `person` lines.
+  promises: List<Promise> = [],   // In time order. No two share a minute.
   lines_outside: List<Int> = [],  // The plan's lines that aren't during the voyage, in order.
 }
 
