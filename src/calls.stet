@@ -87,6 +87,27 @@ fn good_minutes(voyage: Voyage, chosen: Set<Text>) -> Minutes {
   good
 }
 
+// Returns the first minute from `from` on that's no good for a call. This only searches, so it's
+// quick however long the voyage is.
+pub fn first_bad_minute(voyage: Voyage, chosen: Set<Text>, from: Instant) -> Instant {
+  claim result >= from and not can_call(voyage, chosen, result)
+  claim every minute in from..result { can_call(voyage, chosen, minute) }
+
+  if not voyage.span.has(from) { return from }
+  if not voyage.relatives.any(relative => chosen.has(relative.name)) { return from }
+  ship = voyage.ship
+  var bad = min(voyage.span.end, ship.signal.minutes.first_outside(from))
+  bad = ship.duty.minutes.first_inside(from, bad)
+  bad = ship.sleep.minutes.first_inside(from, bad)
+  for relative in voyage.relatives {
+    if chosen.has(relative.name) {
+      bad = min(bad, relative.availability.free.first_outside(from))
+    }
+  }
+
+  bad
+}
+
 // Returns the first window that starts after `minute`.
 pub fn next(offered: Minutes, minute: Instant) -> Span? {
   claim if result is some(found) { offered.spans.has(found) and found.start > minute }

@@ -371,17 +371,56 @@ pub fn LivedPlan.runs(self, passes: fn(Int) -> Bool) -> List<(Int, Int)> {
   runs
 }
 
-pub fn LivedPlan.windows(self, names: [Text]) -> List<(Int, Int)> {
-  called = @people.filter(person => names.has(person.name))
-  good = @runs(tick => {
-    @signal[tick]
-      and not @duty[tick]
-      and not @sleep[tick]
-      and not called.is_empty()
-      and called.all(person => person.awake[tick] and not person.busy[tick])
-  })
+pub fn LivedPlan.can_call(self, names: [Text], tick: Int) -> Bool {
+  @start <= tick < @end
+    and @signal[tick]
+    and not @duty[tick]
+    and not @sleep[tick]
+    and @people.any(person => names.has(person.name))
+    and @people.all(
+      person => not names.has(person.name) or (person.awake[tick] and not person.busy[tick])
+    )
+}
 
-  good.filter(run => run.1 - run.0 >= @shortest)
+pub fn LivedPlan.windows(self, names: [Text]) -> List<(Int, Int)> {
+  @runs(tick => @can_call(names, tick)).filter(run => run.1 - run.0 >= @shortest)
+}
+
+// `start` and `end` are ticks.
+pub data LivedPromise { start: Int, end: Int, names: List<Text> }
+
+pub fn LivedPromise.text(self) -> Text {
+  "promise {utc_period_text(@start, @end)} \"{@names.join(`" "`)}\""
+}
+
+// Returns the plan's text with promises put among its lines, and those promises in time order. Some
+// touch, and some are outside the voyage.
+pub fn LivedPlan.with_promises(self, seed: u64) -> (Text, List<LivedPromise>) {
+  var author = Author { rng: random.new(seed) }, tick = 3 * day
+  var lines = @text.lines().map(line => Text(line)), promises = List<LivedPromise>()
+  while tick < 14 * day {
+    var names = @people.map(person => person.name)
+    author.rng.shuffle(edit names)
+    names.truncate(author.between(1, 3))
+    promise = LivedPromise { start: tick, end: tick + author.between(1, 8), names }
+    lines.insert(author.between(0, lines.size), promise.text())
+    promises.push(promise)
+    tick = promise.end + if author.one_in(4) { 0 } else { author.between(1, day) }
+  }
+
+  (lines.join("\n"), promises)
+}
+
+pub fn LivedPlan.first_bad_tick(self, promise: LivedPromise) -> Int? {
+  for tick in promise.start..promise.end {
+    if not @can_call(promise.names, tick) { return tick }
+  }
+
+  none
+}
+
+pub fn LivedPlan.is_broken(self, promise: LivedPromise, now: Int) -> Bool {
+  promise.end > now and @first_bad_tick(promise) is not none
 }
 
 // Returns the minute that a birthday's call should be joined at, if there's any call.

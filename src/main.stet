@@ -51,7 +51,7 @@ fn reload(edit viewer: Viewer, file: cli.File?) {
     return
   }
 
-  viewer.replace_voyage(loaded)
+  viewer.replace_voyage(loaded, now())
 }
 
 // Takes over the terminal, runs the view until it ends, and then puts the terminal back.
@@ -79,7 +79,7 @@ fn main() -> u8 {
     return io.report(1, "callhome: {system.unquoted_line(e.message)}")
   }
 
-  var viewer = Viewer.new(App.new(loaded, now()))
+  var viewer = Viewer.new(App.new(loaded, now()), now())
   ending = run_on_screen(edit viewer, options.plan) catch e {
     return io.report(1, "callhome: can't use the terminal: {e}")
   }

@@ -4,6 +4,7 @@ import system { FakeDisk, FakeEnv, FakeLog, FakeStdin, FakeStdout }
 import tasks
 import unix { FakeTerminal }
 import extra/tui
+import ./family_plan { promise }
 
 with Env = FakeEnv.new(),
   Fs, Disk, FileInfo = FakeDisk.new(),
@@ -161,4 +162,25 @@ test "what's not during the voyage is pointed out again by r" {
 test "once the year is mended, r says only that the plan was reloaded" {
   reload_as(mistyped_year.replace("2026", "2027"), original: mistyped_year)
   expect Stdout.out.contains("Reloaded the plan.") and not Stdout.out.contains("plan. Not during")
+}
+
+test "a broken promise is pointed out, ahead of what's not during the voyage" {
+  run_as_written()
+  start_with_plan(family_plan.with_lines([
+    "busy 2026-03-25 10:00 to 2026-03-25 11:00",
+    promise("04-25 04:00", "04-25 04:30", ["Ana"]),
+    promise("03-25 04:00", "03-25 04:30", ["Ana"]),
+    promise("03-25 01:45", "03-25 02:15", ["Maria"]),
+  ]))
+
+  Stdin.after(1s, "q")
+  expect main() == 0
+  expect Stdout.out.contains("Broken promise: line 14 and 1 more. Not during the voyage: line 13")
+}
+
+test "r points out a promise that the ship's new schedule breaks" {
+  original = family_plan.with_lines([promise("03-28 04:00", "03-28 04:30", ["Maria", "Liza"])])
+  reload_as(original.replace("watch", "clock 2027-03-27 02:00 -1h\nwatch"), original: original)
+  expect Stdout.out.contains("Reloaded the plan. Broken promise: line 14")
+  expect not Stdout.out.contains("line 13")
 }

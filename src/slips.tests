@@ -207,7 +207,7 @@ test "nor may those of twenty plans, which have all seven kinds" {
   expect keywords.size == 7
 }
 
-fn opening_notice(text: Str) -> Text? { Viewer.new(App.new(plan.parse(text), 0)).notice }
+fn opening_notice(text: Str) -> Text? { Viewer.new(App.new(plan.parse(text), 0), 0).notice }
 
 // Moves the voyage to these ticks, and compares the notice with the lines that aren't lived then.
 fn check_notice(lived: LivedPlan, start: Int, end: Int) {

@@ -137,6 +137,24 @@ pub fn Minutes.span_at(self, minute: Instant) -> Span? {
   if span.has(minute) { span } else { none }
 }
 
+// Returns the first minute from `from` on that isn't in this set.
+pub fn Minutes.first_outside(self, from: Instant) -> Instant {
+  claim result >= from and not @has(result)
+  claim every minute in from..result { @has(minute) }
+
+  @span_at(from)?.end else from
+}
+
+// Returns the first minute from `from` on that's in this set, or else `limit` if that comes sooner.
+pub fn Minutes.first_inside(self, from: Instant, limit: Instant) -> Instant {
+  require from <= limit
+  claim from <= result <= limit and (result == limit or @has(result))
+  claim every minute in from..result { not @has(minute) }
+
+  span = @spans.get(@spans.partition_point(each => each.end <= from)) else return limit
+  span.start.clamp(from, limit)
+}
+
 // Returns the unbroken stretches that have at least `length` minutes.
 pub fn Minutes.at_least(self, length: Int) -> Minutes {
   claim every span in result.spans { @spans.has(span) and span.end - span.start >= length }

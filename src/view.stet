@@ -6,6 +6,7 @@ import ./birthdays { Occasion }
 import ./chart { Scroll }
 import ./details
 import ./notation
+import ./promises
 import ./spans { Instant }
 import ./viewport { Viewport }
 import ./voyage { Voyage }
@@ -51,20 +52,29 @@ pub type Viewer {
   scroll: Scroll = :to_mark,
 }
 
-pub fn Viewer.new(take app: App) -> Viewer {
-  Viewer { notice: outside_notice(app.voyage.lines_outside), app }
+pub fn Viewer.new(take app: App, now: Instant) -> Viewer {
+  Viewer { notice: warnings(app.voyage.value, now), app }
 }
 
-pub fn Viewer.replace_voyage(edit self, take voyage: Voyage) {
+pub fn Viewer.replace_voyage(edit self, take voyage: Voyage, now: Instant) {
   var notice = "Reloaded the plan."
-  if outside_notice(voyage.lines_outside) is some(outside) { notice.add(" {outside}") }
+  if warnings(voyage, now) is some(text) { notice.add(" {text}") }
   @notice = notice
   @app.replace_voyage(voyage)
 }
 
-// Such a line may have a mistyped year, or be left over from when the voyage had other dates.
-fn outside_notice(lines: [Int]) -> Text? {
-  var notice = "Not during the voyage: line {try lines.first()}"
+// A line that's not during the voyage may have a mistyped year, or be left over from when the
+// voyage had other dates.
+fn warnings(voyage: Voyage, now: Instant) -> Text? {
+  found = [
+    lines_notice("Broken promise", promises.broken_lines(voyage, now)),
+    lines_notice("Not during the voyage", voyage.lines_outside),
+  ].filter_map(notice => notice)
+  if found.is_empty() { none } else { found.join(". ") }
+}
+
+fn lines_notice(problem: Str, lines: [Int]) -> Text? {
+  var notice = "{problem}: line {try lines.first()}"
   if lines.size > 1 { notice.add(" and {lines.size - 1} more") }
   notice
 }

@@ -23,7 +23,7 @@ type Harness { viewer: Viewer, session: ui.Session }
 
 fn Harness.new(text: Str = plan.sample, size: (Int, Int) = (80, 24)) -> Harness {
   var harness = Harness {
-    viewer: Viewer.new(App.new(plan.parse(text), now)),
+    viewer: Viewer.new(App.new(plan.parse(text), now), now),
     session: ui.Session.new(size),
   }
 
@@ -154,7 +154,7 @@ test "the chart stays scrolled while I move, zoom and jump, even if it gets shor
   to_lizas_birthday = "b{down}{down}\r"
   keys = each(left, page_down, end, "-", "v", "e", "p", "t", "]", "??", to_lizas_birthday[..])
   expect row_names(harness.press(up + up + keys))[..2] == ["Voyage ↑3", "Duty"]
-  harness.viewer.replace_voyage(plan.parse(plan.sample))
+  harness.viewer.replace_voyage(plan.parse(plan.sample), now)
   expect row_names(harness.press(""))[..2] == ["Voyage ↑3", "Duty"]
 }
 

@@ -1,0 +1,60 @@
+// Puts promises in made-up plans, and compares what the program makes of them with what was lived.
+import ./app { App }
+import ./calls
+import ./lived_plan { LivedPlan, LivedPromise, minute_of }
+import ./plan
+import ./promises { Standing }
+import ./view { Viewer }
+
+// `now` is a tick, from before the first promise to the middle of the voyage.
+type Trial { lived: LivedPlan, text: Text, promised: List<LivedPromise>, now: Int }
+
+fn Trial.new(seed: u64) -> Trial {
+  lived = lived_plan.make_up(seed)
+  (text, promised) = lived.with_promises(seed)
+  Trial { now: lived.start - 200 + Int(seed % 25) * 23, lived, text, promised }
+}
+
+// A quick run may give a generated test only a few seeds, so each check has fixed ones too.
+const fixed_seeds = 25
+
+fn check_standings(seed: u64) -> List<Standing> {
+  Trial { lived, text, promised, now } = Trial.new(seed)
+  voyage = plan.parse(text)
+  found = voyage.promises.map(promise => promises.standing(voyage, promise, minute_of(now)))
+  expected: List<Standing> = promised.map(promise => match lived.first_bad_tick(promise) {
+    _ if promise.end <= now => Standing.past
+    some(tick) => Standing.broken(minute_of(tick))
+    none => Standing.good
+  })
+
+  expect found == expected
+  found
+}
+
+test "promises are good, broken or past as they're lived" (seed: u64) { _ = check_standings(seed) }
+
+test "so are those of fixed plans, which have many of each" {
+  all = List.filled_by(fixed_seeds, seed => check_standings(u64(seed))).flat_map(found => found)
+  expect all.count(each => each is :good) > 50 and all.count(each => each is :past) > 50
+  expect all.count(each => each is :broken(_)) > 50
+}
+
+test "promises don't change the windows" (seed: u64) {
+  trial = Trial.new(seed)
+  voyage = plan.parse(trial.text)
+  for name in voyage.names {
+    windows = calls.windows(voyage, Set.of([name]), voyage.shortest_call)
+    expect windows.spans.map(span => (span.start, span.end)) == trial.lived.windows([name])
+  }
+}
+
+test "the notice names the first broken promise in the file, and counts the rest" (seed: u64) {
+  Trial { lived, text, promised, now } = Trial.new(seed)
+  broken = promised.filter(promise => lived.is_broken(promise, now)).map(promise => promise.text())
+  first =
+    text.lines().find_where(line => broken.has(line)) else panic("the last is outside the voyage")
+  more: Text = if broken.size > 1 { " and {broken.size - 1} more" } else { "" }
+  notice = Viewer.new(App.new(plan.parse(text), 0), minute_of(now)).notice else ""
+  expect notice.cut('.').0 == "Broken promise: line {first + 1}{more}"
+}

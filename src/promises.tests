@@ -1,0 +1,27 @@
+import ./family_plan { promise, utc }
+import ./plan
+
+fn standing_of(from: Str, to: Str, names: [Text], now: Str = "03-01 00:00") -> Standing {
+  voyage = plan.parse(family_plan.with_lines([promise(from, to, names)]))
+  standing(voyage, voyage.promises[0], utc(now))
+}
+
+test "a promise goes by its own people and its own length" {
+  expect standing_of("03-28 04:00", "03-28 04:30", ["Maria", "Liza"]) is :good
+  expect standing_of("03-27 04:00", "03-27 04:10", ["Liza"]) is :good
+}
+
+test "one bad minute breaks a promise" {
+  expect standing_of("03-25 04:00", "03-25 08:00", ["Maria"]) is :good
+  expect standing_of("03-25 04:00", "03-25 08:01", ["Maria"]) == :broken(utc("03-25 08:00"))
+  expect standing_of("03-25 03:59", "03-25 08:00", ["Maria"]) == :broken(utc("03-25 03:59"))
+}
+
+test "a promise outside the voyage is broken" {
+  expect standing_of("03-23 22:00", "03-23 22:30", ["Liza"]) == :broken(utc("03-23 22:00"))
+}
+
+test "a promise is past once its last minute is over" {
+  expect standing_of("03-25 01:45", "03-25 02:15", ["Maria"], now: "03-25 02:14") is :broken(_)
+  expect standing_of("03-25 01:45", "03-25 02:15", ["Maria"], now: "03-25 02:15") is :past
+}
