@@ -3,7 +3,9 @@ import extra/tui { Frame, Style }
 import ./app { App }
 import ./lanes
 import ./notation
+import ./promises
 import ./rulers
+import ./spans { Instant, Minutes, Span }
 import ./viewport { Viewport }
 import ./wall_clock { WallClock }
 
@@ -18,29 +20,46 @@ pub type Scroll =
   | up_to_mark  // The mark has come from the relative below.
   | above_mark(hidden_above: Size)
 
-// Returns at most `height` rows. The overview and the calls stay in place. What's between them is
-// spaced out if there's room, and scrolls if there isn't.
-pub fn rows(app: App, shown: Viewport, height: Int, scroll: Scroll = :to_mark) -> List<Row> {
-  require height >= 3
+// How many rows there are under the calls.
+pub fn promised_rows(app: App) -> Int {
+  if app.voyage.promises.is_empty() { 0 } else { 1 }
+}
+
+// How many of the rows that scroll can be in view.
+fn room_in(app: App, height: Int) -> Int { height - 2 - promised_rows(app) }
+
+// Returns at most `height` rows. The overview, the calls and any promises stay in place. What's
+// between them is spaced out if there's room, and scrolls if there isn't.
+pub fn rows(
+  app: App,
+  shown: Viewport,
+  now: Instant,
+  height: Int,
+  scroll: Scroll = :to_mark,
+) -> List<Row> {
+  require room_in(app, height) >= 1
 
   var all = groups(app, shown)
   all.insert(0, [overview_row(shown)])
   all.push([calls_row(app, shown)])
   gap = Row { name: "", timeline: lanes.empty(shown, shown.column_of(app.cursor)) }
   spaced = all.join([gap])
-  if spaced.size <= height { return spaced }
+  promised = List.filled_by(promised_rows(app), _ => promised_row(app, shown, now))
+  height_above = height - promised.size
+  if spaced.size <= height_above { return spaced + promised }
   var tight = all.flat_map(group => group)
-  if tight.size > height {
-    hidden_above = scroll.hidden_above(tight[1..], app.marked, height - 2)
-    crop(edit tight, hidden_above, height)
+  if tight.size > height_above {
+    hidden_above = scroll.hidden_above(tight[1..], app.marked, room_in(app, height))
+    crop(edit tight, hidden_above, height_above)
   }
 
-  tight
+  tight + promised
 }
 
 // Returns where the chart is once it's scrolled up a row, if any is hidden above.
 pub fn Scroll.up_a_row(self, app: App, shown: Viewport, height: Int) -> Scroll {
-  hidden = @hidden_above(groups(app, shown).flat_map(group => group), app.marked, height - 2)
+  hidden =
+    @hidden_above(groups(app, shown).flat_map(group => group), app.marked, room_in(app, height))
   if hidden > 0 { :above_mark(hidden - 1) } else { self }
 }
 
@@ -129,6 +148,29 @@ fn calls_row(app: App, shown: Viewport) -> Row {
   timeline =
     lanes.bars(shown, shown.column_of(app.cursor), app.windows.value, Style { color: :magenta })
   Row { name: "Calls", style: Style { color: :magenta, bold: true }, timeline }
+}
+
+// Where several share a column, a past promise hides no other, and nothing hides a broken one.
+fn promised_row(app: App, shown: Viewport, now: Instant) -> Row {
+  var past = List<Span>(), good = List<Span>(), broken = List<Span>()
+  for promise in app.voyage.promises {
+    if promise.span.overlap(shown.visible()) is none { continue }
+    match promises.standing(app.voyage.value, promise, now) {
+      :past => past.push(promise.span)
+      :good => good.push(promise.span)
+      :broken(_) => broken.push(promise.span)
+    }
+  }
+
+  var timeline = lanes.empty(shown, shown.column_of(app.cursor))
+  lanes.put_marks(edit timeline, shown, Minutes.of(past), "·", Style { dim: true })
+  lanes.put_marks(edit timeline, shown, Minutes.of(good), "✓", Style { color: :green })
+  lanes.put_marks(edit timeline, shown, Minutes.of(broken), "✗", Style {
+    color: :red,
+    reverse: true,
+  })
+
+  Row { name: "Promised", style: Style { bold: true }, timeline }
 }
 
 pub fn baseline_row(app: App, shown: Viewport) -> Row {

@@ -61,6 +61,14 @@ pub fn free_time(
   row
 }
 
+// Gives each column that has any of these minutes the same glyph, over whatever was there.
+pub fn put_marks(edit row: Frame, shown: Viewport, minutes: Minutes, glyph: Str, style: Style) {
+  for column in 0..shown.columns {
+    span = shown.minutes_in(column) else continue
+    if minutes.count_in(span) > 0 { row.put(column, 0, glyph, style) }
+  }
+}
+
 // A label goes only on columns that its period fills, so it never makes a bar look longer.
 fn put_labels(edit row: Frame, shown: Viewport, track: Track, style: Style) {
   visible = shown.visible()

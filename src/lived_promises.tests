@@ -1,10 +1,12 @@
 // Puts promises in made-up plans, and compares what the program makes of them with what was lived.
 import ./app { App }
 import ./calls
-import ./lived_plan { LivedPlan, LivedPromise, minute_of }
+import ./chart
+import ./lived_plan { LivedPlan, LivedPromise, minute_of, tick_minutes }
 import ./plan
 import ./promises { Standing }
 import ./view { Viewer }
+import ./viewport { Viewport }
 
 // `now` is a tick, from before the first promise to the middle of the voyage.
 type Trial { lived: LivedPlan, text: Text, promised: List<LivedPromise>, now: Int }
@@ -57,4 +59,30 @@ test "the notice names the first broken promise in the file, and counts the rest
   more: Text = if broken.size > 1 { " and {broken.size - 1} more" } else { "" }
   notice = Viewer.new(App.new(plan.parse(text), 0), minute_of(now)).notice else ""
   expect notice.cut('.').0 == "Broken promise: line {first + 1}{more}"
+}
+
+test "each column of the row has the most pressing of the promises in it" (seed: u64) {
+  Trial { lived, text, promised, now } = Trial.new(seed)
+  app = App.new(plan.parse(text), 0)
+  for ticks in [1, 7, 100] {
+    span = app.voyage.span
+    columns = (lived.end - lived.start).ceil_div(ticks)
+    shown = Viewport { voyage: span, start: span.start, step: ticks * tick_minutes, columns }
+    rows = chart.rows(app, shown, minute_of(now), 50)
+    cells = rows[rows.size - 1].timeline.text().replace("│", " ").pad_end(columns).char_list()
+    for column in 0..columns {
+      from = lived.start + column * ticks
+      here = promised.filter(each => each.start < min(from + ticks, lived.end) and from < each.end)
+      expect cells[column]
+        == if here.any(each => lived.is_broken(each, now)) {
+          '✗'
+        } else if here.any(each => each.end > now) {
+          '✓'
+        } else if here.is_empty() {
+          ' '
+        } else {
+          '·'
+        }
+    }
+  }
 }

@@ -30,6 +30,7 @@ const help = """
 
   █  all of a column     ▃  part of it     ─  a relative is busy
   ▲  clock put on        ▼  put back       ◆  the date line
+  ✓  a good promise      ✗  a broken one   ·  one that's past
   """
 
 const main_keys = "←→ move  +- zoom  n/p call  b birthday  1-9 who  ? help  q quit"
@@ -93,7 +94,7 @@ pub fn show(edit viewer: Viewer, now: Instant) {
 
     shown = viewer.app.viewport(columns - chart.name_columns)
     title(viewer.app, shown)
-    chart_height = body(viewer.app, shown, viewer.scroll, rows - 2)
+    chart_height = body(viewer.app, shown, viewer.scroll, now, rows - 2)
     footer(viewer.notice)
     movement_keys(edit viewer.app, shown)
     jump_keys(edit viewer, now)
@@ -120,11 +121,13 @@ fn title(app: App, shown: Viewport) {
 }
 
 // Returns the height that the chart is given.
-fn body(app: App, shown: Viewport, scroll: Scroll, height: Int) -> Int {
+fn body(app: App, shown: Viewport, scroll: Scroll, now: Instant, height: Int) -> Int {
   clock_lines = details.clock_lines(app)
-  details_height = min(2 + clock_lines.size, height / 2)
+
+  // With less room to scroll in, the chart would pass over part of a ruler.
+  details_height = min(2 + clock_lines.size, (height - chart.promised_rows(app)) / 2)
   chart_height = height - details_height
-  rows = chart.rows(app, shown, chart_height, scroll) + [chart.baseline_row(app, shown)]
+  rows = chart.rows(app, shown, now, chart_height, scroll) + [chart.baseline_row(app, shown)]
   ui.canvas(height: :fixed(rows.size), (edit frame) => chart.draw(edit frame, rows))
   ui.column(height: :fill, () => {
     ui.styled_text([details.headline(app)], wraps: false)

@@ -1,5 +1,6 @@
 // A Session runs the view with no terminal.
 import time
+import ./family_plan { promise }
 import ./plan
 
 const escape = "\x1b"
@@ -188,6 +189,11 @@ type Family = List<Cousin> where 1 <= it.size <= 10
 // Goes down the family and then up to the top, and compares what's seen with a tall screen's chart.
 fn check_every_row_is_seen(family: [Cousin], size: (Int, Int)) {
   var text = Text(plan.sample.cut_text("\nperson").0)
+  has_promise = each(false, true)
+  if has_promise {
+    text.add("\n{promise("01-06 09:00", "01-06 09:30", ["Cousin 0"])}")
+  }
+
   for number, cousin in family {
     text.add("\nperson {cousin.home.zone} \"Cousin {number}\"\nawake daily 06:00-21:00")
   }
@@ -204,11 +210,13 @@ fn check_every_row_is_seen(family: [Cousin], size: (Int, Int)) {
   var seen = Set<Int>(), row_count = 0
   moves = family.size - 1
   for step in 0..=2 * moves + 9 {
-    names = row_names(harness.press(if step == 0 { "" } else if step <= moves { down } else { up }))
+    screen = harness.press(if step == 0 { "" } else if step <= moves { down } else { up })
+    expect screen.contains("\nPromised") == has_promise
+    names = row_names(screen)
     app = harness.viewer.app
-    all = chart.rows(app, app.viewport(25), 99)
+    all = chart.rows(app, app.viewport(25), now, 99)
       .map(row => Text(row.name.trim()))
-      .filter(name => name != "")
+      .filter(name => name != "" and name != "Promised")
     in_view = names[1..names.size - 1].filter(name => name != "")
     first = 1 + (names[0].trim_prefix("Voyage ↑").to_int() else 0)
     expect in_view == all[first..first + in_view.size]
@@ -333,4 +341,31 @@ test "no keys at any size panic, or lose the row of calls" (
       expect screen.contains("\nCalls") and screen.contains("┸")
     }
   }
+}
+
+// Returns what's drawn in the row under the calls, if that's the row of promises.
+fn promised_marks(screen: Str) -> Text? {
+  under_calls = (try screen.cut_text("\nCalls").1).lines()[1]
+  (try under_calls.strip_prefix("Promised")).replace(" ", "").replace("│", "")
+}
+
+test "promises have a row under the calls, in which a minute shows at the widest zoom" {
+  lines = [
+    promise("01-04 09:00", "01-04 09:01", ["Maria"]),
+    promise("03-06 09:00", "03-06 09:01", ["Maria"]),
+    promise("04-25 01:00", "04-25 01:01", ["Maria"]),
+  ]
+
+  var harness = Harness.new("{plan.sample}{lines.join("\n")}", each((80, 24), (40, 12), (200, 50)))
+  expect promised_marks(harness.press("v")) == "·✓✗"
+  expect promised_marks(screen_after("v")) is none
+}
+
+test "in one column, a broken promise is drawn before a good one, and that before a past one" {
+  past = promise("01-06 05:00", "01-06 05:30", ["Maria"])
+  good = promise("01-06 09:00", "01-06 09:30", ["Maria"])
+  broken = promise("01-06 08:00", "01-06 08:30", ["Maria"])
+  (lines, mark) = each(("{past}\n{good}", "✓"), ("{past}\n{good}\n{broken}", "✗"))
+  var harness = Harness.new("{plan.sample}{lines}", (40, 24))
+  expect promised_marks(harness.press("v")) == mark
 }

@@ -147,7 +147,7 @@ test "each lane draws its own minutes, and so does the row of calls" (
     columns: lived.end - lived.start,
   }
 
-  rows = chart.rows(app, shown, 50)
+  rows = chart.rows(app, shown, 0, 50)
   expect drawn(lived, rows, "Calls", is_bar) == lived.windows(app.chosen_names())
   expect drawn(lived, rows, "Duty", is_bar) == lived.runs(tick => lived.duty[tick])
   expect drawn(lived, rows, "Sleep", is_bar) == lived.runs(tick => lived.sleep[tick])
