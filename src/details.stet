@@ -32,7 +32,7 @@ pub fn headline(app: App) -> Run {
   Run { text: "No {if app.windows.spans.is_empty() { "" } else { "more " }}calls with {who}" }
 }
 
-fn name_list(names: [Text]) -> Text {
+pub fn name_list(names: [Text]) -> Text {
   if names.size == 1 { return names[0] }
   "{names[..names.size - 1].join(", ")} and {names[names.size - 1]}"
 }
@@ -91,7 +91,7 @@ fn end_text(clock: WallClock, from: Instant, end: Instant) -> Text {
 }
 
 // Names the clock's changes, since they make the times disagree with the window's real length.
-fn window_text(clock: WallClock, window: Span) -> Text {
+pub fn window_text(clock: WallClock, window: Span) -> Text {
   var text = "{instant_text(clock, window.start)} to {end_text(clock, window.start, window.end)}"
   for shift in clock.shifts_during(Span { start: window.start + 1, end: window.end + 1 }) {
     text.add(", clock {notation.shift_text(shift.minutes)}")

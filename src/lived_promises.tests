@@ -2,7 +2,8 @@
 import ./app { App }
 import ./calls
 import ./chart
-import ./lived_plan { LivedPlan, LivedPromise, minute_of, tick_minutes }
+import ./lived_plan { LivedPlan, LivedPromise, minute_of, shown_at, tick_minutes }
+import ./message
 import ./plan
 import ./promises { Standing }
 import ./view { Viewer }
@@ -84,5 +85,34 @@ test "each column of the row has the most pressing of the promises in it" (seed:
           '·'
         }
     }
+  }
+}
+
+test "a message has the promises and the long silences that are still to be lived" (seed: u64) {
+  Trial { lived, text, promised, now } = Trial.new(seed)
+  voyage = plan.parse(text)
+  for person in lived.people {
+    var expected = List<(Int, Text)>()
+    for promise in promised {
+      if promise.end <= now or not promise.names.has(person.name) { continue }
+      expected.push(
+        (
+          minute_of(promise.start),
+          if lived.is_broken(promise, now) { "Can't call" } else { "Call" },
+        )
+      )
+    }
+
+    for (start, end) in lived.runs(tick => not lived.signal[tick]) {
+      if end - start >= 48 * 60 and end > minute_of(now) { expected.push((start, "No signal")) }
+    }
+
+    reader =
+      voyage.relatives.first_where(each => each.name == person.name) else panic("who's that?")
+    sent = message.write(voyage, reader, minute_of(now))
+    expect sent.lines()[1..]
+        .filter(line => line.has(':'))
+        .map(line => Text(line.cut_text(" to ").0))
+      == expected.sorted().map(((start, news)) => "{news}: {shown_at(person.log, start)}")
   }
 }

@@ -1,4 +1,4 @@
-// callhome [PLAN]
+// callhome [--for NAME] [PLAN]
 //
 // Lines up a ship's clock, duties and signal with the waking hours of family at home.
 import cli
@@ -9,6 +9,8 @@ import system
 import terminal
 import extra/term_ui as ui
 import ./app { App }
+import ./details
+import ./message
 import ./plan
 import ./plan_line { Mistake }
 import ./spans { Instant }
@@ -18,10 +20,11 @@ import ./voyage { Voyage }
 // Shows when to call home during the voyage in PLAN, or during a sample voyage if there's none.
 data Options {
   plan: cli.File?,
-  sample: Bool,  // print the sample's plan, to start your own from
+  sample: Bool,   // print the sample's plan, to start your own from
+  reader: Text?,  // print the calls promised to NAME, as a message to send
 }
 
-Options is cli.Cli { plan as "PLAN" }
+Options is cli.Cli { plan as "PLAN", reader as "--for NAME" }
 
 // How long the program has to finish after a signal such as SIGTERM.
 const time_to_stop = 5s
@@ -68,6 +71,16 @@ fn run_on_screen(edit viewer: Viewer, file: cli.File?) -> ui.Ending {
   ending
 }
 
+fn print_message(loaded: Voyage, name: Str) -> u8 {
+  reader = loaded.relatives.first_where(relative => relative.name == name) else {
+    refusal = "there's no person called {name}, only {details.name_list(loaded.names)}"
+    return io.report(1, "callhome: {system.unquoted_line(refusal)}")
+  }
+
+  Console.print(message.write(loaded, reader, now()))
+  0
+}
+
 fn main() -> u8 {
   options = cli.read<Options>("callhome") catch e { return cli.report(e) }
   if options.sample {
@@ -79,6 +92,7 @@ fn main() -> u8 {
     return io.report(1, "callhome: {system.unquoted_line(e.message)}")
   }
 
+  if options.reader is some(name) { return print_message(loaded, name) }
   var viewer = Viewer.new(App.new(loaded, now()), now())
   ending = run_on_screen(edit viewer, options.plan) catch e {
     return io.report(1, "callhome: can't use the terminal: {e}")

@@ -184,3 +184,24 @@ test "r points out a promise that the ship's new schedule breaks" {
   expect Stdout.out.contains("Reloaded the plan. Broken promise: line 14")
   expect not Stdout.out.contains("line 13")
 }
+
+test "--for prints a message, and needs no terminal" {
+  run_as_written()
+  Terminal.attached = false
+  start_with_plan(family_plan.with_lines([promise("03-27 04:00", "03-27 04:10", ["Liza"])]))
+  Env.arguments = ["--for", "Liza", "plan.txt"]
+  expect main() == 0 and Stdout.out.utf8() == """
+    Calls for Liza, in London time
+    Call: Sat 27 Mar 04:00 to 04:10
+    No signal: Mon 29 Mar 09:00 to Fri 2 Apr 13:00
+
+    """
+}
+
+test "--for refuses an unknown name, with the plan's names" {
+  run_as_written()
+  start_with_plan(family_plan.text)
+  Env.arguments = ["--for", "Marie", "plan.txt"]
+  expect main() == 1 and Stdout.out.is_empty()
+  expect Log.lines == ["callhome: there's no person called Marie, only Maria, Ana and Liza"]
+}

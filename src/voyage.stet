@@ -51,6 +51,9 @@ pub data Relative {
   birthday: Birthday? = none,
 }
 
+// Asia/Ho_Chi_Minh is shown as Ho Chi Minh.
+pub fn Relative.place_name(self) -> Text { (@place.cut_last('/').1 else @place).replace("_", " ") }
+
 pub data Place { name: Text, clock: WallClock, relatives: List<Size> }
 
 pub data Ship { clock: WallClock, duty: Track, sleep: Track, signal: Track }
@@ -74,10 +77,8 @@ pub data Voyage {
 pub fn Voyage.places(self) -> List<Place> {
   var places = Map<Text, Place>()
   for position, relative in @relatives {
-    // Asia/Ho_Chi_Minh is shown as Ho Chi Minh.
-    name = (relative.place.cut_last('/').1 else relative.place).replace("_", " ")
     edit place = places.get_or_insert_by(relative.place, () => Place {
-      name,
+      name: relative.place_name(),
       clock: relative.clock,
       relatives: [],
     })
