@@ -12,7 +12,7 @@ import ./app { App }
 import ./details
 import ./message
 import ./plan
-import ./plan_line { Mistake }
+import ./plan_file { Source }
 import ./spans { Instant }
 import ./view { Viewer }
 import ./voyage { Voyage }
@@ -29,39 +29,30 @@ Options is cli.Cli { plan as "PLAN", reader as "--for NAME" }
 // How long the program has to finish after a signal such as SIGTERM.
 const time_to_stop = 5s
 
-type LoadError { message: Text }
-
-fn load(file: cli.File?, read: fn(Path) -> List<u8> fails io.Error) -> Voyage {
-  bytes: List<u8> = match file {
-    some(named) => read(named.path()) catch e { fail LoadError { message: "{e.unquoted()}" } }
-    none => copy plan.sample.bytes
-  }
-
-  plan.parse(plan_line.decode(bytes)) catch Mistake { line, message } {
-    fail LoadError {
-      message: if line is some(number) { "line {number}: {message}" } else { message },
-    }
-  }
-}
+type State { viewer: Viewer, source: Source }
 
 fn now() -> Instant { Clock.now().seconds().floor_div(60) }
 
 // Schedules change at sea. A plan with a mistake leaves the last good one on the screen.
-fn reload(edit viewer: Viewer, file: cli.File?) {
+fn reload(edit state: State, file: cli.File?) {
   // A pipe is refused, since opening it again would wait for a writer while no key is read.
-  loaded = load(file, path => file_details.open_regular_file(path).read_all()) catch e {
-    viewer.notice = "Not reloaded: {e.message}"
+  (loaded, source) = plan_file.load(
+    file?.path(),
+    path => file_details.open_regular_file(path).read_all(),
+  ) catch e {
+    state.viewer.notice = "Not reloaded: {e.message}"
     return
   }
 
-  viewer.replace_voyage(loaded, now())
+  state.viewer.replace_voyage(loaded, now())
+  state.source = source
 }
 
 // Takes over the terminal, runs the view until it ends, and then puts the terminal back.
-fn run_on_screen(edit viewer: Viewer, file: cli.File?) -> ui.Ending {
+fn run_on_screen(edit state: State, file: cli.File?) -> ui.Ending {
   (ending, received) = terminal.full_screen(time_to_stop, screen => with ScreenIo = screen.io() {
-    ui.run(edit viewer, (edit draft, edit provider) => with ui.View = edit provider {
-      view.show(edit draft, now())
+    ui.run(edit state, (edit draft, edit provider) => with ui.View = edit provider {
+      view.show(edit draft.viewer, now())
       if ui.is_pressed(:char('r')) { reload(edit draft, file) }
     })
   })
@@ -88,13 +79,13 @@ fn main() -> u8 {
     return 0
   }
 
-  loaded = load(options.plan, path => io.read(path)) catch e {
+  (loaded, source) = plan_file.load(options.plan?.path(), path => io.read(path)) catch e {
     return io.report(1, "callhome: {system.unquoted_line(e.message)}")
   }
 
   if options.reader is some(name) { return print_message(loaded, name) }
-  var viewer = Viewer.new(App.new(loaded, now()), now())
-  ending = run_on_screen(edit viewer, options.plan) catch e {
+  var state = State { viewer: Viewer.new(App.new(loaded, now()), now()), source }
+  ending = run_on_screen(edit state, options.plan) catch e {
     return io.report(1, "callhome: can't use the terminal: {e}")
   }
 

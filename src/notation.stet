@@ -2,6 +2,7 @@
 import time
 import zone
 import ./routine { Hours, Weekday }
+import ./spans { Span }
 import ./voyage { Birthday }
 import ./wall_clock { Reading, day, hour }
 
@@ -99,6 +100,10 @@ pub fn date_and_time_text(reading: Reading) -> Text { "{date_text(reading)} {tim
 
 // As a plan spells it, such as 2027-01-04 18:30.
 pub fn dated_text(reading: Reading) -> Text { "{date_text(reading, "%F")} {time_text(reading)}" }
+
+pub fn utc_period_text(span: Span) -> Text {
+  "{dated_text(Reading(span.start))} UTC to {dated_text(Reading(span.end))} UTC"
+}
 
 // As in 2d 4h 30m. A day here is 24 real hours.
 pub fn length_text(minutes: Int) -> Text {

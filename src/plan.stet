@@ -252,7 +252,7 @@ fn spelling_of_end(clock: WallClock, span: Span, written: Reading) -> Text {
     return "to {notation.dated_text(shown)}{ordinal_among(clock.passings(shown), span.end)}"
   }
 
-  "{notation.dated_text(Reading(span.start))} UTC to {notation.dated_text(Reading(span.end))} UTC"
+  notation.utc_period_text(span)
 }
 
 // Returns what has to follow a time for it to mean `meant`, such as " 2nd".
