@@ -1,9 +1,10 @@
 // The viewer's state, and what the user can do to it. This module knows nothing about the screen.
 import ./birthdays { Occasion }
 import ./calls
-import ./spans { Instant, Minutes }
+import ./promises
+import ./spans { Instant, Minutes, Span }
 import ./viewport { Positive, Viewport, Zoom }
-import ./voyage { Voyage }
+import ./voyage { Promise, Voyage }
 import ./wall_clock { Reading, hour }
 
 const length_step = 5
@@ -49,7 +50,15 @@ pub fn App.replace_voyage(edit self, take voyage: Voyage) {
   }
 }
 
-// In the plan's order.
+// Takes up the plan once a change to its promises is saved, and keeps all that's been chosen.
+pub fn App.take_saved(edit self, take voyage: Voyage) {
+  (length, marked) = (@shortest_call, @marked)
+  @replace_voyage(voyage)
+  @set_shortest_call(length)
+  @marked = marked
+}
+
+// In the chart's order.
 pub fn App.chosen_names(self) -> List<Text> {
   @voyage.relatives.map(relative => relative.name).filter(name => @chosen.has(name))
 }
@@ -141,4 +150,27 @@ pub fn App.go_to_birthday_call(edit self, occasion: Occasion) {
   @chosen = birthdays.company(@chosen, occasion.name)
   @windows = Frozen.of(calls.windows(@voyage.value, @chosen, @shortest_call))
   @move_to(start)
+}
+
+// Goes as near to its start as the voyage gets, and chooses just its people.
+pub fn App.go_to_promise(edit self, promise: Promise) {
+  claim @chosen == promise.people
+  claim if @voyage.span.has(promise.span.start) { @cursor == promise.span.start }
+
+  @chosen = promise.people
+  @windows = Frozen.of(calls.windows(@voyage.value, @chosen, @shortest_call))
+  @move_to(promise.span.start)
+}
+
+// Returns the call that Enter promises to those chosen.
+pub fn App.call_to_promise(self, now: Instant) -> Span {
+  // Nobody is promised a call that can't be made, or that's at the time of another.
+  claim if succeeds {
+    promises.can_keep(@voyage.value, @chosen, result.start, result.end)
+      and result.end - result.start == @shortest_call
+      and result.start >= now
+      and every other in @voyage.promises { promises.is_clear(other, result.start, result.end) }
+  }
+
+  promises.call_from(@cursor, @shortest_call, @windows.value, @voyage.promises, now)
 }

@@ -5,8 +5,9 @@ import ./birthdays { Occasion }
 import ./calls
 import ./chart
 import ./notation
+import ./promises
 import ./spans { Instant, Span }
-import ./voyage { Period, Place, Relative }
+import ./voyage { Period, Place, Promise, Relative, Voyage }
 import ./wall_clock { WallClock }
 
 const good = Style { color: :green }
@@ -42,7 +43,7 @@ pub fn clock_lines(app: App) -> List<List<Run>> {
   ship = app.voyage.ship
   var lines: List<List<Run>> = [clock_line(app, "Ship", ship.clock, ship_states(app))]
   for place in app.voyage.places() {
-    states = chosen_at(app, place).map(relative => relative_state(app, relative))
+    states = chosen_at(app, place).map(relative => relative_state(relative, app.cursor))
     if not states.is_empty() { lines.push(clock_line(app, place.name, place.clock, states)) }
   }
 
@@ -119,16 +120,53 @@ fn until_text(app: App, period: Period) -> Text {
   "{period.label} until {end_text(app.voyage.ship.clock, app.cursor, period.span.end)}"
 }
 
-fn relative_state(app: App, relative: Relative) -> Run {
-  if relative.availability.busy.period_at(app.cursor) is some(period) {
+fn relative_state(relative: Relative, minute: Instant) -> Run {
+  if relative.availability.busy.period_at(minute) is some(period) {
     return Run { text: "{relative.name}: {period.label}", style: bad }
   }
 
-  if relative.availability.awake.period_at(app.cursor) is none {
+  if relative.availability.awake.period_at(minute) is none {
     return Run { text: "{relative.name}: asleep", style: bad }
   }
 
   Run { text: "{relative.name}: free", style: good }
+}
+
+// As in: Sat 27 Mar 16:00, 30m with Maria and Liza.
+pub fn promise_text(voyage: Voyage, promise: Promise) -> Text {
+  length = notation.length_text(promise.span.length())
+  "{instant_text(voyage.ship.clock, promise.span.start)}, {length} with {name_list(promise.people.keys())}"
+}
+
+// A promise as it's listed, with the mark that it has on the chart.
+pub fn promise_entry(voyage: Voyage, promise: Promise, now: Instant) -> List<Run> {
+  text = promise_text(voyage, promise)
+  match promises.standing(voyage, promise, now) {
+    :good => [Run { text: "✓ ", style: good }, Run { text }]
+    :past => [Run { text: "· {text} (past)", style: Style { dim: true } }]
+    :broken(minute) => {
+      wait = minute - promise.span.start
+      when: Text = if wait > 0 { " after {notation.length_text(wait)}" } else { "" }
+      why = "Broken{when}: {obstacles(voyage, promise.people, minute).join(", ")}"
+      [Run { text: "✗ ", style: bad }, Run { text }, Run { text: "\n  {why}", style: bad }]
+    }
+  }
+}
+
+// Returns all that's in the way of a call in this minute.
+fn obstacles(voyage: Voyage, people: Set<Text>, minute: Instant) -> List<Text> {
+  if not voyage.span.has(minute) { return ["outside the voyage"] }
+  var found = List<Text>()
+  if voyage.ship.duty.period_at(minute) is some(duty) { found.push(duty.label) }
+  if voyage.ship.sleep.period_at(minute) is some(sleep) { found.push(sleep.label) }
+  if voyage.ship.signal.minutes.span_at(minute) is none { found.push("no signal") }
+  for relative in voyage.relatives {
+    if people.has(relative.name) and relative.availability.free.span_at(minute) is none {
+      found.push(relative_state(relative, minute).text)
+    }
+  }
+
+  found
 }
 
 // As in: 1h 30m call, 2d 4h before the day.

@@ -2,6 +2,7 @@
 import ./app { App }
 import ./calls
 import ./chart
+import ./details
 import ./lived_plan { LivedPlan, LivedPromise, minute_of, shown_at, tick_minutes }
 import ./message
 import ./plan
@@ -114,5 +115,39 @@ test "a message has the promises and the long silences that are still to be live
         .filter(line => line.has(':'))
         .map(line => Text(line.cut_text(" to ").0))
       == expected.sorted().map(((start, news)) => "{news}: {shown_at(person.log, start)}")
+  }
+}
+
+fn lived_obstacles(lived: LivedPlan, names: [Text], tick: Int) -> List<Text> {
+  if not (lived.start <= tick < lived.end) { return ["outside the voyage"] }
+  var found = List<Text>()
+  if lived.duty[tick] { found.push("duty") }
+  if lived.sleep[tick] { found.push("sleep") }
+  if not lived.signal[tick] { found.push("no signal") }
+  for person in lived.people {
+    if not names.has(person.name) or (person.awake[tick] and not person.busy[tick]) { continue }
+    found.push("{person.name}: {if person.busy[tick] { "busy" } else { "asleep" }}")
+  }
+
+  found
+}
+
+test "the list has each promise's time aboard, and what's lived in its first bad minute" (
+  seed: u64,
+) {
+  Trial { lived, text, promised, now } = Trial.new(seed)
+  voyage = plan.parse(text)
+  for index, promise in promised {
+    entry = details.promise_entry(voyage, voyage.promises[index], minute_of(now))
+      .map(run => run.text)
+      .join("")
+    is_broken = lived.is_broken(promise, now)
+    mark = if is_broken { "✗" } else if promise.end > now { "✓" } else { "·" }
+    expect entry.starts_with("{mark} {shown_at(lived.log, minute_of(promise.start))}, ")
+    if is_broken and lived.first_bad_tick(promise) is some(tick) {
+      listed = (entry.cut_text(": ").1 else "").replace("watch", "duty")
+      expect listed.split_text(", ").map(each => Text(each)).sorted()
+        == lived_obstacles(lived, promise.names, tick).sorted()
+    }
   }
 }

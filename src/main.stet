@@ -12,6 +12,7 @@ import ./app { App }
 import ./details
 import ./message
 import ./plan
+import ./plan_edit { Edit }
 import ./plan_file { Source }
 import ./spans { Instant }
 import ./view { Viewer }
@@ -34,10 +35,10 @@ type State { viewer: Viewer, source: Source }
 fn now() -> Instant { Clock.now().seconds().floor_div(60) }
 
 // Schedules change at sea. A plan with a mistake leaves the last good one on the screen.
-fn reload(edit state: State, file: cli.File?) {
+fn reload(edit state: State, file: Path?) {
   // A pipe is refused, since opening it again would wait for a writer while no key is read.
   (loaded, source) = plan_file.load(
-    file?.path(),
+    file,
     path => file_details.open_regular_file(path).read_all(),
   ) catch e {
     state.viewer.notice = "Not reloaded: {e.message}"
@@ -48,11 +49,18 @@ fn reload(edit state: State, file: cli.File?) {
   state.source = source
 }
 
+fn save(edit state: State, file: Path?, change: Edit) {
+  saved = state.source.save(file, change) catch e { return state.viewer.show_not_saved(e.message) }
+
+  state.viewer.show_saved(change, saved)
+}
+
 // Takes over the terminal, runs the view until it ends, and then puts the terminal back.
-fn run_on_screen(edit state: State, file: cli.File?) -> ui.Ending {
+fn run_on_screen(edit state: State, file: Path?) -> ui.Ending {
   (ending, received) = terminal.full_screen(time_to_stop, screen => with ScreenIo = screen.io() {
     ui.run(edit state, (edit draft, edit provider) => with ui.View = edit provider {
       view.show(edit draft.viewer, now())
+      if draft.viewer.to_save.take() is some(change) { save(edit draft, file, change) }
       if ui.is_pressed(:char('r')) { reload(edit draft, file) }
     })
   })
@@ -72,20 +80,21 @@ fn print_message(loaded: Voyage, name: Str) -> u8 {
   0
 }
 
-fn main() -> u8 {
+pub fn main() -> u8 {
   options = cli.read<Options>("callhome") catch e { return cli.report(e) }
   if options.sample {
     Console.print(plan.sample.trim_end())
     return 0
   }
 
-  (loaded, source) = plan_file.load(options.plan?.path(), path => io.read(path)) catch e {
+  file = options.plan?.path()
+  (loaded, source) = plan_file.load(file, path => io.read(path)) catch e {
     return io.report(1, "callhome: {system.unquoted_line(e.message)}")
   }
 
   if options.reader is some(name) { return print_message(loaded, name) }
   var state = State { viewer: Viewer.new(App.new(loaded, now()), now()), source }
-  ending = run_on_screen(edit state, options.plan) catch e {
+  ending = run_on_screen(edit state, file) catch e {
     return io.report(1, "callhome: can't use the terminal: {e}")
   }
 

@@ -4,7 +4,7 @@ import system { FakeDisk, FakeEnv, FakeLog, FakeStdin, FakeStdout }
 import tasks
 import unix { FakeTerminal }
 import extra/tui
-import ./family_plan { promise }
+import ./family_plan { promise, with_lines }
 
 with Env = FakeEnv.new(),
   Fs, Disk, FileInfo = FakeDisk.new(),
@@ -166,7 +166,7 @@ test "once the year is mended, r says only that the plan was reloaded" {
 
 test "a broken promise is pointed out, ahead of what's not during the voyage" {
   run_as_written()
-  start_with_plan(family_plan.with_lines([
+  start_with_plan(with_lines([
     "busy 2026-03-25 10:00 to 2026-03-25 11:00",
     promise("04-25 04:00", "04-25 04:30", ["Ana"]),
     promise("03-25 04:00", "03-25 04:30", ["Ana"]),
@@ -179,7 +179,7 @@ test "a broken promise is pointed out, ahead of what's not during the voyage" {
 }
 
 test "r points out a promise that the ship's new schedule breaks" {
-  original = family_plan.with_lines([promise("03-28 04:00", "03-28 04:30", ["Maria", "Liza"])])
+  original = with_lines([promise("03-28 04:00", "03-28 04:30", ["Maria", "Liza"])])
   reload_as(original.replace("watch", "clock 2027-03-27 02:00 -1h\nwatch"), original: original)
   expect Stdout.out.contains("Reloaded the plan. Broken promise: line 14")
   expect not Stdout.out.contains("line 13")
@@ -188,7 +188,7 @@ test "r points out a promise that the ship's new schedule breaks" {
 test "--for prints a message, and needs no terminal" {
   run_as_written()
   Terminal.attached = false
-  start_with_plan(family_plan.with_lines([promise("03-27 04:00", "03-27 04:10", ["Liza"])]))
+  start_with_plan(with_lines([promise("03-27 04:00", "03-27 04:10", ["Liza"])]))
   Env.arguments = ["--for", "Liza", "plan.txt"]
   expect main() == 0 and Stdout.out.utf8() == """
     Calls for Liza, in London time

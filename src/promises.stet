@@ -1,6 +1,6 @@
-// Says which promises can be kept.
+// Says which promises can be kept, and when a new one may be made.
 import ./calls { can_call }
-import ./spans { Instant }
+import ./spans { Instant, Minutes, Span }
 import ./voyage { Promise, Voyage }
 
 // `broken` has the first minute that's no good.
@@ -33,4 +33,49 @@ pub fn broken_lines(voyage: Voyage, now: Instant) -> List<Int> {
     .filter(promise => standing(voyage, promise, now) is :broken(_))
     .map(promise => promise.line)
     .sorted()
+}
+
+// `overlaps` has the other promise's line.
+pub type Refusal = no_window | too_early | overlaps(Int)
+
+pub spec fn is_clear(promise: Promise, start: Int, end: Int) -> Bool {
+  end <= promise.span.start or promise.span.end <= start
+}
+
+// Returns a call from `cursor`, or from as much earlier as it takes to end with the window.
+pub fn call_from(
+  cursor: Instant,
+  length: Int,
+  windows: Minutes,
+  taken: [Promise],
+  now: Instant,
+) -> Span {
+  claim if succeeds {
+    result.end - result.start == length
+      and result.start >= now
+      and (every other in taken { is_clear(other, result.start, result.end) })
+      and any window in windows.spans {
+        window.has(cursor) and result.start == min(cursor, window.end - length)
+      }
+  }
+
+  // Nothing else is refused.
+  claim every window in windows.spans {
+    spec start = min(cursor, window.end - length)
+    if window.has(cursor)
+        and start >= now
+        and every other in taken { is_clear(other, start, start + length) } {
+      succeeds
+    }
+  }
+
+  window = windows.span_at(cursor) else fail Refusal.no_window
+  start = min(cursor, window.end - length)
+  call = Span { start, end: start + length }
+  if start < now { fail Refusal.too_early }
+  if taken.first_where(other => other.span.overlap(call) is not none) is some(other) {
+    fail Refusal.overlaps(other.line)
+  }
+
+  call
 }

@@ -6,10 +6,11 @@ import ./birthdays { Occasion }
 import ./chart { Scroll }
 import ./details
 import ./notation
+import ./plan_edit { Edit }
 import ./promises
 import ./spans { Instant }
 import ./viewport { Viewport }
-import ./voyage { Voyage }
+import ./voyage { Promise, Voyage }
 
 const least_columns = 40
 const least_rows = 12
@@ -20,6 +21,8 @@ const help = """
   1-9           add someone to the call, or take them off
   ↑  ↓  Space   the same, for the one marked ›; ↑ also scrolls up
   [  ]          ask for shorter or longer calls
+  Enter         promise a call from the cursor, and save it
+  l             list the promises, where Enter goes to one
 
   +  -          zoom in and out
   v  e          the whole voyage, or this evening at home
@@ -43,12 +46,16 @@ const birthday_columns = [
 ]
 
 type BirthdayMenu { occasions: List<Occasion>, selected: Size }
-type Dialog = closed | help | birthdays(BirthdayMenu)
 
-// `notice` stands in for the line of keys, until the next key.
+// `promises` has the position of the one that's selected.
+type Dialog = closed | help | birthdays(BirthdayMenu) | promises(Size)
+
+// `notice` stands in for the line of keys, until the next key. `to_save` is for the caller of
+// `show` to take, and nothing changes on the chart until it answers by `show_saved`.
 pub type Viewer {
   pub app: App,
   pub notice: Text? = none,
+  pub to_save: Edit? = none,
   dialog: Dialog = :closed,
   scroll: Scroll = :to_mark,
 }
@@ -63,6 +70,17 @@ pub fn Viewer.replace_voyage(edit self, take voyage: Voyage, now: Instant) {
   @notice = notice
   @app.replace_voyage(voyage)
 }
+
+pub fn Viewer.show_saved(edit self, change: Edit, take voyage: Voyage) {
+  @app.take_saved(voyage)
+  clock = @app.voyage.ship.clock
+  @notice = match change {
+    :add(span, people) =>
+      "Promised {details.name_list(people)} a call: {details.window_text(clock, span)} aboard."
+  }
+}
+
+pub fn Viewer.show_not_saved(edit self, reason: Str) { @notice = "Not saved: {reason}" }
 
 // A line that's not during the voyage may have a mistyped year, or be left over from when the
 // voyage had other dates.
@@ -100,7 +118,9 @@ pub fn show(edit viewer: Viewer, now: Instant) {
     jump_keys(edit viewer, now)
     mark_keys(edit viewer, shown, chart_height)
     choice_keys(edit viewer)
+    if ui.is_pressed(:enter) { viewer.promise_call(now) }
     if is_typed('b') { viewer.open_birthdays() }
+    if is_typed('l') { viewer.open_promises() }
     if is_typed('?') { viewer.dialog = :help }
   })
 
@@ -109,6 +129,7 @@ pub fn show(edit viewer: Viewer, now: Instant) {
     :closed => {}
     :help => help_dialog(edit viewer)
     :birthdays(_) => birthday_dialog(edit viewer)
+    :promises(selected) => promise_dialog(edit viewer, selected, now)
   }
 }
 
@@ -208,6 +229,20 @@ fn Viewer.toggle(edit self, position: Size) {
   @scroll = :to_mark
 }
 
+fn Viewer.promise_call(edit self, now: Instant) {
+  call = @app.call_to_promise(now) catch refusal {
+    @notice = match refusal {
+      :no_window => "Not promised: the cursor is in no call window."
+      :too_early => "Not promised: the call would start before now."
+      :overlaps(line) => "Not promised: the call would overlap the promise at line {line}."
+    }
+
+    return
+  }
+
+  @to_save = :add(call, @app.voyage.names.filter(name => @app.chosen.has(name)))
+}
+
 fn help_dialog(edit viewer: Viewer) {
   ui.dialog("help", "Keys (Esc closes)", width: :fixed(70), () => {
     ui.text(help)
@@ -261,5 +296,37 @@ fn birthday_table(edit menu: BirthdayMenu) {
 fn Viewer.choose_birthday(edit self, occasion: Occasion) {
   @app.go_to_birthday_call(occasion)
   @notice = "{occasion.name}'s birthday is {notation.date_text(occasion.date)}: {details.birthday_call_text(occasion)}."
+  @dialog = :closed
+}
+
+// Selects the first promise that isn't over at the cursor, or else the last.
+fn Viewer.open_promises(edit self) {
+  all = @app.voyage.promises
+  if all.is_empty() {
+    @notice = "No calls are promised yet."
+    return
+  }
+
+  @dialog = :promises(all.find_where(each => each.span.end > @app.cursor) else all.size - 1)
+}
+
+fn promise_dialog(edit viewer: Viewer, was_selected: Size, now: Instant) {
+  ui.dialog("promises", "Promises, in ship's time", width: :fixed(74), () => {
+    all = viewer.app.voyage.promises
+    selected = ui.list("promises", all.size, was_selected, height: :at_most(14), position => {
+      ui.styled_text(details.promise_entry(viewer.app.voyage.value, all[position], now))
+    })
+
+    viewer.dialog = :promises(selected)
+    promise = copy all[selected]
+    ui.text("↑↓ choose  Enter go  Esc close", style: muted)
+    if ui.is_pressed(:enter) { viewer.choose_promise(promise) }
+    if ui.is_pressed(:escape) or is_typed('l') or is_typed('q') { viewer.dialog = :closed }
+  })
+}
+
+fn Viewer.choose_promise(edit self, promise: Promise) {
+  @app.go_to_promise(promise)
+  if @app.cursor != promise.span.start { @notice = "That promise starts outside the voyage." }
   @dialog = :closed
 }

@@ -369,3 +369,48 @@ test "in one column, a broken promise is drawn before a good one, and that befor
   var harness = Harness.new("{plan.sample}{lines}", (40, 24))
   expect promised_marks(harness.press("v")) == mark
 }
+
+const with_liza = promise("03-28 04:00", "03-28 04:30", ["Maria", "Liza"])
+
+fn with_promises(lines: [Text], size: (Int, Int) = (80, 24)) -> Harness {
+  Harness.new(family_plan.with_lines(lines), size)
+}
+
+test "l lists the promises in time order, and Enter goes to one and chooses just its people" {
+  var harness = with_promises([with_liza, promise("03-27 04:00", "03-27 04:10", ["Liza"])])
+  expect harness.viewer.notice is none
+  after_first = harness.press("l").cut_text("✓ Fri 26 Mar 16:00 (2nd), 10m with Liza").1 else ""
+  expect after_first.contains("✓ Sat 27 Mar 16:00, 30m with Maria and Liza")
+  expect harness.press("{down}\r").contains("4h to call Maria and Liza")
+  expect harness.viewer.app.cursor == utc("2027-03-28T04:00") and harness.viewer.to_save is none
+
+  // The list opens at the promise that the cursor has got to.
+  expect harness.press("23l\r").contains("4h to call Maria and Liza")
+}
+
+test "the list says what's in the way of a broken promise, in its first bad minute" {
+  (from, to, why) = each(
+    ("03-25 04:00", "03-25 08:01", "Broken after 4h: no signal"),
+    ("03-25 03:59", "03-25 08:01", "Broken: watch"),
+    ("03-25 13:30", "03-25 23:00", "Broken: no signal, Ana: asleep"),
+    ("03-24 11:59", "03-24 12:01", "Broken: outside the voyage"),
+  )
+
+  var harness = with_promises([promise(from, to, ["Maria", "Ana"])], each((80, 24), (40, 12)))
+  expect harness.press("l").contains("{why} ")
+}
+
+test "going to a promise that's outside the voyage stops at its end, and says so" {
+  var harness = with_promises([promise("05-01 04:00", "05-01 04:30", ["Liza"])])
+  expect harness.press("l\r").contains("That promise starts outside the voyage.")
+  expect harness.viewer.app.cursor == utc("2027-04-02T11:59")
+}
+
+test "a past promise is listed as neither good nor broken" {
+  var harness = with_promises([promise("01-05 04:00", "01-05 04:30", ["Liza"])])
+  screen = harness.press("l")
+  expect screen.contains("· Tue 5 Jan 16:00, 30m with Liza (past)")
+    and not screen.contains("Broken")
+}
+
+expect screen_after("l").contains("No calls are promised yet.")
