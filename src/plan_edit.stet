@@ -1,8 +1,9 @@
 // Changes one promise's line in a plan's text, and leaves every other byte as it was.
 import ./notation
 import ./spans { Span }
+import ./voyage { Promise }
 
-pub type Edit = add(span: Span, people: List<Text>)
+pub type Edit = add(span: Span, people: List<Text>) | remove(Promise)
 
 pub fn Edit.applied_to(self, plan: Str) -> Text {
   match self {
@@ -10,6 +11,7 @@ pub fn Edit.applied_to(self, plan: Str) -> Text {
       names = people.map(name => "\"{name}\"").join(" ")
       with_last_line(plan, "promise {notation.utc_period_text(span)} {names}")
     }
+    :remove(promise) => with_line_changed(plan, promise.line, _ => "")
   }
 }
 
@@ -18,4 +20,16 @@ fn with_last_line(plan: Str, line: Str) -> Text {
 
   ending = if plan.cut_last('\n').0.ends_with("\r") { "\r\n" } else { "\n" }
   "{plan}{if plan.ends_with("\n") { "" } else { ending }}{line}{ending}"
+}
+
+// `changed` is given the line with its ending. A byte order mark isn't part of the first line.
+fn with_line_changed(plan: Str, number: Int, changed: fn(Str) -> Text) -> Text {
+  var start = plan.size - plan.trim_prefix("\u{feff}").size
+  for _ in 1..number { start = end_of_line(plan, start) }
+  end = end_of_line(plan, start)
+  "{plan[..start]}{changed(plan[start..end])}{plan[end..]}"
+}
+
+fn end_of_line(plan: Str, start: Int) -> Int {
+  if plan[start..].find('\n') is some(at) { start + at + 1 } else { plan.size }
 }

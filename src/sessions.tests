@@ -113,3 +113,39 @@ test "the built-in sample takes no promise" {
       and not screen.contains("Promised")
   })
 }
+
+const escape = "\x1b"
+const too_long = promise("03-25 04:00", "03-25 08:01", ["Maria"])
+
+test "x removes a promise only once I confirm by y" {
+  with_viewer_open(with_lines([too_long]), viewer => {
+    expect press(viewer, "lyx").contains("Remove this promise?")
+    _ = press(viewer, enter)
+    expect press(viewer, escape).contains("no signal") and saved_plan() == with_lines([too_long])
+    screen = press(viewer, "xy")
+    expect screen.contains("Removed the promise.") and not screen.contains("Promise")
+    expect saved_plan() == family_plan.text
+  })
+}
+
+test "each removal takes the line that's selected, though those after it have moved up" {
+  last = promise("03-27 04:00", "03-27 04:10", ["Liza"])
+  with_viewer_open(with_lines([last, "# one", first_call, "# two", too_long]), viewer => {
+    expect press(viewer, "l\x1b[Fxy").contains("Removed the promise.")
+    expect saved_plan() == with_lines(["# one", first_call, "# two", too_long])
+    _ = press(viewer, "xy")
+    expect saved_plan() == with_lines(["# one", first_call, "# two"])
+  })
+}
+
+test "no line is removed from a plan that's changed while I'm asked" {
+  with_viewer_open(with_lines([too_long]), viewer => {
+    _ = press(viewer, "lx")
+    edited = with_lines(["# buy a phone card", too_long])
+    scenarios.write_file("plan.txt", edited)
+    screen = press(viewer, "y")
+    expect screen.contains("press r first") and screen.contains("✗") and saved_plan() == edited
+    _ = press(viewer, "rlxy")
+    expect saved_plan() == with_lines(["# buy a phone card"])
+  })
+}

@@ -22,7 +22,7 @@ const help = """
   ↑  ↓  Space   the same, for the one marked ›; ↑ also scrolls up
   [  ]          ask for shorter or longer calls
   Enter         promise a call from the cursor, and save it
-  l             list the promises, where Enter goes to one
+  l             list the promises: Enter goes to one, x and y remove it
 
   +  -          zoom in and out
   v  e          the whole voyage, or this evening at home
@@ -47,8 +47,8 @@ const birthday_columns = [
 
 type BirthdayMenu { occasions: List<Occasion>, selected: Size }
 
-// `promises` has the position of the one that's selected.
-type Dialog = closed | help | birthdays(BirthdayMenu) | promises(Size)
+// `promises` and `removal` have the position of the promise that's selected.
+type Dialog = closed | help | birthdays(BirthdayMenu) | promises(Size) | removal(Size)
 
 // `notice` stands in for the line of keys, until the next key. `to_save` is for the caller of
 // `show` to take, and nothing changes on the chart until it answers by `show_saved`.
@@ -77,10 +77,17 @@ pub fn Viewer.show_saved(edit self, change: Edit, take voyage: Voyage) {
   @notice = match change {
     :add(span, people) =>
       "Promised {details.name_list(people)} a call: {details.window_text(clock, span)} aboard."
+    :remove(_) => "Removed the promise."
   }
+
+  if @app.voyage.promises.is_empty() { @dialog = :closed }
 }
 
-pub fn Viewer.show_not_saved(edit self, reason: Str) { @notice = "Not saved: {reason}" }
+// The list is closed, so that r can be pressed.
+pub fn Viewer.show_not_saved(edit self, reason: Str) {
+  @notice = "Not saved: {reason}"
+  @dialog = :closed
+}
 
 // A line that's not during the voyage may have a mistyped year, or be left over from when the
 // voyage had other dates.
@@ -113,7 +120,9 @@ pub fn show(edit viewer: Viewer, now: Instant) {
     shown = viewer.app.viewport(columns - chart.name_columns)
     title(viewer.app, shown)
     chart_height = body(viewer.app, shown, viewer.scroll, now, rows - 2)
-    footer(viewer.notice)
+
+    // The list may cover the footer, so it shows its own notices.
+    footer(if viewer.dialog is :promises(_) { none } else { viewer.notice }, main_keys)
     movement_keys(edit viewer.app, shown)
     jump_keys(edit viewer, now)
     mark_keys(edit viewer, shown, chart_height)
@@ -130,6 +139,7 @@ pub fn show(edit viewer: Viewer, now: Instant) {
     :help => help_dialog(edit viewer)
     :birthdays(_) => birthday_dialog(edit viewer)
     :promises(selected) => promise_dialog(edit viewer, selected, now)
+    :removal(selected) => removal_dialog(edit viewer, selected)
   }
 }
 
@@ -158,10 +168,10 @@ fn body(app: App, shown: Viewport, scroll: Scroll, now: Instant, height: Int) ->
   chart_height
 }
 
-fn footer(notice: Text?) {
+fn footer(notice: Text?, keys: Str) {
   match notice {
     some(text) => ui.text(text, style: Style { color: :yellow })
-    none => ui.label(main_keys, style: muted)
+    none => ui.label(keys, style: muted)
   }
 }
 
@@ -319,9 +329,23 @@ fn promise_dialog(edit viewer: Viewer, was_selected: Size, now: Instant) {
 
     viewer.dialog = :promises(selected)
     promise = copy all[selected]
-    ui.text("↑↓ choose  Enter go  Esc close", style: muted)
+    footer(viewer.notice, "Enter go  x remove  Esc close")
+    if is_typed('x') { viewer.dialog = :removal(selected) }
     if ui.is_pressed(:enter) { viewer.choose_promise(promise) }
     if ui.is_pressed(:escape) or is_typed('l') or is_typed('q') { viewer.dialog = :closed }
+  })
+}
+
+fn removal_dialog(edit viewer: Viewer, selected: Size) {
+  ui.dialog("removal", "Remove this promise?", width: :fixed(74), () => {
+    promise = copy viewer.app.voyage.promises[selected]
+    ui.text(details.promise_text(viewer.app.voyage.value, promise))
+    ui.label("y remove  Esc keep", style: muted)
+    is_confirmed = is_typed('y')
+    if is_confirmed { viewer.to_save = :remove(promise) }
+    if is_confirmed or ui.is_pressed(:escape) or is_typed('n') or is_typed('q') {
+      viewer.dialog = :promises(selected)
+    }
   })
 }
 
