@@ -63,7 +63,7 @@ pub fn windows(voyage: Voyage, chosen: Set<Text>, shortest: Int) -> Minutes {
   good_minutes(voyage, chosen).at_least(shortest)
 }
 
-fn good_minutes(voyage: Voyage, chosen: Set<Text>) -> Minutes {
+pub fn good_minutes(voyage: Voyage, chosen: Set<Text>) -> Minutes {
   claim every minute: Int { result.has(minute) == can_call(voyage, chosen, minute) }
 
   if not voyage.relatives.any(relative => chosen.has(relative.name)) { return Minutes.of([]) }

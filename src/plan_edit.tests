@@ -1,4 +1,4 @@
-import ./family_plan { promise }
+import ./family_plan { promise, utc }
 import ./plan
 
 const line = promise("03-25 01:45", "03-25 02:15", ["Maria"])
@@ -21,4 +21,13 @@ test "removing a promise takes its line and no other byte, wherever it stands" {
   (before, ending, after) = surroundings()
   text = "{before}  {line}  # her day off{ending}{after}"
   expect Edit.remove(plan.parse(text).promises[0]).applied_to(text) == before + after
+}
+
+test "moving a promise changes its times and no other byte, wherever it stands" {
+  (before, ending, after) = surroundings()
+  (head, tail) = each(("promise ", ` "Maria"`), ("\tPROMISE  ", `"Liza"  "Ana" # 2027 "off" `))
+  text = "{before}{head}2027-03-25 1:45 utc  to 2027-03-25 24:00 UTC{tail}{ending}{after}"
+  moved = Span { start: utc("03-24 23:30"), end: utc("03-25 21:45") }
+  expect Edit.move(plan.parse(text).promises[0], moved).applied_to(text)
+    == "{before}{head}2027-03-24 23:30 UTC to 2027-03-25 21:45 UTC{tail}{ending}{after}"
 }

@@ -1,4 +1,4 @@
-// Says which promises can be kept, and when a new one may be made.
+// Says which promises can be kept, when a new one may be made, and where a broken one goes.
 import ./calls { can_call }
 import ./spans { Instant, Minutes, Span }
 import ./voyage { Promise, Voyage }
@@ -78,4 +78,44 @@ pub fn call_from(
   }
 
   call
+}
+
+pub spec fn can_move(voyage: Voyage, promise: Promise, start: Int, now: Int) -> Bool {
+  end = start + promise.span.end - promise.span.start
+  start >= now
+    and can_keep(voyage, promise.people, start, end)
+    and every other in voyage.promises { other.line == promise.line or is_clear(other, start, end) }
+}
+
+pub spec fn is_no_further(start: Int, other: Int, wanted: Int) -> Bool {
+  (start - wanted).abs() < (other - wanted).abs()
+    or ((start - wanted).abs() == (other - wanted).abs() and start <= other)
+}
+
+// Returns the nearest time at which a promise could be kept. The earlier wins a tie.
+pub fn nearest_time(voyage: Voyage, promise: Promise, now: Instant) -> Span? {
+  claim if result is some(moved) {
+    moved.end - moved.start == promise.span.end - promise.span.start
+      and can_move(voyage, promise, moved.start, now)
+  }
+
+  claim every start: Int {
+    if can_move(voyage, promise, start, now) {
+      result is some(moved) and is_no_further(moved.start, start, promise.span.start)
+    }
+  }
+
+  (wanted, length) = (promise.span.start, promise.span.length())
+  taken = voyage.promises.filter(other => other.line != promise.line).map(other => other.span)
+  to_come = Minutes.of([try Span.between(now, voyage.span.end)])
+  free = calls.good_minutes(voyage, promise.people).shared_with(to_come).without(Minutes.of(taken))
+  start = try nearest_start(free.at_least(length), length, wanted)
+  Span { start, end: start + length }
+}
+
+// Returns where in one of `runs` to start, so as to be nearest to `wanted` and end within it.
+fn nearest_start(runs: Minutes, length: Int, wanted: Instant) -> Instant? {
+  runs.spans
+    .map(run => wanted.clamp(run.start, run.end - length))
+    .min_by(start => (start - wanted).abs())
 }

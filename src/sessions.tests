@@ -149,3 +149,71 @@ test "no line is removed from a plan that's changed while I'm asked" {
     expect saved_plan() == with_lines(["# buy a phone card"])
   })
 }
+
+// What --for prints, while the viewer is still open.
+fn sent_to(name: Str) -> Text { scenarios.run_command("--for {name} plan.txt").stdout }
+
+fn with_clock_put_back(text: Str) -> Text {
+  text.replace("watch", "clock 2027-03-27 02:00 -1h\nwatch")
+}
+
+test "when the ship's schedule breaks a promise, m moves it to the nearest time that isn't taken" {
+  (others, from, to): (List<Text>, Str, Str) = each(
+    ([], "03-28 05:00", "03-28 05:30"),
+    ([promise("03-28 05:00", "03-28 05:20", ["Ana"])], "03-28 05:20", "03-28 05:50"),
+  )
+
+  text = with_lines([promise("03-28 04:00", "03-28 04:30", ["Maria", "Liza"])] + others)
+  with_viewer_open(text, viewer => {
+    scenarios.write_file("plan.txt", with_clock_put_back(text))
+    expect press(viewer, "r").contains("Broken promise: line 14")
+    list = press(viewer, "l")
+    expect list.contains("✗ Sat 27 Mar 15:00, 30m with Maria and Liza")
+      and list.contains("Broken: watch")
+    expect sent_to("Maria").contains("\nCan't call: Sun 28 Mar 12:00 to 12:30, with Liza\n")
+    expect press(viewer, "m")
+      .contains("Moved the promise: Sat 27 Mar 16:{from[9..]} to 16:{to[9..]} aboard.")
+    expect saved_plan()
+      == with_clock_put_back(with_lines([promise(from, to, ["Maria", "Liza"])] + others))
+
+    // It's still the one that's selected, though it may have passed another.
+    expect press(viewer, "m").contains("this promise isn't broken")
+    _ = press(viewer, "xy")
+    expect saved_plan() == with_clock_put_back(with_lines(others))
+  })
+}
+
+fn day_off(from: Str, to: Str) -> Text {
+  with_lines(["{promise(from, to, ["Maria"])}  # her day off"])
+}
+
+test "m takes the earlier of two times that are as near, unless it's gone, and keeps the comment" {
+  (now, from, to) = each(
+    ("03-02 00:00", "03-24 23:30", "03-25 00:00"),
+    ("03-25 00:00", "03-25 04:00", "03-25 04:30"),
+  )
+
+  with_viewer_open(day_off("03-25 01:45", "03-25 02:15"), viewer => {
+    wait_until(now)
+    _ = press(viewer, "lm")
+    expect saved_plan() == day_off(from, to)
+  })
+}
+
+test "a past promise isn't reported, moved or sent" {
+  text = day_off("03-25 01:45", "03-25 02:15")
+  with_viewer_open(text, viewer => {
+    expect press(viewer, "").contains("Broken promise: line 13")
+    wait_until("03-25 02:15")
+    expect not press(viewer, "r").contains("Broken")
+    expect press(viewer, "lm").contains("this promise is past") and saved_plan() == text
+    expect sent_to("Maria").contains("No calls are promised yet.")
+  })
+}
+
+test "m says so if there's no time for a promise" {
+  with_viewer_open(with_lines([too_long]), viewer => {
+    expect press(viewer, "lm").contains("there's no time for this promise")
+    expect saved_plan() == with_lines([too_long])
+  })
+}

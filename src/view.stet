@@ -22,7 +22,8 @@ const help = """
   ↑  ↓  Space   the same, for the one marked ›; ↑ also scrolls up
   [  ]          ask for shorter or longer calls
   Enter         promise a call from the cursor, and save it
-  l             list the promises: Enter goes to one, x and y remove it
+  l             list the promises: Enter goes to one, x and y remove it,
+                and m moves a broken one to the nearest good time
 
   +  -          zoom in and out
   v  e          the whole voyage, or this evening at home
@@ -74,13 +75,20 @@ pub fn Viewer.replace_voyage(edit self, take voyage: Voyage, now: Instant) {
 pub fn Viewer.show_saved(edit self, change: Edit, take voyage: Voyage) {
   @app.take_saved(voyage)
   clock = @app.voyage.ship.clock
-  @notice = match change {
-    :add(span, people) =>
+  all = @app.voyage.promises
+  match change {
+    :add(span, people) => @notice =
       "Promised {details.name_list(people)} a call: {details.window_text(clock, span)} aboard."
-    :remove(_) => "Removed the promise."
+    :move(promise, span) => {
+      @notice = "Moved the promise: {details.window_text(clock, span)} aboard."
+      @dialog =
+        :promises(all.find_where(each => each.line == promise.line) else panic("it keeps its line"))
+    }
+    :remove(_) => {
+      @notice = "Removed the promise."
+      if all.is_empty() { @dialog = :closed }
+    }
   }
-
-  if @app.voyage.promises.is_empty() { @dialog = :closed }
 }
 
 // The list is closed, so that r can be pressed.
@@ -329,11 +337,23 @@ fn promise_dialog(edit viewer: Viewer, was_selected: Size, now: Instant) {
 
     viewer.dialog = :promises(selected)
     promise = copy all[selected]
-    footer(viewer.notice, "Enter go  x remove  Esc close")
+    footer(viewer.notice, "Enter go  m move  x remove  Esc close")
+    if is_typed('m') { viewer.move_promise(promise, now) }
     if is_typed('x') { viewer.dialog = :removal(selected) }
     if ui.is_pressed(:enter) { viewer.choose_promise(promise) }
     if ui.is_pressed(:escape) or is_typed('l') or is_typed('q') { viewer.dialog = :closed }
   })
+}
+
+fn Viewer.move_promise(edit self, promise: Promise, now: Instant) {
+  match promises.standing(@app.voyage.value, promise, now) {
+    :good => @notice = "Not moved: this promise isn't broken."
+    :past => @notice = "Not moved: this promise is past."
+    :broken(_) => match promises.nearest_time(@app.voyage.value, promise, now) {
+      some(span) => @to_save = :move(promise, span)
+      none => @notice = "Not moved: there's no time for this promise."
+    }
+  }
 }
 
 fn removal_dialog(edit viewer: Viewer, selected: Size) {
