@@ -389,8 +389,14 @@ pub fn LivedPlan.windows(self, names: [Text]) -> List<(Int, Int)> {
 // `start` and `end` are ticks.
 pub data LivedPromise { start: Int, end: Int, names: List<Text> }
 
+// The program writes 09:00, where the other lines here have 9:00.
+fn padded_text(tick: Int) -> Text {
+  "{date_text(tick / day)} {time_text(tick % day).pad_start(5, '0')}"
+}
+
 pub fn LivedPromise.text(self) -> Text {
-  "promise {utc_period_text(@start, @end)} \"{@names.join(`" "`)}\""
+  (from, to) = (padded_text(@start), padded_text(@end))
+  "promise {from} UTC to {to} UTC \"{@names.join(`" "`)}\""
 }
 
 // Returns the plan's text with promises put among its lines, and those promises in time order. Some

@@ -1,4 +1,6 @@
 // Puts promises in made-up plans, and compares what the program makes of them with what was lived.
+import random
+import extra/term_ui as ui
 import ./app { App }
 import ./calls
 import ./chart
@@ -150,4 +152,101 @@ test "the list has each promise's time aboard, and what's lived in its first bad
         == lived_obstacles(lived, promise.names, tick).sorted()
     }
   }
+}
+
+// The viewer, with a plan's text that stands in for the file.
+type Desk { viewer: Viewer, text: Text, session: ui.Session, now: Int }
+
+fn Desk.press(edit self, keys: Str) {
+  @session.send_keys(keys)
+  _ = @session.render((edit provider) => with ui.View = edit provider {
+    view.show(edit @viewer, @now)
+  })
+
+  change = @viewer.to_save.take() else return
+  @text = change.applied_to(@text)
+  @viewer.show_saved(change, plan.parse(@text))
+}
+
+// Whether a promise could be made, but for the one that's `ignored`.
+fn Trial.allows(self, promise: LivedPromise, ignored: LivedPromise? = none) -> Bool {
+  promise.start >= @now
+    and @lived.first_bad_tick(promise) is none
+    and @promised.all(
+      other => other == ignored or other.end <= promise.start or promise.end <= other.start
+    )
+}
+
+// Backs up from the cursor for as long as the call would run out of its window.
+fn Trial.enter(edit self, cursor: Int, length: Int, names: [Text]) {
+  if not @lived.can_call(names, cursor) { return }
+  var end = cursor
+  while end < cursor + length and @lived.can_call(names, end) { end += 1 }
+  promise = LivedPromise { start: end - length, end, names: copy names }
+  if not @allows(promise) { return }
+  @text.add("{promise.text()}\n")
+  @promised = (@promised + [promise]).sorted_by(each => each.start)
+}
+
+// Tries each tick in turn, going outward.
+fn Trial.move(edit self, index: Int) {
+  promise = copy @promised[index]
+  if not @lived.is_broken(promise, @now) { return }
+  for distance in 1..@lived.log.size {
+    for by in [-distance, distance] {
+      moved = LivedPromise { ..promise, start: promise.start + by, end: promise.end + by }
+      if not @allows(moved, ignored: promise) { continue }
+      @text = @text.replace(promise.text(), moved.text())
+      @promised[index] = moved
+      return @promised.sort_by(each => each.start)
+    }
+  }
+}
+
+fn Trial.remove(edit self, index: Int) {
+  @text = @text.replace("{@promised.remove(index).text()}\n", "")
+}
+
+// Returns the keys that changed the plan.
+fn check_changes(seed: u64) -> List<Text> {
+  var trial = Trial.new(seed), rng = random.new(seed), effective = List<Text>()
+  length = 1 + rng.below(4)
+  trial.text = "{trial.text.replace("call ", "call {length * tick_minutes}m # ")}\n"
+  now = minute_of(trial.now)
+  viewer = Viewer.new(App.new(plan.parse(trial.text), now), now)
+  var desk = Desk { viewer, text: trial.text, session: ui.Session.new((80, 24)), now }
+  for _ in 0..12 {
+    before = copy trial.text
+    index = rng.below(trial.promised.size)
+    keys = ["\r", "\r", "m", "m", "xy"][rng.below(5)]
+    desk.press("l\x1b[H{"\x1b[B".repeat(index)}{keys}")
+    match keys {
+      "m" => trial.move(index)
+      "xy" => trial.remove(index)
+      else => {
+        // That chose its people, who are now promised a call near the next window's start.
+        names = trial.promised[index].names.sorted()
+        desk.press("n")
+        edit app = desk.viewer.app
+        app.move_to(app.cursor + (rng.below(12) - 1) * tick_minutes)
+        app.move_to(app.cursor - app.cursor % tick_minutes)
+        trial.enter((app.cursor - minute_of(0)) / tick_minutes, length, names)
+      }
+    }
+
+    desk.press(if keys == "\r" { "\r" } else { "l" })
+    expect desk.text == trial.text
+    if trial.text != before { effective.push(keys) }
+  }
+
+  effective
+}
+
+test "Enter, m and x change the plan just as someone who's lived it would" (seed: u64) {
+  _ = check_changes(seed)
+}
+
+test "so they do in fixed plans, where each often has something to do" {
+  all = List.filled_by(fixed_seeds, seed => check_changes(u64(seed))).flat_map(keys => keys)
+  for keys in ["\r", "m", "xy"] { expect all.count(each => each == keys) > 25 }
 }
