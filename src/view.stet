@@ -21,8 +21,8 @@ const help = """
   1-9           add someone to the call, or take them off
   ↑  ↓  Space   the same, for the one marked ›; ↑ also scrolls up
   [  ]          ask for shorter or longer calls
-  Enter         promise a call from the cursor, and save it
-  l             list the promises: Enter goes to one, x and y remove it,
+  Enter         promise a call from the cursor; it's saved at once
+  l             list the promises: Enter goes to one, x removes it,
                 and m moves a broken one to the nearest good time
 
   +  -          zoom in and out
@@ -35,6 +35,9 @@ const help = """
   █  all of a column     ▃  part of it     ─  a relative is busy
   ▲  clock put on        ▼  put back       ◆  the date line
   ✓  a good promise      ✗  a broken one   ·  one that's past
+
+  In the plan:  promise DATE TIME UTC to DATE TIME UTC "Name" …
+  To send home: callhome --for NAME PLAN
   """
 
 const main_keys = "←→ move  +- zoom  n/p call  b birthday  1-9 who  ? help  q quit"

@@ -303,6 +303,14 @@ test "? shows the keys, and they do nothing until it's closed" {
   expect app_after("?n").cursor == now and app_after("??n").cursor != now
 }
 
+test "the help covers promises, and all of it fits the usual screen" {
+  screen = screen_after("?")
+  for line in help.lines() { expect screen.contains(line) }
+  for words in ["promise a call", "x removes", "m moves", "✗", "--for"] {
+    expect help.contains(words)
+  }
+}
+
 // The voyages are as short, as early and as late as a plan allows, with clocks a day from UTC.
 fn odd_plan(voyage: Str) -> Text {
   var text = "voyage {voyage}\nship UTC+24\nsignal daily 00:00-24:00\nwatch daily 23:00-01:00\n"
