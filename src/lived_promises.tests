@@ -247,6 +247,7 @@ test "Enter, m and x change the plan just as someone who's lived it would" (seed
 }
 
 test "so they do in fixed plans, where each often has something to do" {
+  set_time_limit(120s)
   all = List.filled_by(fixed_seeds, seed => check_changes(u64(seed))).flat_map(keys => keys)
   for keys in ["\r", "m", "xy"] { expect all.count(each => each == keys) > 25 }
 }

@@ -66,6 +66,37 @@ fn long_plan() -> Text {
   plan
 }
 
+// A call on every day of the forty years. Some are broken, as the ship's clock comes and goes.
+fn daily_promises() -> Text {
+  first = time.Date { year: 2030, month: 1, day: 1 }.day_number()
+  List
+    .filled_by(40 * 365, days => {
+      date = time.Date.from_day_number(first + days)
+      "promise {date} 12:00 UTC to {date} 12:30 UTC \"Cousin 0\" \"Cousin 3\"\n"
+    })
+    .join("")
+}
+
+// The plan is named by a link from another folder, which has to stay a link.
+fn check_promises(program: Command) {
+  before = long_plan() + daily_promises()
+  io.make_folders("plans")
+  io.save("plans/promised.txt", before)
+  file_details.make_symlink("plans/promised.txt", "link.txt")
+  play("{program} link.txt", [("", "Cousin 0"), ("v\x1b[Fp\r", "Promised Cousin 0")])
+  added = io.read_text("plans/promised.txt").strip_prefix(before).map(line => Text(line))
+  if added is not some(line) or not line.starts_with("promise 2069-12-31 ") {
+    panic("the promise wasn't added at the end")
+  }
+
+  play("{program} link.txt", [
+    ("", "Cousin 0"),
+    ("\x1b[Flxy", "Removed the promise."),
+    ("l", "q quit"),
+  ])
+  if io.read_text("plans/promised.txt") != before { panic("the plan isn't as it was") }
+}
+
 fn main() {
   program = settings.program("PROGRAM") else panic("PROGRAM isn't set")
   play(program, [("", "1 column = 30m"), ("\x1b[Hn", "to call Maria"), ("+", "1 column = 15m")])
@@ -81,10 +112,16 @@ fn main() {
     ("\r", "Cousin 0's birthday is Sat 1 Jun"),
   ])
 
+  check_promises(program)
+
   // A named pipe gives its plan once, and opening it again would wait for another writer.
   file_details.make_pipe("piped.txt", 0x180)
   :started(writer) =
     exec.start("cp long.txt piped.txt", exec.Start {}) else panic("cp didn't start")
-  play("{program} piped.txt", [("", "Cousin 0"), ("r", "Not reloaded")])
+  play("{program} piped.txt", [
+    ("", "Cousin 0"),
+    ("\x1b[Fp\r", "Not saved: the plan came through a pipe"),
+    ("r", "Not reloaded"),
+  ])
   if not exec.wait_for_end(writer) is :exited(0) { panic("cp didn't end cleanly") }
 }
