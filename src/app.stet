@@ -26,6 +26,12 @@ pub type App {
   // The windows on the screen are never left over from an earlier choice.
   claim @windows.value == calls.windows(@voyage.value, @chosen, @shortest_call)
 
+  // So a call that's promised in one of them can be made.
+  claim every window in @windows.spans { window.end - window.start >= @shortest_call }
+  claim every minute: Int {
+    if @windows.value.has(minute) { calls.can_call(@voyage.value, @chosen, minute) }
+  }
+
 // Starts at `now`, or as near as the voyage gets, with everyone at the first relative's place
 // chosen.
 pub fn App.new(take voyage: Voyage, now: Instant) -> App {

@@ -105,17 +105,57 @@ pub fn nearest_time(voyage: Voyage, promise: Promise, now: Instant) -> Span? {
     }
   }
 
-  (wanted, length) = (promise.span.start, promise.span.length())
-  taken = voyage.promises.filter(other => other.line != promise.line).map(other => other.span)
-  to_come = Minutes.of([try Span.between(now, voyage.span.end)])
-  free = calls.good_minutes(voyage, promise.people).shared_with(to_come).without(Minutes.of(taken))
-  start = try nearest_start(free.at_least(length), length, wanted)
+  length = promise.span.length()
+  free = free_minutes(voyage, promise, now)
+  start = try nearest_start(free, length, promise.span.start)
+
+  // Two spans that overlap share the later of their starts.
+  prove every other in voyage.promises {
+    is_clear(other, start, start + length) or free.has(max(start, other.span.start))
+  }
+
   Span { start, end: start + length }
 }
 
-// Returns where in one of `runs` to start, so as to be nearest to `wanted` and end within it.
-fn nearest_start(runs: Minutes, length: Int, wanted: Instant) -> Instant? {
-  runs.spans
-    .map(run => wanted.clamp(run.start, run.end - length))
-    .min_by(start => (start - wanted).abs())
+// Returns the minutes from now on that are good for a promise's people, and that no other has.
+fn free_minutes(voyage: Voyage, promise: Promise, now: Instant) -> Minutes {
+  claim every minute: Int {
+    result.has(minute)
+      == (minute >= now
+        and can_call(voyage, promise.people, minute)
+        and every other in voyage.promises {
+          other.line == promise.line or not other.span.has(minute)
+        })
+  }
+
+  to_come = Span.between(now, voyage.span.end) else return Minutes.of([])
+  taken = voyage.promises.filter(other => other.line != promise.line).map(other => other.span)
+  calls.good_minutes(voyage, promise.people)
+    .shared_with(Minutes.of([to_come]))
+    .without(Minutes.of(taken))
+}
+
+spec fn fits(free: Minutes, start: Int, length: Int) -> Bool {
+  every minute in start..start + length { free.has(minute) }
+}
+
+fn nearest_start(free: Minutes, length: Int, wanted: Instant) -> Instant? {
+  require length > 0
+  claim if result is some(found) { fits(free, found, length) }
+  claim every start: Int {
+    if fits(free, start, length) {
+      result is some(found) and is_no_further(found, start, wanted)
+    }
+  }
+
+  runs = free.spans.filter(run => run.length() >= length)
+  prove every start: Int {
+    if fits(free, start, length) {
+      any run in runs { run.start <= start and start + length <= run.end }
+    }
+  } by {
+    spans.unbroken_in_one_span(free, start, start + length)
+  }
+
+  runs.map(run => wanted.clamp(run.start, run.end - length)).min_by(start => (start - wanted).abs())
 }

@@ -163,16 +163,16 @@ pub fn Minutes.at_least(self, length: Int) -> Minutes {
       any span in result.spans { span.start <= run.start and run.end <= span.end }
     }
   } by {
-    unbroken_in_one_span(self, run)
+    unbroken_in_one_span(self, run.start, run.end)
   }
 
   Minutes { spans: @spans.filter(span => span.length() >= length) }
 }
 
 // Minutes that follow one another in a set are all in the same span of it.
-proof fn unbroken_in_one_span(set: Minutes, run: Span) {
-  require every minute in run.start..run.end { set.has(minute) }
-  claim any span in set.spans { span.start <= run.start and run.end <= span.end }
+pub proof fn unbroken_in_one_span(set: Minutes, start: Int, end: Int) {
+  require start < end and every minute in start..end { set.has(minute) }
+  claim any span in set.spans { span.start <= start and end <= span.end }
 
   prove every span in set.spans { not set.has(span.end) }
 }
