@@ -58,10 +58,10 @@ pub fn App.replace_voyage(edit self, take voyage: Voyage) {
 
 // Takes up the plan once a change to its promises is saved, and keeps all that's been chosen.
 pub fn App.take_saved(edit self, take voyage: Voyage) {
-  (length, marked) = (@shortest_call, @marked)
-  @replace_voyage(voyage)
-  @set_shortest_call(length)
-  @marked = marked
+  require voyage.span == @voyage.span
+
+  windows = Frozen.of(calls.windows(voyage, @chosen, @shortest_call))
+  self = App { ..self, windows, voyage: Frozen.of(voyage) }
 }
 
 // In the chart's order.
