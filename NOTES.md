@@ -72,5 +72,7 @@
   line's comment with it.
 - The plan has changed if its bytes aren't those of the plan on the screen, so nothing is saved after
   an `r` that found a mistake. Nor is a promise whose date in UTC would be after 9998.
+- The `Promised` row stays in place, as `Calls` does. On a short screen it may take a row from the
+  words under the chart.
 - Saving keeps the cursor, the zoom, the mark, who's chosen and the length that's asked for.
 - The screen needs 40 columns and 12 rows.

@@ -8,6 +8,7 @@ Build it with `stet build -o callhome`, and then:
     ./callhome                        # look around a sample five-month voyage
     ./callhome --sample > plan.txt    # start your own plan from the sample's
     ./callhome plan.txt
+    ./callhome --for Maria plan.txt   # print the calls promised to Maria, to send to her
 
 Here the ship crosses the date line, and has two Fridays to Manila's one:
 
@@ -40,6 +41,8 @@ Manila         Sat 16 Jan 13:00 to 15:00
 |-|-|
 | `n` `p` | Go to the next call, or the previous one |
 | `b` | List the birthdays, and go to the call that's nearest to one |
+| Enter | Promise those chosen a call from the cursor |
+| `l` | List the promises, to go to one, move it or remove it |
 | `1`-`9`, or `↑` `↓` and Space | Add someone to the call, or take them off |
 | `↑` at the first relative | Scroll a short screen up, as far as the ship's dates. `↓`, Space or a digit goes back to the mark |
 | `[` `]` | Ask for shorter or longer calls |
@@ -90,6 +93,58 @@ be mistyped, so when the plan is opened or read again, a notice such as
 routine or dated period that has no minute in the voyage, and each `clock` line whose change is made
 before the start or after the end.
 
+## Promises
+
+    promise 2027-03-28 04:00 UTC to 2027-03-28 04:30 UTC "Maria" "Liza"
+
+This line may stand anywhere in the plan. It's in UTC, so it stays at the same real minutes whatever
+happens to the ship's clock. It's refused if it isn't in UTC, doesn't end after it starts, names
+nobody, names someone twice or someone who isn't in the plan, or shares a minute with another.
+Promises don't change the windows.
+
+While there are any, a `Promised` row under `Calls` marks each column that has a minute of one:
+
+| | |
+|-|-|
+| `✓` good | Every minute is good for a call with its own people, whoever is chosen and whatever length is asked for |
+| `✗` broken | Some minute isn't, or is outside the voyage |
+| `·` past | It's over, and is never reported, moved or sent |
+
+When the plan is opened or read again, a notice such as `Broken promise: line 13 and 2 more` names
+the first broken one in the file, ahead of any `Not during the voyage`.
+
+**Enter** promises those chosen a call from the cursor, of the length that's asked for. If that would
+pass the window's end, it starts earlier, so as to end with the window. Its line is added at the end
+of the plan. It's refused if the cursor is in no window, or if the call would start before now or
+overlap a promise.
+
+**`l`** lists them in time order, with the ship's time, the length and the people. A broken one has
+what's in the way in its first bad minute.
+
+| In the list | |
+|-|-|
+| Enter | Go to its start, and choose just its people |
+| `x` and then `y` | Remove its line. Esc in place of `y` keeps it |
+| `m` | Move a broken one to the nearest start at which it's good, isn't before now and overlaps no other. The earlier wins a tie |
+
+**Each change is saved at once,** and touches only that promise's line. If the plan is the built-in
+sample, came through a pipe or can't be written, a notice says so and nothing changes. The same goes
+if it has changed since it was last read or saved, and then `r` reads it again. The file is replaced
+whole, so its folder has to be writable too, and a crash leaves the old plan or the new. If a disk
+fails so badly that a half-finished save can't be undone, the notice says to check the plan by `r`.
+What an editor saves in the very instant of a save may go unnoticed.
+
+**`--for NAME`** needs no terminal, and prints a message to paste, on that person's clock. It has
+their promises and each stretch of the voyage with no signal for 48 real hours or more, and leaves
+out whatever is over. With no promise to list, it says `No calls are promised yet.`
+
+```
+Calls for Maria, in Manila time
+Call: Thu 25 Mar 06:00 to 06:30, with Ana
+Can't call: Sun 28 Mar 12:00 to 12:30, with Liza
+No signal: Mon 29 Mar 16:00 to Fri 2 Apr 20:00
+```
+
 ## What's proved
 
 Once the plan's periods have been laid out in real minutes:
@@ -101,6 +156,16 @@ Once the plan's periods have been laid out in real minutes:
   it is. No window with them is nearer to the day, and the earlier wins a tie. Going to it puts the
   cursor in that window, and on the birthday if any of the window is. That takes the list to be up
   to date, which is only tested.
+- A promise is judged past just when it's over. Until then it's judged good just when every minute
+  of it meets the rule for a window, with its own people. Otherwise its first bad minute is found.
+- The call that's picked for Enter is good for those chosen, has the length that's asked for, doesn't
+  start before now and overlaps no promise. It starts at the cursor or ends with the cursor's window,
+  and no such call is refused.
+- The time that's picked for `m` keeps the promise's length, is good for its people, doesn't start
+  before now and overlaps no other promise. If there's any such time it's the nearest, and the
+  earlier in a tie.
+- Going to a promise chooses just its people, and puts the cursor at its start if that's in the
+  voyage.
 
 Once a clock's changes have been read:
 - A change only relabels the real minutes that follow it. Looking up a time finds exactly the
@@ -134,16 +199,25 @@ The proofs are about the answers that are given. They don't rule out a panic.
 - Making a relative's clock from a time zone. Every zone is compared with the database that it comes
   from, and a few with times that were worked out by hand.
 - Which birthdays are listed, and which real minutes each one has.
+- That the row, the list, the notice and `--for` show a promise as it was judged, and all else in the
+  message.
+- That the time and the people picked for a promise are what's written in its line, and that no other
+  byte changes. A new line is proved only to leave the old text before it.
+- Saving, with a plan that's changed, a disk that's full, fails or loses power, and several copies of
+  the program saving at once.
 - Which key does what, choosing people, reading the plan again, and all that's drawn. That includes
   bringing each row of the chart into view, for generated families and screens.
 
 Two models live through generated voyages and watch the clocks, without any of the program's code.
 The fuller one has every kind of line, changes at any time of day and relatives on summer time. The
 program has to agree with it on the periods, the windows, where each jump lands, the lanes, the
-dates on the rulers, the words at the cursor and the lines that aren't during the voyage. Its voyages
-last about eight days, and its times are on the quarter hour.
+dates on the rulers, the words at the cursor and the lines that aren't during the voyage. So it
+does on promises: their marks, what's in their way, the starts in a message, and the plan's text after
+Enter, `m` and `x`. Its voyages last about eight days, and its times are on the quarter hour.
 
 ## What's checked as it runs
 
 A span ends after it starts, and a clock's changes are in order. A plan that breaks either is refused
 with its line, so only a bug could fail those checks, or those on indexes and overflow, which panic.
+
+Before a change is saved, the whole new plan is read, so one that wouldn't open is never written.
