@@ -1,10 +1,10 @@
 # Notes
 
 ## Open questions
-- Is "the plan's order" of names that of its `person` lines? It's taken to be, for a new promise and
-  for an unknown name. The chart's order differs if people at one place aren't written together.
-- Should a past promise still be seen? It stays in the row and the list, marked as past and as neither
-  good nor broken, so that `x` can remove it.
+- What should `u` do once I've edited the plan and read it again? To put it all back "as it was" would
+  lose the edit, against rule 10. So `u` puts back just that promise's line, and keeps the rest.
+- Should `u` pass over a change that can't be undone, such as a new promise that I've since deleted
+  by hand? It doesn't, since "nothing changes", so the changes before that one are out of reach too.
 
 ## Rules that must always hold
 1. A call is offered only if I'm free, there's signal and everyone I chose is free, for every minute
@@ -19,7 +19,9 @@
    overlaps another.
 9. A promise stays at the same real minutes, for everyone, until I move or remove it.
 10. Saving changes only that promise's line. I never lose anything else in my plan, even if saving
-    fails.
+    fails. That goes for an undo too.
+11. A change and its undoing leave no trace in my plan.
+12. After `u`, the chart, the list and `--for` all show what the plan then says.
 
 ## Other rules
 - A clock change of more than 12 hours crosses the date line: -23h is a repeated date with the hands
@@ -61,6 +63,8 @@
   again.
 - Now is the minute that's under way, so a call may be promised from it. A promise that has begun is
   still judged by all of its minutes, and is sent whole, as is a stretch with no signal.
+- The plan's order of names is that of its `person` lines, for a new promise and for an unknown name.
+- A past promise stays in the row and the list, marked as past, so that `x` can remove it.
 - A past or broken promise still keeps others out of its minutes.
 - A promise outside the voyage is reported as broken, and isn't counted as `Not during the voyage`.
   Going to it stops at the nearer end, with a notice.
@@ -74,5 +78,11 @@
   an `r` that found a mistake. Nor is a promise whose date in UTC would be after 9998.
 - The `Promised` row stays in place, as `Calls` does. On a short screen it may take a row from the
   words under the chart.
-- Saving keeps the cursor, the zoom, the mark, who's chosen and the length that's asked for.
+- Saving or undoing keeps the cursor, the zoom, the mark, who's chosen and the length that's asked for.
+- `u` takes no notice of the time now, so it can remove or bring back a promise that's past.
+- After an edit, a removed promise goes back where most of the three lines above it and the three
+  below still stand in a row. In a tie, or if they're all gone, it's nearest to its old line number.
+- When `u` takes a new promise away, the list keeps the one that's selected, or else selects the next,
+  or the last. A refused `u` leaves the list open. `u` does nothing in the help, among the birthdays,
+  or while `x` waits for `y`.
 - The screen needs 40 columns and 12 rows.
