@@ -1,0 +1,118 @@
+// Takes back a change to a promise's line. The plan may have been edited and read again since, so
+// the line is looked for, and every other byte is left as it's found.
+import ./plan_edit { Edit, cut_at_line }
+import ./spans { Span }
+import ./voyage { Promise, Voyage }
+
+// One line isn't enough to know a place by, since blank lines and routines are often repeated.
+const lines_remembered = 3
+
+// Where a line stood. The lines `above` and `below` it are listed from the nearest outward.
+pub type Place { index: Int, above: List<Text>, below: List<Text> }
+
+// `added` is all that was put at the plan's end, with any ending for the line before. A Promise is
+// as it was before the change, and `period` and `line` are as they were written.
+pub type Undo =
+  | take_away(span: Span, added: Text)
+  | move_back(promise: Promise, moved_to: Span, period: Text)
+  | put_back(promise: Promise, line: Text, place: Place)
+
+// `edited` means that the promise is gone, or isn't as the change left it. `overlaps` has the other
+// promise's line.
+pub type Refusal = edited | overlaps(Int) | no_person(Text)
+
+// `before` and `after` are the plan's text on either side of the change.
+pub fn Undo.new(change: Edit, before: Str, after: Str) -> Undo {
+  match change {
+    :add(span, _) => :take_away(span, after[before.size..])
+    :move(promise, span) =>
+      :move_back(promise, span, plan_edit.cut_at_period(cut_at_line(before, promise.line).1).1)
+    :remove(promise) =>
+      :put_back(promise, cut_at_line(before, promise.line).1, Place.new(after, promise.line - 1))
+  }
+}
+
+// `voyage` is what was read from `plan`.
+pub fn Undo.applied_to(self, plan: Str, voyage: Voyage) -> Text {
+  match self {
+    :take_away(span, added) => without_added(plan, promise_at(voyage, span).line, added)
+    :move_back(promise, moved_to, period) => {
+      moved = promise_at(voyage, moved_to)
+      if moved.people != promise.people { fail Refusal.edited }
+      check_can_come_back(voyage, promise, ignored_line: moved.line)
+      plan_edit.with_period(plan, moved.line, period)
+    }
+    :put_back(promise, line, place) => {
+      check_can_come_back(voyage, promise)
+      with_line_inserted(plan, place.find_in(plan) + 1, line)
+    }
+  }
+}
+
+fn promise_at(voyage: Voyage, span: Span) -> Promise {
+  voyage.promises.first_where(promise => promise.span == span) else fail Refusal.edited
+}
+
+// It may come back broken or past, but not so that the plan wouldn't open.
+fn check_can_come_back(voyage: Voyage, promise: Promise, ignored_line: Int? = none) {
+  for name in promise.people {
+    if not voyage.names.has(name) { fail Refusal.no_person(name) }
+  }
+
+  for other in voyage.promises {
+    if other.line != ignored_line and other.span.overlap(promise.span) is not none {
+      fail Refusal.overlaps(other.line)
+    }
+  }
+}
+
+// A line that's been edited is kept, since there'd be no way to get back what was typed in it.
+fn without_added(plan: Str, number: Int, added: Str) -> Text {
+  (before, line, after) = cut_at_line(plan, number)
+  if line.trim_end() != added.trim() { fail Refusal.edited }
+  if after.is_empty() and plan.strip_suffix(added) is some(original) { return original }
+  before + after
+}
+
+// A line that had no ending is given one only if it's no longer the last.
+fn with_line_inserted(plan: Str, number: Int, line: Str) -> Text {
+  (before, next, rest) = cut_at_line(plan, number)
+  ending = plan_edit.line_ending(plan)
+  if next.is_empty() {
+    return "{before}{if before.ends_with("\n") { "" } else { ending }}{line}"
+  }
+
+  "{before}{line}{if line.ends_with("\n") { "" } else { ending }}{next}{rest}"
+}
+
+fn lines_of(plan: Str) -> List<Str> { plan.trim_prefix("\u{feff}").lines() }
+
+// The place that has `index` lines above it.
+fn Place.new(plan: Str, index: Int) -> Place {
+  lines = lines_of(plan)
+  Place {
+    index,
+    above: lines[..index].last_items(lines_remembered).reversed().map(line => Text(line)),
+    below: lines[index..].first_items(lines_remembered).map(line => Text(line)),
+  }
+}
+
+// Returns how many lines are above the place now.
+fn Place.find_in(self, plan: Str) -> Int {
+  lines = lines_of(plan)
+  ranks = List.filled_by(lines.size + 1, index => {
+    in_a_row = matches(@above, lines, index - 1, -1) + matches(@below, lines, index, 1)
+    (-in_a_row, (index - @index).abs())
+  })
+
+  ranks.find_min_by(rank => rank) else panic("even an empty plan has one place")
+}
+
+// Counts how many of `wanted` are found in a row, going from `first` by `step`.
+fn matches(wanted: [Text], lines: [Str], first: Int, step: Int) -> Int {
+  for count, text in wanted {
+    if lines.get(first + count * step) != text { return count }
+  }
+
+  wanted.size
+}
