@@ -50,7 +50,9 @@ fn reload(edit state: State, file: Path?) {
 }
 
 fn save(edit state: State, file: Path?, change: Edit) {
-  saved = state.source.save(file, change) catch e { return state.viewer.show_not_saved(e.message) }
+  (saved, _) = state.source.save(file, change) catch e {
+    return state.viewer.show_not_saved(e.message)
+  }
 
   state.viewer.show_saved(change, saved)
 }

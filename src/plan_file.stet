@@ -3,6 +3,7 @@ import io
 import ./plan
 import ./plan_edit { Edit }
 import ./plan_line { Mistake }
+import ./undo { Undo }
 import ./voyage { Voyage }
 
 // Another copy of the program may be saving the same plan, and no key is read meanwhile.
@@ -37,16 +38,41 @@ fn failure_of(mistake: Mistake) -> Failure {
   }
 }
 
-// Returns the plan that the file then has.
-pub fn Source.save(edit self, file: Path?, change: Edit) -> Voyage {
+// Returns the plan that the file then has, and how to undo the change.
+pub fn Source.save(edit self, file: Path?, change: Edit) -> (Voyage, Undo) {
+  (path, before) = @saved_text(file)
+  after = change.applied_to(before.value)
+  reversal = Undo.new(change, before.value, after)
+  (@replace(path, before.value, after), reversal)
+}
+
+// `shown` is the plan on the screen. Returns the plan that the file then has.
+pub fn Source.save_undo(edit self, file: Path?, reversal: Undo, shown: Voyage) -> Voyage {
+  (path, before) = @saved_text(file)
+  after = reversal.applied_to(before.value, shown) catch refusal {
+    fail Failure {
+      message: match refusal {
+        :edited => "that promise has since been edited or deleted in the plan."
+        :overlaps(line) => "the promise would overlap the one at line {line}."
+        :no_person(name) => "there's no longer a person called {name}."
+      },
+    }
+  }
+
+  @replace(path, before.value, after)
+}
+
+fn Source.saved_text(self, file: Path?) -> (Path, Frozen<Text>) {
   path = file
     else fail Failure { message: "this is the built-in sample. Start your own plan by --sample." }
-  :file(before) = self else fail Failure { message: "the plan came through a pipe." }
-  after = change.applied_to(before.value)
+  :file(text) = self else fail Failure { message: "the plan came through a pipe." }
+  (path, text)
+}
 
+fn Source.replace(edit self, path: Path, before: Str, take after: Text) -> Voyage {
   // This comes first, so that no plan is saved that wouldn't open again.
   voyage = parse(after)
-  replace_text(path, before.value, after)
+  replace_text(path, before, after)
   self = :file(Frozen.of(after))
   voyage
 }
@@ -62,7 +88,7 @@ fn replace_text(path: Path, before: Str, after: Str) {
     is_begun = true
     copy after.bytes
   }) catch io.Error(e) {
-    advice = if is_begun and not undo(path, before, after) {
+    advice = if is_begun and not roll_back(path, before, after) {
       ". Press r to check the plan."
     } else {
       ""
@@ -74,7 +100,7 @@ fn replace_text(path: Path, before: Str, after: Str) {
 
 // A disk may fail just after the new file has taken the old one's place. Returns whether the file
 // is known to be as it was.
-fn undo(path: Path, before: Str, after: Str) -> Bool {
+fn roll_back(path: Path, before: Str, after: Str) -> Bool {
   if holds(path, after) {
     io.update(path, wait: longest_wait, found => {
       if found == after.bytes { copy before.bytes } else { fail io.error(path, :changed) }

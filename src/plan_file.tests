@@ -111,3 +111,67 @@ test "a promise that the plan couldn't be opened with isn't saved" {
   expect (add(edit source, first_minute_of_9999) else "").starts_with("line 13: expected a date")
   expect on_disk() == family_plan.text
 }
+
+// The plan once a promise has been saved in it.
+type Promised { source: Source, voyage: Voyage, reversal: Undo }
+
+fn Promised.new() -> Promised {
+  var source = opened()
+  span = Span { start: utc("03-24 22:00"), end: utc("03-24 22:30") }
+  (voyage, reversal) = source.save("plan.txt", :add(span, ["Maria", "Ana"]))
+  Promised { source, voyage, reversal }
+}
+
+// Returns why it wasn't undone, if it wasn't.
+fn Promised.undo(edit self) -> Text? {
+  @voyage = @source.save_undo("plan.txt", @reversal, @voyage) catch e { return e.message }
+  none
+}
+
+test "an undo is saved at once, and another change can follow it" {
+  var promised = Promised.new()
+  expect promised.undo() is none and on_disk() == family_plan.text
+  expect promised.voyage.promises.is_empty()
+  expect add(edit promised.source) is none and on_disk() == with_new_line
+}
+
+test "no undo is saved over a plan that's changed" {
+  var promised = Promised.new()
+  edited = with_new_line.replace("call 30m", "call 45m")
+  io.save("plan.txt", edited)
+  expect promised.undo() == "the plan has changed, so press r first." and on_disk() == edited
+}
+
+test "whichever step of an undo fails, nothing changes, and it can be tried again" {
+  var promised = Promised.new()
+  Fs.failing_changes = [each(0..12)]
+  if promised.undo() is not none {
+    expect on_disk() == with_new_line and promised.source == :file(Frozen.of(on_disk()))
+    expect promised.undo() is none
+  }
+
+  expect on_disk() == family_plan.text
+}
+
+test "a power cut during an undo leaves the plan with the promise or without it" {
+  var promised = Promised.new()
+  Disk.power_loss_after = each(0..12)
+  refusal = promised.undo()
+  Disk.restart(each(0..10))
+  expect on_disk() == family_plan.text or (refusal is not none and on_disk() == with_new_line)
+}
+
+test "if one copy undoes while another saves, just one of them changes the plan" {
+  promised = Promised.new()
+  next_line = promise("03-24 22:30", "03-24 23:00", ["Maria", "Ana"])
+  simulate(only: [], () => {
+    refusals = tasks.map([true, false], is_undoing => {
+      var own = copy promised
+      if is_undoing { own.undo() } else { add(edit own.source, utc("03-24 22:30")) }
+    })
+
+    expect refusals.count(refusal => refusal == "the plan has changed, so press r first.") == 1
+    expect on_disk()
+      == if refusals[0] is none { family_plan.text } else { "{with_new_line}{next_line}\n" }
+  })
+}
