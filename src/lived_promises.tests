@@ -9,6 +9,7 @@ import ./lived_plan { LivedPlan, LivedPromise, minute_of, shown_at, tick_minutes
 import ./message
 import ./plan
 import ./promises { Standing }
+import ./undo { Undo }
 import ./view { Viewer }
 import ./viewport { Viewport }
 
@@ -164,8 +165,9 @@ fn Desk.press(edit self, keys: Str) {
   })
 
   change = @viewer.to_save.take() else return
-  @text = change.applied_to(@text)
-  @viewer.show_saved(change, plan.parse(@text))
+  after = change.applied_to(@text)
+  @viewer.show_saved(change, Undo.new(change, @text, after), plan.parse(after))
+  @text = after
 }
 
 // Whether a promise could be made, but for the one that's `ignored`.

@@ -15,6 +15,7 @@ import ./plan
 import ./plan_edit { Edit }
 import ./plan_file { Source }
 import ./spans { Instant }
+import ./undo { Undo }
 import ./view { Viewer }
 import ./voyage { Voyage }
 
@@ -50,11 +51,19 @@ fn reload(edit state: State, file: Path?) {
 }
 
 fn save(edit state: State, file: Path?, change: Edit) {
-  (saved, _) = state.source.save(file, change) catch e {
+  (saved, reversal) = state.source.save(file, change) catch e {
     return state.viewer.show_not_saved(e.message)
   }
 
-  state.viewer.show_saved(change, saved)
+  state.viewer.show_saved(change, reversal, saved)
+}
+
+fn save_undo(edit state: State, file: Path?, reversal: Undo) {
+  saved = state.source.save_undo(file, reversal, state.viewer.app.voyage.value) catch e {
+    return state.viewer.show_not_undone(e.message)
+  }
+
+  state.viewer.show_undone(saved)
 }
 
 // Takes over the terminal, runs the view until it ends, and then puts the terminal back.
@@ -63,6 +72,7 @@ fn run_on_screen(edit state: State, file: Path?) -> ui.Ending {
     ui.run(edit state, (edit draft, edit provider) => with ui.View = edit provider {
       view.show(edit draft.viewer, now())
       if draft.viewer.to_save.take() is some(change) { save(edit draft, file, change) }
+      if draft.viewer.to_undo.take() is some(reversal) { save_undo(edit draft, file, reversal) }
       if ui.is_pressed(:char('r')) { reload(edit draft, file) }
     })
   })

@@ -217,3 +217,116 @@ test "m says so if there's no time for a promise" {
     expect saved_plan() == with_lines([too_long])
   })
 }
+
+test "u takes a new promise away, and then there's nothing to undo" {
+  with_viewer_open(family_plan.text, viewer => {
+    expect press(viewer, "u").contains("Nothing to undo.")
+    before = press(viewer, "n")
+    screen = press(viewer, "{enter}u")
+    expect screen.contains("Undone: no promise at Thu 25 Mar 10:00 aboard.")
+    expect saved_plan() == family_plan.text and not screen.contains("Promised")
+    expect screen.contains("Ship           Thu 25 Mar 10:00")
+      and above_notice(screen) == above_notice(before)
+    expect press(viewer, "u").contains("Nothing to undo.")
+  })
+}
+
+fn above_notice(screen: Str) -> Text { screen.lines()[..23].join("\n") }
+
+test "each u undoes the change before, and a key that was refused doesn't count" {
+  with_viewer_open(family_plan.text, viewer => {
+    expect press(viewer, "n{enter}{enter}n{enter}u")
+      .contains("Undone: no promise at Thu 25 Mar 16:00 aboard.")
+    expect saved_plan() == with_lines([first_call])
+    expect sent_to("Ana").count("Call: ") == 1
+    _ = press(viewer, "u")
+    expect saved_plan() == family_plan.text
+    expect press(viewer, "u").contains("Nothing to undo.")
+  })
+}
+
+test "u puts a removed line back in its place, with its comment" {
+  lines = family_plan.text.lines().map(line => "{line}\n")
+  line = "{promise("03-25 01:45", "03-25 02:15", ["Maria"])}  # her day off\n"
+  text = "{lines[..8].join("")}{line}{lines[8..].join("")}"
+  with_viewer_open(text, viewer => {
+    expect not press(viewer, "lxy").contains("Promise") and saved_plan() == family_plan.text
+    screen = press(viewer, "u")
+    expect screen.contains("Undone: the promise is back at Thu 25 Mar 13:45 aboard.")
+    expect saved_plan() == text
+      and screen.contains("\nPromised")
+      and not screen.contains("Promises")
+  })
+}
+
+test "u takes back the ending that a last line was given" {
+  text = family_plan.text.trim_end().replace("\n", "\r\n")
+  with_viewer_open(text, viewer => {
+    expect press(viewer, "n{enter}u").contains("Undone") and saved_plan() == text
+  })
+}
+
+test "u keeps the cursor, the zoom, who's chosen and the length that's asked for" {
+  with_viewer_open(family_plan.text, viewer => {
+    before = press(viewer, "n{enter}2]v")
+    screen = press(viewer, "u")
+    expect saved_plan() == family_plan.text and not screen.contains("Promised")
+    expect screen.contains("calls of 35m or more") and screen.contains("2h to call Maria\n")
+    expect above_notice(screen).lines().filter(line => not line.is_blank())
+      == above_notice(before)
+        .lines()
+        .filter(line => not line.is_blank() and not line.starts_with("Promised"))
+  })
+}
+
+test "the built-in sample has nothing to undo" {
+  with_viewer_open("", arguments: "", viewer => {
+    expect press(viewer, "n{enter}u").contains("Nothing to undo.")
+  })
+}
+
+test "nor does a change that couldn't be saved count" {
+  with_viewer_open(family_plan.text, viewer => {
+    scenarios.write_file("plan.txt", with_lines(["# buy a phone card"]))
+    expect press(viewer, "n{enter}ru").contains("Nothing to undo.")
+  })
+}
+
+test "u waits for r to read an edit, and then keeps that edit" {
+  with_viewer_open(family_plan.text, viewer => {
+    _ = press(viewer, "n{enter}n{enter}")
+    edited = "# buy a phone card\n{saved_plan().replace("UTC+12", "UTC+11")}# top it up\n"
+    scenarios.write_file("plan.txt", edited)
+    screen = press(viewer, "u")
+    expect screen.contains("Not undone: the plan has changed, so press r first.")
+    expect saved_plan() == edited and screen.contains("✓")
+    expect press(viewer, "ru").contains("Undone: no promise at Thu 25 Mar 15:00 aboard.")
+    expect press(viewer, "u").contains("Undone: no promise at Thu 25 Mar 09:00 aboard.")
+    expect saved_plan()
+      == "# buy a phone card\n{family_plan.text.replace("UTC+12", "UTC+11")}# top it up\n"
+  })
+}
+
+test "u says why an edit is in its way, and works once that's gone" {
+  (keys, edited, reason): (Text, Text, Str) = each(
+    ("n{enter}", with_lines([too_long]), "that promise has since been edited or deleted"),
+    ("lxy", with_lines(["#", too_long]), "the promise would overlap the one at line 14."),
+    ("lxy", family_plan.text.replace("Maria", "Marie"), "there's no longer a person called Maria."),
+  )
+
+  with_viewer_open(with_lines([too_long]), viewer => {
+    _ = press(viewer, keys)
+    changed = saved_plan()
+    scenarios.write_file("plan.txt", edited)
+    expect press(viewer, "ruu").contains("Not undone: {reason}") and saved_plan() == edited
+    scenarios.write_file("plan.txt", changed)
+    expect press(viewer, "ru").contains("Undone") and saved_plan() == with_lines([too_long])
+  })
+}
+
+test "u does nothing in the help, or while x waits for y" {
+  with_viewer_open(family_plan.text, viewer => {
+    _ = press(viewer, "n{enter}{each("?", "lx")}u")
+    expect saved_plan() == with_lines([first_call])
+  })
+}

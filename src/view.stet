@@ -9,6 +9,7 @@ import ./notation
 import ./plan_edit { Edit }
 import ./promises
 import ./spans { Instant }
+import ./undo { Undo }
 import ./viewport { Viewport }
 import ./voyage { Promise, Voyage }
 
@@ -54,12 +55,15 @@ type BirthdayMenu { occasions: List<Occasion>, selected: Size }
 // `promises` and `removal` have the position of the promise that's selected.
 type Dialog = closed | help | birthdays(BirthdayMenu) | promises(Size) | removal(Size)
 
-// `notice` stands in for the line of keys, until the next key. `to_save` is for the caller of
-// `show` to take, and nothing changes on the chart until it answers by `show_saved`.
+// `notice` stands in for the line of keys, until the next key. `to_save` and `to_undo` are for the
+// caller of `show` to take, and nothing changes on the chart until it answers by `show_saved` or
+// `show_undone`.
 pub type Viewer {
   pub app: App,
   pub notice: Text? = none,
   pub to_save: Edit? = none,
+  pub to_undo: Undo? = none,
+  history: Frozen<List<Undo>> = Frozen.of([]),  // The latest change is last.
   dialog: Dialog = :closed,
   scroll: Scroll = :to_mark,
 }
@@ -75,7 +79,8 @@ pub fn Viewer.replace_voyage(edit self, take voyage: Voyage, now: Instant) {
   @app.replace_voyage(voyage)
 }
 
-pub fn Viewer.show_saved(edit self, change: Edit, take voyage: Voyage) {
+pub fn Viewer.show_saved(edit self, change: Edit, take reversal: Undo, take voyage: Voyage) {
+  @history.edit_value(history => history.push(reversal))
   @app.take_saved(voyage)
   clock = @app.voyage.ship.clock
   all = @app.voyage.promises
@@ -99,6 +104,19 @@ pub fn Viewer.show_not_saved(edit self, reason: Str) {
   @notice = "Not saved: {reason}"
   @dialog = :closed
 }
+
+pub fn Viewer.show_undone(edit self, take voyage: Voyage) {
+  reversal = @history.edit_value(history => history.pop()) else panic("it came from the history")
+  @app.take_saved(voyage)
+  clock = @app.voyage.ship.clock
+  @notice = match reversal {
+    :take_away(span, _) => "Undone: no promise at {details.instant_text(clock, span.start)} aboard."
+    :move_back(promise, _, _) | :put_back(promise, _, _) =>
+      "Undone: the promise is back at {details.instant_text(clock, promise.span.start)} aboard."
+  }
+}
+
+pub fn Viewer.show_not_undone(edit self, reason: Str) { @notice = "Not undone: {reason}" }
 
 // A line that's not during the voyage may have a mistyped year, or be left over from when the
 // voyage had other dates.
@@ -139,6 +157,7 @@ pub fn show(edit viewer: Viewer, now: Instant) {
     mark_keys(edit viewer, shown, chart_height)
     choice_keys(edit viewer)
     if ui.is_pressed(:enter) { viewer.promise_call(now) }
+    if is_typed('u') { viewer.undo_last_change() }
     if is_typed('b') { viewer.open_birthdays() }
     if is_typed('l') { viewer.open_promises() }
     if is_typed('?') { viewer.dialog = :help }
@@ -262,6 +281,11 @@ fn Viewer.promise_call(edit self, now: Instant) {
   }
 
   @to_save = :add(call, @app.voyage.names.filter(name => @app.chosen.has(name)))
+}
+
+fn Viewer.undo_last_change(edit self) {
+  @to_undo = @history.value.last()
+  if @to_undo is none { @notice = "Nothing to undo." }
 }
 
 fn help_dialog(edit viewer: Viewer) {
