@@ -60,7 +60,7 @@ fn save(edit state: State, file: Path?, change: Edit) {
 
 fn save_undo(edit state: State, file: Path?, reversal: Undo) {
   saved = state.source.save_undo(file, reversal, state.viewer.app.voyage.value) catch e {
-    return state.viewer.show_not_undone(e.message)
+    return state.viewer.show_not_undone(e.message, e.asks_for_r)
   }
 
   state.viewer.show_undone(saved)

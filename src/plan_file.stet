@@ -12,7 +12,7 @@ const longest_wait = 2s
 // Where the plan on the screen came from. `file` has the text that was last read or saved.
 pub type Source = sample | pipe | file(Frozen<Text>)
 
-pub data Failure { message: Text }
+pub data Failure { message: Text, asks_for_r: Bool = false }
 
 pub fn load(file: Path?, read: fn(Path) -> List<u8> fails io.Error) -> (Voyage, Source) {
   path = file else return (parse(plan.sample), :sample)
@@ -82,19 +82,15 @@ fn replace_text(path: Path, before: Str, after: Str) {
   io.update(path, wait: longest_wait, found => {
     if found is none { fail io.error(path, :missing) }
     if found != before.bytes {
-      fail Failure { message: "the plan has changed, so press r first." }
+      fail Failure { message: "the plan has changed, so press r first.", asks_for_r: true }
     }
 
     is_begun = true
     copy after.bytes
   }) catch io.Error(e) {
-    advice = if is_begun and not roll_back(path, before, after) {
-      ". Press r to check the plan."
-    } else {
-      ""
-    }
-
-    fail Failure { message: "{e.unquoted()}{advice}" }
+    is_in_doubt = is_begun and not roll_back(path, before, after)
+    advice = if is_in_doubt { ". Press r to check the plan." } else { "" }
+    fail Failure { message: "{e.unquoted()}{advice}", asks_for_r: is_in_doubt }
   }
 }
 

@@ -330,3 +330,93 @@ test "u does nothing in the help, or while x waits for y" {
     expect saved_plan() == with_lines([first_call])
   })
 }
+
+test "in the list, u gives a moved promise its old times, though they're broken" {
+  text = day_off("03-25 01:45", "03-25 02:15")
+  with_viewer_open(text, viewer => {
+    expect press(viewer, "lm").contains("✓ Thu 25 Mar 11:30, 30m with Maria")
+    screen = press(viewer, "u")
+    expect screen.contains("Undone: the promise is back at Thu 25 Mar 13:45 aboard.")
+    expect screen.contains("✗ Thu 25 Mar 13:45, 30m with Maria") and not screen.contains("✓")
+    expect saved_plan() == text
+    expect sent_to("Maria").contains("\nCan't call: Thu 25 Mar 09:45 to 10:15\n")
+    screen_after = press(viewer, "u")
+    expect screen_after.contains("Nothing to undo.") and screen_after.contains("Promises, in")
+  })
+}
+
+test "on the chart, u moves a promise back without opening the list, even once it's past" {
+  text = day_off("03-25 01:45", "03-25 02:15")
+  with_viewer_open(text, viewer => {
+    _ = press(viewer, "lml")
+    wait_until("03-26 00:00")
+    screen = press(viewer, "u")
+    expect screen.contains("Undone")
+      and not screen.contains("Promises, in")
+      and saved_plan() == text
+  })
+}
+
+// Asks to remove the promise that's selected, so that the screen names it.
+fn is_selected(viewer: HostProcess, time: Str) -> Bool {
+  question = press(viewer, "x").cut_text("Remove this promise?").1 else ""
+  _ = press(viewer, "n")
+  question.lines()[1].contains(time)
+}
+
+const down = "\x1b[B"
+
+test "the list selects a promise that has come back, wherever the selection had gone" {
+  text = with_lines([
+    promise("03-27 04:00", "03-27 04:10", ["Liza"]),
+    promise("03-25 01:45", "03-25 02:15", ["Maria"]),
+    first_call,
+  ])
+
+  with_viewer_open(text, viewer => {
+    _ = press(viewer, "l{down}{each("m", "xy")}{each("\x1b[H", "\x1b[F")}u")
+    expect is_selected(viewer, "Thu 25 Mar 13:45") and saved_plan() == text
+  })
+}
+
+test "when a new promise goes, the list keeps its selection, or takes the next, or else the last" {
+  text = with_lines([
+    first_call,
+    promise("03-25 22:00", "03-25 22:10", ["Liza"]),
+    promise("03-25 23:00", "03-25 23:10", ["Liza"]),
+  ])
+  (calls_on, rows_down, selected) = each(
+    (2, 0, "Thu 25 Mar 10:00"),
+    (2, 1, "Fri 26 Mar 10:00"),
+    (2, 2, "Fri 26 Mar 10:00"),
+    (4, 3, "Fri 26 Mar 11:00"),
+  )
+
+  with_viewer_open(text, viewer => {
+    screen = press(viewer, "{"n".repeat(calls_on)}{enter}l\x1b[H{down.repeat(rows_down)}u")
+    expect screen.contains("Undone: no promise") and is_selected(viewer, selected)
+  })
+}
+
+test "the list closes once u has emptied it" {
+  with_viewer_open(family_plan.text, viewer => {
+    screen = press(viewer, "n{enter}lu")
+    expect screen.contains("Undone: no promise at Thu 25 Mar 10:00 aboard.")
+    expect not screen.contains("Promise") and saved_plan() == family_plan.text
+  })
+}
+
+test "a refused u leaves the list open, and says to close it for r" {
+  with_viewer_open(family_plan.text, viewer => {
+    _ = press(viewer, "n{enter}l")
+    edited = with_lines([first_call, "# buy a phone card"])
+    scenarios.write_file("plan.txt", edited)
+    screen = press(viewer, "u")
+    expect screen.contains("press r first") and screen.contains("Close the list to do that.")
+    expect screen.contains("✓ Thu 25 Mar 10:00") and saved_plan() == edited
+    _ = press(viewer, escape)
+    expect not press(viewer, "u").contains("Close the list")
+    _ = press(viewer, "ru")
+    expect saved_plan() == with_lines(["# buy a phone card"])
+  })
+}

@@ -107,6 +107,10 @@ pub fn Viewer.show_not_saved(edit self, reason: Str) {
 
 pub fn Viewer.show_undone(edit self, take voyage: Voyage) {
   reversal = @history.edit_value(history => history.pop()) else panic("it came from the history")
+  if @dialog is :promises(selected) {
+    @dialog = list_after_undo(reversal, @app.voyage.promises[selected], voyage.promises)
+  }
+
   @app.take_saved(voyage)
   clock = @app.voyage.ship.clock
   @notice = match reversal {
@@ -116,7 +120,23 @@ pub fn Viewer.show_undone(edit self, take voyage: Voyage) {
   }
 }
 
-pub fn Viewer.show_not_undone(edit self, reason: Str) { @notice = "Not undone: {reason}" }
+// Selects a promise that has come back. Otherwise it keeps the one that's selected, or takes the
+// next, or else the last.
+fn list_after_undo(reversal: Undo, selected: Promise, all: [Promise]) -> Dialog {
+  if all.is_empty() { return :closed }
+  wanted = match reversal {
+    :take_away(_, _) => selected.span.start
+    :move_back(promise, _, _) | :put_back(promise, _, _) => promise.span.start
+  }
+
+  :promises(all.find_where(each => each.span.start >= wanted) else all.size - 1)
+}
+
+// The list stays open, though r does nothing there.
+pub fn Viewer.show_not_undone(edit self, reason: Str, asks_for_r: Bool) {
+  hint = if asks_for_r and @dialog is :promises(_) { "\nClose the list to do that." } else { "" }
+  @notice = "Not undone: {reason}{hint}"
+}
 
 // A line that's not during the voyage may have a mistyped year, or be left over from when the
 // voyage had other dates.
@@ -364,9 +384,10 @@ fn promise_dialog(edit viewer: Viewer, was_selected: Size, now: Instant) {
 
     viewer.dialog = :promises(selected)
     promise = copy all[selected]
-    footer(viewer.notice, "Enter go  m move  x remove  Esc close")
+    footer(viewer.notice, "Enter go  m move  x remove  Esc close  u undo")
     if is_typed('m') { viewer.move_promise(promise, now) }
     if is_typed('x') { viewer.dialog = :removal(selected) }
+    if is_typed('u') { viewer.undo_last_change() }
     if ui.is_pressed(:enter) { viewer.choose_promise(promise) }
     if ui.is_pressed(:escape) or is_typed('l') or is_typed('q') { viewer.dialog = :closed }
   })
