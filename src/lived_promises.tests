@@ -164,6 +164,11 @@ fn Desk.press(edit self, keys: Str) {
     view.show(edit @viewer, @now)
   })
 
+  if @viewer.to_undo.take() is some(reversal) {
+    @text = reversal.applied_to(@text, @viewer.app.voyage.value)
+    @viewer.show_undone(plan.parse(@text))
+  }
+
   change = @viewer.to_save.take() else return
   after = change.applied_to(@text)
   @viewer.show_saved(change, Undo.new(change, @text, after), plan.parse(after))
@@ -209,7 +214,34 @@ fn Trial.remove(edit self, index: Int) {
   @text = @text.replace("{@promised.remove(index).text()}\n", "")
 }
 
-// Returns the keys that changed the plan.
+// The model undoes a change by going back to its copy of all that there was before it.
+type Earlier { text: Text, promised: List<LivedPromise> }
+
+fn check_undo(edit trial: Trial, edit desk: Desk, take earlier: Earlier, is_in_list: Bool) {
+  back = earlier.promised.filter(promise => not trial.promised.has(promise))
+  gone = trial.promised.filter(promise => not earlier.promised.has(promise))
+  (news, start) = if back is [promise] {
+    ("the promise is back", promise.start)
+  } else {
+    ("no promise", gone[0].start)
+  }
+
+  (trial.text, trial.promised) = (earlier.text, earlier.promised)
+  before = copy desk.viewer.app
+  desk.press(if is_in_list { "lu" } else { "u" })
+  expect desk.text == trial.text
+  expect (desk.viewer.notice else "").starts_with(
+    "Undone: {news} at {shown_at(trial.lived.log, minute_of(start))} "
+  )
+  app = copy desk.viewer.app
+  expect app.voyage.promises.map(promise => (promise.span.start, promise.span.end))
+    == trial.promised.map(promise => (minute_of(promise.start), minute_of(promise.end)))
+  expect (app.cursor, app.chosen, app.windows) == (before.cursor, before.chosen, before.windows)
+  if is_in_list { desk.press("l") }
+}
+
+// Some changes are undone along the way, and the rest at the end. Returns the keys that changed the
+// plan, but for u.
 fn check_changes(seed: u64) -> List<Text> {
   var trial = Trial.new(seed), rng = random.new(seed), effective = List<Text>()
   length = 1 + rng.below(4)
@@ -217,8 +249,9 @@ fn check_changes(seed: u64) -> List<Text> {
   now = minute_of(trial.now)
   viewer = Viewer.new(App.new(plan.parse(trial.text), now), now)
   var desk = Desk { viewer, text: trial.text, session: ui.Session.new((80, 24)), now }
+  var history = List<Earlier>()
   for _ in 0..12 {
-    before = copy trial.text
+    before = Earlier { text: trial.text, promised: trial.promised }
     index = rng.below(trial.promised.size)
     keys = ["\r", "\r", "m", "m", "xy"][rng.below(5)]
     desk.press("l\x1b[H{"\x1b[B".repeat(index)}{keys}")
@@ -238,13 +271,26 @@ fn check_changes(seed: u64) -> List<Text> {
 
     desk.press(if keys == "\r" { "\r" } else { "l" })
     expect desk.text == trial.text
-    if trial.text != before { effective.push(keys) }
+    if trial.text != before.text {
+      effective.push(keys)
+      history.push(before)
+    }
+
+    while rng.below(4) == 0 and history.pop() is some(earlier) {
+      check_undo(edit trial, edit desk, earlier, is_in_list: rng.below(2) == 0)
+    }
   }
 
+  while history.pop() is some(earlier) {
+    check_undo(edit trial, edit desk, earlier, is_in_list: false)
+  }
+
+  desk.press("u")
+  expect desk.viewer.notice == "Nothing to undo." and desk.text == trial.text
   effective
 }
 
-test "Enter, m and x change the plan just as someone who's lived it would" (seed: u64) {
+test "Enter, m, x and u change the plan just as someone who's lived it would" (seed: u64) {
   _ = check_changes(seed)
 }
 
