@@ -25,12 +25,12 @@ const help = """
   Enter         promise a call from the cursor; it's saved at once
   l             list the promises: Enter goes to one, x removes it,
                 and m moves a broken one to the nearest good time
+  u             undo the last Enter, m or x, and then the one before
 
   +  -          zoom in and out
   v  e          the whole voyage, or this evening at home
   ←  →          move a column, or half a screen by PgUp and PgDn
   Home  End  t  the start, the end, and the time now
-
   r  q          read the plan again, and quit
 
   █  all of a column     ▃  part of it     ─  a relative is busy
