@@ -95,6 +95,16 @@ fn check_promises(program: Command) {
     ("l", "q quit"),
   ])
   if io.read_text("plans/promised.txt") != before { panic("the plan isn't as it was") }
+
+  play("{program} link.txt", [
+    ("", "Cousin 0"),
+    ("\x1b[Fp\r", "Promised Cousin 0"),
+    ("l\x1b[Hxy", "Removed the promise."),
+    ("u", "Undone: the promise is back at Tue 1 Jan 12:00 aboard."),
+    ("lu", "Undone: no promise at Tue 31 Dec"),
+    ("u", "Nothing to undo."),
+  ])
+  if io.read_text("plans/promised.txt") != before { panic("undoing left a trace in the plan") }
 }
 
 fn main() {
