@@ -56,9 +56,13 @@ pub fn App.replace_voyage(edit self, take voyage: Voyage) {
   }
 }
 
-// Takes up the plan once a change to its promises is saved, and keeps all that's been chosen.
+// Takes up the plan once a change to its promises is saved or undone.
 pub fn App.take_saved(edit self, take voyage: Voyage) {
   require voyage.span == @voyage.span
+  claim identical(@voyage.value, old voyage)
+
+  // All that's been chosen is kept.
+  claim identical(self, App { ..old self, voyage: @voyage, windows: @windows })
 
   windows = Frozen.of(calls.windows(voyage, @chosen, @shortest_call))
   self = App { ..self, windows, voyage: Frozen.of(voyage) }

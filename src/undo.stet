@@ -1,6 +1,7 @@
 // Takes back a change to a promise's line. The plan may have been edited and read again since, so
 // the line is looked for, and every other byte is left as it's found.
 import ./plan_edit { Edit, cut_at_line }
+import ./promises
 import ./spans { Span }
 import ./voyage { Promise, Voyage }
 
@@ -34,6 +35,18 @@ pub fn Undo.new(change: Edit, before: Str, after: Str) -> Undo {
 
 // `voyage` is what was read from `plan`.
 pub fn Undo.applied_to(self, plan: Str, voyage: Voyage) -> Text {
+  // No promise comes back over another, or for someone who isn't in the plan.
+  claim if succeeds and self is :move_back(promise, moved_to, _) {
+    any moved in voyage.promises {
+      moved.span == moved_to
+        and moved.people == promise.people
+        and has_room(voyage, promise, moved.line)
+    }
+  }
+
+  // Nothing else keeps a removed one from coming back.
+  claim if self is :put_back(promise, _, _) { succeeds == has_room(voyage, promise, none) }
+
   match self {
     :take_away(span, added) => without_added(plan, promise_at(voyage, span).line, added)
     :move_back(promise, moved_to, period) => {
@@ -53,8 +66,16 @@ fn promise_at(voyage: Voyage, span: Span) -> Promise {
   voyage.promises.first_where(promise => promise.span == span) else fail Refusal.edited
 }
 
+spec fn has_room(voyage: Voyage, promise: Promise, ignored_line: Int?) -> Bool {
+  (every name in promise.people { voyage.names.has(name) }) and every other in voyage.promises {
+    other.line == ignored_line or promises.is_clear(other, promise.span.start, promise.span.end)
+  }
+}
+
 // It may come back broken or past, but not so that the plan wouldn't open.
 fn check_can_come_back(voyage: Voyage, promise: Promise, ignored_line: Int? = none) {
+  claim succeeds == has_room(voyage, promise, ignored_line)
+
   for name in promise.people {
     if not voyage.names.has(name) { fail Refusal.no_person(name) }
   }
@@ -76,6 +97,11 @@ fn without_added(plan: Str, number: Int, added: Str) -> Text {
 
 // A line that had no ending is given one only if it's no longer the last.
 fn with_line_inserted(plan: Str, number: Int, line: Str) -> Text {
+  // None of the plan is lost.
+  claim result.size >= plan.size + line.size and any at in 0..=plan.size {
+    result.bytes.starts_with(plan.bytes[..at]) and result.bytes.ends_with(plan.bytes[at..])
+  }
+
   (before, next, rest) = cut_at_line(plan, number)
   ending = plan_edit.line_ending(plan)
   if next.is_empty() {
