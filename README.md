@@ -43,6 +43,7 @@ Manila         Sat 16 Jan 13:00 to 15:00
 | `b` | List the birthdays, and go to the call that's nearest to one |
 | Enter | Promise those chosen a call from the cursor |
 | `l` | List the promises, to go to one, move it or remove it |
+| `u` | Undo the last Enter, `m` or `x`, and then the one before |
 | `1`-`9`, or `↑` `↓` and Space | Add someone to the call, or take them off |
 | `↑` at the first relative | Scroll a short screen up, as far as the ship's dates. `↓`, Space or a digit goes back to the mark |
 | `[` `]` | Ask for shorter or longer calls |
@@ -126,6 +127,7 @@ what's in the way in its first bad minute.
 | Enter | Go to its start, and choose just its people |
 | `x` and then `y` | Remove its line. Esc in place of `y` keeps it |
 | `m` | Move a broken one to the nearest start at which it's good, isn't before now and overlaps no other. The earlier wins a tie |
+| `u` | Undo, as on the chart. A promise that has come back is selected |
 
 **Each change is saved at once,** and touches only that promise's line. If the plan is the built-in
 sample, came through a pipe or can't be written, a notice says so and nothing changes. The same goes
@@ -133,6 +135,17 @@ if it has changed since it was last read or saved, and then `r` reads it again. 
 whole, so its folder has to be writable too, and a crash leaves the old plan or the new. If a disk
 fails so badly that a half-finished save can't be undone, the notice says to check the plan by `r`.
 What an editor saves in the very instant of a save may go unnoticed.
+
+**`u`** undoes the last Enter, `m` or `x` that was saved, and each further `u` the one before. A new
+promise's line goes, a moved promise has its old times even if they're broken, and a removed one is
+back in its place, with its comment. The plan is then as it was, byte for byte. An undo is saved as a
+change is. There's no redo, and nothing is remembered once you quit.
+
+If you've edited the plan since, and read it again by `r`, `u` keeps your edits. It says why, and
+changes nothing, in these cases:
+- A new or moved promise is gone, or has other times or people.
+- A new promise's line has been edited in another way, as by adding a comment.
+- The promise would come back over another, or for someone who's no longer in the plan.
 
 **`--for NAME`** needs no terminal, and prints a message to paste, on that person's clock. It has
 their promises and each stretch of the voyage with no signal for 48 real hours or more, and leaves
@@ -166,6 +179,10 @@ Once the plan's periods have been laid out in real minutes:
   earlier in a tie.
 - Going to a promise chooses just its people, and puts the cursor at its start if that's in the
   voyage.
+- `u` is refused if the promise's old times overlap another promise, or one of its people isn't in the
+  plan. Putting a removed line into the plan's text loses none of that text.
+- Taking up the plan after a change or an undo keeps the cursor, the zoom, the mark, who's chosen and
+  the length that's asked for.
 
 Once a clock's changes have been read:
 - A change only relabels the real minutes that follow it. Looking up a time finds exactly the
@@ -203,8 +220,10 @@ The proofs are about the answers that are given. They don't rule out a panic.
   message.
 - That the time and the people picked for a promise are what's written in its line, and that no other
   byte changes. A new line is proved only to leave the old text before it.
+- That a change and its undoing leave every byte as it was, which change `u` undoes, finding its line
+  or its place after an edit, and that the screen and `--for` then show what the plan says.
 - Saving, with a plan that's changed, a disk that's full, fails or loses power, and several copies of
-  the program saving at once.
+  the program saving at once. An undo is saved in the same way.
 - Which key does what, choosing people, reading the plan again, and all that's drawn. That includes
   bringing each row of the chart into view, for generated families and screens.
 
@@ -213,11 +232,11 @@ The fuller one has every kind of line, changes at any time of day and relatives 
 program has to agree with it on the periods, the windows, where each jump lands, the lanes, the
 dates on the rulers, the words at the cursor and the lines that aren't during the voyage. So it
 does on promises: their marks, what's in their way, the starts in a message, and the plan's text after
-Enter, `m` and `x`. Its voyages last about eight days, and its times are on the quarter hour.
+Enter, `m`, `x` and `u`. Its voyages last about eight days, and its times are on the quarter hour.
 
 ## What's checked as it runs
 
 A span ends after it starts, and a clock's changes are in order. A plan that breaks either is refused
 with its line, so only a bug could fail those checks, or those on indexes and overflow, which panic.
 
-Before a change is saved, the whole new plan is read, so one that wouldn't open is never written.
+Before a change or an undo is saved, the whole new plan is read, so one that wouldn't open is never written.
