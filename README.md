@@ -160,59 +160,64 @@ No signal: Mon 29 Mar 16:00 to Fri 2 Apr 20:00
 
 ## What's proved
 
-Once the plan's periods have been laid out in real minutes:
+The proofs cover how each answer is worked out. Reading your plan, acting on a key, drawing and saving
+are only tested, as the next section says. Nor do the proofs rule out a panic.
+
+Calls, given the real minutes of each duty, sleep, signal, waking and busy period:
 - In every minute of a window you're off duty and awake, there's signal, and everyone chosen is
   awake and not busy. Any call that meets that rule and is long enough lies inside one window.
 - The viewer's windows are always those for the people and the length that are chosen now.
 - Going to the next call or the previous one never skips a window.
 - Each listed birthday's call is long enough, and good for those chosen and the one whose birthday
   it is. No window with them is nearer to the day, and the earlier wins a tie. Going to it puts the
-  cursor in that window, and on the birthday if any of the window is. That takes the list to be up
-  to date, which is only tested.
-- A promise is judged past just when it's over. Until then it's judged good just when every minute
-  of it meets the rule for a window, with its own people. Otherwise its first bad minute is found.
-- The call that's picked for Enter is good for those chosen, has the length that's asked for, doesn't
-  start before now and overlaps no promise. It starts at the cursor or ends with the cursor's window,
-  and no such call is refused.
-- The time that's picked for `m` keeps the promise's length, is good for its people, doesn't start
-  before now and overlaps no other promise. If there's any such time it's the nearest, and the
-  earlier in a tie.
+  cursor in that window, and on the birthday if any of the window is. That the list is still up to
+  date when you choose from it is only tested.
+- The stretch of time on the screen always has the cursor, and at the widest zoom it has the whole
+  voyage.
+
+Promises, given the same:
+- A promise is past once it's over, and not before. Until then it's good if every minute of it meets
+  the rule for a window, with its own people. Otherwise it's broken, and its first bad minute is found.
+- The call that Enter picks is good for those chosen, has the length that's asked for, doesn't start
+  before now and overlaps no promise. It starts at the cursor, or earlier so as to end with the window,
+  and is refused only for the reasons under Promises. That last rule is proved for any cursor, but
+  that Enter uses yours is only tested.
+- The time that `m` picks keeps the promise's length, is good for its people, doesn't start before now
+  and overlaps no other promise. If there's any such time it's the nearest, and the earlier in a tie.
 - Going to a promise chooses just its people, and puts the cursor at its start if that's in the
   voyage.
-- `u` is refused if the promise's old times overlap another promise, or one of its people isn't in the
-  plan. Putting a removed line into the plan's text loses none of that text.
-- Taking up the plan after a change or an undo keeps the cursor, the zoom, the mark, who's chosen and
-  the length that's asked for.
+- `u` won't bring a promise back if its old times overlap another, or one of its people isn't in the
+  plan. Putting a removed line back loses none of the plan's text. That `u` restores your plan is only
+  tested.
+- A change or an undo keeps the cursor, the zoom, the marked relative, who's chosen and the length
+  that's asked for.
 
-Once a clock's changes have been read:
-- A change only relabels the real minutes that follow it. Looking up a time finds exactly the
-  minutes at which the clock shows it or is put on past it, in order. The minutes at which it's put
-  back more than 12 hours from that time are found exactly too.
-- Routines go by the clock's hands, which always show its time of day. They follow a change of up to
-  12 hours exactly, and leave out the whole days of a larger one.
+Clocks, given their changes:
+- A change only relabels the real minutes that follow it.
+- Looking up a time finds every moment at which the clock shows it, is put on past it, or is put back
+  from it over the date line, and no other moment.
+- Routines go by the clock's time of day. A change of up to 12 hours moves it by just that much, and
+  the whole days of a larger one don't move it.
 
-Once a routine has been read, and is known to block calls or to allow them:
-- Each turn is one unbroken span from its start to its end, with a repeated time taken as NOTES.md
-  says. Every turn that's due during the voyage is there, by its weekdays, `from` and `until`, and
-  there are no others.
-- A daily duty with no `from` or `until` has every minute of the voyage in which the clock shows its
-  hours. Signal and waking hours have no minute in which the clock shows another time of day.
+Routines, given their days and hours. A turn is one day's watch, sleep or other period:
+- Each turn is unbroken from its start to its end, with a repeated time taken as NOTES.md says.
+- Every turn that's due during the voyage is there, by its weekdays, `from` and `until`.
+- A routine of duty, sleep or busy time has no other turns. If it's daily, with no `from` or `until`,
+  it covers every minute of the voyage in which the clock shows its hours.
+- Routines of signal and waking hours never cover a minute in which the clock shows a time outside
+  their hours. That they keep to their weekdays, `from` and `until` is only tested, even on a clock
+  that never changes.
 - If a clock only ever moves by whole days, every turn lasts just as long as it's written. If it
-  never moves, the turns have just the minutes that a calendar gives.
-
-The stretch of time that's picked for the screen always has the cursor, and at the widest zoom it
-has the whole voyage.
-
-The proofs are about the answers that are given. They don't rule out a panic.
+  never moves, duty, sleep and busy time have just the minutes that a calendar gives.
 
 ## What's only tested
 
-- Reading the plan: its words, its dated times, the line that a mistake is reported on, and which
-  keywords block calls and which allow them.
+- Reading the plan: its words, its dated times, the line that a mistake is reported on, which
+  keywords block calls and which allow them, and that every line's periods are counted.
 - That the slips above are refused, that the spellings in the message mean what it says, and which
   lines aren't during the voyage.
-- That signal and waking hours have no gap where one turn runs into the next in a repeated hour.
-  What's added there is proved to be within a routine's hours, but not to be on a day that it's due.
+- That signal and waking hours have no gap where one turn runs into the next in a repeated hour, and
+  aren't added on a day when they aren't due.
 - Making a relative's clock from a time zone. Every zone is compared with the database that it comes
   from, and a few with times that were worked out by hand.
 - Which birthdays are listed, and which real minutes each one has.
