@@ -229,9 +229,11 @@ fn Author.dated(edit self, log: [Sight]) -> Ticks {
   List.filled_by(log_size, tick => start <= tick < end)
 }
 
-// Returns the times on the hands that it covers. What stands in the way of a call is short,
-// and what allows one is long, so that there are calls.
-fn Author.routine(edit self, log: [Sight], blocks: Bool) -> Set<Int> {
+// The times on the hands that routines cover, each with the tick at which its turn begins.
+type Due = Map<Int, Int>
+
+// What stands in the way of a call is short, and what allows one is long, so that there are calls.
+fn Author.routine(edit self, log: [Sight], blocks: Bool) -> Due {
   (weekday, more) = (@between(0, 6), @between(if blocks { 0 } else { 4 }, 6))
   days: Text = match more {
     0 => weekday_names[weekday]
@@ -255,21 +257,28 @@ fn Author.routine(edit self, log: [Sight], blocks: Bool) -> Set<Int> {
     @text.add(" until {date_text(last)}")
   }
 
-  (earliest, latest) = doubts(log)
-  var due = Set<Int>()
+  earliest = doubts(log).0
+  var due = Map<Int, Int>()
   for lived_day in 0..log_size / day {
     from = lived_day * day + start
 
-    // A duty starts as soon as it might have, and signal once it's sure to have.
-    begun =
-      (if blocks { latest } else { earliest }).find_where(hands => hands >= from) else continue
-    date = lived_day + (log[begun].face - log[begun].hands) / day
-    if (date - weekday).floor_mod(7) <= more and first <= date <= last {
-      for hands in from..from + length { _ = due.add(hands) }
-    }
+    // A duty starts the first time that it comes round on a date when it's due. Signal starts once
+    // it's sure to have, if it's due then.
+    sure = earliest.find_where(hands => hands >= from) else continue
+    chances: List<Int> = if blocks { comings_on_hands(log, from) } else { [sure] }
+    begun = chances.first_where(tick => {
+      date = lived_day + (log[tick].face - log[tick].hands) / day
+      (date - weekday).floor_mod(7) <= more and first <= date <= last
+    }) else continue
+
+    for hands in from..from + length { due[hands] = begun }
   }
 
   due
+}
+
+fn comings_on_hands(log: [Sight], hands: Int) -> List<Int> {
+  comings(log.map(sight => Sight { ..sight, face: sight.hands }), hands)
 }
 
 // For each tick, the earliest that the hands are still to show, and the latest that they've shown.
@@ -282,7 +291,7 @@ fn doubts(log: [Sight]) -> (List<Int>, List<Int>) {
 
 // Writes a routine and perhaps more lines, and returns the ticks that they cover between them.
 fn Author.periods(edit self, keywords: [Str], log: [Sight], blocks: Bool) -> Ticks {
-  var due = Set<Int>(), routines = List<(Int, Set<Int>)>(), lines = List<(Int, Ticks)>()
+  var due = Map<Int, Int>(), routines = List<(Int, Due)>(), lines = List<(Int, Ticks)>()
   for line in 0..@between(1, 3) {
     keyword = keywords[@rng.below(keywords.size)]
     @text.add("{keyword} ")
@@ -291,7 +300,7 @@ fn Author.periods(edit self, keywords: [Str], log: [Sight], blocks: Bool) -> Tic
       lines.push((number, @dated(log)))
     } else {
       own = @routine(log, blocks)
-      due.add_all(own)
+      for hands, begun in own { due[hands] = begun }
       routines.push((number, own))
     }
 
@@ -309,12 +318,14 @@ fn Author.periods(edit self, keywords: [Str], log: [Sight], blocks: Bool) -> Tic
   List.filled_by(log_size, tick => lines.any(line => line.1[tick]))
 }
 
-// A tick is blocked if any time that it might stand for is, and allowed only if they all are.
-fn covered(log: [Sight], due: Set<Int>, blocks: Bool) -> Ticks {
+// A tick is blocked if any time that it might stand for is, by a turn that has begun. It's allowed
+// only if they all are.
+fn covered(log: [Sight], due: Due, blocks: Bool) -> Ticks {
   (earliest, latest) = doubts(log)
   List.filled_by(log_size, tick => {
     times = List.filled_by(latest[tick] - earliest[tick] + 1, step => earliest[tick] + step)
-    due_count = times.count(hands => due.has(hands))
+    due_count =
+      times.count(hands => due.get(hands) is some(begun) and (begun <= tick or not blocks))
     due_count == times.size or (blocks and due_count > 0)
   })
 }

@@ -77,6 +77,11 @@ pub spec fn Hours.day_begun(self, clock: WallClock, minute: Int) -> Int {
   (clock.shown(minute) - @start).floor_div(day)
 }
 
+// Whether the face of `clock` shows the routine's start, and a date on which it's due.
+pub spec fn Routine.is_seen_to_start(self, clock: WallClock, minute: Int) -> Bool {
+  clock.shown(minute).floor_mod(day) == @hours.start and @is_due(clock.shown(minute).floor_div(day))
+}
+
 fn Routine.is_due_on(self, day_number: Int) -> Bool {
   claim result == @is_due(day_number)
 
@@ -138,6 +143,17 @@ pub fn Routine.turns(self, clock: WallClock, voyage: Span, effect: Effect) -> Li
         and voyage.start < turn.end
         and @has_turn(turn, clock, clock.hands(), lived_day, effect) {
       result.has(turn)
+    }
+  }
+
+  // Whatever the clock does, once it shows a duty's start on a date when that's due, no minute is
+  // free in which the hands have yet to get to its end.
+  claim every begun: Int, minute: Int {
+    if effect is :blocks
+        and @is_seen_to_start(clock, begun)
+        and max(begun, voyage.start) <= minute < voyage.end
+        and clock.hands().shown(minute) < clock.hands().shown(begun) + @hours.length {
+      covers(result, minute)
     }
   }
 

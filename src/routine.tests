@@ -65,11 +65,13 @@ type Reset { slot: Slot, days: Crossing, half_hours: HalfHours }
 // `lived` is the hands' reading, which the date line doesn't move.
 type LivedMinute { lived: Int, days_ahead: Int }
 
-// Has one reset on each of the real days from the third. Returns the clock, and what it shows.
-fn live_through(resets: [Reset]) -> (WallClock, List<LivedMinute>) {
+// Has one reset in every `gap` minutes from the third real day. Returns the clock, and what it
+// shows.
+fn live_through(resets: [Reset], gap: Int) -> (WallClock, List<LivedMinute>) {
   var clock = WallClock.new(0), log = List<LivedMinute>(), lived = 0, reading = 0
   for minute in 0..(resets.size + 6) * day {
-    if resets.get(minute / day - 2) is some(reset) and minute % day == reset.slot * 30 {
+    if resets.get((minute - 2 * day).floor_div(gap)) is some(reset)
+        and minute % gap == reset.slot * 30 % gap {
       lived += reset.half_hours * 30
       reading += reset.half_hours * 30 + reset.days * day
       clock.add_change(Change { at: minute, offset: reading - minute })
@@ -83,23 +85,23 @@ fn live_through(resets: [Reset]) -> (WallClock, List<LivedMinute>) {
   (clock, log)
 }
 
-test "turns agree with living through each minute" (
-  resets: [Reset; 3],
-  start: Slot,
-  slots: Slot,
-  weekdays: List<Weekday>,
-  effect: Effect,
-) {
-  (clock, log) = live_through(resets)
-  hours = Hours { start: start * 30, length: slots * 30 + 30 }
+// Compares the turns of `weekly` from the third day to the fifth with those that are lived.
+fn check_turns(weekly: Routine, effect: Effect, clock: WallClock, log: [LivedMinute]) {
   voyage = Span { start: 2 * day, end: 5 * day }
   var expected = List<Span>()
   for lived_day in 0..=6 {
-    from = lived_day * day + hours.start
-    to = from + hours.length
-    first = match effect {
-      :blocks => log.find_where(each => each.lived >= from) else panic("the log is too short")
-      :allows => (log.find_last_where(each => each.lived < from) else -1) + 1
+    from = lived_day * day + weekly.hours.start
+    to = from + weekly.hours.length
+
+    // A duty may start whenever the hands show its start, or are wound on through it.
+    var starts = List<Int>()
+    match effect {
+      :blocks => for minute in max(1, (lived_day - 1) * day)..(lived_day + 2) * day {
+        if min(log[minute - 1].lived + 1, log[minute].lived) <= from <= log[minute].lived {
+          starts.push(minute)
+        }
+      }
+      :allows => starts.push((log.find_last_where(each => each.lived < from) else -1) + 1)
     }
 
     end = match effect {
@@ -107,14 +109,43 @@ test "turns agree with living through each minute" (
       :allows => log.find_where(each => each.lived >= to) else panic("the log is too short")
     }
 
-    name = ["thu", "fri", "sat", "sun", "mon", "tue", "wed"][
-      (lived_day + log[first].days_ahead).floor_mod(7)
-    ]
-    is_due = weekdays.any(weekday => weekday.name == name)
-    if is_due and first < end and first < voyage.end and end > voyage.start {
+    first = starts.first_where(minute => {
+      name = ["thu", "fri", "sat", "sun", "mon", "tue", "wed"][
+        (lived_day + log[minute].days_ahead).floor_mod(7)
+      ]
+      weekly.weekdays.any(weekday => weekday.name == name)
+    }) else continue
+
+    if first < end and first < voyage.end and end > voyage.start {
       expected.push(Span { start: first, end })
     }
   }
 
-  expect Routine { weekdays, hours }.turns(clock, voyage, effect) == expected
+  expect weekly.turns(clock, voyage, effect) == expected
+}
+
+test "turns agree with living through each minute" (
+  resets: [Reset; 3],
+  start: Slot,
+  slots: Slot,
+  weekdays: List<Weekday>,
+  effect: Effect,
+) {
+  (clock, log) = live_through(resets, day)
+  hours = Hours { start: start * 30, length: slots * 30 + 30 }
+  check_turns(Routine { weekdays, hours }, effect, clock, log)
+}
+
+// Few of the starts above come round twice, and fewer under two dates.
+test "so do duties that start among three changes in as many hours" (
+  resets: [Reset; 3],
+  slots: Slot,
+) {
+  (clock, log) = live_through(resets, hour)
+  for start in -2..6 {
+    hours = Hours { start: (start * 30).floor_mod(day), length: slots * 30 + 30 }
+    for weekday in [Weekday.fri, :sat, :sun] {
+      check_turns(Routine { weekdays: [weekday], hours }, :blocks, clock, log)
+    }
+  }
 }
