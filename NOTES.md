@@ -22,6 +22,7 @@
     fails. That goes for an undo too.
 11. A change and its undoing leave no trace in my plan.
 12. After `u`, the chart, the list and `--for` all show what the plan then says.
+13. No call is offered, promised or sent as good in a duty or sleep that's due, whatever the clock does.
 
 ## Other rules
 - A clock change of more than 12 hours crosses the date line: -23h is a repeated date with the hands
@@ -36,6 +37,11 @@
   the clock shows when it starts, or by the day before if the clock is put on over that start and past
   midnight. So a Thursday duty isn't stood again when Friday noon becomes Thursday noon, and a
   Thursday 23:30 watch is dropped by +25h at 23:00.
+- If the hands are put back, so that the start of a duty, sleep or busy time comes round under two
+  dates, it's due if either is. It runs in one piece from the first of those showings that's due,
+  whether one change did that or several. So if Thursday 01:00 becomes Friday 00:00, a Friday watch
+  from 00:00 starts at the change, and a Thursday one an hour before. Signal and waking hours go by
+  just the date from which they're sure to have started.
 - Signal or waking routines that meet or overlap count as one, so a repeated hour leaves no gap.
 - A dated time that the clock skips is refused, but for the very time at which it's put on.
 - A dated time needs `1st` or `2nd` if it comes round twice, and is refused with one if it doesn't.

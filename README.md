@@ -202,6 +202,8 @@ Clocks, given their changes:
 Routines, given their days and hours. A turn is one day's watch, sleep or other period:
 - Each turn is unbroken from its start to its end, with a repeated time taken as NOTES.md says.
 - Every turn that's due during the voyage is there, by its weekdays, `from` and `until`.
+- Once the clock shows the start of a duty, sleep or busy time on a date when it's due, that turn has
+  every later minute of the voyage until the hands get to its end, however the clock is changed.
 - A routine of duty, sleep or busy time has no other turns. If it's daily, with no `from` or `until`,
   it covers every minute of the voyage in which the clock shows its hours.
 - Routines of signal and waking hours never cover a minute in which the clock shows a time outside

@@ -46,7 +46,19 @@ pub spec fn Hours.run_over(
   }
 }
 
-// A turn is due by the date that `clock` gives its day when it starts.
+// Whether one of the days of `hands` is due, by the date that `clock` gives it in this minute.
+pub spec fn Routine.is_due_at(
+  self,
+  minute: Int,
+  clock: WallClock,
+  hands: WallClock,
+  lived_day: Int,
+) -> Bool {
+  @is_due(lived_day + (clock.shown(minute) - hands.shown(minute)) / day)
+}
+
+// A turn is due by the date when it starts. A duty's start may come round under several dates, and
+// it runs from the first of those that's due.
 pub spec fn Routine.has_turn(
   self,
   span: Span,
@@ -55,8 +67,17 @@ pub spec fn Routine.has_turn(
   lived_day: Int,
   effect: Effect,
 ) -> Bool {
-  @hours.run_over(span, hands, lived_day, effect)
-    and @is_due(lived_day + (clock.shown(span.start) - hands.shown(span.start)) / day)
+  from = lived_day * day + @hours.start
+  @is_due_at(span.start, clock, hands, lived_day) and match effect {
+    :blocks => hands.passes(from, span.start)
+      and hands.last_reaches(from + @hours.length, span.end)
+      and every minute: Int {
+        if minute < span.start and hands.passes(from, minute) {
+          not @is_due_at(minute, clock, hands, lived_day)
+        }
+      }
+    :allows => @hours.run_over(span, hands, lived_day, effect)
+  }
 }
 
 pub spec fn Routine.is_daily(self) -> Bool {
@@ -126,10 +147,76 @@ fn Hours.on_day(self, hands: WallClock, lived_day: Int, effect: Effect) -> Span?
   }
 }
 
+// Returns the first minute in which the start comes round under a date that's due, on one of the
+// days of `hands`.
+fn Routine.first_due_start(self, clock: WallClock, hands: WallClock, lived_day: Int) -> Instant? {
+  claim if result is some(start) {
+    hands.passes(lived_day * day + @hours.start, start)
+      and @is_due_at(start, clock, hands, lived_day)
+  }
+
+  claim every minute: Int {
+    if hands.passes(lived_day * day + @hours.start, minute)
+        and @is_due_at(minute, clock, hands, lived_day) {
+      result is some(start) and start <= minute
+    }
+  }
+
+  hands.passings(Reading.on_day(lived_day, @hours.start))
+    .first_where(minute => @is_due_on(lived_day + days_ahead(clock, hands, minute)))
+}
+
+// Returns the turn on one of the days of `hands`, if it's due.
+fn Routine.turn_on(
+  self,
+  clock: WallClock,
+  hands: WallClock,
+  lived_day: Int,
+  effect: Effect,
+) -> Span? {
+  claim if result is some(span) { @has_turn(span, clock, hands, lived_day, effect) }
+  claim every span: Span {
+    if @has_turn(span, clock, hands, lived_day, effect) { result == span }
+  }
+
+  // A duty has every minute from a showing of its start that's due, until the hands get to its end.
+  claim every begun: Int, minute: Int {
+    if effect is :blocks
+        and hands.passes(lived_day * day + @hours.start, begun)
+        and @is_due_at(begun, clock, hands, lived_day)
+        and begun <= minute
+        and hands.shown(minute) < lived_day * day + @hours.start + @hours.length {
+      result is some(span) and span.start <= minute < span.end
+    }
+  }
+
+  // A daily duty is due at the first showing, and hands that are left alone have no other.
+  claim every minute: Int {
+    if effect is :blocks
+        and @is_daily()
+        and 0 <= hands.shown(minute) - (lived_day * day + @hours.start) < @hours.length {
+      result is some(span) and span.start <= minute < span.end
+    }
+  }
+
+  claim if hands.is_steady() and result is some(span) {
+    span.start == lived_day * day + @hours.start - hands.first_offset
+      and span.end == span.start + @hours.length
+  }
+
+  whole = try @hours.on_day(hands, lived_day, effect)
+  if @is_due_on(lived_day + days_ahead(clock, hands, whole.start)) { return whole }
+
+  // The hands may be put back over a duty's start, and get to it again under another date.
+  if effect is :allows or not hands.is_changed_during(whole) { return none }
+  Span.between(try @first_due_start(clock, hands, lived_day), whole.end)
+}
+
 // Returns each turn of the routine that has a minute in `voyage`, whole and in order.
 //
 // Turns are laid out by the clock's hands, which ignore the date line, so a night watch ends the
-// next morning whatever that morning is called. The date only decides whether a turn is due.
+// next morning whatever that morning is called. The date only decides whether a turn is due, and
+// from which showing of its start.
 pub fn Routine.turns(self, clock: WallClock, voyage: Span, effect: Effect) -> List<Span> {
   // Each span is a turn that's due, with no minute more or less, and no such turn is left out.
   claim every turn in result {
@@ -201,6 +288,16 @@ pub fn Routine.turns(self, clock: WallClock, voyage: Span, effect: Effect) -> Li
       }
     }
 
+    invariant every begun: Int, minute: Int {
+      if effect is :blocks
+          and @is_seen_to_start(clock, begun)
+          and max(begun, voyage.start) <= minute < voyage.end
+          and hands.shown(minute) < hands.shown(begun) + @hours.length
+          and @hours.day_begun(hands, begun) < lived_day {
+        covers(turns, minute)
+      }
+    }
+
     invariant every minute in voyage.start..voyage.end {
       if effect is :blocks
           and @is_daily()
@@ -227,9 +324,8 @@ pub fn Routine.turns(self, clock: WallClock, voyage: Span, effect: Effect) -> Li
       }
     }
 
-    span = @hours.on_day(hands, lived_day, effect) else continue
-    date = lived_day + days_ahead(clock, hands, span.start)
-    if @is_due_on(date) and span.overlap(voyage) is not none { turns.push(span) }
+    span = @turn_on(clock, hands, lived_day, effect) else continue
+    if span.overlap(voyage) is not none { turns.push(span) }
   }
 
   turns

@@ -115,7 +115,9 @@ pub spec fn WallClock.passes(self, reading: Int, at: Int) -> Bool {
 // 2nd even if the first day skipped it.
 pub fn WallClock.passings(self, reading: Reading) -> List<Instant> {
   claim every minute: Int { result.has(minute) == @passes(Int(reading), minute) }
-  claim every i in 1..result.size { result[i - 1] < result[i] }
+  claim every i in 0..result.size {
+    every j in i + 1..result.size { result[i] < result[j] }
+  }
 
   var minutes = List<Instant>()
   for stretch in @stretch_at(Int(reading) - @reach)..@stretch_at(Int(reading) + @reach) + 1 {
@@ -273,6 +275,16 @@ pub fn WallClock.hands(self) -> WallClock {
   }
 
   hands
+}
+
+pub fn WallClock.is_changed_during(self, span: Span) -> Bool {
+  claim if not result {
+    every minute in span.start..span.end {
+      @shown(minute) - minute == @shown(span.start) - span.start
+    }
+  }
+
+  @changes.get(@stretch_at(span.start)) is some(next) and next.at < span.end
 }
 
 // Returns the changes that are made during `span`.
