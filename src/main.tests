@@ -1,4 +1,5 @@
 // These tests run the real main on a fake terminal. Time is simulated, so waiting takes no time.
+import clock { FakeClock }
 import sockets { FakeSignals }
 import system { FakeDisk, FakeEnv, FakeLog, FakeStdin, FakeStdout }
 import tasks
@@ -81,7 +82,7 @@ test "a missing plan is reported" {
 }
 
 test "--sample prints the sample" {
-  Env.arguments = ["--sample"]
+  Env.arguments = each(["--sample"], ["--sample", "--for", "Maria"])
   expect main() == 0 and Stdout.out.utf8() == plan.sample
 }
 
@@ -204,4 +205,22 @@ test "--for refuses an unknown name, with the plan's names" {
   Env.arguments = ["--for", "Marie", "plan.txt"]
   expect main() == 1 and Stdout.out.is_empty()
   expect Log.lines == ["callhome: there's no person called Marie, only Maria, Ana and Liza"]
+}
+
+test "--for needs a plan, whoever it's for" {
+  run_as_written()
+  Env.arguments = ["--for", each("Maria", "Nobody")]
+  expect main() == 2 and Stdout.out.is_empty()
+  expect Log.lines == ["callhome: --for needs a plan (see --help)"]
+}
+
+const new_year = family_plan.utc("01-01 00:00") * 60_000
+
+test "--for describes the sample once that's saved and named"
+    with Clock = FakeClock { ms: new_year } {
+  run_as_written()
+  start_with_plan(plan.sample)
+  Env.arguments = ["--for", "Maria", "plan.txt"]
+  expect main() == 0 and Log.lines.is_empty()
+  expect Stdout.out.utf8()?.count("No signal") == 4
 }
