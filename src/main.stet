@@ -28,6 +28,10 @@ data Options {
 
 Options is cli.Cli { plan as "PLAN", reader as "--for NAME" }
 
+// What's sent home is never made up: no message is written until a plan has been read. The limits
+// allow no file but the one that's named.
+claim before message.write(_, _, _) { io.read returned _ }
+
 // How long the program has to finish after a signal such as SIGTERM.
 const time_to_stop = 5s
 
