@@ -149,7 +149,8 @@ changes nothing, in these cases:
 
 **`--for NAME`** needs no terminal, and prints a message to paste, on that person's clock. It has
 their promises and each stretch of the voyage with no signal for 48 real hours or more, and leaves
-out whatever is over. With no promise to list, it says `No calls are promised yet.`
+out whatever is over. With no promise to list, it says `No calls are promised yet.` It needs a plan:
+with none named, it says so on standard error, prints no message and exits with 2.
 
 ```
 Calls for Maria, in Manila time

@@ -1,4 +1,5 @@
-// callhome [--for NAME] [PLAN]
+// callhome [PLAN]
+// callhome --for NAME PLAN
 //
 // Lines up a ship's clock, duties and signal with the waking hours of family at home.
 import cli
@@ -23,7 +24,7 @@ import ./voyage { Voyage }
 data Options {
   plan: cli.File?,
   sample: Bool,   // print the sample's plan, to start your own from
-  reader: Text?,  // print the calls promised to NAME, as a message to send
+  reader: Text?,  // print the calls promised to NAME in PLAN, as a message to send
 }
 
 Options is cli.Cli { plan as "PLAN", reader as "--for NAME" }
@@ -104,6 +105,10 @@ pub fn main() -> u8 {
   }
 
   file = options.plan?.path()
+  if options.reader is not none and file is none {
+    return cli.report(cli.invalid("callhome", "--for needs a plan"))
+  }
+
   (loaded, source) = plan_file.load(file, path => io.read(path)) catch e {
     return io.report(1, "callhome: {system.unquoted_line(e.message)}")
   }
