@@ -224,3 +224,39 @@ test "--for describes the sample once that's saved and named"
   expect main() == 0 and Log.lines.is_empty()
   expect Stdout.out.utf8()?.count("No signal") == 4
 }
+
+// The promise is at 22:00 in New York, just as Liza goes to bed.
+fn start_with_liza_in(place: Str) {
+  start_with_plan("""
+    voyage 2027-06-28 00:00 to 2027-07-05 00:00
+    ship UTC
+    signal daily 00:00-24:00
+    person {place} "Liza"
+    awake daily 06:00-22:00
+    promise 2027-07-02 02:00 UTC to 2027-07-02 02:30 UTC "Liza"
+    """)
+}
+
+test "a zone that doesn't say where someone lives is refused, by the viewer and by --for" {
+  run_as_written()
+  place = each("EST", "GMT", "CET", "Singapore", "Etc/GMT+8", "Etc/UTC")
+  start_with_liza_in(place)
+  Env.arguments = each(["--for", "Liza", "plan.txt"], ["plan.txt"])
+  Stdin.after(1s, "q")
+  expect main() == 1 and Stdout.out.is_empty()
+  expect Log.lines
+    == ["callhome: line 4: expected a time zone such as Asia/Manila or UTC+8, but found `{place}`"]
+}
+
+test "a place's name follows summer time, and an offset doesn't" {
+  run_as_written()
+  (place, line) = each(
+    ("America/New_York", "Can't call: Thu 1 Jul 22:00 to 22:30"),
+    ("US/Eastern", "Can't call: Thu 1 Jul 22:00 to 22:30"),
+    ("UTC-5", "Call: Thu 1 Jul 21:00 to 21:30"),
+  )
+
+  start_with_liza_in(place)
+  Env.arguments = ["--for", "Liza", "plan.txt"]
+  expect main() == 0 and Stdout.out.ends_with(" time\n{line}\n")
+}
