@@ -267,6 +267,21 @@ test rising_times {
   "Pacific/Apia", "2011-12-29"        => "12-29T17:00 12-30T17:00"
 }
 
+// A zone that says where someone lives starts with one of these continents, oceans or countries.
+const regions = """
+  Africa America Antarctica Arctic Asia Atlantic Australia Europe Indian Pacific
+  Brazil Canada Chile Mexico US
+  """
+
+test "of all the database's names, a person may have just UTC and those of places in a region" {
+  for name in tzdata.names() {
+    is_place = regions.words().any(region => name.starts_with("{region}/"))
+    refusal = "5: expected a time zone such as Asia/Manila or UTC+8, but found `{name}`"
+    expect (name, mistake_after_crossing("person {name} \"Ben\"\nawake daily 06:00-21:00"))
+      == (name, if is_place or name == "UTC" { "none" } else { refusal })
+  }
+}
+
 test "every zone's clock agrees with the database, as far as a night beyond the voyage" {
   // The first voyage has every change from 1973 to 2037, and the second is between two of Europe's.
   (from, to) = each(("1973-01-01", "2038-01-01"), ("2027-03-30", "2027-10-30"))
