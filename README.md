@@ -81,6 +81,10 @@ Times above the first `person` are on the ship's clock, and those under a person
 period, and then perhaps a label in quotes. If a dated time comes round twice, write `1st` or
 `2nd` after it. The plan has to be in UTF-8, and a mistake is reported with its line.
 
+A person's zone is either `UTC`, with or without an offset, or a zone's name that has a `/` and
+doesn't begin with `Etc/`, such as `America/New_York`. A name follows that place's summer time, and an
+offset never changes. Anything else is refused, including `EST`, `GMT`, `CET` and `Singapore`.
+
 These slips are refused too, since they could offer a call that you can't make:
 - A dated period, or the voyage, that starts before the ship's clock is put back more than 12 hours,
   and ends at the very date and time of that change. The clock gets there twice, so the message says
@@ -222,7 +226,7 @@ Routines, given their days and hours. A turn is one day's watch, sleep or other 
 - That signal and waking hours have no gap where one turn runs into the next in a repeated hour, and
   aren't added on a day when they aren't due.
 - Making a relative's clock from a time zone. Every zone is compared with the database that it comes
-  from, and a few with times that were worked out by hand.
+  from, and a few with times that were worked out by hand. Every name there is tried as a person's zone.
 - Which birthdays are listed, and which real minutes each one has.
 - That the row, the list, the notice and `--for` show a promise as it was judged, and all else in the
   message.

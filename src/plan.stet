@@ -389,6 +389,8 @@ fn parse_place(word: Str, needed: Span) -> (Text, WallClock)? {
     return (notation.offset_text(offset), WallClock.new(offset))
   }
 
+  // A name such as EST has no summer time, and Etc/GMT+8 is eight hours behind UTC.
+  if not word.has('/') or word.starts_with("Etc/") { return none }
   (word, zone_clock(try tzdata.load(word), needed))
 }
 
