@@ -6,6 +6,7 @@ import tasks
 import unix { FakeTerminal }
 import extra/tui
 import ./family_plan { promise, with_lines }
+import ./two_dates
 
 with Env = FakeEnv.new(),
   Fs, Disk, FileInfo = FakeDisk.new(),
@@ -259,4 +260,48 @@ test "a place's name follows summer time, and an offset doesn't" {
   start_with_liza_in(place)
   Env.arguments = ["--for", "Liza", "plan.txt"]
   expect main() == 0 and Stdout.out.ends_with(" time\n{line}\n")
+}
+
+// Runs --for on this plan, and returns its exit code and the message.
+fn send(name: Str, text: Str) -> (u8, Text) {
+  run_as_written()
+  start_with_plan(text)
+  Env.arguments = ["--for", name, "plan.txt"]
+  exit_code = main()
+  (exit_code, Stdout.out.utf8_lossy())
+}
+
+const to_maria = "Calls for Maria, in Manila time"
+
+fn plan_with_duty_in(year: Int) -> Text {
+  two_dates.plan_with("duty {year}-02-12 00:00 to {year}-02-12 04:00")
+}
+
+test "--for warns of a mistyped year, and keeps that out of the message"
+    with Clock = FakeClock { ms: new_year } {
+  expect send("Maria", plan_with_duty_in(2026))
+    == (0, "{to_maria}\nCall: Thu 11 Feb 20:00 to 20:15\n")
+  expect Log.lines == ["callhome: Not during the voyage: line 4"]
+}
+
+test "--for has no warning if every line is during the voyage"
+    with Clock = FakeClock { ms: new_year } {
+  text =
+    each(plan_with_duty_in(2027), two_dates.plan_with("watch daily 00:00-04:00 from 2027-02-12"))
+  expect send("Maria", text) == (0, "{to_maria}\nCan't call: Thu 11 Feb 20:00 to 20:15\n")
+  expect Log.lines.is_empty()
+}
+
+test "--for gives just that warning if a promise is broken too"
+    with Clock = FakeClock { ms: new_year } {
+  more =
+    "{promise("02-11 15:00", "02-11 15:15", ["Maria"])}\nbusy 2026-02-09 08:00 to 2026-02-09 12:00"
+  expect send("Maria", plan_with_duty_in(2026) + more)
+    == (0, "{to_maria}\nCall: Thu 11 Feb 20:00 to 20:15\nCan't call: Thu 11 Feb 23:00 to 23:15\n")
+  expect Log.lines == ["callhome: Not during the voyage: line 4 and 1 more"]
+}
+
+test "an unknown name gets only its refusal" {
+  expect send("Marie", plan_with_duty_in(2026)) == (1, "")
+  expect Log.lines == ["callhome: there's no person called Marie, only Maria"]
 }
