@@ -397,6 +397,26 @@ pub fn LivedPlan.windows(self, names: [Text]) -> List<(Int, Int)> {
   @runs(tick => @can_call(names, tick)).filter(run => run.1 - run.0 >= @shortest)
 }
 
+// Returns the plan's text with the voyage moved to these ticks.
+pub fn LivedPlan.text_with_voyage(self, start: Int, end: Int) -> Text {
+  @text.replace("voyage", "voyage {utc_period_text(start, end)} #")
+}
+
+// Returns the notice of the lines that aren't lived during these ticks, if there are any.
+pub fn LivedPlan.outside_notice(self, start: Int, end: Int) -> Text? {
+  outside = @lines.filter_map(line => {
+    is_lived = match line.event {
+      :change(tick) => start <= tick <= end
+      :period(ticks) => ticks[start..end].has(true)
+    }
+
+    if is_lived { none } else { some(line.number) }
+  })
+
+  more: Text = if outside.size > 1 { " and {outside.size - 1} more" } else { "" }
+  outside.min().map(first => "Not during the voyage: line {first}{more}")
+}
+
 // `start` and `end` are ticks.
 pub data LivedPromise { start: Int, end: Int, names: List<Text> }
 

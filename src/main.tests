@@ -6,6 +6,7 @@ import tasks
 import unix { FakeTerminal }
 import extra/tui
 import ./family_plan { promise, with_lines }
+import ./lived_plan
 import ./two_dates
 
 with Env = FakeEnv.new(),
@@ -304,4 +305,21 @@ test "--for gives just that warning if a promise is broken too"
 test "an unknown name gets only its refusal" {
   expect send("Marie", plan_with_duty_in(2026)) == (1, "")
   expect Log.lines == ["callhome: there's no person called Marie, only Maria"]
+}
+
+// The made-up voyage ends this many ticks early.
+type Shortening = Int where 0 <= it < 600
+
+test "whoever it's for, --for tells of just the lines that aren't lived during the voyage" (
+  seed: u64,
+  shortening: Shortening,
+) {
+  lived = lived_plan.make_up(seed)
+  end = lived.end - shortening
+  (exit_code, printed) = send(each("Ana", "Ben", "Cora"), lived.text_with_voyage(lived.start, end))
+  expect exit_code == 0 and printed.starts_with("Calls for") and not printed.contains("Not during")
+  match lived.outside_notice(lived.start, end) {
+    some(notice) => expect Log.lines == ["callhome: {notice}"]
+    none => expect Log.lines.is_empty()
+  }
 }

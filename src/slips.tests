@@ -211,19 +211,8 @@ fn opening_notice(text: Str) -> Text? { Viewer.new(App.new(plan.parse(text), 0),
 
 // Moves the voyage to these ticks, and compares the notice with the lines that aren't lived then.
 fn check_notice(lived: LivedPlan, start: Int, end: Int) {
-  outside = lived.lines.filter_map(line => {
-    is_lived = match line.event {
-      :change(tick) => start <= tick <= end
-      :period(ticks) => ticks[start..end].has(true)
-    }
-
-    if is_lived { none } else { some(line.number) }
-  })
-
-  more: Text = if outside.size > 1 { " and {outside.size - 1} more" } else { "" }
-  expected = outside.min().map(first => "Not during the voyage: line {first}{more}")
-  voyage = "voyage {lived_plan.utc_period_text(start, end)}"
-  expect (voyage, opening_notice(lived.text.replace("voyage", "{voyage} #"))) == (voyage, expected)
+  text = lived.text_with_voyage(start, end)
+  expect ((start, end), opening_notice(text)) == ((start, end), lived.outside_notice(start, end))
 }
 
 // Tries the plan's own voyage, and short ones around each change and an end of each period.
