@@ -23,7 +23,7 @@
 11. A change and its undoing leave no trace in my plan.
 12. After `u`, the chart, the list and `--for` all show what the plan then says.
 13. No call is offered, promised or sent as good in a duty or sleep that's due, whatever the clock does.
-14. `--for` describes only a plan that I named.
+14. `--for` describes only a plan that I named, and tells me of its lines outside the voyage.
 
 ## Other rules
 - A clock change of more than 12 hours crosses the date line: -23h is a repeated date with the hands

@@ -154,7 +154,9 @@ changes nothing, in these cases:
 **`--for NAME`** needs no terminal, and prints a message to paste, on that person's clock. It has
 their promises and each stretch of the voyage with no signal for 48 real hours or more, and leaves
 out whatever is over. With no promise to list, it says `No calls are promised yet.` It needs a plan:
-with none named, it says so on standard error, prints no message and exits with 2.
+with none named, it says so on standard error, prints no message and exits with 2. If the plan has lines
+outside the voyage, their notice goes to standard error, as in `callhome: Not during the voyage: line 4`.
+The message is still printed, and the exit is 0.
 
 ```
 Calls for Maria, in Manila time

@@ -169,6 +169,22 @@ fn obstacles(voyage: Voyage, people: Set<Text>, minute: Instant) -> List<Text> {
   found
 }
 
+pub fn broken_notice(voyage: Voyage, now: Instant) -> Text? {
+  lines_notice("Broken promise", promises.broken_lines(voyage, now))
+}
+
+// A line that's not during the voyage may have a mistyped year, or be left over from when the
+// voyage had other dates.
+pub fn outside_notice(voyage: Voyage) -> Text? {
+  lines_notice("Not during the voyage", voyage.lines_outside)
+}
+
+fn lines_notice(problem: Str, lines: [Int]) -> Text? {
+  var notice = "{problem}: line {try lines.first()}"
+  if lines.size > 1 { notice.add(" and {lines.size - 1} more") }
+  notice
+}
+
 // As in: 1h 30m call, 2d 4h before the day.
 pub fn birthday_call_text(occasion: Occasion) -> Text {
   call = occasion.call else return "no call on this voyage"

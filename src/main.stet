@@ -93,6 +93,10 @@ fn print_message(loaded: Voyage, name: Str) -> u8 {
     return io.report(1, "callhome: {system.unquoted_line(refusal)}")
   }
 
+  if details.outside_notice(loaded) is some(notice) {
+    Log.line("callhome: {system.unquoted_line(notice)}")
+  }
+
   Console.print(message.write(loaded, reader, now()))
   0
 }

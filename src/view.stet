@@ -138,20 +138,11 @@ pub fn Viewer.show_not_undone(edit self, reason: Str, asks_for_r: Bool) {
   @notice = "Not undone: {reason}{hint}"
 }
 
-// A line that's not during the voyage may have a mistyped year, or be left over from when the
-// voyage had other dates.
 fn warnings(voyage: Voyage, now: Instant) -> Text? {
-  found = [
-    lines_notice("Broken promise", promises.broken_lines(voyage, now)),
-    lines_notice("Not during the voyage", voyage.lines_outside),
-  ].filter_map(notice => notice)
+  found = [details.broken_notice(voyage, now), details.outside_notice(voyage)].filter_map(
+    notice => notice
+  )
   if found.is_empty() { none } else { found.join(". ") }
-}
-
-fn lines_notice(problem: Str, lines: [Int]) -> Text? {
-  var notice = "{problem}: line {try lines.first()}"
-  if lines.size > 1 { notice.add(" and {lines.size - 1} more") }
-  notice
 }
 
 // This runs again after every key, so it changes the state only inside a handler.
