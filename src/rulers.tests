@@ -1,3 +1,6 @@
+import ./family_plan
+import ./plan
+import ./viewport { Zoom }
 import ./wall_clock { Change }
 
 // Starts on UTC at the start of 1970, and moves by `shift` at that hour.
@@ -39,6 +42,24 @@ test "a date that the date line cuts short doesn't lend its name to the day afte
 
 test "a repeated date is marked twice when zoomed out, even if the line is crossed after midnight" {
   expect lower_text(240, clock_moved(26, -24)) == "▏1    ▏1    ▏2    ▏3    ▏4    ▏5"
+}
+
+test "where a marked day is skipped, or the date goes back, the tick has the date that's shown" {
+  expect lower_text(480, clock_moved(48, 24)) == "▏1    ▏4 ▏5    ▏7    ▏9    ▏11   ▏13"
+  expect lower_text(480, clock_moved(56, -24)) == "▏1    ▏▏2▏3    ▏5    ▏7    ▏9    ▏11"
+}
+
+test "at no zoom does the sample's ship have an 11 February" {
+  voyage = plan.parse(plan.sample)
+  (clock, cursor) = (voyage.ship.clock, family_plan.utc("02-11 12:00"))
+  shown = Viewport.new(voyage.span, cursor, each(Zoom.all), each(65, 105, 185))
+  expect not text(upper(shown, clock)).contains("11 Feb")
+  if shown.step <= widest_step_for_dates { return }
+  cells = text(lower(shown, off_screen, clock)).char_list()
+  for column in 1..cells.size {
+    if cells[column - 1] != '1' or cells[column] != '1' { continue }
+    expect notation.date_text(clock.reading_at(shown.column_start(column)), "%b") != "Feb"
+  }
 }
 
 test "a clock that's half an hour off has its marks between the others'" {

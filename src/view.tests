@@ -69,6 +69,16 @@ test "a ruler gives its clock's offset at the cursor" {
   expect screen_after("").contains("\n  UTC ") and screen_after(end).contains("\n  UTC+1 ")
 }
 
+test "zoomed out on Ana's birthday, Manila's ruler has that date and the ship's doesn't" {
+  var harness = Harness.new(size: (120, 30))
+  _ = harness.press("{home}b\r")
+  lines = harness.press("----").lines()
+  for (name, days) in [("Ship", "▏9    ▏12▏13"), ("Manila", "▏9    ▏11   ▏13")] {
+    at = lines.find_where(line => line.starts_with(name)) else panic("{name} has no ruler")
+    expect lines[at + 1].contains(days)
+  }
+}
+
 test "the cursor moves by columns, and stops at the ends" {
   expect app_after(right + right + left).cursor == now + 30
   expect app_after(page_down).cursor == now + 32 * 30
