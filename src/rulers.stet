@@ -59,6 +59,13 @@ fn Unit.begun_in(self, clock: WallClock, minutes: Span) -> Reading? {
 }
 
 fn marks(shown: Viewport, clock: WallClock, unit: Unit) -> List<Mark> {
+  // A mark's date is one that the clock shows in its column, at any zoom.
+  claim every mark in result {
+    any minute in shown.start + mark.column * shown.step..shown.start + (mark.column + 1) * shown.step {
+      clock.shown(minute).floor_div(day) == Int(mark.reading).floor_div(day)
+    }
+  }
+
   var found = List<Mark>()
   for column in 0..shown.columns {
     minutes = shown.minutes_in(column) else continue

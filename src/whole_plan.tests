@@ -180,11 +180,28 @@ fn check_names(log: [Sight], shown: Viewport, row: Str, pattern: Str) {
   }
 }
 
+// Where only some days are marked, a tick's number has to be lived in the tick's own column.
+fn check_marked_days(log: [Sight], shown: Viewport, row: Str) {
+  parts = row.split_text("▏").list()
+  var column = parts[0].char_count()
+  for part in parts[1..] {
+    span = shown.minutes_in(column) else panic("a tick is outside the voyage")
+    ticks =
+      log[(span.start - minute_of(0)) / tick_minutes..(span.end - minute_of(0)) / tick_minutes]
+    days = ticks.map(sight => zone.format("%-d", Moment.from_seconds(minute_of(sight.face) * 60)))
+    if not part.is_blank() {
+      expect (row, part, days.has(part.trim())) == (row, part, true)
+    }
+
+    column += part.char_count() + 1
+  }
+}
+
 fn check_rulers(lived: LivedPlan) {
   voyage = plan.parse(lived.text)
   var clocks: List<(WallClock, List<Sight>)> = [(voyage.ship.clock, lived.log)]
   for person in lived.people { clocks.push((named(voyage, person.name).clock, person.log)) }
-  for step in [30, 60, 90, 120, 180, 240, 360] {
+  for step in [30, 60, 90, 120, 180, 240, 360, 480, 720, 1440, 3345] {
     span = voyage.span
     shown = Viewport {
       voyage: span,
@@ -200,7 +217,11 @@ fn check_rulers(lived: LivedPlan) {
 
       // The lower half then has the days.
       lower = rulers.lower(shown, -1, clock).text()
-      check_names(log, shown, lower, if step == 180 { "%a %-d" } else { "%-d" })
+      if step > 360 {
+        check_marked_days(log, shown, lower)
+      } else {
+        check_names(log, shown, lower, if step == 180 { "%a %-d" } else { "%-d" })
+      }
     }
   }
 }
