@@ -24,6 +24,7 @@
 12. After `u`, the chart, the list and `--for` all show what the plan then says.
 13. No call is offered, promised or sent as good in a duty or sleep that's due, whatever the clock does.
 14. `--for` describes only a plan that I named, and tells me of its lines outside the voyage.
+15. At every zoom, a ruler names only dates that its clock shows.
 
 ## Other rules
 - A clock change of more than 12 hours crosses the date line: -23h is a repeated date with the hands
@@ -66,6 +67,8 @@
   name, so someone who's renamed leaves the call, with no notice.
 - A ruler's tick has no label if the next tick is too near, as for a date that the date line cuts
   short. Where all months are too narrow for their names, only some are marked.
+- Where only some days are marked, and the clock skips one of them or goes back over it, the tick at
+  that change has the date that the clock then shows.
 - A chart that's scrolled above the mark stays so until ↓, Space or a digit, even if the plan is read
   again.
 - Now is the minute that's under way, so a call may be promised from it. A promise that has begun is

@@ -205,6 +205,8 @@ Clocks, given their changes:
   from it over the date line, and no other moment.
 - Routines go by the clock's time of day. A change of up to 12 hours moves it by just that much, and
   the whole days of a larger one don't move it.
+- At every zoom, each tick that's picked for a ruler has a date that the clock shows in its column.
+  Writing its label, and the date at the left edge, are only tested.
 
 Routines, given their days and hours. A turn is one day's watch, sleep or other period:
 - Each turn is unbroken from its start to its end, with a repeated time taken as NOTES.md says.

@@ -41,12 +41,16 @@ fn Unit.start(self, reading: Reading) -> Reading {
   }
 }
 
-// Returns the start of a unit that begins during these minutes.
+// If the clock enters a unit during these minutes, returns what it shows then.
 fn Unit.begun_in(self, clock: WallClock, minutes: Span) -> Reading? {
+  claim if result is some(reading) {
+    any minute in minutes.start..minutes.end { clock.shown(minute) == Int(reading) }
+  }
+
   before = clock.reading_at(minutes.start - 1)
   last = clock.reading_at(minutes.end - 1)
   start = @start(last)
-  is_shown = clock.showings(start).any(minute => minutes.has(minute))
+  if clock.showings(start).any(minute => minutes.has(minute)) { return start }
 
   // A date may begin with a jump that skips its midnight, but an hour's mark has to be exact.
   has_jumped = match self {
@@ -55,13 +59,19 @@ fn Unit.begun_in(self, clock: WallClock, minutes: Span) -> Reading? {
     :days_of_month(_) | :month => @start(before) != start
   }
 
-  if is_shown or has_jumped { start } else { none }
+  if not has_jumped { return none }
+
+  // The jump may land on any of the unit's days.
+  jump = try clock.shifts_during(minutes)
+    .first_where(shift => @start(clock.reading_at(shift.at)) == start)
+  clock.reading_at(jump.at)
 }
 
 fn marks(shown: Viewport, clock: WallClock, unit: Unit) -> List<Mark> {
   // A mark's date is one that the clock shows in its column, at any zoom.
   claim every mark in result {
-    any minute in shown.start + mark.column * shown.step..shown.start + (mark.column + 1) * shown.step {
+    any minute in shown.start + mark.column * shown.step
+        ..shown.start + (mark.column + 1) * shown.step {
       clock.shown(minute).floor_div(day) == Int(mark.reading).floor_div(day)
     }
   }

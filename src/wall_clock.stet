@@ -289,6 +289,8 @@ pub fn WallClock.is_changed_during(self, span: Span) -> Bool {
 
 // Returns the changes that are made during `span`.
 pub fn WallClock.shifts_during(self, span: Span) -> List<Shift> {
+  claim every shift in result { span.start <= shift.at < span.end }
+
   first = @stretch_at(span.start - 1)
   List.filled_by(@stretch_at(span.end - 1) - first, index => @shift_after(first + index))
 }
