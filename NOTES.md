@@ -1,10 +1,7 @@
 # Notes
 
 ## Open questions
-- What should `u` do once I've edited the plan and read it again? To put it all back "as it was" would
-  lose the edit, against rule 10. So `u` puts back just that promise's line, and keeps the rest.
-- Should `u` pass over a change that can't be undone, such as a new promise that I've since deleted
-  by hand? It doesn't, since "nothing changes", so the changes before that one are out of reach too.
+None.
 
 ## Rules that must always hold
 1. A call is offered only if I'm free, there's signal and everyone I chose is free, for every minute
@@ -90,6 +87,8 @@
   words under the chart.
 - Saving or undoing keeps the cursor, the zoom, the mark, who's chosen and the length that's asked for.
 - `u` takes no notice of the time now, so it can remove or bring back a promise that's past.
+- After an edit and `r`, `u` puts back just that promise's line. A refused `u` isn't passed over, so
+  the changes before that one are out of reach too.
 - After an edit, a removed promise goes back where most of the three lines above it and the three
   below still stand in a row. In a tie, or if they're all gone, it's nearest to its old line number.
 - When `u` takes a new promise away, the list keeps the one that's selected, or else selects the next,
