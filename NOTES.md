@@ -19,7 +19,8 @@ None.
     fails. That goes for an undo too.
 11. A change and its undoing leave no trace in my plan.
 12. After `u`, the chart, the list and `--for` all show what the plan then says.
-13. No call is offered, promised or sent as good in a duty or sleep that's due, whatever the clock does.
+13. No call is offered, promised or sent as good in a duty or sleep that's due, whatever the clock
+    does.
 14. `--for` describes only a plan that I named, and tells me of its lines outside the voyage.
 15. At every zoom, a ruler names only dates that its clock shows.
 
@@ -29,9 +30,9 @@ None.
 - A routine's `from` and `until` dates are both included. One that ends at an earlier time than it
   starts runs overnight, and a whole day is written 00:00-24:00.
 - A routine takes whichever reading of a repeated hour offers fewer calls: a duty, sleep or busy time
-  runs from the first showing of its start to the last of its end, and signal or waking hours from the
-  last showing of the start to the first of the end. The very time that the clock goes back to means
-  its first showing, so if 02:00 becomes 01:00, a watch until 01:00 ends at the first.
+  runs from the first due showing of its start to the last of its end, and signal or waking hours from
+  the last showing of the start to the first of the end. The very time that the clock goes back to
+  means its first showing, so if 02:00 becomes 01:00, a watch until 01:00 ends at the first.
 - A routine is due on both days of a repeated date, and not on a skipped one. It goes by the date that
   the clock shows when it starts, or by the day before if the clock is put on over that start and past
   midnight. So a Thursday duty isn't stood again when Friday noon becomes Thursday noon, and a

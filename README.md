@@ -153,10 +153,7 @@ changes nothing, in these cases:
 
 **`--for NAME`** needs no terminal, and prints a message to paste, on that person's clock. It has
 their promises and each stretch of the voyage with no signal for 48 real hours or more, and leaves
-out whatever is over. With no promise to list, it says `No calls are promised yet.` It needs a plan:
-with none named, it says so on standard error, prints no message and exits with 2. If the plan has lines
-outside the voyage, their notice goes to standard error, as in `callhome: Not during the voyage: line 4`.
-The message is still printed, and the exit is 0.
+out whatever is over. With no promise to list, it says `No calls are promised yet.`
 
 ```
 Calls for Maria, in Manila time
@@ -164,6 +161,10 @@ Call: Thu 25 Mar 06:00 to 06:30, with Ana
 Can't call: Sun 28 Mar 12:00 to 12:30, with Liza
 No signal: Mon 29 Mar 16:00 to Fri 2 Apr 20:00
 ```
+
+With no plan named, it says so on standard error, prints no message and exits with 2. If the plan has
+lines outside the voyage, it prints the message and exits with 0, but also warns on standard error, as
+in `callhome: Not during the voyage: line 4`.
 
 ## What's proved
 
@@ -198,6 +199,8 @@ Promises, given the same:
   tested.
 - A change or an undo keeps the cursor, the zoom, the marked relative, who's chosen and the length
   that's asked for.
+- `--for` writes no message until a file has been read. That the message is about that plan is only
+  tested.
 
 Clocks, given their changes:
 - A change only relabels the real minutes that follow it.
@@ -211,8 +214,8 @@ Clocks, given their changes:
 Routines, given their days and hours. A turn is one day's watch, sleep or other period:
 - Each turn is unbroken from its start to its end, with a repeated time taken as NOTES.md says.
 - Every turn that's due during the voyage is there, by its weekdays, `from` and `until`.
-- Once the clock shows the start of a duty, sleep or busy time on a date when it's due, that turn has
-  every later minute of the voyage until the hands get to its end, however the clock is changed.
+- Once the clock shows the start of a duty, sleep or busy time on a date when it's due, no minute of
+  the voyage is left free until the clock's hands get to its end, however the clock is changed.
 - A routine of duty, sleep or busy time has no other turns. If it's daily, with no `from` or `until`,
   it covers every minute of the voyage in which the clock shows its hours.
 - Routines of signal and waking hours never cover a minute in which the clock shows a time outside
@@ -226,11 +229,12 @@ Routines, given their days and hours. A turn is one day's watch, sleep or other 
 - Reading the plan: its words, its dated times, the line that a mistake is reported on, which
   keywords block calls and which allow them, and that every line's periods are counted.
 - That the slips above are refused, that the spellings in the message mean what it says, and which
-  lines aren't during the voyage.
+  lines aren't during the voyage. The viewer and `--for` are both tested to tell of those.
 - That signal and waking hours have no gap where one turn runs into the next in a repeated hour, and
   aren't added on a day when they aren't due.
 - Making a relative's clock from a time zone. Every zone is compared with the database that it comes
-  from, and a few with times that were worked out by hand. Every name there is tried as a person's zone.
+  from, and a few with times that were worked out by hand. Each of its names is tested to be
+  accepted or refused as a person's zone.
 - Which birthdays are listed, and which real minutes each one has.
 - That the row, the list, the notice and `--for` show a promise as it was judged, and all else in the
   message.
