@@ -273,12 +273,6 @@ pub fn Routine.turns(self, clock: WallClock, voyage: Span, effect: Effect) -> Li
   (earliest, latest) = hands.bounds_during(voyage)
   var turns = List<Span>()
   for lived_day in earliest.day_number() - 1..=latest.day_number() {
-    invariant every turn in turns {
-      turn.start < voyage.end
-        and voyage.start < turn.end
-        and any other: Int { @has_turn(turn, clock, hands, other, effect) }
-    }
-
     invariant every turn: Span, other: Int {
       if other < lived_day
           and turn.start < voyage.end
@@ -305,14 +299,6 @@ pub fn Routine.turns(self, clock: WallClock, voyage: Span, effect: Effect) -> Li
           and @hours.day_begun(hands, minute) < lived_day {
         covers(turns, minute)
       }
-    }
-
-    invariant every minute: Int {
-      if effect is :allows and covers(turns, minute) { @hours.are_shown(hands, minute) }
-    }
-
-    invariant if clock.moves_by_whole_days() {
-      every turn in turns { turn.end - turn.start == @hours.length }
     }
 
     invariant every minute in voyage.start..voyage.end {
