@@ -1,6 +1,6 @@
-import time
 import ./plan
-import ./wall_clock { Change, Reading, day, hour }
+import ./times { clock_moved, utc }
+import ./wall_clock { Reading, day, hour }
 
 // The ship is on UTC until its clock goes back on Sunday, in the middle of a call window.
 const weekend = `
@@ -17,16 +17,15 @@ const weekend = `
     busy sat 08:00-12:00 "Choir"
   `
 
-fn details_at(utc: Str) -> List<Text> {
-  moment = time.parse("2027-01-{utc}:00Z") else panic("a bad time")
-  app = App.new(plan.parse(weekend), moment.seconds() / 60)
+fn details_at(when: Str) -> List<Text> {
+  app = App.new(plan.parse(weekend), utc(when))
   var lines: List<Text> = [headline(app).text]
   for line in clock_lines(app) { lines.push(line.map(run => run.text).join("")) }
   lines
 }
 
 test "a call has its real length, and its times on each clock" {
-  expect details_at("10T01:00") == [
+  expect details_at("01-10 01:00") == [
     "2h to call Ana and Ben, 1h 30m left",
     "Ship           Sun 10 Jan 00:30 to Sun 10 Jan 01:30 (2nd), clock -1h",
     "Manila         Sun 10 Jan 08:30 to 10:30",
@@ -34,18 +33,17 @@ test "a call has its real length, and its times on each clock" {
 }
 
 test "between calls it says what's in the way, and how long the wait is" {
-  expect details_at("09T21:00") == [
+  expect details_at("01-09 21:00") == [
     "Next call in 3h 30m, with Ana and Ben",
     "Ship           Sat 9 Jan 21:00  Bunkering until Sun 10 Jan 00:15, no signal",
     "Manila         Sun 10 Jan 05:00  Ana: asleep, Ben: asleep",
   ]
-  expect details_at("09T01:00")[2] == "Manila         Sat 9 Jan 09:00  Ana: free, Ben: Choir"
-  expect details_at("10T12:00")[0] == "No more calls with Ana and Ben"
+  expect details_at("01-09 01:00")[2] == "Manila         Sat 9 Jan 09:00  Ana: free, Ben: Choir"
+  expect details_at("01-10 12:00")[0] == "No more calls with Ana and Ben"
 }
 
 test "a window names a change that puts its times out, even at its very end, and no other" {
-  var clock = WallClock.new(0)
-  clock.add_change(Change { at: 2 * hour, offset: hour })
+  clock = clock_moved(2, 1)
   expect window_text(clock, Span { start: hour, end: 2 * hour })
     == "Thu 1 Jan 01:00 to Thu 1 Jan 03:00, clock +1h"
   expect window_text(clock, Span { start: hour, end: 2 * hour - 1 }) == "Thu 1 Jan 01:00 to 01:59"

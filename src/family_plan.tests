@@ -1,6 +1,5 @@
 // The plan of 12 lines that the tests of promises add to. The ship has two Fridays, London's summer
 // time begins on the 28th, and there's no signal after that day.
-import time
 
 pub const text = """
   voyage 2027-03-25 00:00 to 2027-04-02 00:00
@@ -23,9 +22,4 @@ pub fn with_lines(lines: [Text]) -> Text { text + lines.map(line => "{line}\n").
 // The times are in UTC in 2027, as in 03-28 04:00.
 pub fn promise(from: Str, to: Str, names: [Text]) -> Text {
   "promise 2027-{from} UTC to 2027-{to} UTC{names.map(name => " \"{name}\"").join("")}"
-}
-
-// Returns the minute of such a time.
-pub fn utc(when: Str) -> Int {
-  (time.parse("2027-{when.replace(" ", "T")}:00Z") else panic("a bad time")).seconds() / 60
 }

@@ -5,6 +5,7 @@ import ./app { App }
 import ./calls
 import ./chart
 import ./details
+import ./key_codes { down, enter, home }
 import ./lived_plan { LivedPlan, LivedPromise, minute_of, shown_at, tick_minutes }
 import ./message
 import ./plan
@@ -185,7 +186,7 @@ fn Trial.allows(self, promise: LivedPromise, ignored: LivedPromise? = none) -> B
 }
 
 // Backs up from the cursor for as long as the call would run out of its window.
-fn Trial.enter(edit self, cursor: Int, length: Int, names: [Text]) {
+fn Trial.promise_call(edit self, cursor: Int, length: Int, names: [Text]) {
   if not @lived.can_call(names, cursor) { return }
   var end = cursor
   while end < cursor + length and @lived.can_call(names, end) { end += 1 }
@@ -253,8 +254,8 @@ fn check_changes(seed: u64) -> List<Text> {
   for _ in 0..12 {
     before = Earlier { text: trial.text, promised: trial.promised }
     index = rng.below(trial.promised.size)
-    keys = ["\r", "\r", "m", "m", "xy"][rng.below(5)]
-    desk.press("l\x1b[H{"\x1b[B".repeat(index)}{keys}")
+    keys = [enter, enter, "m", "m", "xy"][rng.below(5)]
+    desk.press("l{home}{down.repeat(index)}{keys}")
     match keys {
       "m" => trial.move(index)
       "xy" => trial.remove(index)
@@ -265,11 +266,11 @@ fn check_changes(seed: u64) -> List<Text> {
         edit app = desk.viewer.app
         app.move_to(app.cursor + (rng.below(12) - 1) * tick_minutes)
         app.move_to(app.cursor - app.cursor % tick_minutes)
-        trial.enter((app.cursor - minute_of(0)) / tick_minutes, length, names)
+        trial.promise_call((app.cursor - minute_of(0)) / tick_minutes, length, names)
       }
     }
 
-    desk.press(if keys == "\r" { "\r" } else { "l" })
+    desk.press(if keys == enter { enter } else { "l" })
     expect desk.text == trial.text
     if trial.text != before.text {
       effective.push(keys)
@@ -297,5 +298,5 @@ test "Enter, m, x and u change the plan just as someone who's lived it would" (s
 test "so they do in fixed plans, where each often has something to do" {
   set_time_limit(120s)
   all = List.filled_by(fixed_seeds, seed => check_changes(u64(seed))).flat_map(keys => keys)
-  for keys in ["\r", "m", "xy"] { expect all.count(each => each == keys) > 25 }
+  for keys in [enter, "m", "xy"] { expect all.count(each => each == keys) > 25 }
 }

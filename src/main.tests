@@ -6,7 +6,9 @@ import tasks
 import unix { FakeTerminal }
 import extra/tui
 import ./family_plan { promise, with_lines }
+import ./key_codes { ctrl_c }
 import ./lived_plan
+import ./times { utc }
 import ./two_dates
 
 with Env = FakeEnv.new(),
@@ -28,7 +30,7 @@ test "q quits, and the terminal is put back" {
 
 test "Ctrl-C isn't a success" {
   run_as_written()
-  Stdin.after(1s, "\x03")
+  Stdin.after(1s, ctrl_c)
   expect main() == 130
 }
 
@@ -216,7 +218,7 @@ test "--for needs a plan, whoever it's for" {
   expect Log.lines == ["callhome: --for needs a plan (see --help)"]
 }
 
-const new_year = family_plan.utc("01-01 00:00") * 60_000
+const new_year = utc("01-01 00:00") * 60_000
 
 test "--for describes the sample once that's saved and named"
     with Clock = FakeClock { ms: new_year } {

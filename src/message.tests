@@ -1,5 +1,6 @@
-import ./family_plan { promise, utc, with_lines }
+import ./family_plan { promise, with_lines }
 import ./plan
+import ./times { utc }
 
 fn sent(name: Str, text: Str, now: Str = "03-01 00:00") -> List<Text> {
   voyage = plan.parse(text)

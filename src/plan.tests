@@ -1,6 +1,8 @@
 import time
 import ./family_plan
 import ./lived_plan
+import ./mistakes { mistake_in }
+import ./times { utc_text }
 import ./wall_clock { hour }
 
 // Eastbound over the date line, so 12 January comes twice. 02:00 to 03:00 on the 14th is skipped.
@@ -16,48 +18,43 @@ const ana = """
     awake daily 06:00-21:00
   """
 
-fn with_lines(lines: Str) -> Voyage { parse("{crossing}\n{lines}\n{ana}") }
-
-fn utc(minute: Instant) -> Text { time.format(Moment.from_seconds(minute * 60))[5..16] }
+fn crossing_with(lines: Str) -> Voyage { parse("{crossing}\n{lines}\n{ana}") }
 
 fn shown(periods: Track) -> List<Text> {
-  periods.periods.map(period => "{period.label} {utc(period.span.start)} {period.span.length()}m")
-}
-
-fn mistake_in(plan: Str) -> Text {
-  _ = parse(plan) catch e { return "{e.line else 0}: {e.message}" }
-  "none"
+  periods.periods.map(
+    period => "{period.label} {utc_text(period.span.start)} {period.span.length()}m"
+  )
 }
 
 fn mistake_after_crossing(lines: Str) -> Text { mistake_in("{crossing}\n{lines}\n{ana}") }
 
 test "the voyage lasts as long as it's lived" {
-  voyage = with_lines("")
+  voyage = crossing_with("")
   expect voyage.title == "MV Test" and voyage.shortest_call == 15
-  expect utc(voyage.span.start) == "01-09T12:00" and voyage.span.length() == 7 * day - hour
-  expect with_lines("call 1h5m").shortest_call == 65
+  expect utc_text(voyage.span.start) == "01-09 12:00" and voyage.span.length() == 7 * day - hour
+  expect crossing_with("call 1h5m").shortest_call == 65
 }
 
 test "watches and duties share a track, and follow the ship's clock" {
   pumps = `duty daily 00:00-04:00 from 2027-01-14 until 2027-01-14 "Pumps"`
-  duty = with_lines("watch tue 22:00-06:00\n{pumps}").ship.duty
+  duty = crossing_with("watch tue 22:00-06:00\n{pumps}").ship.duty
   expect shown(duty)
-    == ["watch 01-12T10:00 480m", "watch 01-13T10:00 480m", "Pumps 01-14T12:00 180m"]
+    == ["watch 01-12 10:00 480m", "watch 01-13 10:00 480m", "Pumps 01-14 12:00 180m"]
 }
 
 test "a repeated time has to say which showing it means" {
   expect mistake_after_crossing("signal 2027-01-12 10:00 to 2027-01-13 12:00")
     == "5: the clock repeats Tue 12 Jan 10:00, so write 1st or 2nd after the time"
-  expect shown(with_lines("signal 2027-01-12 10:00 1st to 2027-01-12 09:00 2nd").ship.signal)
-    == ["signal 01-11T22:00 1380m"]
+  expect shown(crossing_with("signal 2027-01-12 10:00 1st to 2027-01-12 09:00 2nd").ship.signal)
+    == ["signal 01-11 22:00 1380m"]
 }
 
 test "a date that's repeated has two ends, so its 24:00 has to say which" {
   evening = "signal 2027-01-12 20:00 1st to 2027-01-12 24:00"
   expect mistake_after_crossing(evening)
     == "5: the clock repeats Tue 12 Jan 24:00, so write 1st or 2nd after the time"
-  expect shown(with_lines("{evening} 1st").ship.signal) == ["signal 01-12T08:00 240m"]
-  expect shown(with_lines("{evening} 2nd").ship.signal) == ["signal 01-12T08:00 1680m"]
+  expect shown(crossing_with("{evening} 1st").ship.signal) == ["signal 01-12 08:00 240m"]
+  expect shown(crossing_with("{evening} 2nd").ship.signal) == ["signal 01-12 08:00 1680m"]
 }
 
 test "any other 24:00 is plain, even if the clock is put on at it or up to it" {
@@ -67,16 +64,16 @@ test "any other 24:00 is plain, even if the clock is put on at it or up to it" {
     ("2027-01-15 23:00 +1h", 180),
   ] {
     line: Text = if change.is_empty() { "" } else { "clock {change}" }
-    voyage = with_lines("{line}\nsignal 2027-01-15 20:00 to 2027-01-15 24:00")
-    expect shown(voyage.ship.signal) == ["signal 01-16T07:00 {length}m"]
+    voyage = crossing_with("{line}\nsignal 2027-01-15 20:00 to 2027-01-15 24:00")
+    expect shown(voyage.ship.signal) == ["signal 01-16 07:00 {length}m"]
   }
 }
 
 test "a skipped time is refused, but for the moment of the change" {
   expect mistake_after_crossing("sleep 2027-01-14 02:30 to 2027-01-14 08:00")
     == "5: the clock skips Thu 14 Jan 02:30"
-  expect shown(with_lines("sleep 2027-01-13 22:00 to 2027-01-14 02:00").ship.sleep)
-    == ["sleep 01-14T10:00 240m"]
+  expect shown(crossing_with("sleep 2027-01-13 22:00 to 2027-01-14 02:00").ship.sleep)
+    == ["sleep 01-14 10:00 240m"]
 }
 
 // The clock is put on at 02:00 on one of the two days that are called 12 January.
@@ -149,16 +146,18 @@ test "so does every dated time on twenty ships" {
 }
 
 test "a time may be in UTC" {
-  expect shown(with_lines("signal 2027-01-12 10:00 UTC to 2027-01-12 10:40 UTC").ship.signal)
-    == ["signal 01-12T10:00 40m"]
+  expect shown(crossing_with("signal 2027-01-12 10:00 UTC to 2027-01-12 10:40 UTC").ship.signal)
+    == ["signal 01-12 10:00 40m"]
 }
 
 test "a change on a repeated date goes by its place in the list" {
   start = "voyage 2027-01-10 00:00 to 2027-01-16 00:00\nship UTC+11"
   before = parse("{start}\nclock 2027-01-12 02:00 +1h\nclock 2027-01-13 00:00 -24h\n{ana}")
   after = parse("{start}\nclock 2027-01-13 00:00 -24h\nclock 2027-01-12 02:00 +1h\n{ana}")
-  expect before.ship.clock.changes.map(change => utc(change.at)) == ["01-11T15:00", "01-12T12:00"]
-  expect after.ship.clock.changes.map(change => utc(change.at)) == ["01-12T13:00", "01-12T15:00"]
+  expect before.ship.clock.changes.map(change => utc_text(change.at))
+    == ["01-11 15:00", "01-12 12:00"]
+  expect after.ship.clock.changes.map(change => utc_text(change.at))
+    == ["01-12 13:00", "01-12 15:00"]
 }
 
 test "mistakes are reported with their line" {
@@ -200,7 +199,7 @@ test "mistakes about people are reported with their line" {
 }
 
 test "people at one place are kept together" {
-  voyage = with_lines(`
+  voyage = crossing_with(`
     person Asia/Manila "Ben"
       awake daily 06:00-21:00
     person UTC "Liza"
@@ -218,15 +217,15 @@ test "a relative's routine follows summer time" {
       busy sat 20:00-08:00 "Night shift"
     """)
   availability = voyage.relatives[0].availability
-  expect shown(availability.awake) == ["awake 03-27T07:00 960m", "awake 03-28T06:00 960m"]
-  expect shown(availability.busy) == ["Night shift 03-27T20:00 660m"]
+  expect shown(availability.awake) == ["awake 03-27 07:00 960m", "awake 03-28 06:00 960m"]
+  expect shown(availability.busy) == ["Night shift 03-27 20:00 660m"]
 }
 
 test "a relative's dated time follows summer time, even if it's outside the voyage" {
   liza = "{crossing}\nperson Europe/London \"Liza\"\nawake daily 07:00-23:00"
   voyage = parse("{liza}\nbusy 2026-10-25 01:30 2nd to 2027-07-01 09:00")
   span = voyage.relatives[0].availability.busy.periods[0].span
-  expect (utc(span.start), utc(span.end)) == ("10-25T01:30", "07-01T08:00")
+  expect (utc_text(span.start), utc_text(span.end)) == ("10-25 01:30", "07-01 08:00")
 }
 
 test "what a relative's dated lines mean doesn't depend on when the voyage is" (seed: u64) {
@@ -255,16 +254,18 @@ fn rising_times(place: Str, date: Str) -> Text {
     person {place} "Liza"
       awake daily 07:00-08:00
     """)
-  voyage.relatives[0].availability.awake.periods.map(period => utc(period.span.start)).join(" ")
+  voyage.relatives[0].availability.awake.periods
+    .map(period => utc_text(period.span.start))
+    .join(" ")
 }
 
 test rising_times {
-  "Asia/Kolkata", "2027-01-04"        => "01-04T01:30 01-05T01:30"
-  "Asia/Kathmandu", "2027-01-04"      => "01-04T01:15 01-05T01:15"
-  "UTC-3:30", "2027-01-04"            => "01-04T10:30 01-05T10:30"
-  "America/St_Johns", "2027-03-13"    => "03-13T10:30 03-14T09:30"
-  "Australia/Lord_Howe", "2027-04-02" => "04-02T20:00 04-03T20:30"
-  "Pacific/Apia", "2011-12-29"        => "12-29T17:00 12-30T17:00"
+  "Asia/Kolkata", "2027-01-04"        => "01-04 01:30 01-05 01:30"
+  "Asia/Kathmandu", "2027-01-04"      => "01-04 01:15 01-05 01:15"
+  "UTC-3:30", "2027-01-04"            => "01-04 10:30 01-05 10:30"
+  "America/St_Johns", "2027-03-13"    => "03-13 10:30 03-14 09:30"
+  "Australia/Lord_Howe", "2027-04-02" => "04-02 20:00 04-03 20:30"
+  "Pacific/Apia", "2011-12-29"        => "12-29 17:00 12-30 17:00"
 }
 
 // A zone that says where someone lives starts with one of these continents, oceans or countries.
@@ -334,38 +335,38 @@ fn minutes_over_repeated_hour(keyword: Keyword, hours: Str) -> List<Text> {
     else => panic("this keyword has no periods")
   }
 
-  own.minutes.spans.map(span => "{utc(span.start)} to {utc(span.end)}")
+  own.minutes.spans.map(span => "{utc_text(span.start)} to {utc_text(span.end)}")
 }
 
 test "what stands in the way of a call takes both showings of a repeated time" {
   keyword = each(Keyword.watch, :duty, :sleep, :busy)
-  expect minutes_over_repeated_hour(keyword, "sat 22:00-01:30") == ["10-30T21:00 to 10-31T01:30"]
-  expect minutes_over_repeated_hour(keyword, "sun 01:30-05:00") == ["10-31T00:30 to 10-31T05:00"]
-  expect minutes_over_repeated_hour(keyword, "sun 01:15-01:45") == ["10-31T00:15 to 10-31T01:45"]
+  expect minutes_over_repeated_hour(keyword, "sat 22:00-01:30") == ["10-30 21:00 to 10-31 01:30"]
+  expect minutes_over_repeated_hour(keyword, "sun 01:30-05:00") == ["10-31 00:30 to 10-31 05:00"]
+  expect minutes_over_repeated_hour(keyword, "sun 01:15-01:45") == ["10-31 00:15 to 10-31 01:45"]
 }
 
 test "signal and waking hours leave out what a repeated time puts in doubt" {
   keyword = each(Keyword.signal, :awake)
-  expect minutes_over_repeated_hour(keyword, "sat 22:00-01:30") == ["10-30T21:00 to 10-31T00:30"]
-  expect minutes_over_repeated_hour(keyword, "sun 01:30-05:00") == ["10-31T01:30 to 10-31T05:00"]
+  expect minutes_over_repeated_hour(keyword, "sat 22:00-01:30") == ["10-30 21:00 to 10-31 00:30"]
+  expect minutes_over_repeated_hour(keyword, "sun 01:30-05:00") == ["10-31 01:30 to 10-31 05:00"]
   expect minutes_over_repeated_hour(keyword, "sun 01:15-01:45").is_empty()
 }
 
 test "the time that a clock goes back to isn't in doubt, since it never shows an earlier one" {
   keyword = each(Keyword.watch, :duty, :sleep, :busy, :signal, :awake)
-  expect minutes_over_repeated_hour(keyword, "sat 22:00-01:00") == ["10-30T21:00 to 10-31T00:00"]
-  expect minutes_over_repeated_hour(keyword, "sun 01:00-05:00") == ["10-31T00:00 to 10-31T05:00"]
+  expect minutes_over_repeated_hour(keyword, "sat 22:00-01:00") == ["10-30 21:00 to 10-31 00:00"]
+  expect minutes_over_repeated_hour(keyword, "sun 01:00-05:00") == ["10-31 00:00 to 10-31 05:00"]
 }
 
 test "signal around the clock has no gap where midnight is repeated" {
-  signal = with_lines("clock 2027-01-15 00:30 -1h\nsignal daily 00:00-24:00").ship.signal
+  signal = crossing_with("clock 2027-01-15 00:30 -1h\nsignal daily 00:00-24:00").ship.signal
   expect signal.minutes.spans.size == 1
 }
 
 test "nor is there one where a routine takes over from another in a repeated hour" {
   keyword = each(Keyword.signal, :awake)
   lines = "sat 22:00-01:30\n{keyword.name} sun {each("01:30", "01:15")}-05:00"
-  expect minutes_over_repeated_hour(keyword, lines) == ["10-30T21:00 to 10-31T05:00"]
+  expect minutes_over_repeated_hour(keyword, lines) == ["10-30 21:00 to 10-31 05:00"]
 }
 
 type Quarter = Int where 0 <= it < 96
@@ -448,7 +449,7 @@ test "a stray or misspelled word is reported with its line, wherever it is" {
 
 fn promises_in(plan: Str) -> List<Text> {
   parse(plan).promises.map(
-    each => "{each.line}: {utc(each.span.start)} {each.span.length()}m {each.people.keys().join("+")}"
+    each => "{each.line}: {utc_text(each.span.start)} {each.span.length()}m {each.people.keys().join("+")}"
   )
 }
 
@@ -458,7 +459,7 @@ test "a promise may stand anywhere, and they're kept in time order" {
   lines.insert(at, family_plan.promise("03-28 04:00", "03-28 04:30", ["Liza", "Maria"]))
   lines.push(family_plan.promise("03-27 23:50", "03-27 24:00", ["Ana"]))
   text = lines.join("\n")
-  expect promises_in(text) == ["14: 03-27T23:50 10m Ana", "{at + 1}: 03-28T04:00 30m Liza+Maria"]
+  expect promises_in(text) == ["14: 03-27 23:50 10m Ana", "{at + 1}: 03-28 04:00 30m Liza+Maria"]
   expect parse(text).relatives == parse(family_plan.text).relatives
 }
 

@@ -1,5 +1,6 @@
-import ./family_plan { promise, utc }
+import ./family_plan { promise }
 import ./plan
+import ./times { utc }
 
 const line = promise("03-25 01:45", "03-25 02:15", ["Maria"])
 

@@ -1,8 +1,9 @@
 import file_details
 import system { FakeDisk, FakeLog }
 import tasks
-import ./family_plan { promise, utc }
+import ./family_plan { promise }
 import ./spans { Span }
+import ./times { utc }
 
 with Fs, Disk, FileInfo, FileControl = FakeDisk.new(), Log = FakeLog.new()
 

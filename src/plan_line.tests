@@ -1,7 +1,4 @@
-fn mistake_in(plan: Str) -> Text {
-  _ = split(plan) catch e { return "{e.line else 0}: {e.message}" }
-  "none"
-}
+import ./mistakes { mistake_in }
 
 test "comments and blank lines are left out, and still counted" {
   expect split("\u{feff}# a \"plan\r\n\r\n  Duty a b \" Pump #2 \" # why\r\nsleep c # \"d\"") == [

@@ -1,5 +1,6 @@
-import ./family_plan { promise, utc }
+import ./family_plan { promise }
 import ./plan
+import ./times { utc }
 
 fn standing_of(from: Str, to: Str, names: [Text], now: Str = "03-01 00:00") -> Standing {
   voyage = plan.parse(family_plan.with_lines([promise(from, to, names)]))

@@ -1,11 +1,5 @@
+import ./times { clock_moved }
 import ./wall_clock { Change, hour }
-
-// Day 0 is a Thursday. Starts on UTC, and moves by `shift` at that hour of the voyage.
-fn clock_moved(at_hour: Int, shift: Int) -> WallClock {
-  var clock = WallClock.new(0)
-  clock.add_change(Change { at: at_hour * hour, offset: shift * hour })
-  clock
-}
 
 fn routine(start_hour: Int, hours: Int, weekdays: [Weekday] = Weekday.all) -> Routine {
   Routine {
@@ -14,7 +8,8 @@ fn routine(start_hour: Int, hours: Int, weekdays: [Weekday] = Weekday.all) -> Ro
   }
 }
 
-// Returns the real hours at which each turn of a duty starts and ends, over three days.
+// Returns the real hours at which each turn of a duty starts and ends, over three days from a
+// Thursday.
 fn duty_hours(duty: Routine, clock: WallClock) -> List<(Int, Int)> {
   turns = duty.turns(clock, Span { start: 0, end: 3 * day }, :blocks)
   turns.map(turn => (turn.start / hour, turn.end / hour))

@@ -1,14 +1,7 @@
-import ./family_plan
 import ./plan
+import ./times { clock_moved, utc }
 import ./viewport { Zoom }
 import ./wall_clock { Change }
-
-// Starts on UTC at the start of 1970, and moves by `shift` at that hour.
-fn clock_moved(at_hour: Int, shift: Int) -> WallClock {
-  var clock = WallClock.new(0)
-  clock.add_change(Change { at: at_hour * hour, offset: shift * hour })
-  clock
-}
 
 fn from_the_start(step: Int) -> Viewport {
   Viewport { voyage: Span { start: 0, end: 400 * day }, start: 0, step, columns: 36 }
@@ -51,7 +44,7 @@ test "where a marked day is skipped, or the date goes back, the tick has the dat
 
 test "at no zoom does the sample's ship have an 11 February" {
   voyage = plan.parse(plan.sample)
-  (clock, cursor) = (voyage.ship.clock, family_plan.utc("02-11 12:00"))
+  (clock, cursor) = (voyage.ship.clock, utc("02-11 12:00"))
   shown = Viewport.new(voyage.span, cursor, each(Zoom.all), each(65, 105, 185))
   expect not text(upper(shown, clock)).contains("11 Feb")
   if shown.step <= widest_step_for_dates { return }

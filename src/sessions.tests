@@ -1,13 +1,12 @@
 // Types at the real main on a simulated machine, and checks the screen and the plan's file.
 import extra/tui
 import server/scenarios { HostProcess }
-import ./family_plan { promise, utc, with_lines }
+import ./family_plan { promise, with_lines }
+import ./key_codes { ctrl_c, down, end, enter, escape, home, right }
 import ./main
+import ./times { utc }
 
 with scenarios
-
-const enter = "\r"
-const right = "\x1b[C"
 
 // Runs main on a simulated machine, and lets `user` type at it.
 fn with_viewer_open(text: Str, arguments: Str = "plan.txt", user: fn(HostProcess)) {
@@ -15,7 +14,7 @@ fn with_viewer_open(text: Str, arguments: Str = "plan.txt", user: fn(HostProcess
     viewer = scenarios.start_command(arguments, has_terminal: true)
     scenarios.wait(1s)
     user(viewer)
-    viewer.type_text("\x03")
+    viewer.type_text(ctrl_c)
     expect viewer.wait_for_exit(1s) == 130
   })
 }
@@ -114,7 +113,6 @@ test "the built-in sample takes no promise" {
   })
 }
 
-const escape = "\x1b"
 const too_long = promise("03-25 04:00", "03-25 08:01", ["Maria"])
 
 test "x removes a promise only once I confirm by y" {
@@ -131,7 +129,7 @@ test "x removes a promise only once I confirm by y" {
 test "each removal takes the line that's selected, though those after it have moved up" {
   last = promise("03-27 04:00", "03-27 04:10", ["Liza"])
   with_viewer_open(with_lines([last, "# one", first_call, "# two", too_long]), viewer => {
-    expect press(viewer, "l\x1b[Fxy").contains("Removed the promise.")
+    expect press(viewer, "l{end}xy").contains("Removed the promise.")
     expect saved_plan() == with_lines(["# one", first_call, "# two", too_long])
     _ = press(viewer, "xy")
     expect saved_plan() == with_lines(["# one", first_call, "# two"])
@@ -364,8 +362,6 @@ fn is_selected(viewer: HostProcess, time: Str) -> Bool {
   question.lines()[1].contains(time)
 }
 
-const down = "\x1b[B"
-
 test "the list selects a promise that has come back, wherever the selection had gone" {
   text = with_lines([
     promise("03-27 04:00", "03-27 04:10", ["Liza"]),
@@ -374,7 +370,7 @@ test "the list selects a promise that has come back, wherever the selection had 
   ])
 
   with_viewer_open(text, viewer => {
-    _ = press(viewer, "l{down}{each("m", "xy")}{each("\x1b[H", "\x1b[F")}u")
+    _ = press(viewer, "l{down}{each("m", "xy")}{each(home, end)}u")
     expect is_selected(viewer, "Thu 25 Mar 13:45") and saved_plan() == text
   })
 }
@@ -393,7 +389,7 @@ test "when a new promise goes, the list keeps its selection, or takes the next, 
   )
 
   with_viewer_open(text, viewer => {
-    screen = press(viewer, "{"n".repeat(calls_on)}{enter}l\x1b[H{down.repeat(rows_down)}u")
+    screen = press(viewer, "{"n".repeat(calls_on)}{enter}l{home}{down.repeat(rows_down)}u")
     expect screen.contains("Undone: no promise") and is_selected(viewer, selected)
   })
 }

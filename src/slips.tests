@@ -3,12 +3,13 @@ import ./app { App }
 import ./calls
 import ./details
 import ./lived_plan { LivedPlan, Sight, crossings_at, minute_of, spellings_of }
+import ./mistakes { mistake_in, mistake_text }
 import ./plan
 import ./spans { Span }
 import ./view { Viewer }
 
 // These lines start at line 3.
-fn plan_with(lines: [Str]) -> Text {
+fn january_plan(lines: [Str]) -> Text {
   """
     voyage 2027-01-14 00:00 to 2027-01-19 00:00
     ship UTC+12
@@ -20,7 +21,7 @@ fn plan_with(lines: [Str]) -> Text {
 
 // Returns the words that the screen has for the first call, or else the mistake in the plan.
 fn outcome(lines: [Str]) -> Text {
-  voyage = plan.parse(plan_with(lines)) catch e { return "line {e.line else 0}: {e.message}" }
+  voyage = plan.parse(january_plan(lines)) catch e { return mistake_text(e) }
   var app = App.new(voyage, 0)
   app.go_to_next_call()
   times = details.clock_lines(app).map(line => line[1].text)
@@ -33,7 +34,7 @@ test "a period that ends at the date line has to say which midnight it means" {
   change = each(date_line, "clock 2027-01-15 24:00 -24h")
   evening = "signal 2027-01-15 20:00 1st to"
   expect outcome([change, "{evening} 2027-01-16 00:00"])
-    == "line 4: this ends at the date line, so write `to 2027-01-15 24:00 1st` for 4h, or `to 2027-01-15 24:00 2nd` for 1d 4h"
+    == "4: this ends at the date line, so write `to 2027-01-15 24:00 1st` for 4h, or `to 2027-01-15 24:00 2nd` for 1d 4h"
   first = outcome([change, "{evening} 2027-01-15 24:00 1st"])
   expect first.starts_with("4h to call") and first.ends_with("Fri 15 Jan 16:00 to 20:00 in Manila")
   expect outcome([change, "{evening} 2027-01-15 24:00 2nd"]).starts_with("1d 4h to call")
@@ -49,8 +50,8 @@ test "one that starts once the line is crossed has only one midnight to end at" 
 test "the date line is any change of more than 12 hours, at any time of day" {
   night = "signal 2027-01-15 22:00 1st to 2027-01-16 02:00"
   expect outcome(["clock 2027-01-16 02:00 -23h", night])
-    == "line 4: this ends at the date line, so write `to 2027-01-15 03:00 2nd` for 4h, or `2027-01-15 10:00 UTC to 2027-01-16 13:00 UTC` for 1d 3h"
-  expect outcome(["clock 2027-01-16 02:00 -12h1m", night]).starts_with("line 4: this ends at")
+    == "4: this ends at the date line, so write `to 2027-01-15 03:00 2nd` for 4h, or `2027-01-15 10:00 UTC to 2027-01-16 13:00 UTC` for 1d 3h"
+  expect outcome(["clock 2027-01-16 02:00 -12h1m", night]).starts_with("4: this ends at")
   expect outcome(["clock 2027-01-16 02:00 -12h", night]).starts_with("16h to call")
   expect outcome(["clock 2027-01-16 02:00 -1h", night.replace(" 1st", "")])
     .starts_with("5h to call")
@@ -95,9 +96,7 @@ fn check_ends(lived: LivedPlan, keyword: Str, start: Int, face: Int) -> Int {
 
     // Between them, the spellings that are suggested have to give every meaning and no other.
     in_doubt += 1
-    refusal = "read as {span_aboard(lived, keyword, period)}" catch e {
-      "{e.line else 0}: {e.message}"
-    }
+    refusal = "read as {span_aboard(lived, keyword, period)}" catch e { mistake_text(e) }
 
     expect (period, refusal.cut(':').0) == (period, "1")
     var suggested = Set<Int>()
@@ -153,8 +152,8 @@ test "so are those on fifty ships" {
 const one_utc = "write `UTC` after both ends or neither"
 
 test "UTC can't follow just one end" {
-  expect outcome(["signal 2027-01-15 03:10 to 2027-01-15 03:50 UTC"]) == "line 3: {one_utc}"
-  expect outcome(["duty 2027-01-15 03:10 UTC to 2027-01-15 18:00"]) == "line 3: {one_utc}"
+  expect outcome(["signal 2027-01-15 03:10 to 2027-01-15 03:50 UTC"]) == "3: {one_utc}"
+  expect outcome(["duty 2027-01-15 03:10 UTC to 2027-01-15 18:00"]) == "3: {one_utc}"
   expect outcome(["signal 2027-01-15 03:10 UTC to 2027-01-15 03:50 UTC"])
     .starts_with("40m to call Maria: Fri 15 Jan 15:10 to 15:50 aboard")
 }
@@ -164,12 +163,10 @@ test "UTC in a label or a comment follows neither end" {
   expect outcome([pass]).starts_with("40m to call")
 }
 
-// Returns the mistake in a plan, once the line at `index` is replaced.
-fn mistake_with(lines: [Str], index: Int, replacement: Str) -> Text {
+fn with_line_replaced(lines: [Str], index: Int, replacement: Str) -> Text {
   var slipped = lines.map(line => Text(line))
   slipped[index] = replacement
-  _ = plan.parse(slipped.join("\n")) catch e { return "line {e.line else 0}: {e.message}" }
-  "none"
+  slipped.join("\n")
 }
 
 // Gives one end of each dated line the other clock. Returns the keywords of those lines.
@@ -189,7 +186,8 @@ fn check_mixed_clocks(seed: u64) -> List<Text> {
     }
 
     for slip in slips {
-      expect (slip, mistake_with(lines, index, slip)) == (slip, "line {index + 1}: {one_utc}")
+      expect (slip, mistake_in(with_line_replaced(lines, index, slip)))
+        == (slip, "{index + 1}: {one_utc}")
     }
 
     keywords.push(from.cut(' ').0)
@@ -246,14 +244,14 @@ test "the notice names the first line in the file, though people are shown by pl
     person Asia/Manila "Ana"
     awake daily 06:00-21:00 until 2026-12-31
     """
-  expect opening_notice("{plan_with(["# nothing"])}\n{people}")
+  expect opening_notice("{january_plan(["# nothing"])}\n{people}")
     == "Not during the voyage: line 7 and 1 more"
 }
 
 test "signal inside a repeated hour has a minute only if it joins other signal" {
   (change, inside) = ("clock 2027-01-16 02:00 -1h", "signal sat 01:15-01:45")
-  expect opening_notice(plan_with([change, inside])) == "Not during the voyage: line 4"
-  expect opening_notice(plan_with([
+  expect opening_notice(january_plan([change, inside])) == "Not during the voyage: line 4"
+  expect opening_notice(january_plan([
     change,
     inside,
     "signal fri 22:00-01:15",
@@ -269,14 +267,14 @@ test "a clock line that's there twice is refused, however it's spelled" {
     ("2027-01-15 24:00 -1h", "2027-01-16 00:00 -1h"),
   )
 
-  expect outcome(["clock {first}", "clock {second}"])
-    == "line 4: this change is already made at line 3"
+  expect outcome(["clock {first}", "clock {second}"]) == "4: this change is already made at line 3"
 }
 
 test "a change may be made again on a repeated date, or be followed by another at the same time" {
   back = "clock 2027-01-15 02:00 -1h"
-  expect opening_notice(plan_with([back, date_line, back])) is none
-  expect opening_notice(plan_with([back, "clock 2027-01-15 02:00 {each("-30m", "+1h")}"])) is none
+  expect opening_notice(january_plan([back, date_line, back])) is none
+  expect opening_notice(january_plan([back, "clock 2027-01-15 02:00 {each("-30m", "+1h")}"]))
+    is none
 }
 
 test "no line that's pasted twice changes a call without a word" (seed: u64) {
@@ -285,9 +283,10 @@ test "no line that's pasted twice changes a call without a word" (seed: u64) {
   for index, line in lines {
     if line.starts_with("clock") {
       refusal = "this change is already made at line {index + 1}"
-      expect mistake_with(lines, index, "{line}\n{line}") == "line {index + 2}: {refusal}"
-      expect mistake_with(lines, index, "{line}\nsleep daily 01:00-02:00\n{line}")
-        == "line {index + 3}: {refusal}"
+      expect mistake_in(with_line_replaced(lines, index, "{line}\n{line}"))
+        == "{index + 2}: {refusal}"
+      expect mistake_in(with_line_replaced(lines, index, "{line}\nsleep daily 01:00-02:00\n{line}"))
+        == "{index + 3}: {refusal}"
       continue
     }
 

@@ -2,10 +2,10 @@
 import ./app { App }
 import ./chart
 import ./details
-import ./family_plan { utc }
 import ./message
 import ./plan
 import ./spans { Span }
+import ./times { utc }
 import ./viewport { Viewport }
 import ./voyage { Voyage }
 

@@ -1,5 +1,6 @@
-import ./family_plan { promise, utc, with_lines }
+import ./family_plan { promise, with_lines }
 import ./plan
+import ./times { utc }
 
 const line = promise("03-25 01:45", "03-25 02:15", ["Maria"])
 const odd_line = "\tPROMISE  2027-03-25 1:45 utc  to 2027-03-25 02:15 UTC \"Maria\" # 1 \"Niño\" "

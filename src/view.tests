@@ -1,24 +1,11 @@
 // A Session runs the view with no terminal.
-import time
 import ./family_plan { promise }
+import ./key_codes { down, end, enter, escape, home, left, page_down, page_up, right, up }
 import ./plan
-
-const escape = "\x1b"
-const up = "\x1b[A"
-const down = "\x1b[B"
-const left = "\x1b[D"
-const right = "\x1b[C"
-const home = "\x1b[H"
-const end = "\x1b[F"
-const page_up = "\x1b[5~"
-const page_down = "\x1b[6~"
-
-fn utc(text: Str) -> Instant {
-  (time.parse("{text}:00Z") else panic("a bad time")).seconds() / 60
-}
+import ./times { utc }
 
 // 14:00 on Wednesday, both aboard and in Manila.
-const now = utc("2027-01-06T06:00")
+const now = utc("01-06 06:00")
 
 type Harness { viewer: Viewer, session: ui.Session }
 
@@ -71,7 +58,7 @@ test "a ruler gives its clock's offset at the cursor" {
 
 test "zoomed out on Ana's birthday, Manila's ruler has that date and the ship's doesn't" {
   var harness = Harness.new(size: (120, 30))
-  _ = harness.press("{home}b\r")
+  _ = harness.press("{home}b{enter}")
   lines = harness.press("----").lines()
   for (name, days) in [("Ship", "▏9    ▏12▏13"), ("Manila", "▏9    ▏11   ▏13")] {
     at = lines.find_where(line => line.starts_with(name)) else panic("{name} has no ruler")
@@ -83,8 +70,8 @@ test "the cursor moves by columns, and stops at the ends" {
   expect app_after(right + right + left).cursor == now + 30
   expect app_after(page_down).cursor == now + 32 * 30
   expect app_after(page_up).cursor == now - 32 * 30
-  expect app_after(home + left).cursor == utc("2027-01-04T00:00")
-  expect app_after(end + right).cursor == utc("2027-06-04T03:59")
+  expect app_after(home + left).cursor == utc("01-04 00:00")
+  expect app_after(end + right).cursor == utc("06-04 03:59")
 }
 
 test "zooming runs from an hour to the whole voyage, and leaves the cursor alone" {
@@ -162,7 +149,7 @@ test "from the first relative, ↑ scrolls up as far as the ship's dates" {
 
 test "the chart stays scrolled while I move, zoom and jump, even if it gets shorter" {
   var harness = Harness.new(size: (80, 12))
-  to_lizas_birthday = "b{down}{down}\r"
+  to_lizas_birthday = "b{down}{down}{enter}"
   keys = each(left, page_down, end, "-", "v", "e", "p", "t", "]", "??", to_lizas_birthday[..])
   expect row_names(harness.press(up + up + keys))[..2] == ["Voyage ↑3", "Duty"]
   harness.viewer.replace_voyage(plan.parse(plan.sample), now)
@@ -259,33 +246,34 @@ test "b lists the birthdays, each with its nearest call" {
 }
 
 test "the list opens at the birthday that's coming, or else at the last" {
-  expect screen_after("b\r" + page_down.repeat(12) + "b\r").contains("Miguel's birthday is")
-  expect screen_after(end + "b\r").contains("Maria's birthday is")
+  expect screen_after("b{enter}" + page_down.repeat(12) + "b{enter}")
+    .contains("Miguel's birthday is")
+  expect screen_after(end + "b{enter}").contains("Maria's birthday is")
 }
 
 test "a birthday with no signal goes to the nearest call" {
   // The last signal is on the ship's Friday, which is Saturday in Manila. The first call after
   // the gap is on the 16th at 16:00 there, which is seven hours further from the day.
-  screen = screen_after("b\r")
+  screen = screen_after("b{enter}")
   expect screen.contains("Ana's birthday is Thu 11 Feb: 4h call, 4d 9h before the day.")
   expect screen.contains("Manila         Sat 6 Feb 11:00 to 15:00")
-  expect not screen_after("b\r" + right).contains("Ana's birthday")
+  expect not screen_after("b{enter}" + right).contains("Ana's birthday")
 }
 
 test "the one whose birthday it is joins the call" {
-  screen = screen_after("123b" + down + down + "\r")
+  screen = screen_after("123b" + down + down + enter)
   expect screen.contains("Ate Liza's birthday is Sat 24 Apr")
     and screen.contains("to call Ate Liza")
 }
 
 test "a birthday's call is for the length and the people that are chosen now" {
   // The calls on the 6th and the 16th last only four hours, and Liza isn't free until the 18th.
-  expect screen_after("]".repeat(45) + "b\r").contains("4h 30m call, 5d 16h after the day.")
-  expect screen_after("4b\r").contains("4h 30m call, 6d 16h after the day.")
+  expect screen_after("]".repeat(45) + "b{enter}").contains("4h 30m call, 5d 16h after the day.")
+  expect screen_after("4b{enter}").contains("4h 30m call, 6d 16h after the day.")
 }
 
 test "nothing can be chosen while the birthdays are listed, which would leave them out of date" {
-  (app, expected) = (app_after("b" + each("1", "4", " ", "]", "[") + "\r"), app_after("b\r"))
+  (app, expected) = (app_after("b" + each("1", "4", " ", "]", "[") + enter), app_after("b{enter}"))
   expect app.chosen == expected.chosen and app.shortest_call == expected.shortest_call
 }
 
@@ -296,8 +284,8 @@ test "with no birthdays, b says so" {
 
 test "e goes from the whole voyage to the marked relative's evening" {
   expect screen_after("ve").contains("1 column = 5m")
-  expect app_after("ve").cursor == utc("2027-01-06T11:30")
-  expect app_after("v4e").cursor == utc("2027-01-06T19:30")
+  expect app_after("ve").cursor == utc("01-06 11:30")
+  expect app_after("v4e").cursor == utc("01-06 19:30")
 }
 
 test "a new plan keeps the cursor, the zoom and who's chosen, and sets the shortest call" {
@@ -399,11 +387,11 @@ test "l lists the promises in time order, and Enter goes to one and chooses just
   expect harness.viewer.notice is none
   after_first = harness.press("l").cut_text("✓ Fri 26 Mar 16:00 (2nd), 10m with Liza").1 else ""
   expect after_first.contains("✓ Sat 27 Mar 16:00, 30m with Maria and Liza")
-  expect harness.press("{down}\r").contains("4h to call Maria and Liza")
-  expect harness.viewer.app.cursor == utc("2027-03-28T04:00") and harness.viewer.to_save is none
+  expect harness.press("{down}{enter}").contains("4h to call Maria and Liza")
+  expect harness.viewer.app.cursor == utc("03-28 04:00") and harness.viewer.to_save is none
 
   // The list opens at the promise that the cursor has got to.
-  expect harness.press("23l\r").contains("4h to call Maria and Liza")
+  expect harness.press("23l{enter}").contains("4h to call Maria and Liza")
 }
 
 test "the list says what's in the way of a broken promise, in its first bad minute" {
@@ -420,8 +408,8 @@ test "the list says what's in the way of a broken promise, in its first bad minu
 
 test "going to a promise that's outside the voyage stops at its end, and says so" {
   var harness = with_promises([promise("05-01 04:00", "05-01 04:30", ["Liza"])])
-  expect harness.press("l\r").contains("That promise starts outside the voyage.")
-  expect harness.viewer.app.cursor == utc("2027-04-02T11:59")
+  expect harness.press("l{enter}").contains("That promise starts outside the voyage.")
+  expect harness.viewer.app.cursor == utc("04-02 11:59")
 }
 
 test "a past promise is listed as neither good nor broken" {
