@@ -1,10 +1,9 @@
-// These tests run the real main on a fake terminal. Time is simulated, so waiting takes no time.
+// How the real main starts and ends, and what it prints. src/sessions.tests has what happens in
+// between, on the screen. Time is simulated, so waiting takes no time.
 import clock { FakeClock }
 import sockets { FakeSignals }
 import system { FakeDisk, FakeEnv, FakeLog, FakeStdin, FakeStdout }
-import tasks
 import unix { FakeTerminal }
-import extra/tui
 import ./family_plan { promise, with_lines }
 import ./key_codes { ctrl_c }
 import ./lived_plan
@@ -88,106 +87,6 @@ test "a missing plan is reported" {
 test "--sample prints the sample" {
   Env.arguments = each(["--sample"], ["--sample", "--for", "Maria"])
   expect main() == 0 and Stdout.out.utf8() == plan.sample
-}
-
-// Runs main on `original`, which is replaced by `edited` between the first keys and the second.
-fn reload_as(
-  edited: Str,
-  first_keys: Str = "1",
-  second_keys: Str = "r",
-  original: Str = plan.sample,
-) {
-  run_as_written()
-  start_with_plan(original)
-  Stdin.after(1s, first_keys)
-  Stdin.after(3s, second_keys)
-  Stdin.after(4s, "q")
-  (exit_code, _) = tasks.all(
-    () => main(),
-    () => {
-      _ = tasks.sleep(2s)
-      io.save("plan.txt", edited)
-    },
-  )
-
-  expect exit_code == 0
-}
-
-fn last_screen() -> Text {
-  var pane = tui.Pane.new(80, 24, 0)
-  _ = pane.push(Stdout.out.cut_bytes("\x1b[?1049l").0)
-  pane.frame(0).text()
-}
-
-test "r reads the plan again, and keeps who's chosen" {
-  reload_as(plan.sample.replace("Bayanihan", "Mabuhay"))
-  expect last_screen().contains("MV Mabuhay Star") and last_screen().contains("○ Maria")
-}
-
-test "a plan that's been broken leaves the old one on the screen" {
-  reload_as(plan.sample.replace("call 20m", "call soon"))
-  expect last_screen().contains("MV Bayanihan Star") and Stdout.out.contains("Not reloaded: line 3")
-}
-
-// The proof that a birthday leads to a window relies on this.
-test "the plan can't change under the list of birthdays" {
-  reload_as(plan.sample.replace("Bayanihan", "Mabuhay").replace("\nsignal", "\n#"), "b", "r\r")
-  expect last_screen().contains("MV Bayanihan Star") and last_screen().contains("to call Maria")
-}
-
-const mistyped_year = """
-  voyage 2027-01-14 00:00 to 2027-01-19 00:00
-  ship UTC+12
-  signal 2027-01-15 18:00 to 2027-01-15 20:00
-  duty 2026-01-15 18:00 to 2026-01-15 20:00
-  person Asia/Manila "Maria"
-  awake daily 00:00-24:00
-  """
-
-test "a duty with a mistyped year is pointed out when the plan is opened, until the next key" {
-  run_as_written()
-  start_with_plan(mistyped_year)
-  Stdin.after(1s, "p")
-  Signals.after(2s, :term)
-  _ = main()
-  expect Stdout.out.contains("Not during the voyage: line 4")
-  expect last_screen().contains("2h to call Maria") and not last_screen().contains("Not during")
-}
-
-test "what's not during the voyage is pointed out again by r" {
-  more = """
-    watch daily 16:00-20:00 until 2026-03-06
-    clock 2028-01-17 02:00 +1h
-    sleep 2027-01-13 22:00 to 2027-01-14 00:01
-    """
-  reload_as(mistyped_year.replace("person", "{more}\nperson"), original: mistyped_year)
-  expect Stdout.out.contains("Reloaded the plan. Not during the voyage: line 4 and 2 more")
-}
-
-test "once the year is mended, r says only that the plan was reloaded" {
-  reload_as(mistyped_year.replace("2026", "2027"), original: mistyped_year)
-  expect Stdout.out.contains("Reloaded the plan.") and not Stdout.out.contains("plan. Not during")
-}
-
-test "a broken promise is pointed out, ahead of what's not during the voyage" {
-  run_as_written()
-  start_with_plan(with_lines([
-    "busy 2026-03-25 10:00 to 2026-03-25 11:00",
-    promise("04-25 04:00", "04-25 04:30", ["Ana"]),
-    promise("03-25 04:00", "03-25 04:30", ["Ana"]),
-    promise("03-25 01:45", "03-25 02:15", ["Maria"]),
-  ]))
-
-  Stdin.after(1s, "q")
-  expect main() == 0
-  expect Stdout.out.contains("Broken promise: line 14 and 1 more. Not during the voyage: line 13")
-}
-
-test "r points out a promise that the ship's new schedule breaks" {
-  original = with_lines([promise("03-28 04:00", "03-28 04:30", ["Maria", "Liza"])])
-  reload_as(original.replace("watch", "clock 2027-03-27 02:00 -1h\nwatch"), original: original)
-  expect Stdout.out.contains("Reloaded the plan. Broken promise: line 14")
-  expect not Stdout.out.contains("line 13")
 }
 
 test "--for prints a message, and needs no terminal" {

@@ -4,18 +4,29 @@ import server/scenarios { HostProcess }
 import ./family_plan { promise, with_lines }
 import ./key_codes { ctrl_c, down, end, enter, escape, home, right }
 import ./main
+import ./plan
 import ./times { utc }
 
 with scenarios
 
-// Runs main on a simulated machine, and lets `user` type at it.
-fn with_viewer_open(text: Str, arguments: Str = "plan.txt", user: fn(HostProcess)) {
+table Exit  | key: Str | code: Int {
+  quit      | "q"      | 0
+  interrupt | ctrl_c   | 130
+}
+
+// Runs main on a simulated machine, and lets `user` type at it. Ctrl-C ends it even in a dialog.
+fn with_viewer_open(
+  text: Str,
+  arguments: Str = "plan.txt",
+  exit: Exit = :interrupt,
+  user: fn(HostProcess),
+) {
   scenarios.run(main.main, autostart: false, files: [("plan.txt", text.bytes)], () => {
     viewer = scenarios.start_command(arguments, has_terminal: true)
     scenarios.wait(1s)
     user(viewer)
-    viewer.type_text(ctrl_c)
-    expect viewer.wait_for_exit(1s) == 130
+    viewer.type_text(exit.key)
+    expect viewer.wait_for_exit(1s) == exit.code
   })
 }
 
@@ -32,9 +43,104 @@ fn saved_plan() -> Text {
   scenarios.read_file("plan.txt") else panic("the plan is gone")
 }
 
+// Saves the plan as an editor would.
+fn edit_plan(text: Str) { scenarios.write_file("plan.txt", text) }
+
 // Waits until a few seconds into that minute.
 fn wait_until(when: Str) {
   scenarios.wait(Moment.from_seconds(utc(when) * 60 + 5) - Clock.now())
+}
+
+test "r reads the plan again, and keeps who's chosen" {
+  with_viewer_open(plan.sample, exit: :quit, viewer => {
+    _ = press(viewer, "1")
+    edit_plan(plan.sample.replace("Bayanihan", "Mabuhay"))
+    screen = press(viewer, "r")
+    expect screen.contains("MV Mabuhay Star") and screen.contains("○ Maria")
+  })
+}
+
+test "a plan that's been broken leaves the old one on the screen" {
+  with_viewer_open(plan.sample, exit: :quit, viewer => {
+    edit_plan(plan.sample.replace("call 20m", "call soon"))
+    screen = press(viewer, "r")
+    expect screen.contains("MV Bayanihan Star") and screen.contains("Not reloaded: line 3")
+  })
+}
+
+// The proof that a birthday leads to a window relies on this.
+test "the plan can't change under the list of birthdays" {
+  with_viewer_open(plan.sample, exit: :quit, viewer => {
+    _ = press(viewer, "b")
+    edit_plan(plan.sample.replace("Bayanihan", "Mabuhay").replace("\nsignal", "\n#"))
+    screen = press(viewer, "r{enter}")
+    expect screen.contains("MV Bayanihan Star") and screen.contains("to call Maria")
+  })
+}
+
+const mistyped_year = """
+  voyage 2027-01-14 00:00 to 2027-01-19 00:00
+  ship UTC+12
+  signal 2027-01-15 18:00 to 2027-01-15 20:00
+  duty 2026-01-15 18:00 to 2026-01-15 20:00
+  person Asia/Manila "Maria"
+  awake daily 00:00-24:00
+  """
+
+test "a duty with a mistyped year is pointed out when the plan is opened, until the next key" {
+  with_viewer_open(mistyped_year, viewer => {
+    expect press(viewer, "").contains("Not during the voyage: line 4")
+    screen = press(viewer, "p")
+    expect screen.contains("2h to call Maria") and not screen.contains("Not during")
+  })
+}
+
+test "what's not during the voyage is pointed out again by r" {
+  more = """
+    watch daily 16:00-20:00 until 2026-03-06
+    clock 2028-01-17 02:00 +1h
+    sleep 2027-01-13 22:00 to 2027-01-14 00:01
+    """
+  with_viewer_open(mistyped_year, exit: :quit, viewer => {
+    edit_plan(mistyped_year.replace("person", "{more}\nperson"))
+    expect press(viewer, "r")
+      .contains("Reloaded the plan. Not during the voyage: line 4 and 2 more")
+  })
+}
+
+test "once the year is mended, r says only that the plan was reloaded" {
+  with_viewer_open(mistyped_year, exit: :quit, viewer => {
+    edit_plan(mistyped_year.replace("2026", "2027"))
+    screen = press(viewer, "r")
+    expect screen.contains("Reloaded the plan.") and not screen.contains("Not during")
+  })
+}
+
+test "a broken promise is pointed out, ahead of what's not during the voyage" {
+  text = with_lines([
+    "busy 2026-03-25 10:00 to 2026-03-25 11:00",
+    promise("04-25 04:00", "04-25 04:30", ["Ana"]),
+    promise("03-25 04:00", "03-25 04:30", ["Ana"]),
+    promise("03-25 01:45", "03-25 02:15", ["Maria"]),
+  ])
+
+  with_viewer_open(text, exit: :quit, viewer => {
+    expect press(viewer, "")
+      .contains("Broken promise: line 14 and 1 more. Not during the voyage: line 13")
+  })
+}
+
+fn with_clock_put_back(text: Str) -> Text {
+  text.replace("watch", "clock 2027-03-27 02:00 -1h\nwatch")
+}
+
+test "r points out a promise that the ship's new schedule breaks" {
+  text = with_lines([promise("03-28 04:00", "03-28 04:30", ["Maria", "Liza"])])
+  with_viewer_open(text, exit: :quit, viewer => {
+    edit_plan(with_clock_put_back(text))
+    expect press(viewer, "r").contains("Reloaded the plan. Broken promise: line 14")
+    expect not viewer.terminal_output().contains("line 13")
+  })
 }
 
 const first_call = promise("03-24 22:00", "03-24 22:30", ["Maria", "Ana"])
@@ -79,7 +185,7 @@ test "a call may be promised from this minute, but not if it has to start earlie
 test "nothing is saved over a change that was made in an editor, until r has read it" {
   with_viewer_open(family_plan.text, viewer => {
     edited = with_lines(["# buy a phone card"])
-    scenarios.write_file("plan.txt", edited)
+    edit_plan(edited)
     screen = press(viewer, "n{enter}")
     expect screen.contains("press r first")
       and not screen.contains("Promised")
@@ -92,7 +198,7 @@ test "nothing is saved over a change that was made in an editor, until r has rea
 test "nor is it if r found a mistake" {
   with_viewer_open(family_plan.text, viewer => {
     edited = with_lines(["buy a phone card"])
-    scenarios.write_file("plan.txt", edited)
+    edit_plan(edited)
     expect press(viewer, "rn{enter}").contains("press r first") and saved_plan() == edited
   })
 }
@@ -140,7 +246,7 @@ test "no line is removed from a plan that's changed while I'm asked" {
   with_viewer_open(with_lines([too_long]), viewer => {
     _ = press(viewer, "lx")
     edited = with_lines(["# buy a phone card", too_long])
-    scenarios.write_file("plan.txt", edited)
+    edit_plan(edited)
     screen = press(viewer, "y")
     expect screen.contains("press r first") and screen.contains("✗") and saved_plan() == edited
     _ = press(viewer, "rlxy")
@@ -151,10 +257,6 @@ test "no line is removed from a plan that's changed while I'm asked" {
 // What --for prints, while the viewer is still open.
 fn sent_to(name: Str) -> Text { scenarios.run_command("--for {name} plan.txt").stdout }
 
-fn with_clock_put_back(text: Str) -> Text {
-  text.replace("watch", "clock 2027-03-27 02:00 -1h\nwatch")
-}
-
 test "when the ship's schedule breaks a promise, m moves it to the nearest time that isn't taken" {
   (others, from, to): (List<Text>, Str, Str) = each(
     ([], "03-28 05:00", "03-28 05:30"),
@@ -163,7 +265,7 @@ test "when the ship's schedule breaks a promise, m moves it to the nearest time 
 
   text = with_lines([promise("03-28 04:00", "03-28 04:30", ["Maria", "Liza"])] + others)
   with_viewer_open(text, viewer => {
-    scenarios.write_file("plan.txt", with_clock_put_back(text))
+    edit_plan(with_clock_put_back(text))
     expect press(viewer, "r").contains("Broken promise: line 14")
     list = press(viewer, "l")
     expect list.contains("✗ Sat 27 Mar 15:00, 30m with Maria and Liza")
@@ -285,7 +387,7 @@ test "the built-in sample has nothing to undo" {
 
 test "nor does a change that couldn't be saved count" {
   with_viewer_open(family_plan.text, viewer => {
-    scenarios.write_file("plan.txt", with_lines(["# buy a phone card"]))
+    edit_plan(with_lines(["# buy a phone card"]))
     expect press(viewer, "n{enter}ru").contains("Nothing to undo.")
   })
 }
@@ -294,7 +396,7 @@ test "u waits for r to read an edit, and then keeps that edit" {
   with_viewer_open(family_plan.text, viewer => {
     _ = press(viewer, "n{enter}n{enter}")
     edited = "# buy a phone card\n{saved_plan().replace("UTC+12", "UTC+11")}# top it up\n"
-    scenarios.write_file("plan.txt", edited)
+    edit_plan(edited)
     screen = press(viewer, "u")
     expect screen.contains("Not undone: the plan has changed, so press r first.")
     expect saved_plan() == edited and screen.contains("✓")
@@ -315,9 +417,9 @@ test "u says why an edit is in its way, and works once that's gone" {
   with_viewer_open(with_lines([too_long]), viewer => {
     _ = press(viewer, keys)
     changed = saved_plan()
-    scenarios.write_file("plan.txt", edited)
+    edit_plan(edited)
     expect press(viewer, "ruu").contains("Not undone: {reason}") and saved_plan() == edited
-    scenarios.write_file("plan.txt", changed)
+    edit_plan(changed)
     expect press(viewer, "ru").contains("Undone") and saved_plan() == with_lines([too_long])
   })
 }
@@ -406,7 +508,7 @@ test "a refused u leaves the list open, and says to close it for r" {
   with_viewer_open(family_plan.text, viewer => {
     _ = press(viewer, "n{enter}l")
     edited = with_lines([first_call, "# buy a phone card"])
-    scenarios.write_file("plan.txt", edited)
+    edit_plan(edited)
     screen = press(viewer, "u")
     expect screen.contains("press r first") and screen.contains("Close the list to do that.")
     expect screen.contains("✓ Thu 25 Mar 10:00") and saved_plan() == edited
