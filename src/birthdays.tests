@@ -23,11 +23,11 @@ fn first_call(lines: Str) -> Text? {
   notation.date_and_time_text(voyage.ship.clock.reading_at(start))
 }
 
-test "the longest call on the day wins" {
+test "a birthday's call is the longest on the day" {
   expect first_call("signal daily 08:00-08:30\nsignal daily 18:00-19:00") == "Thu 11 Feb 18:00"
 }
 
-test "with none on the day, the nearer side wins, and the earlier in a tie" {
+test "with no call on a birthday, the nearer side wins, and the earlier in a tie" {
   expect first_call("signal wed 10:00-11:00\nsignal fri 12:59-14:00") == "Fri 12 Feb 12:59"
   expect first_call("signal wed 10:00-11:00\nsignal fri 13:00-14:00") == "Wed 10 Feb 10:00"
 }
@@ -37,7 +37,7 @@ test "the one whose birthday it is has to be free" {
   expect first_call("signal thu 22:00-23:00") is none
 }
 
-test "so do those who are chosen" {
+test "those who are chosen have to be free for a birthday's call" {
   var voyage = with_signal("signal thu 05:00-06:00\nsignal sat 10:00-11:00")
   voyage.relatives[0].birthday = Birthday { month: 2, day: 10 }
 

@@ -42,7 +42,7 @@ fn check_standings(seed: u64) -> List<Standing> {
 
 test "promises are good, broken or past as they're lived" (seed: u64) { _ = check_standings(seed) }
 
-test "so are those of fixed plans, which have many of each" {
+test "fixed plans have many good, broken and past promises, each as it's lived" {
   all = List.filled_by(fixed_seeds, seed => check_standings(u64(seed))).flat_map(found => found)
   expect all.count(each => each is :good) > 50 and all.count(each => each is :past) > 50
   expect all.count(each => each is :broken(_)) > 50
@@ -295,7 +295,7 @@ test "Enter, m, x and u change the plan just as someone who's lived it would" (s
   _ = check_changes(seed)
 }
 
-test "so they do in fixed plans, where each often has something to do" {
+test "Enter, m, x and u change fixed plans as they're lived, and each often has work to do" {
   set_time_limit(120s)
   all = List.filled_by(fixed_seeds, seed => check_changes(u64(seed))).flat_map(keys => keys)
   for keys in [enter, "m", "xy"] { expect all.count(each => each == keys) > 25 }

@@ -4,11 +4,11 @@ import clock { FakeClock }
 import sockets { FakeSignals }
 import system { FakeDisk, FakeEnv, FakeLog, FakeStdin, FakeStdout }
 import unix { FakeTerminal }
+import ./date_line_plan
 import ./family_plan { promise, with_lines }
 import ./key_codes { ctrl_c }
 import ./lived_plan
 import ./times { utc }
-import ./two_dates
 
 with Env = FakeEnv.new(),
   Fs, Disk, FileInfo = FakeDisk.new(),
@@ -40,7 +40,7 @@ test "the terminal is put back after SIGTERM" {
   expect Terminal.mode is :normal and Signals.exit_signal == :term
 }
 
-test "it says so if there's no terminal" {
+test "the viewer says so if there's no terminal" {
   Terminal.attached = false
   expect main() == 1 and Log.lines.any(line => line.contains("can't use the terminal"))
 }
@@ -176,7 +176,7 @@ fn send(name: Str, text: Str) -> (u8, Text) {
 const to_maria = "Calls for Maria, in Manila time"
 
 fn plan_with_duty_in(year: Int) -> Text {
-  two_dates.plan_with("duty {year}-02-12 00:00 to {year}-02-12 04:00")
+  date_line_plan.plan_with("duty {year}-02-12 00:00 to {year}-02-12 04:00")
 }
 
 test "--for warns of a mistyped year, and keeps that out of the message"
@@ -188,13 +188,15 @@ test "--for warns of a mistyped year, and keeps that out of the message"
 
 test "--for has no warning if every line is during the voyage"
     with Clock = FakeClock { ms: new_year } {
-  text =
-    each(plan_with_duty_in(2027), two_dates.plan_with("watch daily 00:00-04:00 from 2027-02-12"))
+  text = each(
+    plan_with_duty_in(2027),
+    date_line_plan.plan_with("watch daily 00:00-04:00 from 2027-02-12"),
+  )
   expect send("Maria", text) == (0, "{to_maria}\nCan't call: Thu 11 Feb 20:00 to 20:15\n")
   expect Log.lines.is_empty()
 }
 
-test "--for gives just that warning if a promise is broken too"
+test "--for warns only of lines outside the voyage, even if a promise is broken too"
     with Clock = FakeClock { ms: new_year } {
   more =
     "{promise("02-11 15:00", "02-11 15:15", ["Maria"])}\nbusy 2026-02-09 08:00 to 2026-02-09 12:00"
@@ -203,7 +205,7 @@ test "--for gives just that warning if a promise is broken too"
   expect Log.lines == ["callhome: Not during the voyage: line 4 and 1 more"]
 }
 
-test "an unknown name gets only its refusal" {
+test "--for with an unknown name gives only its refusal, and no warning" {
   expect send("Marie", plan_with_duty_in(2026)) == (1, "")
   expect Log.lines == ["callhome: there's no person called Marie, only Maria"]
 }

@@ -29,7 +29,7 @@ test "each relative is sent her own promises, and the days with no signal" {
 
 const with_liza = promise("03-28 04:00", "03-28 04:30", ["Maria", "Liza"])
 
-test "the times follow her summer time" {
+test "a message's times follow the reader's summer time" {
   expect sent("Liza", with_lines([with_liza, promise("03-27 04:00", "03-27 04:10", ["Liza"])])) == [
     "Calls for Liza, in London time",
     "Call: Sat 27 Mar 04:00 to 04:10",
@@ -38,7 +38,7 @@ test "the times follow her summer time" {
   ]
 }
 
-test "so they do for a promise that's months outside the voyage" {
+test "a promise that's months outside the voyage is sent in the reader's summer time" {
   text = with_lines([promise("10-31 00:30", "10-31 01:30", ["Ana", "Liza", "Maria"])])
   expect sent("Liza", text)[2]
     == "Can't call: Sun 31 Oct 01:30 (1st) to Sun 31 Oct 01:30 (2nd), clock -1h, with Ana and Maria"
@@ -49,7 +49,7 @@ test "a promise that the ship's schedule breaks is sent at the same time, as one
   expect sent("Maria", text)[1] == "Can't call: Sun 28 Mar 12:00 to 12:30, with Liza"
 }
 
-test "what's over is left out, and what's under way is whole" {
+test "a message leaves out what's over, and has the whole of what's under way" {
   text = with_lines([promise("03-25 01:45", "03-25 02:15", ["Maria"])])
   expect sent("Maria", text, "03-25 02:14")[1] == "Can't call: Thu 25 Mar 09:45 to 10:15"
   expect sent("Maria", text, "03-25 02:15")[1] == "No calls are promised yet."
@@ -58,7 +58,7 @@ test "what's over is left out, and what's under way is whole" {
   expect sent("Maria", text, "04-02 12:00")[1..] == ["No calls are promised yet."]
 }
 
-test "lines go by their starts, with a promise first in a tie" {
+test "a message's lines go by their starts, with a promise first in a tie" {
   text = with_lines([
     promise("03-29 08:01", "03-29 08:02", ["Ana"]),
     promise("03-29 08:00", "03-29 08:01", ["Ana"]),
@@ -71,7 +71,7 @@ test "lines go by their starts, with a promise first in a tie" {
   ]
 }
 
-test "it takes 48 real hours with no signal, even if the ship's clock shows only 24" {
+test "a silence is sent if it has 48 real hours, even if the ship's clock shows only 24" {
   until = "signal 2027-03-20 00:00 to 2027-03-26 00:00 1st"
   (from, silences) = each(("2027-03-27 00:00", 1), ("2027-03-26 23:59 2nd", 0))
   text = family_plan.text.replace("signal", "{until}\nsignal {from} to 2027-04-05 00:00 #")

@@ -57,7 +57,7 @@ test "a date that's repeated has two ends, so its 24:00 has to say which" {
   expect shown(crossing_with("{evening} 2nd").ship.signal) == ["signal 01-12 08:00 1680m"]
 }
 
-test "any other 24:00 is plain, even if the clock is put on at it or up to it" {
+test "a date that ends once has a plain 24:00, even if the clock is put on at it or up to it" {
   for (change, length) in [
     ("", 240),
     ("2027-01-15 24:00 +24h", 240),
@@ -141,7 +141,7 @@ test "every dated time means the one moment that was lived, or is refused" (seed
 }
 
 // A quick run may give the test above only a few seeds.
-test "so does every dated time on twenty ships" {
+test "every dated time on twenty ships means the one moment that was lived, or is refused" {
   for seed in 0..20 { check_spellings(u64(seed)) }
 }
 
@@ -363,7 +363,7 @@ test "signal around the clock has no gap where midnight is repeated" {
   expect signal.minutes.spans.size == 1
 }
 
-test "nor is there one where a routine takes over from another in a repeated hour" {
+test "signal and waking hours have no gap where one takes over from another in a repeated hour" {
   keyword = each(Keyword.signal, :awake)
   lines = "sat 22:00-01:30\n{keyword.name} sun {each("01:30", "01:15")}-05:00"
   expect minutes_over_repeated_hour(keyword, lines) == ["10-30 21:00 to 10-31 05:00"]

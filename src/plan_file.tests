@@ -31,7 +31,7 @@ test "a promise is added at the end, and so is the next" {
   expect on_disk() == "{with_new_line}{promise("03-24 22:30", "03-24 23:00", ["Maria", "Ana"])}\n"
 }
 
-test "the new line ends as the others do, and so does a last one that had no ending" {
+test "a new promise's line ends as the others do, and so does a last one that had no ending" {
   ending = each("\n", "\r\n")
   lines =
     "{each("", "\u{feff}")}{family_plan.text.trim_end().replace("\n", ending)}{each("", " # ")}"

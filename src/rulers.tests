@@ -22,7 +22,7 @@ test "a repeated hour is on the ruler twice, and a skipped one isn't there" {
   expect lower_text(10, clock_moved(2, 1)) == "▏00   ▏01   ▏03   ▏04   ▏05   ▏06"
 }
 
-test "so is a repeated date, and a skipped one isn't" {
+test "a repeated date is on the ruler twice, and a skipped one isn't there" {
   expect upper_text(120, clock_moved(24, each(-24, -23))).starts_with("▏Thu 1 Jan  ▏Thu 1 Jan")
   expect upper_text(120, clock_moved(24, 24)) == "▏Thu 1 Jan  ▏Sat 3 Jan  ▏Sun 4 Jan"
   expect lower_text(240, clock_moved(24, -24)) == "▏1    ▏1    ▏2    ▏3    ▏4    ▏5"

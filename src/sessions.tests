@@ -195,7 +195,7 @@ test "nothing is saved over a change that was made in an editor, until r has rea
   })
 }
 
-test "nor is it if r found a mistake" {
+test "nothing is saved over an edit in which r found a mistake" {
   with_viewer_open(family_plan.text, viewer => {
     edited = with_lines(["buy a phone card"])
     edit_plan(edited)
@@ -385,7 +385,7 @@ test "the built-in sample has nothing to undo" {
   })
 }
 
-test "nor does a change that couldn't be saved count" {
+test "a change that couldn't be saved leaves nothing to undo" {
   with_viewer_open(family_plan.text, viewer => {
     edit_plan(with_lines(["# buy a phone card"]))
     expect press(viewer, "n{enter}ru").contains("Nothing to undo.")

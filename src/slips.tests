@@ -40,7 +40,7 @@ test "a period that ends at the date line has to say which midnight it means" {
   expect outcome([change, "{evening} 2027-01-15 24:00 2nd"]).starts_with("1d 4h to call")
 }
 
-test "one that starts once the line is crossed has only one midnight to end at" {
+test "a period that starts once the date line is crossed has only one midnight to end at" {
   call = outcome([date_line, "signal 2027-01-15 20:00 2nd to 2027-01-16 00:00"])
   expect call.starts_with("4h to call") and call.ends_with("Sat 16 Jan 16:00 to 20:00 in Manila")
   expect outcome([date_line, "signal 2027-01-15 00:00 2nd to 2027-01-16 00:00"])
@@ -140,7 +140,7 @@ test "a period that ends at a change is as it was lived, or is refused with each
 }
 
 // A quick run may give the test above only a few seeds.
-test "so are those on fifty ships" {
+test "on fifty ships, a period that ends at a change is as it was lived, or is refused" {
   var in_doubt = 0
   for seed in 0..50 {
     in_doubt += check_ends_at_changes(u64(seed), dated_aboard[seed % 5])
@@ -199,7 +199,7 @@ fn check_mixed_clocks(seed: u64) -> List<Text> {
 test "no dated line may have its ends on two clocks" (seed: u64) { _ = check_mixed_clocks(seed) }
 
 // A quick run may give the test above only a few seeds.
-test "nor may those of twenty plans, which have all seven kinds" {
+test "none of the seven kinds of dated line in twenty plans may have its ends on two clocks" {
   var keywords = Set<Text>()
   for seed in 0..20 { keywords.extend(check_mixed_clocks(u64(seed))) }
   expect keywords.size == 7
@@ -233,7 +233,7 @@ test "the notice counts just the lines that aren't lived during the voyage" (see
 }
 
 // A quick run may give the test above only a few seeds.
-test "so do the notices of twenty plans" {
+test "the notices of twenty plans count just the lines that aren't lived during the voyage" {
   for seed in 0..20 { check_notices(u64(seed)) }
 }
 

@@ -57,7 +57,7 @@ fn text_of(fillings: [Filling]) -> Text {
   fillings.map(each => "{if each.has_cr { "\r" } else { "" }}\n{each.filler.text}").join("")
 }
 
-test "so do several changes in a row, among any lines with any endings" (
+test "several changes and their undoing leave every byte, among any lines with any endings" (
   above: List<Filling>,
   below: List<Filling>,
 ) {
@@ -147,7 +147,7 @@ test "a promise doesn't come back over another, but may touch it" {
   expect undone(text, kind, after => "{touching}\n{after}") == "{touching}\n{text}"
 }
 
-test "nor does it come back for someone who's been renamed" {
+test "a promise doesn't come back for someone who's been renamed" {
   expect undone(
     with_lines([line]),
     :remove,

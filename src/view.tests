@@ -233,7 +233,7 @@ test "each row of the chart can be brought into view, whoever is chosen" (
   check_every_row_is_seen(family, (least_columns + columns, least_rows + each(0, rows)))
 }
 
-test "so it can at every height, with a place for each relative" {
+test "each row can be brought into view at every height, with a place for each relative" {
   family = Home.all.map(place => Cousin { home: place, is_chosen: true })
   check_every_row_is_seen(each(family, family.reversed()), (least_columns, each(least_rows..45)))
 }
@@ -245,7 +245,7 @@ test "b lists the birthdays, each with its nearest call" {
   expect not screen_after("b" + escape).contains("Nearest call")
 }
 
-test "the list opens at the birthday that's coming, or else at the last" {
+test "the list of birthdays opens at the one that's coming, or else at the last" {
   expect screen_after("b{enter}" + page_down.repeat(12) + "b{enter}")
     .contains("Miguel's birthday is")
   expect screen_after(end + "b{enter}").contains("Maria's birthday is")

@@ -55,7 +55,7 @@ test "a plan's periods and windows are those that are lived" (seed: u64) {
 }
 
 // A quick run may give the test above only a few seeds.
-test "so are those of fifty plans, which between them use all that a plan can say" {
+test "fifty plans that use all that a plan can say have the periods and windows that are lived" {
   plans = List.filled_by(50, seed => lived_plan.make_up(u64(seed)))
   for lived in plans { check_periods_and_windows(lived) }
   for word in [
@@ -231,7 +231,7 @@ test "a ruler gives each column the date that's lived in it" (seed: u64) {
 }
 
 // A quick run may give the test above only a few seeds.
-test "so do the rulers of twenty plans" {
+test "the rulers of twenty plans give each column the date that's lived in it" {
   for seed in 0..20 { check_rulers(lived_plan.make_up(u64(seed))) }
 }
 

@@ -1,5 +1,6 @@
-// Goes from a plan's text to its call windows, and compares them with those that a seafarer would
-// find by watching the clocks all voyage long. The model calls none of the program's code.
+// The smaller of the two models. It lives a week an hour at a time, and compares the call windows
+// with those that a seafarer would find by watching the clocks. It calls none of the program's
+// code, and none of the fuller model's in src/lived_plan.tests, so that no slip is in both.
 import time
 import ./calls
 import ./plan
