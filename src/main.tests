@@ -8,6 +8,7 @@ import ./date_line_plan
 import ./family_plan { promise, with_lines }
 import ./key_codes { ctrl_c }
 import ./lived_plan
+import ./steady_plan
 import ./times { utc }
 
 with Env = FakeEnv.new(),
@@ -174,6 +175,18 @@ fn send(name: Str, text: Str) -> (u8, Text) {
 }
 
 const to_maria = "Calls for Maria, in Manila time"
+
+test "hours are on the 24-hour clock, so signal from 8:00 to 5:00 runs overnight" {
+  text = steady_plan.replacing([(5, "signal daily 8:00-5:00")])
+  expect send("Maria", text + `promise 2037-03-24 13:00 UTC to 2037-03-24 13:30 UTC "Maria"`)
+    == (0, "{to_maria}\nCall: Tue 24 Mar 21:00 to 21:30\n")
+}
+
+test "a promise with a past year is left out of the message, with no warning" {
+  line = `promise 2026-03-24 02:00 UTC to 2026-03-24 02:30 UTC "Maria"`
+  expect send("Maria", steady_plan.text + line) == (0, "{to_maria}\nNo calls are promised yet.\n")
+  expect Log.lines.is_empty()
+}
 
 fn plan_with_duty_in(year: Int) -> Text {
   date_line_plan.plan_with("duty {year}-02-12 00:00 to {year}-02-12 04:00")

@@ -2,6 +2,7 @@ import time
 import ./family_plan
 import ./lived_plan
 import ./mistakes { mistake_in }
+import ./steady_plan
 import ./times { utc_text }
 import ./wall_clock { hour }
 
@@ -196,6 +197,13 @@ test "mistakes about people are reported with their line" {
   ] {
     expect mistake_after_crossing(lines).starts_with(message)
   }
+}
+
+test "of two mistakes, one in the ship's clock is reported first" {
+  call = (2, "call soon")
+  expect mistake_in(steady_plan.replacing([call, (5, "clock 2037-03-25 02:00 1h")]))
+    .starts_with("5: ")
+  expect mistake_in(steady_plan.replacing([call, (4, "watch daily noon")])).starts_with("2: ")
 }
 
 test "people at one place are kept together" {

@@ -5,6 +5,7 @@ import ./family_plan { promise, with_lines }
 import ./key_codes { ctrl_c, down, end, enter, escape, home, right }
 import ./main
 import ./plan
+import ./steady_plan
 import ./times { utc }
 
 with scenarios
@@ -30,11 +31,14 @@ fn with_viewer_open(
   })
 }
 
+// A terminal starts with 24 rows, and a test may give it up to this many.
+const most_rows = 30
+
 // Returns the text on the screen after these keys.
 fn press(viewer: HostProcess, keys: Str) -> Text {
   viewer.type_text(keys)
   scenarios.wait(1s)
-  var pane = tui.Pane.new(80, 24, 0)
+  var pane = tui.Pane.new(80, most_rows, 0)
   _ = pane.push(viewer.terminal_output().bytes)
   pane.frame(0).text()
 }
@@ -140,6 +144,26 @@ test "r points out a promise that the ship's new schedule breaks" {
     edit_plan(with_clock_put_back(text))
     expect press(viewer, "r").contains("Reloaded the plan. Broken promise: line 14")
     expect not viewer.terminal_output().contains("line 13")
+  })
+}
+
+test "the chart names people in its order and a promise in the plan's, and r marks the first" {
+  with_viewer_open(steady_plan.text, viewer => {
+    viewer.resize(80, 30)
+    screen = press(viewer, "3n{enter}")
+    expect screen.contains("\n2h to call Maria, Ana and Liza\n") and screen.contains("› 3 ● Liza")
+    expect screen.contains("Promised Maria, Liza and Ana a call: Mon 23 Mar 10:00 to 10:30 aboard.")
+    reloaded = press(viewer, "r")
+    for row in ["› 1 ● Maria", "  2 ● Ana", "  3 ● Liza"] { expect reloaded.contains("\n{row}") }
+  })
+}
+
+test "q closes the help or the list, and only the next q quits" {
+  (keys, title) = each(("?", "Keys (Esc closes)"), ("n{enter}l", "Promises, in ship's time"))
+  with_viewer_open(steady_plan.text, exit: :quit, viewer => {
+    viewer.resize(80, 30)
+    expect press(viewer, keys).contains(title)
+    expect not press(viewer, "q").contains(title) and viewer.exit_code() is none
   })
 }
 

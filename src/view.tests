@@ -2,6 +2,7 @@
 import ./family_plan { promise }
 import ./key_codes { down, end, enter, escape, home, left, page_down, page_up, right, up }
 import ./plan
+import ./steady_plan
 import ./times { utc }
 
 // 14:00 on Wednesday, both aboard and in Manila.
@@ -78,6 +79,16 @@ test "zooming runs from an hour to the whole voyage, and leaves the cursor alone
   expect screen_after("+++++").contains("1 column = 1m")
   expect screen_after(each("v", "-------")).contains("1 column = 2d 7h 49m")
   expect app_after("v++++++++").cursor == now
+}
+
+test "= zooms in as + does" {
+  var harness = Harness.new(steady_plan.text, (80, 30))
+  expect harness.press(each("=", "+")).contains("1 column = 15m")
+}
+
+test "before the voyage, t says that it isn't under way" {
+  var harness = Harness.new(steady_plan.text, (80, 30))
+  expect harness.press("t").contains("The voyage isn't under way now.")
 }
 
 test "a window that's too small says so, and q still quits" {
@@ -404,6 +415,27 @@ test "the list says what's in the way of a broken promise, in its first bad minu
 
   var harness = with_promises([promise(from, to, ["Maria", "Ana"])], each((80, 24), (40, 12)))
   expect harness.press("l").contains("{why} ")
+}
+
+test "in a duty and a sleep at once, the list names both, and the ship's line just the duty" {
+  text = steady_plan.text.replace("signal", "sleep daily 11:00-14:00 \"Nap\"\nsignal")
+  line = `promise 2037-03-24 04:30 UTC to 2037-03-24 05:00 UTC "Maria"`
+  var harness = Harness.new(text + line, (80, 30))
+  expect harness.press("l").contains("Broken: watch, Nap ")
+  expect harness.press(enter).contains("Tue 24 Mar 12:30  watch until 16:00, signal\n")
+}
+
+test "signal is unbroken over a repeated midnight, with a label on each side and none in it" {
+  text = steady_plan.replacing([(4, "clock 2037-03-25 00:30 -1h"), (5, "signal daily 00:00-24:00")])
+  line = `promise 2037-03-24 16:00 UTC to 2037-03-24 16:30 UTC "Liza"`
+  var harness = Harness.new(text + line, (80, 30))
+  screen = harness.press("l{enter}++")
+  expect screen.contains("\n7d 1h to call Liza, 5d 1h left\n")
+
+  // A column has five minutes, and the hour starts at the cursor, in the middle.
+  (before, after) =
+    ("{"█".repeat(13)}signal{"█".repeat(13)}", "{"█".repeat(7)}signal{"█".repeat(8)}")
+  expect screen.contains("\n  Signal       {before}{"█".repeat(12)}{after}\n")
 }
 
 test "going to a promise that's outside the voyage stops at its end, and says so" {
