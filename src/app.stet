@@ -32,28 +32,52 @@ pub type App {
     if @windows.value.has(minute) { calls.can_call(@voyage.value, @chosen, minute) }
   }
 
-// Starts at `now`, or as near as the voyage gets, with everyone at the first relative's place
-// chosen.
-pub fn App.new(take voyage: Voyage, now: Instant) -> App {
-  at_home = voyage.relatives.filter(relative => relative.place == voyage.relatives[0].place)
-  chosen = Set.of(at_home.map(relative => relative.name))
+// Every App starts here, since this is where the windows are found. The cursor is as near to
+// `minute` as the voyage gets.
+fn App.with_windows(
+  take voyage: Frozen<Voyage>,
+  take chosen: Set<Text>,
+  shortest_call: Int,
+  minute: Instant,
+) -> App {
   App {
-    windows: Frozen.of(calls.windows(voyage, chosen, voyage.shortest_call)),
+    windows: Frozen.of(calls.windows(voyage.value, chosen, shortest_call)),
+    cursor: minute.clamp(voyage.span.start, voyage.span.end - 1),
+    voyage,
     chosen,
-    shortest_call: voyage.shortest_call,
-    cursor: now.clamp(voyage.span.start, voyage.span.end - 1),
-    voyage: Frozen.of(voyage),
+    shortest_call,
   }
 }
 
-// Takes up a changed plan, and keeps the cursor, the zoom and who's chosen.
-pub fn App.replace_voyage(edit self, take voyage: Voyage) {
+// Starts at `now`, with everyone at the first relative's place chosen.
+pub fn App.new(take voyage: Voyage, now: Instant) -> App {
+  at_home = voyage.relatives.filter(relative => relative.place == voyage.relatives[0].place)
+  chosen = Set.of(at_home.map(relative => relative.name))
+  shortest_call = voyage.shortest_call
+  App.with_windows(Frozen.of(voyage), chosen, shortest_call, now)
+}
+
+// Finds the windows again, and keeps the cursor, the zoom and the mark.
+fn App.find_calls(
+  edit self,
+  take voyage: Frozen<Voyage>,
+  take chosen: Set<Text>,
+  shortest_call: Int,
+) {
   self = App {
-    ..App.new(voyage, @cursor),
+    ..App.with_windows(voyage, chosen, shortest_call, @cursor),
     zoom: @zoom,
-    chosen: @chosen,
-    windows: Frozen.of(calls.windows(voyage, @chosen, voyage.shortest_call)),
+    marked: @marked,
   }
+}
+
+fn App.choose(edit self, take chosen: Set<Text>) { @find_calls(@voyage, chosen, @shortest_call) }
+
+// Takes up a changed plan and its shortest call, and keeps the cursor, the zoom and who's chosen.
+pub fn App.replace_voyage(edit self, take voyage: Voyage) {
+  shortest_call = voyage.shortest_call
+  @find_calls(Frozen.of(voyage), @chosen, shortest_call)
+  @marked = 0
 }
 
 // Takes up the plan once a change to its promises is saved or undone.
@@ -64,8 +88,7 @@ pub fn App.take_saved(edit self, take voyage: Voyage) {
   // All that's been chosen is kept.
   claim identical(self, App { ..old self, voyage: @voyage, windows: @windows })
 
-  windows = Frozen.of(calls.windows(voyage, @chosen, @shortest_call))
-  self = App { ..self, windows, voyage: Frozen.of(voyage) }
+  @find_calls(Frozen.of(voyage), @chosen, @shortest_call)
 }
 
 // In the chart's order.
@@ -122,9 +145,10 @@ pub fn App.move_mark(edit self, by: Int) {
 // Adds the relative at this position to the call, or takes them off it.
 pub fn App.toggle(edit self, position: Size) {
   relative = @voyage.relatives.get(position) else return
-  if not @chosen.add(relative.name) { _ = @chosen.swap_remove(relative.name) }
+  var chosen = copy @chosen
+  if not chosen.add(relative.name) { _ = chosen.swap_remove(relative.name) }
+  @choose(chosen)
   @marked = position
-  @windows = Frozen.of(calls.windows(@voyage.value, @chosen, @shortest_call))
 }
 
 pub fn App.ask_for_longer_calls(edit self) { @set_shortest_call(@shortest_call + length_step) }
@@ -133,10 +157,7 @@ pub fn App.ask_for_shorter_calls(edit self) {
   if @shortest_call > length_step { @set_shortest_call(@shortest_call - length_step) }
 }
 
-fn App.set_shortest_call(edit self, minutes: Int) {
-  @shortest_call = minutes
-  @windows = Frozen.of(calls.windows(@voyage.value, @chosen, minutes))
-}
+fn App.set_shortest_call(edit self, minutes: Int) { @find_calls(@voyage, @chosen, minutes) }
 
 // The one whose birthday it is joins the call, so that the windows shown are those it was found in.
 pub fn App.go_to_birthday_call(edit self, occasion: Occasion) {
@@ -157,8 +178,7 @@ pub fn App.go_to_birthday_call(edit self, occasion: Occasion) {
   }
 
   start = occasion.call_start() else return
-  @chosen = birthdays.company(@chosen, occasion.name)
-  @windows = Frozen.of(calls.windows(@voyage.value, @chosen, @shortest_call))
+  @choose(birthdays.company(@chosen, occasion.name))
   @move_to(start)
 }
 
@@ -167,8 +187,7 @@ pub fn App.go_to_promise(edit self, promise: Promise) {
   claim @chosen == promise.people
   claim if @voyage.span.has(promise.span.start) { @cursor == promise.span.start }
 
-  @chosen = promise.people
-  @windows = Frozen.of(calls.windows(@voyage.value, @chosen, @shortest_call))
+  @choose(promise.people)
   @move_to(promise.span.start)
 }
 
