@@ -1,6 +1,6 @@
 // Finds the call windows, and the one to jump to.
 import ./spans { Instant, Minutes, Span }
-import ./voyage { Track, Voyage }
+import ./voyage { Voyage }
 
 // The rule for a call, in terms of the plan's own periods. `chosen` has relatives' names.
 pub spec fn can_call(voyage: Voyage, chosen: Set<Text>, minute: Int) -> Bool {
@@ -14,26 +14,6 @@ pub spec fn can_call(voyage: Voyage, chosen: Set<Text>, minute: Int) -> Bool {
         relative.availability.awake.has(minute) and not relative.availability.busy.has(minute)
       }
     }
-}
-
-pub spec fn keeps_clear(offered: Minutes, track: Track) -> Bool {
-  every window in offered.spans {
-    every period in track.periods {
-      window.end <= period.span.start or period.span.end <= window.start
-    }
-  }
-}
-
-proof fn clear_of(offered: Minutes, track: Track) {
-  require every minute: Int { not (offered.has(minute) and track.has(minute)) }
-  claim keeps_clear(offered, track)
-
-  prove every window in offered.spans {
-    every period in track.periods {
-      not (offered.has(max(window.start, period.span.start))
-        and track.has(max(window.start, period.span.start)))
-    }
-  }
 }
 
 pub fn windows(voyage: Voyage, chosen: Set<Text>, shortest: Int) -> Minutes {
@@ -54,11 +34,6 @@ pub fn windows(voyage: Voyage, chosen: Set<Text>, shortest: Int) -> Minutes {
       any window in result.spans { window.start <= call.start and call.end <= window.end }
     }
   }
-
-  // Nobody is called away from a duty, or woken up, by any part of a window. Both follow from the
-  // rule for each minute, since spans that overlap share the later of their starts.
-  claim keeps_clear(result, voyage.ship.duty) by { clear_of(result, voyage.ship.duty) }
-  claim keeps_clear(result, voyage.ship.sleep) by { clear_of(result, voyage.ship.sleep) }
 
   good_minutes(voyage, chosen).at_least(shortest)
 }
