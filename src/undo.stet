@@ -5,18 +5,18 @@ import ./promises
 import ./spans { Span }
 import ./voyage { Promise, Voyage }
 
-// One line isn't enough to know a place by, since blank lines and routines are often repeated.
+// One line isn't enough to know a position by, since blank lines and routines are often repeated.
 const lines_remembered = 3
 
 // Where a line stood. The lines `above` and `below` it are listed from the nearest outward.
-pub type Place { index: Int, above: List<Text>, below: List<Text> }
+pub type LinePosition { index: Int, above: List<Text>, below: List<Text> }
 
 // `added` is all that was put at the plan's end, with any ending for the line before. A Promise is
 // as it was before the change, and `period` and `line` are as they were written.
 pub type Undo =
   | take_away(span: Span, added: Text)
   | move_back(promise: Promise, moved_to: Span, period: Text)
-  | put_back(promise: Promise, line: Text, place: Place)
+  | put_back(promise: Promise, line: Text, position: LinePosition)
 
 // `edited` means that the promise is gone, or isn't as the change left it. `overlaps` has the other
 // promise's line.
@@ -28,8 +28,11 @@ pub fn Undo.new(change: Edit, before: Str, after: Str) -> Undo {
     :add(span, _) => :take_away(span, after[before.size..])
     :move(promise, span) =>
       :move_back(promise, span, plan_edit.cut_at_period(cut_at_line(before, promise.line).1).1)
-    :remove(promise) =>
-      :put_back(promise, cut_at_line(before, promise.line).1, Place.new(after, promise.line - 1))
+    :remove(promise) => :put_back(
+      promise,
+      cut_at_line(before, promise.line).1,
+      LinePosition.new(after, promise.line - 1),
+    )
   }
 }
 
@@ -55,9 +58,9 @@ pub fn Undo.applied_to(self, plan: Str, voyage: Voyage) -> Text {
       check_can_come_back(voyage, promise, ignored_line: moved.line)
       plan_edit.with_period(plan, moved.line, period)
     }
-    :put_back(promise, line, place) => {
+    :put_back(promise, line, position) => {
       check_can_come_back(voyage, promise)
-      with_line_inserted(plan, place.find_in(plan) + 1, line)
+      with_line_inserted(plan, position.find_in(plan) + 1, line)
     }
   }
 }
@@ -113,25 +116,25 @@ fn with_line_inserted(plan: Str, number: Int, line: Str) -> Text {
 
 fn lines_of(plan: Str) -> List<Str> { plan.trim_prefix("\u{feff}").lines() }
 
-// The place that has `index` lines above it.
-fn Place.new(plan: Str, index: Int) -> Place {
+// The position that has `index` lines above it.
+fn LinePosition.new(plan: Str, index: Int) -> LinePosition {
   lines = lines_of(plan)
-  Place {
+  LinePosition {
     index,
     above: lines[..index].last_items(lines_remembered).reversed().map(line => Text(line)),
     below: lines[index..].first_items(lines_remembered).map(line => Text(line)),
   }
 }
 
-// Returns how many lines are above the place now.
-fn Place.find_in(self, plan: Str) -> Int {
+// Returns how many lines are above the position now.
+fn LinePosition.find_in(self, plan: Str) -> Int {
   lines = lines_of(plan)
   ranks = List.filled_by(lines.size + 1, index => {
     in_a_row = matches(@above, lines, index - 1, -1) + matches(@below, lines, index, 1)
     (-in_a_row, (index - @index).abs())
   })
 
-  ranks.find_min_by(rank => rank) else panic("even an empty plan has one place")
+  ranks.find_min_by(rank => rank) else panic("even an empty plan has one position")
 }
 
 // Counts how many of `wanted` are found in a row, going from `first` by `step`.
