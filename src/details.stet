@@ -9,6 +9,7 @@ import ./promises
 import ./spans { Instant, Span }
 import ./voyage { Period, Place, Promise, Relative, Voyage }
 import ./wall_clock { WallClock }
+import ./wording
 
 const good = Style { color: :green }
 const bad = Style { color: :red }
@@ -16,7 +17,7 @@ const bad = Style { color: :red }
 pub fn headline(app: App) -> Run {
   names = app.chosen_names()
   if names.is_empty() { return Run { text: "Choose who to call." } }
-  who = name_list(names)
+  who = wording.name_list(names)
   if app.windows.span_at(app.cursor) is some(window) {
     var text = "{notation.length_text(window.length())} to call {who}"
     if app.cursor > window.start {
@@ -31,11 +32,6 @@ pub fn headline(app: App) -> Run {
   }
 
   Run { text: "No {if app.windows.spans.is_empty() { "" } else { "more " }}calls with {who}" }
-}
-
-pub fn name_list(names: [Text]) -> Text {
-  if names.size == 1 { return names[0] }
-  "{names[..names.size - 1].join(", ")} and {names[names.size - 1]}"
 }
 
 // Returns a line for the ship's clock, and one for each place where someone is chosen.
@@ -61,44 +57,17 @@ fn clock_line(app: App, name: Str, clock: WallClock, states: [Run]) -> List<Run>
   padding = " ".repeat(chart.name_columns - tui.display_width(short_name))
   var line: List<Run> = [Run { text: "{short_name}{padding}", style: Style { bold: true } }]
   if app.windows.span_at(app.cursor) is some(window) {
-    line.push(Run { text: window_text(clock, window) })
+    line.push(Run { text: wording.window_text(clock, window) })
     return line
   }
 
-  line.push(Run { text: "{instant_text(clock, app.cursor)}  " })
+  line.push(Run { text: "{wording.instant_text(clock, app.cursor)}  " })
   for index, state in states {
     if index > 0 { line.push(Run { text: ", " }) }
     line.push(state)
   }
 
   line
-}
-
-// Says which one it is, as a plan would, if this time comes round more than once.
-pub fn instant_text(clock: WallClock, minute: Instant) -> Text {
-  reading = clock.reading_at(minute)
-  text = notation.date_and_time_text(reading)
-  passings = clock.passings(reading)
-  if passings.size == 1 { return text }
-  "{text} ({notation.ordinal_text(passings.count(each => each <= minute))})"
-}
-
-// Leaves out the date if it's the one that the clock shows at `from`, and nothing changes between.
-fn end_text(clock: WallClock, from: Instant, end: Instant) -> Text {
-  reading = clock.reading_at(end)
-  is_same_day = reading.day_number() == clock.reading_at(from).day_number()
-    and clock.shifts_during(Span { start: from + 1, end: end + 1 }).is_empty()
-  if is_same_day { notation.time_text(reading) } else { instant_text(clock, end) }
-}
-
-// Names the clock's changes, since they make the times disagree with the window's real length.
-pub fn window_text(clock: WallClock, window: Span) -> Text {
-  var text = "{instant_text(clock, window.start)} to {end_text(clock, window.start, window.end)}"
-  for shift in clock.shifts_during(Span { start: window.start + 1, end: window.end + 1 }) {
-    text.add(", clock {notation.shift_text(shift.minutes)}")
-  }
-
-  text
 }
 
 fn ship_states(app: App) -> List<Run> {
@@ -117,7 +86,7 @@ fn ship_states(app: App) -> List<Run> {
 }
 
 fn until_text(app: App, period: Period) -> Text {
-  "{period.label} until {end_text(app.voyage.ship.clock, app.cursor, period.span.end)}"
+  "{period.label} until {wording.end_text(app.voyage.ship.clock, app.cursor, period.span.end)}"
 }
 
 fn relative_state(relative: Relative, minute: Instant) -> Run {
@@ -135,7 +104,7 @@ fn relative_state(relative: Relative, minute: Instant) -> Run {
 // As in: Sat 27 Mar 16:00, 30m with Maria and Liza.
 pub fn promise_text(voyage: Voyage, promise: Promise) -> Text {
   length = notation.length_text(promise.span.length())
-  "{instant_text(voyage.ship.clock, promise.span.start)}, {length} with {name_list(promise.people.keys())}"
+  "{wording.instant_text(voyage.ship.clock, promise.span.start)}, {length} with {wording.name_list(promise.people.keys())}"
 }
 
 // A promise as it's listed, with the mark that it has on the chart.
@@ -167,22 +136,6 @@ fn obstacles(voyage: Voyage, people: Set<Text>, minute: Instant) -> List<Text> {
   }
 
   found
-}
-
-pub fn broken_notice(voyage: Voyage, now: Instant) -> Text? {
-  lines_notice("Broken promise", promises.broken_lines(voyage, now))
-}
-
-// A line that's not during the voyage may have a mistyped year, or be left over from when the
-// voyage had other dates.
-pub fn outside_notice(voyage: Voyage) -> Text? {
-  lines_notice("Not during the voyage", voyage.lines_outside)
-}
-
-fn lines_notice(problem: Str, lines: [Int]) -> Text? {
-  var notice = "{problem}: line {try lines.first()}"
-  if lines.size > 1 { notice.add(" and {lines.size - 1} more") }
-  notice
 }
 
 // As in: 1h 30m call, 2d 4h before the day.

@@ -1,5 +1,5 @@
 import ./plan
-import ./times { clock_moved, utc }
+import ./times { utc }
 import ./wall_clock { Reading, day, hour }
 
 // The ship is on UTC until its clock goes back on Sunday, in the middle of a call window.
@@ -40,14 +40,6 @@ test "between calls it says what's in the way, and how long the wait is" {
   ]
   expect details_at("01-09 01:00")[2] == "Manila         Sat 9 Jan 09:00  Ana: free, Ben: Choir"
   expect details_at("01-10 12:00")[0] == "No more calls with Ana and Ben"
-}
-
-test "a window names a change that puts its times out, even at its very end, and no other" {
-  clock = clock_moved(2, 1)
-  expect window_text(clock, Span { start: hour, end: 2 * hour })
-    == "Thu 1 Jan 01:00 to Thu 1 Jan 03:00, clock +1h"
-  expect window_text(clock, Span { start: hour, end: 2 * hour - 1 }) == "Thu 1 Jan 01:00 to 01:59"
-  expect window_text(clock, Span { start: 2 * hour, end: 3 * hour }) == "Thu 1 Jan 03:00 to 04:00"
 }
 
 // The call lasts an hour, from this many minutes after the birthday starts.

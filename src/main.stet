@@ -10,8 +10,8 @@ import system
 import terminal
 import extra/term_ui as ui
 import ./app { App }
-import ./details
 import ./message
+import ./notices
 import ./plan
 import ./plan_edit { Edit }
 import ./plan_file { Source }
@@ -19,6 +19,7 @@ import ./spans { Instant }
 import ./undo { Undo }
 import ./view { Viewer }
 import ./voyage { Voyage }
+import ./wording
 
 // Shows when to call home during the voyage in PLAN, or during a sample voyage if there's none.
 data Options {
@@ -89,11 +90,11 @@ fn run_on_screen(edit state: State, file: Path?) -> ui.Ending {
 
 fn print_message(loaded: Voyage, name: Str) -> u8 {
   reader = loaded.relatives.first_where(relative => relative.name == name) else {
-    refusal = "there's no person called {name}, only {details.name_list(loaded.names)}"
+    refusal = "there's no person called {name}, only {wording.name_list(loaded.names)}"
     return io.report(1, "callhome: {system.unquoted_line(refusal)}")
   }
 
-  if details.outside_notice(loaded) is some(notice) {
+  if notices.outside_voyage(loaded) is some(notice) {
     Log.line("callhome: {system.unquoted_line(notice)}")
   }
 

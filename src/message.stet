@@ -1,9 +1,9 @@
 // The message that tells one relative when to expect a call, and when not to.
-import ./details
 import ./promises
 import ./spans { Instant, Minutes }
 import ./voyage { Promise, Relative, Voyage }
 import ./wall_clock { hour }
+import ./wording
 
 const long_silence = 48 * hour
 
@@ -16,7 +16,7 @@ pub fn write(voyage: Voyage, reader: Relative, now: Instant) -> Text {
   if lines.is_empty() { message.add("\nNo calls are promised yet.") }
   for span in silences(voyage).spans {
     if span.end <= now { continue }
-    lines.push((span.start, "No signal: {details.window_text(reader.clock, span)}"))
+    lines.push((span.start, "No signal: {wording.window_text(reader.clock, span)}"))
   }
 
   // The sort is stable, so a promise comes first in a tie.
@@ -33,9 +33,9 @@ fn promise_line(voyage: Voyage, promise: Promise, reader: Relative, now: Instant
     :past => return none
   }
 
-  var line = "{news}: {details.window_text(reader.clock, promise.span)}"
+  var line = "{news}: {wording.window_text(reader.clock, promise.span)}"
   others = promise.people.keys().filter(name => name != reader.name)
-  if not others.is_empty() { line.add(", with {details.name_list(others)}") }
+  if not others.is_empty() { line.add(", with {wording.name_list(others)}") }
   line
 }
 

@@ -2,7 +2,7 @@
 import time
 import zone
 import ./routine { Hours, Weekday }
-import ./spans { Span }
+import ./spans { Instant, Span }
 import ./voyage { Birthday }
 import ./wall_clock { Reading, day, hour }
 
@@ -139,4 +139,11 @@ pub fn ordinal_text(number: Int) -> Text {
   }
 
   "{number}{suffix}"
+}
+
+// Says which of the minutes in which a time comes round is `meant`, as in 2nd. Returns none if
+// there's only one.
+pub fn ordinal_among(passings: [Instant], meant: Instant) -> Text? {
+  if passings.size == 1 { return none }
+  ordinal_text(passings.count(passing => passing <= meant))
 }

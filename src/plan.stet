@@ -244,21 +244,19 @@ fn is_end_in_doubt(clock: WallClock, start: Instant, end: Reading) -> Bool {
 fn spelling_of_end(clock: WallClock, span: Span, written: Reading) -> Text {
   midnights = ends_of_date(clock, written.day_number() - 1)
   if written.minute_of_day() == 0 and midnights.has(span.end) {
-    return "to {notation.date_text(written - 1, "%F")} 24:00{ordinal_among(midnights, span.end)}"
+    return with_ordinal("to {notation.date_text(written - 1, "%F")} 24:00", midnights, span.end)
   }
 
   shown = clock.reading_at(span.end)
   if not is_end_in_doubt(clock, span.start, shown) {
-    return "to {notation.dated_text(shown)}{ordinal_among(clock.passings(shown), span.end)}"
+    return with_ordinal("to {notation.dated_text(shown)}", clock.passings(shown), span.end)
   }
 
   notation.utc_period_text(span)
 }
 
-// Returns what has to follow a time for it to mean `meant`, such as " 2nd".
-fn ordinal_among(passings: [Instant], meant: Instant) -> Text {
-  if passings.size == 1 { return "" }
-  " {notation.ordinal_text(passings.count(passing => passing <= meant))}"
+fn with_ordinal(time: Str, passings: [Instant], meant: Instant) -> Text {
+  if notation.ordinal_among(passings, meant) is some(ordinal) { "{time} {ordinal}" } else { time }
 }
 
 fn read_routine(edit line: Line) -> Routine {

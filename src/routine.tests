@@ -1,13 +1,13 @@
 import ./app { App }
 import ./chart
 import ./date_line_plan { eastbound, plan_with }
-import ./details
 import ./message
 import ./plan
 import ./times { clock_moved, utc }
 import ./viewport { Viewport }
 import ./voyage { Voyage }
 import ./wall_clock { Change, hour }
+import ./wording
 
 fn routine(start_hour: Int, hours: Int, weekdays: [Weekday] = Weekday.all) -> Routine {
   Routine {
@@ -162,7 +162,7 @@ const cannot_call = "Calls for Maria, in Manila time\nCan't call: Thu 11 Feb 20:
 // Returns the window that's under way at this time in UTC, on Manila's clock.
 fn window_at(voyage: Voyage, when: Str) -> Text {
   window = App.new(voyage, 0).windows.span_at(utc(when)) else return "none"
-  details.window_text(voyage.relatives[0].clock, window)
+  wording.window_text(voyage.relatives[0].clock, window)
 }
 
 // Returns the `Duty` row from Wednesday 22:00 aboard, with a column for each of eight hours.

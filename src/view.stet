@@ -6,12 +6,14 @@ import ./birthdays { Occasion }
 import ./chart { Scroll }
 import ./details
 import ./notation
+import ./notices
 import ./plan_edit { Edit }
 import ./promises
 import ./spans { Instant }
 import ./undo { Undo }
 import ./viewport { Viewport }
 import ./voyage { Promise, Voyage }
+import ./wording
 
 const least_columns = 40
 const least_rows = 12
@@ -69,12 +71,12 @@ pub type Viewer {
 }
 
 pub fn Viewer.new(take app: App, now: Instant) -> Viewer {
-  Viewer { notice: warnings(app.voyage.value, now), app }
+  Viewer { notice: notices.warnings(app.voyage.value, now), app }
 }
 
 pub fn Viewer.replace_voyage(edit self, take voyage: Voyage, now: Instant) {
   var notice = "Reloaded the plan."
-  if warnings(voyage, now) is some(text) { notice.add(" {text}") }
+  if notices.warnings(voyage, now) is some(text) { notice.add(" {text}") }
   @notice = notice
   @app.replace_voyage(voyage)
 }
@@ -86,9 +88,9 @@ pub fn Viewer.show_saved(edit self, change: Edit, take reversal: Undo, take voya
   all = @app.voyage.promises
   match change {
     :add(span, people) => @notice =
-      "Promised {details.name_list(people)} a call: {details.window_text(clock, span)} aboard."
+      "Promised {wording.name_list(people)} a call: {wording.window_text(clock, span)} aboard."
     :move(promise, span) => {
-      @notice = "Moved the promise: {details.window_text(clock, span)} aboard."
+      @notice = "Moved the promise: {wording.window_text(clock, span)} aboard."
       @dialog =
         :promises(all.find_where(each => each.line == promise.line) else panic("it keeps its line"))
     }
@@ -114,9 +116,9 @@ pub fn Viewer.show_undone(edit self, take voyage: Voyage) {
   @app.take_saved(voyage)
   clock = @app.voyage.ship.clock
   @notice = match reversal {
-    :take_away(span, _) => "Undone: no promise at {details.instant_text(clock, span.start)} aboard."
+    :take_away(span, _) => "Undone: no promise at {wording.instant_text(clock, span.start)} aboard."
     :move_back(promise, _, _) | :put_back(promise, _, _) =>
-      "Undone: the promise is back at {details.instant_text(clock, promise.span.start)} aboard."
+      "Undone: the promise is back at {wording.instant_text(clock, promise.span.start)} aboard."
   }
 }
 
@@ -136,13 +138,6 @@ fn list_after_undo(reversal: Undo, selected: Promise, all: [Promise]) -> Dialog 
 pub fn Viewer.show_not_undone(edit self, reason: Str, asks_for_r: Bool) {
   hint = if asks_for_r and @dialog is :promises(_) { "\nClose the list to do that." } else { "" }
   @notice = "Not undone: {reason}{hint}"
-}
-
-fn warnings(voyage: Voyage, now: Instant) -> Text? {
-  found = [details.broken_notice(voyage, now), details.outside_notice(voyage)].filter_map(
-    notice => notice
-  )
-  if found.is_empty() { none } else { found.join(". ") }
 }
 
 // This runs again after every key, so it changes the state only inside a handler.
