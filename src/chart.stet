@@ -3,6 +3,7 @@ import extra/tui { Frame, Style }
 import ./app { App }
 import ./lanes
 import ./notation
+import ./promise_mark { PromiseMark }
 import ./promises
 import ./rulers
 import ./spans { Instant, Minutes, Span }
@@ -152,23 +153,18 @@ fn calls_row(app: App, shown: Viewport) -> Row {
 
 // Where several share a column, a past promise hides no other, and nothing hides a broken one.
 fn promised_row(app: App, shown: Viewport, now: Instant) -> Row {
-  var past = List<Span>(), good = List<Span>(), broken = List<Span>()
+  var marked = List.filled(PromiseMark.all.size, List<Span>())
   for promise in app.voyage.promises {
     if promise.span.overlap(shown.visible()) is none { continue }
-    match promises.standing(app.voyage.value, promise, now) {
-      :past => past.push(promise.span)
-      :good => good.push(promise.span)
-      :broken(_) => broken.push(promise.span)
-    }
+    mark = PromiseMark.new(promises.standing(app.voyage.value, promise, now))
+    marked[Int(mark)].push(promise.span)
   }
 
   var timeline = lanes.empty(shown, shown.column_of(app.cursor))
-  lanes.put_marks(edit timeline, shown, Minutes.of(past), "·", Style { dim: true })
-  lanes.put_marks(edit timeline, shown, Minutes.of(good), "✓", Style { color: :green })
-  lanes.put_marks(edit timeline, shown, Minutes.of(broken), "✗", Style {
-    color: :red,
-    reverse: true,
-  })
+  for mark in PromiseMark.all {
+    style = Style { ..mark.style, reverse: mark is :broken }
+    lanes.put_marks(edit timeline, shown, Minutes.of(marked[Int(mark)]), mark.glyph, style)
+  }
 
   Row { name: "Promised", style: Style { bold: true }, timeline }
 }

@@ -1,13 +1,11 @@
 // Says in words what's at the cursor: the call, or else what's in the way of one.
 import extra/tui { Run, Style }
 import ./app { App }
-import ./birthdays { Occasion }
 import ./calls
 import ./chart
 import ./notation
-import ./promises
-import ./spans { Instant, Span }
-import ./voyage { Period, Place, Promise, Relative, Voyage }
+import ./spans { Instant }
+import ./voyage { Period, Place, Relative }
 import ./wall_clock { WallClock }
 import ./wording
 
@@ -90,69 +88,6 @@ fn until_text(app: App, period: Period) -> Text {
 }
 
 fn relative_state(relative: Relative, minute: Instant) -> Run {
-  if relative.availability.busy.period_at(minute) is some(period) {
-    return Run { text: "{relative.name}: {period.label}", style: bad }
-  }
-
-  if relative.availability.awake.period_at(minute) is none {
-    return Run { text: "{relative.name}: asleep", style: bad }
-  }
-
-  Run { text: "{relative.name}: free", style: good }
-}
-
-// As in: Sat 27 Mar 16:00, 30m with Maria and Liza.
-pub fn promise_text(voyage: Voyage, promise: Promise) -> Text {
-  length = notation.length_text(promise.span.length())
-  "{wording.instant_text(voyage.ship.clock, promise.span.start)}, {length} with {wording.name_list(promise.people.keys())}"
-}
-
-// A promise as it's listed, with the mark that it has on the chart.
-pub fn promise_entry(voyage: Voyage, promise: Promise, now: Instant) -> List<Run> {
-  text = promise_text(voyage, promise)
-  match promises.standing(voyage, promise, now) {
-    :good => [Run { text: "✓ ", style: good }, Run { text }]
-    :past => [Run { text: "· {text} (past)", style: Style { dim: true } }]
-    :broken(minute) => {
-      wait = minute - promise.span.start
-      when: Text = if wait > 0 { " after {notation.length_text(wait)}" } else { "" }
-      why = "Broken{when}: {obstacles(voyage, promise.people, minute).join(", ")}"
-      [Run { text: "✗ ", style: bad }, Run { text }, Run { text: "\n  {why}", style: bad }]
-    }
-  }
-}
-
-// Returns all that's in the way of a call in this minute.
-fn obstacles(voyage: Voyage, people: Set<Text>, minute: Instant) -> List<Text> {
-  if not voyage.span.has(minute) { return ["outside the voyage"] }
-  var found = List<Text>()
-  if voyage.ship.duty.period_at(minute) is some(duty) { found.push(duty.label) }
-  if voyage.ship.sleep.period_at(minute) is some(sleep) { found.push(sleep.label) }
-  if voyage.ship.signal.minutes.span_at(minute) is none { found.push("no signal") }
-  for relative in voyage.relatives {
-    if people.has(relative.name) and relative.availability.free.span_at(minute) is none {
-      found.push(relative_state(relative, minute).text)
-    }
-  }
-
-  found
-}
-
-// As in: 1h 30m call, 2d 4h before the day.
-pub fn birthday_call_text(occasion: Occasion) -> Text {
-  call = occasion.call else return "no call on this voyage"
-  day = occasion.day
-  when: Text = if call.overlap(day) is not none {
-    "on the day"
-  } else if call.start < day.start {
-    "{gap_text(day.start - call.end)} before the day"
-  } else {
-    "{gap_text(call.start - day.end)} after the day"
-  }
-
-  "{notation.length_text(call.length())} call, {when}"
-}
-
-fn gap_text(minutes: Int) -> Text {
-  if minutes == 0 { "just" } else { notation.length_text(minutes) }
+  is_free = relative.availability.free.span_at(minute) is not none
+  Run { text: wording.relative_text(relative, minute), style: if is_free { good } else { bad } }
 }

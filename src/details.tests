@@ -1,6 +1,5 @@
 import ./plan
 import ./times { utc }
-import ./wall_clock { Reading, day, hour }
 
 // The ship is on UTC until its clock goes back on Sunday, in the middle of a call window.
 const weekend = `
@@ -40,25 +39,4 @@ test "between calls it says what's in the way, and how long the wait is" {
   ]
   expect details_at("01-09 01:00")[2] == "Manila         Sat 9 Jan 09:00  Ana: free, Ben: Choir"
   expect details_at("01-10 12:00")[0] == "No more calls with Ana and Ben"
-}
-
-// The call lasts an hour, from this many minutes after the birthday starts.
-fn birthday_text(start: Int?) -> Text {
-  call = start.map(minute => Span { start: minute, end: minute + hour })
-  birthday_call_text(Occasion {
-    name: "Ana",
-    date: Reading(0),
-    day: Span { start: 0, end: day },
-    call,
-  })
-}
-
-test birthday_text {
-  none    => "no call on this voyage"
-  -61     => "1h call, 1m before the day"
-  -60     => "1h call, just before the day"
-  -59     => "1h call, on the day"
-  day - 1 => "1h call, on the day"
-  day     => "1h call, just after the day"
-  day + 1 => "1h call, 1m after the day"
 }

@@ -4,7 +4,7 @@ import extra/term_ui as ui
 import ./app { App }
 import ./calls
 import ./chart
-import ./details
+import ./entries
 import ./key_codes { down, enter, home }
 import ./lived_plan { LivedPlan, LivedPromise, minute_of, shown_at, tick_minutes }
 import ./message
@@ -142,7 +142,7 @@ test "the list has each promise's time aboard, and what's lived in its first bad
   Trial { lived, text, promised, now } = Trial.new(seed)
   voyage = plan.parse(text)
   for index, promise in promised {
-    entry = details.promise_entry(voyage, voyage.promises[index], minute_of(now))
+    entry = entries.promise_entry(voyage, voyage.promises[index], minute_of(now))
       .map(run => run.text)
       .join("")
     is_broken = lived.is_broken(promise, now)

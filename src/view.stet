@@ -5,6 +5,7 @@ import ./app { App }
 import ./birthdays { Occasion }
 import ./chart { Scroll }
 import ./details
+import ./entries
 import ./notation
 import ./notices
 import ./plan_edit { Edit }
@@ -338,7 +339,7 @@ fn birthday_table(edit menu: BirthdayMenu) {
       ui.label(match column {
         0 => occasion.name
         1 => notation.date_text(occasion.date, "%a %-d %b %Y")
-        else => details.birthday_call_text(occasion)
+        else => entries.birthday_call_text(occasion)
       })
     },
   )
@@ -346,7 +347,7 @@ fn birthday_table(edit menu: BirthdayMenu) {
 
 fn Viewer.choose_birthday(edit self, occasion: Occasion) {
   @app.go_to_birthday_call(occasion)
-  @notice = "{occasion.name}'s birthday is {notation.date_text(occasion.date)}: {details.birthday_call_text(occasion)}."
+  @notice = "{occasion.name}'s birthday is {notation.date_text(occasion.date)}: {entries.birthday_call_text(occasion)}."
   @dialog = :closed
 }
 
@@ -365,7 +366,7 @@ fn promise_dialog(edit viewer: Viewer, was_selected: Size, now: Instant) {
   ui.dialog("promises", "Promises, in ship's time", width: :fixed(74), () => {
     all = viewer.app.voyage.promises
     selected = ui.list("promises", all.size, was_selected, height: :at_most(14), position => {
-      ui.styled_text(details.promise_entry(viewer.app.voyage.value, all[position], now))
+      ui.styled_text(entries.promise_entry(viewer.app.voyage.value, all[position], now))
     })
 
     viewer.dialog = :promises(selected)
@@ -393,7 +394,7 @@ fn Viewer.move_promise(edit self, promise: Promise, now: Instant) {
 fn removal_dialog(edit viewer: Viewer, selected: Size) {
   ui.dialog("removal", "Remove this promise?", width: :fixed(74), () => {
     promise = copy viewer.app.voyage.promises[selected]
-    ui.text(details.promise_text(viewer.app.voyage.value, promise))
+    ui.text(entries.promise_text(viewer.app.voyage.value, promise))
     ui.label("y remove  Esc keep", style: muted)
     is_confirmed = is_typed('y')
     if is_confirmed { viewer.to_save = :remove(promise) }

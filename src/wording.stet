@@ -1,6 +1,7 @@
 // Puts names and real minutes into plain words, for the screen and for a message alike.
 import ./notation
 import ./spans { Instant, Span }
+import ./voyage { Relative }
 import ./wall_clock { WallClock }
 
 pub fn name_list(names: [Text]) -> Text {
@@ -32,4 +33,11 @@ pub fn window_text(clock: WallClock, window: Span) -> Text {
   }
 
   text
+}
+
+// As in "Ana: School", "Ana: asleep" or "Ana: free".
+pub fn relative_text(relative: Relative, minute: Instant) -> Text {
+  own = relative.availability
+  if own.busy.period_at(minute) is some(period) { return "{relative.name}: {period.label}" }
+  "{relative.name}: {if own.awake.period_at(minute) is none { "asleep" } else { "free" }}"
 }
