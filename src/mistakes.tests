@@ -10,3 +10,9 @@ pub fn mistake_in(text: Str) -> Text {
   _ = plan.parse(text) catch e { return mistake_text(e) }
   "none"
 }
+
+pub fn with_line_replaced(lines: [Str], index: Int, replacement: Str) -> Text {
+  var slipped = lines.map(line => Text(line))
+  slipped[index] = replacement
+  slipped.join("\n")
+}

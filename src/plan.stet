@@ -3,6 +3,7 @@ import tzdata
 import zone
 import ./notation
 import ./plan_line { Keyword, Line, Mistake }
+import ./plan_times { a_date, is_dated, read_date_and_time, read_dated_span }
 import ./routine { Effect, Routine }
 import ./spans { Instant, Minutes, Span }
 import ./voyage { Availability, Birthday, Period, Promise, Relative, Ship, Track, Voyage }
@@ -11,7 +12,6 @@ import ./wall_clock { Change, Reading, WallClock, day }
 pub const sample: Str = embed "sample.txt"
 
 const usual_shortest_call = 15
-const a_date = "a date such as 2027-01-31, from {notation.first_year} to {notation.last_year}"
 
 pub fn parse(plan: Str) -> Voyage {
   (lines, people, promised) = sections(plan_line.split(plan))
@@ -149,116 +149,6 @@ fn changes_outside(lines: [Line], clock: WallClock, whole: Span) -> List<Int> {
   outside
 }
 
-// Returns a day number, and the minutes from 00:00 to 24:00.
-fn read_date_and_time(edit line: Line) -> (Int, Int) {
-  date = line.read(a_date, notation.parse_date)
-  (date, line.read("a time such as 18:30", notation.parse_time))
-}
-
-// Reads a date and a time, and then UTC, or which one is meant if it comes round more than once.
-fn read_instant(edit line: Line, clock: WallClock) -> Instant {
-  (date, time) = read_date_and_time(edit line)
-  reading = Reading.on_day(date, time)
-  if line.skip("UTC") { return Int(reading) }
-  (passings, written): (List<Instant>, Text) = if time == day {
-    (ends_of_date(clock, date), "{notation.date_text(Reading.on_day(date))} 24:00")
-  } else {
-    (clock.passings(reading), notation.date_and_time_text(reading))
-  }
-
-  (minute, meant) = if passings is [only] {
-    (only, written)
-  } else {
-    index = read_ordinal(edit line, passings.size, written)
-    (passings[index], "{written} ({notation.ordinal_text(index + 1)})")
-  }
-
-  // A clock that's put on at 02:00 never shows 02:00, but it's plain which moment that is.
-  if clock.reading_at(minute) != reading and clock.reading_at(minute - 1) + 1 != reading {
-    fail line.mistake("the clock skips {meant}")
-  }
-
-  minute
-}
-
-// Returns 0 for 1st, and so on.
-fn read_ordinal(edit line: Line, count: Int, repeated_time: Str) -> Int {
-  require count > 1
-
-  ordinals = List.filled_by(count, index => notation.ordinal_text(index + 1))
-  for index, ordinal in ordinals {
-    if line.skip(ordinal) { return index }
-  }
-
-  choices = "{ordinals[..count - 1].join(", ")} or {ordinals[count - 1]}"
-  fail line.mistake("the clock repeats {repeated_time}, so write {choices} after the time")
-}
-
-// Returns the minutes that 24:00 could mean, in order. A date that's repeated ends twice, though
-// the clock shows the next date's 00:00 only once. The date before it ends only once.
-fn ends_of_date(clock: WallClock, date: Int) -> List<Instant> {
-  midnight = Reading.on_day(date + 1)
-  after_last_minute = clock.showings(midnight - 1).map(minute => minute + 1)
-  into_next_date =
-    clock.passings(midnight).filter(minute => clock.reading_at(minute - 1) < midnight)
-  var ends = (after_last_minute + into_next_date).sorted()
-  ends.dedup()
-  ends
-}
-
-fn read_dated_span(edit line: Line, clock: WallClock) -> Span {
-  // This comes first, since an end that's read on the wrong clock may seem to have another mistake.
-  if line.count("to") == 1 and line.count("UTC") == 1 {
-    fail line.mistake("write `UTC` after both ends or neither")
-  }
-
-  start = read_instant(edit line, clock)
-  if not line.skip("to") { fail line.expected("`to`") }
-  refuse_end_at_date_line(line, clock, start)
-  end = read_instant(edit line, clock)
-  Span.between(start, end) else fail line.mistake("this has to end after it starts")
-}
-
-// The time at which the date is put back could mean that moment, or about a day later, when the
-// clock gets there again. The next words of `line` are the period's end.
-fn refuse_end_at_date_line(take line: Line, clock: WallClock, start: Instant) {
-  (date, time) = read_date_and_time(edit line)
-  written = Reading.on_day(date, time)
-  if time == day or line.skip("UTC") or not is_end_in_doubt(clock, start, written) { return }
-  var meanings =
-    (clock.showings(written - 1).map(minute => minute + 1) + clock.showings(written)).sorted()
-  meanings.dedup()
-  choices = meanings.filter_map(end => {
-    span = try Span.between(start, end)
-    some("`{spelling_of_end(clock, span, written)}` for {notation.length_text(span.length())}")
-  })
-
-  fail line.mistake("this ends at the date line, so write {choices.join(", or ")}")
-}
-
-fn is_end_in_doubt(clock: WallClock, start: Instant, end: Reading) -> Bool {
-  clock.crossings_back_from(end).any(crossing => start < crossing)
-}
-
-// Returns what to put in place of `written`, so that a period means `span` and nothing else.
-fn spelling_of_end(clock: WallClock, span: Span, written: Reading) -> Text {
-  midnights = ends_of_date(clock, written.day_number() - 1)
-  if written.minute_of_day() == 0 and midnights.has(span.end) {
-    return with_ordinal("to {notation.date_text(written - 1, "%F")} 24:00", midnights, span.end)
-  }
-
-  shown = clock.reading_at(span.end)
-  if not is_end_in_doubt(clock, span.start, shown) {
-    return with_ordinal("to {notation.dated_text(shown)}", clock.passings(shown), span.end)
-  }
-
-  notation.utc_period_text(span)
-}
-
-fn with_ordinal(time: Str, passings: [Instant], meant: Instant) -> Text {
-  if notation.ordinal_among(passings, meant) is some(ordinal) { "{time} {ordinal}" } else { time }
-}
-
 fn read_routine(edit line: Line) -> Routine {
   weekdays = line.read("days such as daily or mon-fri,sun, or {a_date}", notation.parse_weekdays)
   hours = line.read("hours such as 22:00-06:00 or 00:00-24:00", notation.parse_hours)
@@ -270,8 +160,6 @@ fn read_routine(edit line: Line) -> Routine {
 
   Routine { weekdays, hours, first_day, last_day }
 }
-
-fn is_dated(line: Line) -> Bool { line.next_is(word => notation.parse_date(word) is not none) }
 
 // Gathers the periods of all the lines that have one of these keywords. Adds to `outside` the
 // numbers of those that have no minute in the voyage.

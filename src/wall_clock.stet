@@ -137,6 +137,17 @@ pub fn WallClock.passings(self, reading: Reading) -> List<Instant> {
   minutes
 }
 
+// Returns the minutes that 24:00 could mean, in order. A date that's repeated ends twice, though
+// the clock shows the next date's 00:00 only once. The date before it ends only once.
+pub fn WallClock.ends_of_date(self, date: Int) -> List<Instant> {
+  midnight = Reading.on_day(date + 1)
+  after_last_minute = @showings(midnight - 1).map(minute => minute + 1)
+  into_next_date = @passings(midnight).filter(minute => @reading_at(minute - 1) < midnight)
+  var ends = (after_last_minute + into_next_date).sorted()
+  ends.dedup()
+  ends
+}
+
 // Returns the real minutes in which the clock gets to `reading` and is put back over the date line.
 pub fn WallClock.crossings_back_from(self, reading: Reading) -> List<Instant> {
   claim every minute: Int {
