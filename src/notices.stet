@@ -13,7 +13,7 @@ pub fn warnings(voyage: Voyage, now: Instant) -> Text? {
 // A line that's not during the voyage may have a mistyped year, or be left over from when the
 // voyage had other dates.
 pub fn outside_voyage(voyage: Voyage) -> Text? {
-  of_lines("Not during the voyage", voyage.lines_outside)
+  of_lines("Not during the voyage", voyage.lines_outside())
 }
 
 fn of_lines(problem: Str, lines: [Int]) -> Text? {

@@ -4,7 +4,7 @@ import zone
 import ./notation
 import ./plan_line { Keyword, Line, Mistake }
 import ./plan_times { a_date, is_dated, read_date_and_time, read_dated_span }
-import ./routine { Effect, Routine }
+import ./plan_tracks { read_allowing, read_blocking }
 import ./spans { Instant, Minutes, Span }
 import ./voyage { Availability, Birthday, Period, Promise, Relative, Ship, Track, Voyage }
 import ./wall_clock { Change, Reading, WallClock, day }
@@ -17,16 +17,16 @@ pub fn parse(plan: Str) -> Voyage {
   (lines, people, promised) = sections(plan_line.split(plan))
   clock = ship_clock(lines)
   (title, span) = read_voyage(required(lines, :voyage), clock)
-  var outside = changes_outside(lines, clock, span)
   shortest_call = single(lines, :call).map(line => read_call(line)) else usual_shortest_call
   ship = Ship {
     clock,
-    duty: track(lines, [:watch, :duty], clock, span, :blocks, edit outside),
-    sleep: track(lines, [:sleep], clock, span, :blocks, edit outside),
-    signal: track(lines, [:signal], clock, span, :allows, edit outside),
+    clock_lines_outside: changes_outside(lines, clock, span),
+    duty: read_blocking(lines, [:watch, :duty], clock, span),
+    sleep: read_blocking(lines, [:sleep], clock, span),
+    signal: read_allowing(lines, [:signal], clock, span),
   }
 
-  (relatives, names) = read_relatives(people, span, with_dates_named(span, promised), edit outside)
+  (relatives, names) = read_relatives(people, span, with_dates_named(span, promised))
   Voyage {
     title,
     span,
@@ -35,7 +35,6 @@ pub fn parse(plan: Str) -> Voyage {
     relatives,
     promises: read_promises(promised, names),
     names: names.keys(),
-    lines_outside: outside.sorted(),
   }
 }
 
@@ -149,74 +148,13 @@ fn changes_outside(lines: [Line], clock: WallClock, whole: Span) -> List<Int> {
   outside
 }
 
-fn read_routine(edit line: Line) -> Routine {
-  weekdays = line.read("days such as daily or mon-fri,sun, or {a_date}", notation.parse_weekdays)
-  hours = line.read("hours such as 22:00-06:00 or 00:00-24:00", notation.parse_hours)
-  first_day = if line.skip("from") { some(line.read(a_date, notation.parse_date)) } else { none }
-  last_day = if line.skip("until") { some(line.read(a_date, notation.parse_date)) } else { none }
-  if first_day is some(first) and last_day is some(last) and last < first {
-    fail line.mistake("the `until` date is before the `from` date")
-  }
-
-  Routine { weekdays, hours, first_day, last_day }
-}
-
-// Gathers the periods of all the lines that have one of these keywords. Adds to `outside` the
-// numbers of those that have no minute in the voyage.
-fn track(
-  lines: [Line],
-  keywords: [Keyword],
-  clock: WallClock,
-  whole: Span,
-  effect: Effect,
-  edit outside: List<Int>,
-) -> Track {
-  var periods = List<Period>(), routines = Map<Int, Routine>(), unused = List<Int>()
-  for each in lines {
-    if not keywords.has(each.keyword) { continue }
-    var line = copy each
-    found: List<Span> = if is_dated(line) {
-      [read_dated_span(edit line, clock)]
-    } else {
-      weekly = read_routine(edit line)
-      routines[line.number] = weekly
-      weekly.turns(clock, whole, effect)
-    }
-
-    label = line.finish_with_label() else line.keyword.name
-    periods.append(found.map(span => Period { span, label }))
-    if found.all(span => span.overlap(whole) is none) { unused.push(line.number) }
-  }
-
-  // A repeated time at which one turn runs into the next belongs to neither, so it has no label.
-  if effect is :allows {
-    in_a_period = Minutes.of(periods.map(period => period.span))
-    allowed = routine.allowed_by_any(routines.values(), clock, whole)
-    periods.append(allowed.without(in_a_period).spans.map(span => Period { span, label: "" }))
-
-    // Those may be the only minutes that a routine has.
-    unused.retain(number => {
-      weekly = routines.get(number) else return true
-      not weekly.has_share_of(allowed, clock, whole)
-    })
-  }
-
-  outside.append(unused)
-  Track.new(periods)
-}
-
 // Keeps those at one place together, as they're shown under one ruler, and also returns the names
 // as they come. Each clock has to be right during `sent`, since a promise is sent on it even if
 // it's outside the voyage.
-fn read_relatives(
-  people: [List<Line>],
-  whole: Span,
-  sent: Span,
-  edit outside: List<Int>,
-) -> (List<Relative>, Set<Text>) {
+fn read_relatives(people: [List<Line>], whole: Span, sent: Span) -> (List<Relative>, Set<Text>) {
   var relatives = List<Relative>(), names = Set<Text>()
   for lines in people {
-    relative = read_relative(lines, whole, sent, edit outside)
+    relative = read_relative(lines, whole, sent)
     if not names.add(relative.name) {
       fail lines[0].mistake("there's already a person called {relative.name}")
     }
@@ -235,7 +173,7 @@ fn read_relatives(
   (relatives, names)
 }
 
-fn read_relative(lines: [Line], whole: Span, sent: Span, edit outside: List<Int>) -> Relative {
+fn read_relative(lines: [Line], whole: Span, sent: Span) -> Relative {
   var heading = copy lines[0]
   needed = with_dates_named(sent, lines)
   (place, clock) =
@@ -245,8 +183,8 @@ fn read_relative(lines: [Line], whole: Span, sent: Span, edit outside: List<Int>
     fail heading.mistake("{name} has no `awake` line")
   }
 
-  awake = track(lines, [:awake], clock, whole, :allows, edit outside)
-  busy = track(lines, [:busy], clock, whole, :blocks, edit outside)
+  awake = read_allowing(lines, [:awake], clock, whole)
+  busy = read_blocking(lines, [:busy], clock, whole)
   birthday = single(lines, :birthday).map(line => read_birthday(line))
   Relative { name, place, clock, availability: Availability.new(awake, busy), birthday }
 }

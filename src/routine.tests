@@ -176,7 +176,7 @@ fn duty_row(voyage: Voyage) -> Text {
 test "a watch that's due only by the second date is stood from the second showing" {
   watch = each("watch daily 00:00-04:00 from 2027-02-12", "watch fri 00:00-04:00")
   voyage = plan.parse(plan_with(watch))
-  expect sent(voyage) == cannot_call and voyage.lines_outside.is_empty()
+  expect sent(voyage) == cannot_call and voyage.lines_outside().is_empty()
   expect window_at(voyage, "02-10 22:00") == "Thu 11 Feb 06:00 to 20:00"
   expect voyage.ship.duty.periods[0].span == utc_span("02-11 12:00", "02-11 16:00")
   expect duty_row(voyage) == "   ████ "

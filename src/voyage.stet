@@ -6,18 +6,22 @@ import ./wall_clock { WallClock }
 pub data Period { span: Span, label: Text }
 
 // The periods of one kind, such as all duties. They may overlap, and be in any order.
-pub type Track { pub readonly periods: List<Period>, pub readonly minutes: Minutes }
+pub type Track {
+  pub readonly periods: List<Period>,
+  pub readonly minutes: Minutes,
+  lines_outside: List<Int>,  // The plan's lines of this kind that have no minute in the voyage.
+}
   claim every minute: Int { @minutes.has(minute) == @has(minute) }
 
 pub spec fn Track.has(self, minute: Int) -> Bool {
   any period in @periods { period.span.start <= minute < period.span.end }
 }
 
-pub fn Track.new(take periods: List<Period>) -> Track {
+pub fn Track.new(take periods: List<Period>, take lines_outside: List<Int> = []) -> Track {
   claim result.periods == old periods
 
   minutes = Minutes.of(periods.map(period => period.span))
-  Track { periods, minutes }
+  Track { periods, minutes, lines_outside }
 }
 
 // Of the periods that are under way, returns the one that ends last.
@@ -56,7 +60,13 @@ pub fn Relative.place_name(self) -> Text { (@place.cut_last('/').1 else @place).
 
 pub data Place { name: Text, clock: WallClock, relatives: List<Size> }
 
-pub data Ship { clock: WallClock, duty: Track, sleep: Track, signal: Track }
+pub data Ship {
+  clock: WallClock,
+  duty: Track,
+  sleep: Track,
+  signal: Track,
+  clock_lines_outside: List<Int> = [],  // Those whose change is made before the voyage or after it.
+}
 
 // A call that's been promised. `line` is where the plan has it, and `people` are in that line's
 // order.
@@ -68,9 +78,18 @@ pub data Voyage {
   shortest_call: Int,
   ship: Ship,
   relatives: List<Relative>,
-  names: List<Text>,              // The relatives' names, in the order of their `person` lines.
-  promises: List<Promise> = [],   // In time order. No two share a minute.
-  lines_outside: List<Int> = [],  // The plan's lines that aren't during the voyage, in order.
+  names: List<Text>,             // The relatives' names, in the order of their `person` lines.
+  promises: List<Promise> = [],  // In time order. No two share a minute.
+}
+
+// Returns the numbers of the plan's lines that aren't during the voyage, in order.
+pub fn Voyage.lines_outside(self) -> List<Int> {
+  aboard = @ship.duty.lines_outside + @ship.sleep.lines_outside + @ship.signal.lines_outside
+  at_home = @relatives.flat_map(relative => {
+    relative.availability.awake.lines_outside + relative.availability.busy.lines_outside
+  })
+
+  (@ship.clock_lines_outside + aboard + at_home).sorted()
 }
 
 // Returns each place once, in the plan's order, with the positions of the relatives who are there.
