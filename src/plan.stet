@@ -2,7 +2,9 @@
 import tzdata
 import zone
 import ./notation
-import ./plan_line { Keyword, Line, Mistake }
+import ./plan_clock
+import ./plan_line { Line, Mistake, required, single }
+import ./plan_promises
 import ./plan_times { a_date, is_dated, read_date_and_time, read_dated_span }
 import ./plan_tracks { read_allowing, read_blocking }
 import ./spans { Instant, Minutes, Span }
@@ -15,12 +17,12 @@ const usual_shortest_call = 15
 
 pub fn parse(plan: Str) -> Voyage {
   (lines, people, promised) = sections(plan_line.split(plan))
-  clock = ship_clock(lines)
+  clock = plan_clock.read(lines)
   (title, span) = read_voyage(required(lines, :voyage), clock)
   shortest_call = single(lines, :call).map(line => read_call(line)) else usual_shortest_call
   ship = Ship {
     clock,
-    clock_lines_outside: changes_outside(lines, clock, span),
+    clock_lines_outside: plan_clock.lines_outside(lines, clock, span),
     duty: read_blocking(lines, [:watch, :duty], clock, span),
     sleep: read_blocking(lines, [:sleep], clock, span),
     signal: read_allowing(lines, [:signal], clock, span),
@@ -33,7 +35,7 @@ pub fn parse(plan: Str) -> Voyage {
     shortest_call,
     ship,
     relatives,
-    promises: read_promises(promised, names),
+    promises: plan_promises.read(promised, names),
     names: names.keys(),
   }
 }
@@ -66,20 +68,6 @@ fn sections(lines: [Line]) -> (List<Line>, List<List<Line>>, List<Line>) {
   (aboard, people, promised)
 }
 
-fn single(lines: [Line], keyword: Keyword) -> Line? {
-  found = lines.filter(line => line.keyword == keyword)
-  if found is [first, second, ..] {
-    fail second.mistake("there's already a `{keyword.name}` line, at line {first.number}")
-  }
-
-  found.first()
-}
-
-fn required(lines: [Line], keyword: Keyword) -> Line {
-  single(lines, keyword)
-    else fail Mistake { line: none, message: "the plan has no `{keyword.name}` line" }
-}
-
 fn read_voyage(take line: Line, clock: WallClock) -> (Text, Span) {
   span = read_dated_span(edit line, clock)
   (line.finish_with_label() else "Voyage", span)
@@ -89,63 +77,6 @@ fn read_call(take line: Line) -> Int {
   length = line.read("a length such as 20m or 1h30m", notation.parse_length)
   line.finish()
   length
-}
-
-fn ship_clock(lines: [Line]) -> WallClock {
-  var first = required(lines, :ship)
-  var clock = WallClock.new(first.read("a clock such as UTC+8 or UTC-3:30", notation.parse_offset))
-  first.finish()
-  var line_before: Int? = none
-  for line in lines {
-    if line.keyword is not :clock { continue }
-    clock.add_change(read_change(line, clock, line_before))
-    line_before = line.number
-  }
-
-  clock
-}
-
-// A change is made when the clock, as the change before left it, gets to the time that's given.
-// `line_before` is where that one was written.
-fn read_change(take line: Line, clock: WallClock, line_before: Int?) -> Change {
-  (date, time) = read_date_and_time(edit line)
-  shift = line.read("a change such as +1h, -30m or -24h", notation.parse_shift)
-  line.finish()
-  reading = Reading.on_day(date, time)
-  if line_before is some(number) and last_change(clock) == (reading, shift) {
-    fail line.mistake("this change is already made at line {number}")
-  }
-
-  offset = clock.changes.last()?.offset else clock.first_offset
-  at = Int(reading) - offset
-  if clock.changes.last() is some(previous) and at <= previous.at {
-    fail line.mistake("the change before this one leaves the clock at or past this time")
-  }
-
-  if (offset + shift).abs() > day {
-    fail line.mistake(
-      "this puts the clock more than a day from UTC; is the date line missing, or crossed the wrong way?"
-    )
-  }
-
-  Change { at, offset: offset + shift }
-}
-
-// Returns the time that the clock had got to, and how far it was then moved.
-fn last_change(clock: WallClock) -> (Reading, Int)? {
-  at = try clock.changes.last()?.at
-  reached = clock.reading_at(at - 1) + 1
-  (reached, Int(clock.reading_at(at) - reached))
-}
-
-// Returns the numbers of the `clock` lines whose change is made before the voyage or after it.
-fn changes_outside(lines: [Line], clock: WallClock, whole: Span) -> List<Int> {
-  var outside = List<Int>()
-  for index, line in lines.filter(each => each.keyword is :clock) {
-    if not (whole.start <= clock.changes[index].at <= whole.end) { outside.push(line.number) }
-  }
-
-  outside
 }
 
 // Keeps those at one place together, as they're shown under one ruler, and also returns the names
@@ -232,44 +163,4 @@ fn zone_clock(rules: zone.Zone, needed: Span) -> WallClock {
   }
 
   clock
-}
-
-// Returns them in time order.
-fn read_promises(lines: [Line], names: Set<Text>) -> List<Promise> {
-  promises = lines.map(line => read_promise(line, names)).sorted_by(promise => promise.span.start)
-  for index in 1..promises.size {
-    (one, other) = (promises[index - 1], promises[index])
-    if one.span.overlap(other.span) is not none {
-      fail Mistake {
-        line: max(one.line, other.line),
-        message: "this overlaps the promise at line {min(one.line, other.line)}",
-      }
-    }
-  }
-
-  promises
-}
-
-fn read_promise(take line: Line, names: Set<Text>) -> Promise {
-  start = read_promised_instant(edit line)
-  if not line.skip("to") { fail line.expected("`to`") }
-  end = read_promised_instant(edit line)
-  span = Span.between(start, end) else fail line.mistake("this has to end after it starts")
-  var people = Set<Text>()
-  for name in line.finish_with_names() {
-    if not names.has(name) { fail line.mistake("there's no person called {name}") }
-    if not people.add(name) { fail line.mistake("{name} is named twice") }
-  }
-
-  Promise { line: line.number, span, people }
-}
-
-// On any other clock, a change to the plan could move a promise.
-fn read_promised_instant(edit line: Line) -> Instant {
-  (date, time) = read_date_and_time(edit line)
-  if not line.skip("UTC") {
-    fail line.mistake("a promise has to be in UTC, with `UTC` after both ends")
-  }
-
-  Int(Reading.on_day(date, time))
 }

@@ -1,8 +1,9 @@
 import time
+import ./calls
 import ./crossing_plan { ana, crossing, crossing_with, mistake_after_crossing, shown }
 import ./family_plan
 import ./lived_plan
-import ./mistakes { mistake_in }
+import ./mistakes { mistake_in, with_line_replaced }
 import ./steady_plan
 import ./times { utc_text }
 import ./wall_clock { hour }
@@ -12,16 +13,6 @@ test "the voyage lasts as long as it's lived" {
   expect voyage.title == "MV Test" and voyage.shortest_call == 15
   expect utc_text(voyage.span.start) == "01-09 12:00" and voyage.span.length() == 7 * day - hour
   expect crossing_with("call 1h5m").shortest_call == 65
-}
-
-test "a change on a repeated date goes by its place in the list" {
-  start = "voyage 2027-01-10 00:00 to 2027-01-16 00:00\nship UTC+11"
-  before = parse("{start}\nclock 2027-01-12 02:00 +1h\nclock 2027-01-13 00:00 -24h\n{ana}")
-  after = parse("{start}\nclock 2027-01-13 00:00 -24h\nclock 2027-01-12 02:00 +1h\n{ana}")
-  expect before.ship.clock.changes.map(change => utc_text(change.at))
-    == ["01-11 15:00", "01-12 12:00"]
-  expect after.ship.clock.changes.map(change => utc_text(change.at))
-    == ["01-12 13:00", "01-12 15:00"]
 }
 
 test "mistakes are reported with their line" {
@@ -237,55 +228,28 @@ test "a stray or misspelled word is reported with its line, wherever it is" {
   }
 }
 
-fn promises_in(plan: Str) -> List<Text> {
-  parse(plan).promises.map(
-    each => "{each.line}: {utc_text(each.span.start)} {each.span.length()}m {each.people.keys().join("+")}"
-  )
-}
-
-test "a promise may stand anywhere, and they're kept in time order" {
-  var lines = family_plan.text.lines().map(line => Text(line))
-  at = each(0..=12)
-  lines.insert(at, family_plan.promise("03-28 04:00", "03-28 04:30", ["Liza", "Maria"]))
-  lines.push(family_plan.promise("03-27 23:50", "03-27 24:00", ["Ana"]))
-  text = lines.join("\n")
-  expect promises_in(text) == ["14: 03-27 23:50 10m Ana", "{at + 1}: 03-28 04:00 30m Liza+Maria"]
-  expect parse(text).relatives == parse(family_plan.text).relatives
-}
-
-fn mistake_in_promises(lines: [Text]) -> Text { mistake_in(family_plan.with_lines(lines)) }
-
-test "a promise has to be in UTC, and end after it starts" {
-  (from, to) = each(("", ""), (" UTC", ""), ("", " UTC"))
-  expect mistake_in_promises(["promise 2027-03-25 10:00{from} to 2027-03-25 10:30{to} \"Maria\""])
-    == "13: a promise has to be in UTC, with `UTC` after both ends"
-  expect mistake_in_promises([
-    family_plan.promise("03-28 04:00", each("03-28 04:00", "03-28 03:59"), ["Ana"]),
-  ]) == "13: this has to end after it starts"
-}
-
-test "a promise names people in the plan, each once" {
-  (names, message): (List<Text>, Str) = each(
-    ([], "expected a name in quotes, but found nothing"),
-    (["Marie"], "there's no person called Marie"),
-    (["Ana", "Ana"], "Ana is named twice"),
-  )
-
-  expect mistake_in_promises([family_plan.promise("03-28 04:00", "03-28 04:30", names)])
-    == "13: {message}"
-}
-
-test "promises may touch, but not share a minute" {
-  first = family_plan.promise("03-28 04:00", "03-28 04:30", ["Maria", "Liza"])
-  second = family_plan.promise("03-28 04:29", "03-28 05:00", ["Ana"])
-  far_off = family_plan.promise("03-29 04:00", "03-29 04:30", ["Ana"])
-  expect mistake_in_promises([first, second]) == "14: this overlaps the promise at line 13"
-  expect mistake_in_promises([second, far_off, first]) == "15: this overlaps the promise at line 13"
-  expect mistake_in_promises([first, first]) == "14: this overlaps the promise at line 13"
-  expect mistake_in_promises([first, second.replace("04:29", "04:30")]) == "none"
-}
-
 test "names keep the order of their lines, though people are shown by place" {
   voyage = parse(family_plan.with_lines([`person Asia/Manila "Ben"`, "awake daily 06:00-21:00"]))
   expect voyage.names == ["Maria", "Ana", "Liza", "Ben"] and voyage.relatives[2].name == "Ben"
+}
+
+test "no line that's pasted twice changes a call without a word" (seed: u64) {
+  lived = lived_plan.make_up(seed)
+  lines = lived.text.lines()
+  for index, line in lines {
+    if line.starts_with("clock") {
+      refusal = "this change is already made at line {index + 1}"
+      expect mistake_in(with_line_replaced(lines, index, "{line}\n{line}"))
+        == "{index + 2}: {refusal}"
+      expect mistake_in(with_line_replaced(lines, index, "{line}\nsleep daily 01:00-02:00\n{line}"))
+        == "{index + 3}: {refusal}"
+      continue
+    }
+
+    voyage = parse((lines[..index + 1] + lines[index..]).join("\n")) catch _ { continue }
+    for person in lived.people {
+      windows = calls.windows(voyage, Set.of([person.name]), voyage.shortest_call)
+      expect windows.spans.map(span => (span.start, span.end)) == lived.windows([person.name])
+    }
+  }
 }

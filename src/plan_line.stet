@@ -129,3 +129,18 @@ pub fn Line.finish(self) {
   if not @words.is_empty() { fail @expected("the end of the line") }
   if not @labels.is_empty() { fail @mistake("a `{@keyword.name}` line takes no label") }
 }
+
+// Returns the line that has this keyword, and refuses a second one.
+pub fn single(lines: [Line], keyword: Keyword) -> Line? {
+  found = lines.filter(line => line.keyword == keyword)
+  if found is [first, second, ..] {
+    fail second.mistake("there's already a `{keyword.name}` line, at line {first.number}")
+  }
+
+  found.first()
+}
+
+pub fn required(lines: [Line], keyword: Keyword) -> Line {
+  single(lines, keyword)
+    else fail Mistake { line: none, message: "the plan has no `{keyword.name}` line" }
+}
