@@ -1,4 +1,5 @@
 // Turns "22:00-06:00 on weekdays" into real minutes, on a clock that changes.
+import ./clock_spans { ClockSpan, covers_reading }
 import ./spans { Instant, Minutes, Span, covers }
 import ./wall_clock { Reading, WallClock, day }
 
@@ -330,10 +331,10 @@ pub fn allowed_by_any(routines: [Routine], clock: WallClock, voyage: Span) -> Mi
   }
 
   hands = clock.hands()
-  var on_the_face = List<Span>()
+  var on_the_face = List<ClockSpan>()
   for routine in routines {
     invariant every reading: Int {
-      if covers(on_the_face, reading) {
+      if covers_reading(on_the_face, reading) {
         any one in routines { one.hours.include(reading) }
       }
     }
@@ -342,12 +343,12 @@ pub fn allowed_by_any(routines: [Routine], clock: WallClock, voyage: Span) -> Mi
   }
 
   var allowed = List<Span>()
-  for run in Minutes.of(on_the_face).spans {
+  for run in clock_spans.joined(on_the_face) {
     invariant every minute: Int {
-      if covers(allowed, minute) { covers(on_the_face, hands.shown(minute)) }
+      if covers(allowed, minute) { covers_reading(on_the_face, hands.shown(minute)) }
     }
 
-    span = hands.span_within(Reading(run.start), Reading(run.end)) else continue
+    span = hands.span_within(run.from, run.to) else continue
     if span.overlap(voyage) is some(part) { allowed.push(part) }
   }
 
@@ -359,8 +360,8 @@ pub fn allowed_by_any(routines: [Routine], clock: WallClock, voyage: Span) -> Mi
 pub fn Routine.has_share_of(self, allowed: Minutes, clock: WallClock, voyage: Span) -> Bool {
   hands = clock.hands()
   for turn in @allowed_readings(clock, hands, voyage) {
-    for reading in turn.start..turn.end {
-      showings = hands.showings(Reading(reading))
+    for reading in turn.from..turn.to {
+      showings = hands.showings(reading)
       if showings.any(minute => allowed.span_at(minute) is not none) { return true }
     }
   }
@@ -368,19 +369,23 @@ pub fn Routine.has_share_of(self, allowed: Minutes, clock: WallClock, voyage: Sp
   false
 }
 
-// Returns the turns that are due around `voyage`. These spans have readings of `hands`, and not
-// real minutes.
-fn Routine.allowed_readings(self, clock: WallClock, hands: WallClock, voyage: Span) -> List<Span> {
+// Returns the turns that are due around `voyage`, on the face of `hands`.
+fn Routine.allowed_readings(
+  self,
+  clock: WallClock,
+  hands: WallClock,
+  voyage: Span,
+) -> List<ClockSpan> {
   claim every reading: Int {
-    if covers(result, reading) { @hours.include(reading) }
+    if covers_reading(result, reading) { @hours.include(reading) }
   }
 
   (earliest, latest) = hands.bounds_during(voyage)
-  var turns = List<Span>()
+  var turns = List<ClockSpan>()
   for lived_day in earliest.day_number() - 1..=latest.day_number() {
     from = Reading.on_day(lived_day, @hours.start)
     if @is_due_on(lived_day + days_ahead(clock, hands, hands.last_reaching(from))) {
-      turns.push(Span { start: Int(from), end: Int(from) + @hours.length })
+      turns.push(ClockSpan { from, to: from + Reading(@hours.length) })
     }
   }
 
