@@ -1,4 +1,6 @@
 // Reads a plan's lines of one kind, such as all its duties, and lays them out as a Track.
+import ./allowed_time { Timetable }
+import ./blocked_time
 import ./notation
 import ./plan_line { Keyword, Line }
 import ./plan_times { a_date }
@@ -16,26 +18,34 @@ type LaidOut { line: Int, label: Text, spans: List<Span> }
 
 // For duty, sleep or busy time.
 pub fn read_blocking(lines: [Line], keywords: [Keyword], clock: WallClock, voyage: Span) -> Track {
-  laid_out = read_entries(lines, keywords, clock)
-    .map(entry => entry.lay_out(weekly => weekly.turns(clock, voyage, :blocks)))
+  laid_out = read_entries(lines, keywords, clock).map(entry => entry.with_spans(match entry.times {
+    :dated(span) => [span]
+    :weekly(routine) => blocked_time.turns(routine, clock, voyage)
+  }))
+
   Track.new(labeled_periods(laid_out), lines_outside(laid_out, voyage))
 }
 
 // For signal or waking hours, whose routines count as one.
 pub fn read_allowing(lines: [Line], keywords: [Keyword], clock: WallClock, voyage: Span) -> Track {
   entries = read_entries(lines, keywords, clock)
-  routines = Map.of_pairs(entries.filter_map(entry => {
-    :weekly(weekly) = entry.times else return none
-    some((entry.line, weekly))
-  }))
+  var timetables = Map<Int, Timetable>()
+  for entry in entries {
+    if entry.times is :weekly(routine) {
+      timetables[entry.line] = Timetable.new(routine, clock, voyage)
+    }
+  }
 
-  allowed = routine.allowed_by_any(routines.values(), clock, voyage)
-  laid_out = entries.map(entry => entry.lay_out(weekly => weekly.turns(clock, voyage, :allows)))
+  allowed = allowed_time.allowed_by_any(timetables.values(), clock, voyage)
+  laid_out = entries.map(entry => entry.with_spans(match entry.times {
+    :dated(span) => [span]
+    :weekly(_) => timetables[entry.line].turns
+  }))
 
   // A routine with no minute of its own may still join two others.
   outside = lines_outside(laid_out, voyage).filter(line => {
-    weekly = routines.get(line) else return true
-    not weekly.has_share_of(allowed, clock, voyage)
+    timetable = timetables.get(line) else return true
+    not timetable.has_share_of(allowed, clock)
   })
 
   Track.new(with_joins(labeled_periods(laid_out), allowed), outside)
@@ -67,12 +77,7 @@ fn read_routine(edit line: Line) -> Routine {
   Routine { weekdays, hours, first_day, last_day }
 }
 
-fn Entry.lay_out(self, turns_of: fn(Routine) -> List<Span>) -> LaidOut {
-  spans: List<Span> = match @times {
-    :dated(span) => [span]
-    :weekly(weekly) => turns_of(weekly)
-  }
-
+fn Entry.with_spans(self, take spans: List<Span>) -> LaidOut {
   LaidOut { line: @line, label: @label, spans }
 }
 

@@ -1,8 +1,11 @@
+import ./allowed_time { Timetable }
 import ./app { App }
+import ./blocked_time
 import ./chart
 import ./date_line_plan { eastbound, plan_with }
 import ./message
 import ./plan
+import ./spans { Minutes }
 import ./times { clock_moved, utc }
 import ./viewport { Viewport }
 import ./voyage { Voyage }
@@ -16,11 +19,21 @@ fn routine(start_hour: Int, hours: Int, weekdays: [Weekday] = Weekday.all) -> Ro
   }
 }
 
+// What a routine means for a call.
+type Effect = blocks | allows
+
+fn turns(weekly: Routine, clock: WallClock, voyage: Span, effect: Effect) -> List<Span> {
+  match effect {
+    :blocks => blocked_time.turns(weekly, clock, voyage)
+    :allows => Timetable.new(weekly, clock, voyage).turns
+  }
+}
+
 // Returns the real hours at which each turn of a duty starts and ends, over three days from a
 // Thursday.
 fn duty_hours(duty: Routine, clock: WallClock) -> List<(Int, Int)> {
-  turns = duty.turns(clock, Span { start: 0, end: 3 * day }, :blocks)
-  turns.map(turn => (turn.start / hour, turn.end / hour))
+  blocked_time.turns(duty, clock, Span { start: 0, end: 3 * day })
+    .map(turn => (turn.start / hour, turn.end / hour))
 }
 
 test "a night duty is whole, even at the ends of the voyage" {
@@ -55,8 +68,8 @@ test "a routine starts on its first day and on its last" {
 test "an end in a repeated hour lengthens a duty, and doesn't lengthen signal" {
   late = Routine { weekdays: [:thu], hours: Hours { start: 22 * hour, length: 210 } }
   voyage = Span { start: 0, end: 3 * day }
-  expect late.turns(clock_moved(26, -1), voyage, :blocks).map(turn => turn.length()) == [270]
-  expect late.turns(clock_moved(26, -1), voyage, :allows).map(turn => turn.length()) == [210]
+  expect turns(late, clock_moved(26, -1), voyage, :blocks).map(turn => turn.length()) == [270]
+  expect turns(late, clock_moved(26, -1), voyage, :allows).map(turn => turn.length()) == [210]
 }
 
 // The model lives through the voyage a minute at a time, with a date and a time of day.
@@ -124,7 +137,7 @@ fn check_turns(weekly: Routine, effect: Effect, clock: WallClock, log: [LivedMin
     }
   }
 
-  expect weekly.turns(clock, voyage, effect) == expected
+  expect turns(weekly, clock, voyage, effect) == expected
 }
 
 test "turns agree with living through each minute" (
@@ -137,6 +150,24 @@ test "turns agree with living through each minute" (
   (clock, log) = live_through(resets, day)
   hours = Hours { start: start * 30, length: slots * 30 + 30 }
   check_turns(Routine { weekdays, hours }, effect, clock, log)
+}
+
+test "routines that allow calls have, taken together, every minute of each of their turns" (
+  resets: [Reset; 3],
+  starts: [Slot; 2],
+  slots: Slot,
+  weekdays: List<Weekday>,
+) {
+  (clock, _) = live_through(resets, each(day, hour))
+  voyage = Span { start: 2 * day, end: 5 * day }
+  timetables = starts.map(start => {
+    hours = Hours { start: start * 30, length: slots * 30 + 30 }
+    Timetable.new(Routine { weekdays, hours }, clock, voyage)
+  })
+
+  allowed = allowed_time.allowed_by_any(timetables, clock, voyage)
+  in_a_turn = Minutes.of(timetables.flat_map(each => each.turns)).shared_with(Minutes.of([voyage]))
+  expect in_a_turn.without(allowed).spans.is_empty()
 }
 
 // Few of the starts above come round twice, and fewer under two dates.
