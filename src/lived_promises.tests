@@ -1,5 +1,7 @@
 // Puts promises in made-up plans, and compares what the program makes of them with what was lived.
+import io
 import random
+import system { FakeDisk, FakeLog }
 import extra/term_ui as ui
 import ./app { App }
 import ./calls
@@ -8,11 +10,14 @@ import ./entries
 import ./key_codes { down, enter, home }
 import ./lived_plan { LivedPlan, LivedPromise, minute_of, shown_at, tick_minutes }
 import ./message
+import ./open_plan { OpenPlan }
 import ./plan
+import ./plan_file
 import ./promises { Standing }
-import ./undo { Undo }
 import ./view { Viewer }
 import ./viewport { Viewport }
+
+with Fs, Disk, FileInfo, FileControl = FakeDisk.new(), Log = FakeLog.new()
 
 // `now` is a tick, from before the first promise to the middle of the voyage.
 type Trial { lived: LivedPlan, text: Text, promised: List<LivedPromise>, now: Int }
@@ -156,25 +161,26 @@ test "the list has each promise's time aboard, and what's lived in its first bad
   }
 }
 
-// The viewer, with a plan's text that stands in for the file.
-type Desk { viewer: Viewer, text: Text, session: ui.Session, now: Int }
+// The viewer, with its plan on a fake disk.
+type Desk { open: OpenPlan, session: ui.Session, now: Int }
+
+fn Desk.new(text: Str, now: Int) -> Desk {
+  run_as_written()
+  io.save("plan.txt", text)
+  (voyage, source) = plan_file.load("plan.txt", path => io.read(path))
+  Desk { open: OpenPlan.new(voyage, source, now), session: ui.Session.new((80, 24)), now }
+}
 
 fn Desk.press(edit self, keys: Str) {
   @session.send_keys(keys)
   _ = @session.render((edit provider) => with ui.View = edit provider {
-    view.show(edit @viewer, @now)
+    view.show(edit @open.viewer, @now)
   })
 
-  if @viewer.to_undo.take() is some(reversal) {
-    @text = reversal.applied_to(@text, @viewer.app.voyage.value)
-    @viewer.show_undone(plan.parse(@text))
-  }
-
-  change = @viewer.to_save.take() else return
-  after = change.applied_to(@text)
-  @viewer.show_saved(change, Undo.new(change, @text, after), plan.parse(after))
-  @text = after
+  @open.carry_out_request("plan.txt")
 }
+
+fn saved_plan() -> Text { io.read_text("plan.txt") }
 
 // Whether a promise could be made, but for the one that's `ignored`.
 fn Trial.allows(self, promise: LivedPromise, ignored: LivedPromise? = none) -> Bool {
@@ -228,13 +234,13 @@ fn check_undo(edit trial: Trial, edit desk: Desk, take earlier: Earlier, is_in_l
   }
 
   (trial.text, trial.promised) = (earlier.text, earlier.promised)
-  before = copy desk.viewer.app
+  before = copy desk.open.viewer.app
   desk.press(if is_in_list { "lu" } else { "u" })
-  expect desk.text == trial.text
-  expect (desk.viewer.notice else "").starts_with(
+  expect saved_plan() == trial.text
+  expect (desk.open.viewer.notice else "").starts_with(
     "Undone: {news} at {shown_at(trial.lived.log, minute_of(start))} "
   )
-  app = copy desk.viewer.app
+  app = copy desk.open.viewer.app
   expect app.voyage.promises.map(promise => (promise.span.start, promise.span.end))
     == trial.promised.map(promise => (minute_of(promise.start), minute_of(promise.end)))
   expect (app.cursor, app.chosen, app.windows) == (before.cursor, before.chosen, before.windows)
@@ -247,9 +253,7 @@ fn check_changes(seed: u64) -> List<Text> {
   var trial = Trial.new(seed), rng = random.new(seed), effective = List<Text>()
   length = 1 + rng.below(4)
   trial.text = "{trial.text.replace("call ", "call {length * tick_minutes}m # ")}\n"
-  now = minute_of(trial.now)
-  viewer = Viewer.new(App.new(plan.parse(trial.text), now), now)
-  var desk = Desk { viewer, text: trial.text, session: ui.Session.new((80, 24)), now }
+  var desk = Desk.new(trial.text, minute_of(trial.now))
   var history = List<Earlier>()
   for _ in 0..12 {
     before = Earlier { text: trial.text, promised: trial.promised }
@@ -263,7 +267,7 @@ fn check_changes(seed: u64) -> List<Text> {
         // That chose its people, who are now promised a call near the next window's start.
         names = trial.promised[index].names.sorted()
         desk.press("n")
-        edit app = desk.viewer.app
+        edit app = desk.open.viewer.app
         app.move_to(app.cursor + (rng.below(12) - 1) * tick_minutes)
         app.move_to(app.cursor - app.cursor % tick_minutes)
         trial.promise_call((app.cursor - minute_of(0)) / tick_minutes, length, names)
@@ -271,7 +275,7 @@ fn check_changes(seed: u64) -> List<Text> {
     }
 
     desk.press(if keys == enter { enter } else { "l" })
-    expect desk.text == trial.text
+    expect saved_plan() == trial.text
     if trial.text != before.text {
       effective.push(keys)
       history.push(before)
@@ -287,7 +291,7 @@ fn check_changes(seed: u64) -> List<Text> {
   }
 
   desk.press("u")
-  expect desk.viewer.notice == "Nothing to undo." and desk.text == trial.text
+  expect desk.open.viewer.notice == "Nothing to undo." and saved_plan() == trial.text
   effective
 }
 

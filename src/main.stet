@@ -3,21 +3,18 @@
 //
 // Lines up a ship's clock, duties and signal with the waking hours of family at home.
 import cli
-import file_details
 import io
 import screen_io { ScreenIo }
 import system
 import terminal
 import extra/term_ui as ui
-import ./app { App }
 import ./message
 import ./notices
+import ./open_plan { OpenPlan }
 import ./plan
-import ./plan_edit { Edit }
-import ./plan_file { Source }
+import ./plan_file
 import ./spans { Instant }
-import ./undo { Undo }
-import ./view { Viewer }
+import ./view
 import ./voyage { Voyage }
 import ./wording
 
@@ -37,49 +34,15 @@ claim before message.write(_, _, _) { io.read returned _ }
 // How long the program has to finish after a signal such as SIGTERM.
 const time_to_stop = 5s
 
-type State { viewer: Viewer, source: Source }
-
 fn now() -> Instant { Clock.now().seconds().floor_div(60) }
 
-// Schedules change at sea. A plan with a mistake leaves the last good one on the screen.
-fn reload(edit state: State, file: Path?) {
-  // A pipe is refused, since opening it again would wait for a writer while no key is read.
-  (loaded, source) = plan_file.load(
-    file,
-    path => file_details.open_regular_file(path).read_all(),
-  ) catch e {
-    state.viewer.notice = "Not reloaded: {e.message}"
-    return
-  }
-
-  state.viewer.replace_voyage(loaded, now())
-  state.source = source
-}
-
-fn save(edit state: State, file: Path?, change: Edit) {
-  (saved, reversal) = state.source.save(file, change) catch e {
-    return state.viewer.show_not_saved(e.message)
-  }
-
-  state.viewer.show_saved(change, reversal, saved)
-}
-
-fn save_undo(edit state: State, file: Path?, reversal: Undo) {
-  saved = state.source.save_undo(file, reversal, state.viewer.app.voyage.value) catch e {
-    return state.viewer.show_not_undone(e.message, e.asks_for_r)
-  }
-
-  state.viewer.show_undone(saved)
-}
-
 // Takes over the terminal, runs the view until it ends, and then puts the terminal back.
-fn run_on_screen(edit state: State, file: Path?) -> ui.Ending {
+fn run_on_screen(edit state: OpenPlan, file: Path?) -> ui.Ending {
   (ending, received) = terminal.full_screen(time_to_stop, screen => with ScreenIo = screen.io() {
     ui.run(edit state, (edit draft, edit provider) => with ui.View = edit provider {
       view.show(edit draft.viewer, now())
-      if draft.viewer.to_save.take() is some(change) { save(edit draft, file, change) }
-      if draft.viewer.to_undo.take() is some(reversal) { save_undo(edit draft, file, reversal) }
-      if ui.is_pressed(:char('r')) { reload(edit draft, file) }
+      draft.carry_out_request(file)
+      if ui.is_pressed(:char('r')) { draft.reload(file, now()) }
     })
   })
 
@@ -119,7 +82,7 @@ pub fn main() -> u8 {
   }
 
   if options.reader is some(name) { return print_message(loaded, name) }
-  var state = State { viewer: Viewer.new(App.new(loaded, now()), now()), source }
+  var state = OpenPlan.new(loaded, source, now())
   ending = run_on_screen(edit state, file) catch e {
     return io.report(1, "callhome: can't use the terminal: {e}")
   }

@@ -1,9 +1,7 @@
 // Reads the plan from its file, and saves changes to it.
 import io
 import ./plan
-import ./plan_edit { Edit }
 import ./plan_line { Mistake }
-import ./undo { Undo }
 import ./voyage { Voyage }
 
 // Another copy of the program may be saving the same plan, and no key is read meanwhile.
@@ -38,43 +36,21 @@ fn failure_of(mistake: Mistake) -> Failure {
   }
 }
 
-// Returns the plan that the file then has, and how to undo the change.
-pub fn Source.save(edit self, file: Path?, change: Edit) -> (Voyage, Undo) {
-  (path, before) = @saved_text(file)
-  after = change.applied_to(before.value)
-  reversal = Undo.new(change, before.value, after)
-  (@replace(path, before.value, after), reversal)
-}
+// The plan's text on either side of a save, and the voyage that it now has.
+pub data Saved { before: Frozen<Text>, after: Frozen<Text>, voyage: Voyage }
 
-// `shown` is the plan on the screen. Returns the plan that the file then has.
-pub fn Source.save_undo(edit self, file: Path?, reversal: Undo, shown: Voyage) -> Voyage {
-  (path, before) = @saved_text(file)
-  after = reversal.applied_to(before.value, shown) catch refusal {
-    fail Failure {
-      message: match refusal {
-        :edited => "that promise has since been edited or deleted in the plan."
-        :overlaps(line) => "the promise would overlap the one at line {line}."
-        :no_person(name) => "there's no longer a person called {name}."
-      },
-    }
-  }
-
-  @replace(path, before.value, after)
-}
-
-fn Source.saved_text(self, file: Path?) -> (Path, Frozen<Text>) {
+// Saves what `edited` makes of the text that was last read or saved.
+pub fn Source.save(edit self, file: Path?, edited: fn(Str) -> Text fails Failure) -> Saved {
   path = file
     else fail Failure { message: "this is the built-in sample. Start your own plan by --sample." }
-  :file(text) = self else fail Failure { message: "the plan came through a pipe." }
-  (path, text)
-}
+  :file(before) = copy self else fail Failure { message: "the plan came through a pipe." }
+  after = Frozen.of(edited(before.value))
 
-fn Source.replace(edit self, path: Path, before: Str, take after: Text) -> Voyage {
   // This comes first, so that no plan is saved that wouldn't open again.
-  voyage = parse(after)
-  replace_text(path, before, after)
-  self = :file(Frozen.of(after))
-  voyage
+  voyage = parse(after.value)
+  replace_text(path, before.value, after.value)
+  self = :file(after)
+  Saved { before, after, voyage }
 }
 
 fn replace_text(path: Path, before: Str, after: Str) {

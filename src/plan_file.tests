@@ -2,8 +2,10 @@ import file_details
 import system { FakeDisk, FakeLog }
 import tasks
 import ./family_plan { promise }
+import ./plan_edit { Edit }
 import ./spans { Span }
 import ./times { utc }
+import ./undo { Undo }
 
 with Fs, Disk, FileInfo, FileControl = FakeDisk.new(), Log = FakeLog.new()
 
@@ -20,7 +22,7 @@ fn on_disk() -> Text { io.read_text("plan.txt") }
 // Returns why it wasn't saved, if it wasn't.
 fn add(edit source: Source, start: Int = utc("03-24 22:00")) -> Text? {
   change = Edit.add(Span { start, end: start + 30 }, ["Maria", "Ana"])
-  _ = source.save("plan.txt", change) catch e { return e.message }
+  _ = source.save("plan.txt", text => change.applied_to(text)) catch e { return e.message }
   none
 }
 
@@ -119,13 +121,21 @@ type Promised { source: Source, voyage: Voyage, reversal: Undo }
 fn Promised.new() -> Promised {
   var source = opened()
   span = Span { start: utc("03-24 22:00"), end: utc("03-24 22:30") }
-  (voyage, reversal) = source.save("plan.txt", :add(span, ["Maria", "Ana"]))
-  Promised { source, voyage, reversal }
+  change = Edit.add(span, ["Maria", "Ana"])
+  saved = source.save("plan.txt", text => change.applied_to(text))
+  reversal = Undo.new(change, saved.before.value, saved.after.value)
+  Promised { source, voyage: saved.voyage, reversal }
 }
 
 // Returns why it wasn't undone, if it wasn't.
 fn Promised.undo(edit self) -> Text? {
-  @voyage = @source.save_undo("plan.txt", @reversal, @voyage) catch e { return e.message }
+  saved = @source.save("plan.txt", text => {
+    @reversal.applied_to(text, @voyage) catch _ { panic("nothing is in its way") }
+  }) catch e {
+    return e.message
+  }
+
+  @voyage = saved.voyage
   none
 }
 

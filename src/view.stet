@@ -11,10 +11,8 @@ import ./notices
 import ./plan_edit { Edit }
 import ./promises
 import ./spans { Instant }
-import ./undo { Undo }
 import ./viewport { Viewport }
 import ./voyage { Promise, Voyage }
-import ./wording
 
 const least_columns = 40
 const least_rows = 12
@@ -53,21 +51,21 @@ const birthday_columns = [
   ui.TableColumn { title: "Nearest call" },
 ]
 
-type BirthdayMenu { occasions: List<Occasion>, selected: Size }
+pub type BirthdayMenu { occasions: List<Occasion>, selected: Size }
 
 // `promises` and `removal` have the position of the promise that's selected.
-type Dialog = closed | help | birthdays(BirthdayMenu) | promises(Size) | removal(Size)
+pub type Dialog = closed | help | birthdays(BirthdayMenu) | promises(Size) | removal(Size)
 
-// `notice` stands in for the line of keys, until the next key. `to_save` and `to_undo` are for the
-// caller of `show` to take, and nothing changes on the chart until it answers by `show_saved` or
-// `show_undone`.
+// What a key asks to have done to the plan. `undo` is of the latest change.
+pub type Request = change(Edit) | undo
+
+// `notice` stands in for the line of keys, until the next key. A key only leaves a `request`, which
+// src/open_plan.stet then carries out, so nothing changes on the chart until it's saved.
 pub type Viewer {
   pub app: App,
   pub notice: Text? = none,
-  pub to_save: Edit? = none,
-  pub to_undo: Undo? = none,
-  history: Frozen<List<Undo>> = Frozen.of([]),  // The latest change is last.
-  dialog: Dialog = :closed,
+  pub request: Request? = none,
+  pub dialog: Dialog = :closed,
   scroll: Scroll = :to_mark,
 }
 
@@ -80,65 +78,6 @@ pub fn Viewer.replace_voyage(edit self, take voyage: Voyage, now: Instant) {
   if notices.warnings(voyage, now) is some(text) { notice.add(" {text}") }
   @notice = notice
   @app.replace_voyage(voyage)
-}
-
-pub fn Viewer.show_saved(edit self, change: Edit, take reversal: Undo, take voyage: Voyage) {
-  @history.edit_value(history => history.push(reversal))
-  @app.take_saved(voyage)
-  clock = @app.voyage.ship.clock
-  all = @app.voyage.promises
-  match change {
-    :add(span, people) => @notice =
-      "Promised {wording.name_list(people)} a call: {wording.window_text(clock, span)} aboard."
-    :move(promise, span) => {
-      @notice = "Moved the promise: {wording.window_text(clock, span)} aboard."
-      @dialog =
-        :promises(all.find_where(each => each.line == promise.line) else panic("it keeps its line"))
-    }
-    :remove(_) => {
-      @notice = "Removed the promise."
-      if all.is_empty() { @dialog = :closed }
-    }
-  }
-}
-
-// The list is closed, so that r can be pressed.
-pub fn Viewer.show_not_saved(edit self, reason: Str) {
-  @notice = "Not saved: {reason}"
-  @dialog = :closed
-}
-
-pub fn Viewer.show_undone(edit self, take voyage: Voyage) {
-  reversal = @history.edit_value(history => history.pop()) else panic("it came from the history")
-  if @dialog is :promises(selected) {
-    @dialog = list_after_undo(reversal, @app.voyage.promises[selected], voyage.promises)
-  }
-
-  @app.take_saved(voyage)
-  clock = @app.voyage.ship.clock
-  @notice = match reversal {
-    :take_away(span, _) => "Undone: no promise at {wording.instant_text(clock, span.start)} aboard."
-    :move_back(promise, _, _) | :put_back(promise, _, _) =>
-      "Undone: the promise is back at {wording.instant_text(clock, promise.span.start)} aboard."
-  }
-}
-
-// Selects a promise that has come back. Otherwise it keeps the one that's selected, or takes the
-// next, or else the last.
-fn list_after_undo(reversal: Undo, selected: Promise, all: [Promise]) -> Dialog {
-  if all.is_empty() { return :closed }
-  wanted = match reversal {
-    :take_away(_, _) => selected.span.start
-    :move_back(promise, _, _) | :put_back(promise, _, _) => promise.span.start
-  }
-
-  :promises(all.find_where(each => each.span.start >= wanted) else all.size - 1)
-}
-
-// The list stays open, though r does nothing there.
-pub fn Viewer.show_not_undone(edit self, reason: Str, asks_for_r: Bool) {
-  hint = if asks_for_r and @dialog is :promises(_) { "\nClose the list to do that." } else { "" }
-  @notice = "Not undone: {reason}{hint}"
 }
 
 // This runs again after every key, so it changes the state only inside a handler.
@@ -164,7 +103,7 @@ pub fn show(edit viewer: Viewer, now: Instant) {
     mark_keys(edit viewer, shown, chart_height)
     choice_keys(edit viewer)
     if ui.is_pressed(:enter) { viewer.promise_call(now) }
-    if is_typed('u') { viewer.undo_last_change() }
+    if is_typed('u') { viewer.request = :undo }
     if is_typed('b') { viewer.open_birthdays() }
     if is_typed('l') { viewer.open_promises() }
     if is_typed('?') { viewer.dialog = :help }
@@ -287,12 +226,7 @@ fn Viewer.promise_call(edit self, now: Instant) {
     return
   }
 
-  @to_save = :add(call, @app.voyage.names.filter(name => @app.chosen.has(name)))
-}
-
-fn Viewer.undo_last_change(edit self) {
-  @to_undo = @history.value.last()
-  if @to_undo is none { @notice = "Nothing to undo." }
+  @request = :change(:add(call, @app.voyage.names.filter(name => @app.chosen.has(name))))
 }
 
 fn help_dialog(edit viewer: Viewer) {
@@ -374,7 +308,7 @@ fn promise_dialog(edit viewer: Viewer, was_selected: Size, now: Instant) {
     footer(viewer.notice, "Enter go  m move  x remove  Esc close  u undo")
     if is_typed('m') { viewer.move_promise(promise, now) }
     if is_typed('x') { viewer.dialog = :removal(selected) }
-    if is_typed('u') { viewer.undo_last_change() }
+    if is_typed('u') { viewer.request = :undo }
     if ui.is_pressed(:enter) { viewer.choose_promise(promise) }
     if ui.is_pressed(:escape) or is_typed('l') or is_typed('q') { viewer.dialog = :closed }
   })
@@ -385,7 +319,7 @@ fn Viewer.move_promise(edit self, promise: Promise, now: Instant) {
     :good => @notice = "Not moved: this promise isn't broken."
     :past => @notice = "Not moved: this promise is past."
     :broken(_) => match promises.nearest_time(@app.voyage.value, promise, now) {
-      some(span) => @to_save = :move(promise, span)
+      some(span) => @request = :change(:move(promise, span))
       none => @notice = "Not moved: there's no time for this promise."
     }
   }
@@ -397,7 +331,7 @@ fn removal_dialog(edit viewer: Viewer, selected: Size) {
     ui.text(entries.promise_text(viewer.app.voyage.value, promise))
     ui.label("y remove  Esc keep", style: muted)
     is_confirmed = is_typed('y')
-    if is_confirmed { viewer.to_save = :remove(promise) }
+    if is_confirmed { viewer.request = :change(:remove(promise)) }
     if is_confirmed or ui.is_pressed(:escape) or is_typed('n') or is_typed('q') {
       viewer.dialog = :promises(selected)
     }

@@ -399,7 +399,7 @@ test "l lists the promises in time order, and Enter goes to one and chooses just
   after_first = harness.press("l").cut_text("✓ Fri 26 Mar 16:00 (2nd), 10m with Liza").1 else ""
   expect after_first.contains("✓ Sat 27 Mar 16:00, 30m with Maria and Liza")
   expect harness.press("{down}{enter}").contains("4h to call Maria and Liza")
-  expect harness.viewer.app.cursor == utc("03-28 04:00") and harness.viewer.to_save is none
+  expect harness.viewer.app.cursor == utc("03-28 04:00") and harness.viewer.request is none
 
   // The list opens at the promise that the cursor has got to.
   expect harness.press("23l{enter}").contains("4h to call Maria and Liza")
