@@ -14,7 +14,8 @@ import ./open_plan { OpenPlan }
 import ./plan
 import ./plan_file
 import ./promises { Standing }
-import ./view { Viewer }
+import ./view
+import ./viewer { Viewer }
 import ./viewport { Viewport }
 
 with Fs, Disk, FileInfo, FileControl = FakeDisk.new(), Log = FakeLog.new()

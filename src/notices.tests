@@ -2,7 +2,7 @@ import ./app { App }
 import ./january_plan { in_january, two_fifteenths }
 import ./lived_plan { LivedPlan }
 import ./plan
-import ./view { Viewer }
+import ./viewer { Viewer }
 
 fn opening_notice(text: Str) -> Text? { Viewer.new(App.new(plan.parse(text), 0), 0).notice }
 

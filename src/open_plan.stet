@@ -7,7 +7,7 @@ import ./plan_edit { Edit }
 import ./plan_file { Failure, Saved, Source }
 import ./spans { Instant }
 import ./undo { Undo }
-import ./view { Viewer }
+import ./viewer { Viewer }
 import ./voyage { Voyage }
 import ./wall_clock { WallClock }
 import ./wording

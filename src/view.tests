@@ -314,9 +314,9 @@ test "? shows the keys, and they do nothing until it's closed" {
 
 test "the help covers promises, and all of it fits the usual screen" {
   screen = screen_after("?")
-  for line in help.lines() { expect screen.contains(line) }
+  for line in dialogs.help.lines() { expect screen.contains(line) }
   for words in ["promise a call", "x removes", "m moves", "undo", "✗", "--for"] {
-    expect help.contains(words)
+    expect dialogs.help.contains(words)
   }
 }
 
