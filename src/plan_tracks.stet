@@ -52,7 +52,12 @@ pub fn read_allowing(lines: [Line], keywords: [Keyword], clock: WallClock, voyag
 }
 
 fn read_entries(lines: [Line], keywords: [Keyword], clock: WallClock) -> List<Entry> {
-  lines.filter(line => keywords.has(line.keyword)).map(line => read_entry(line, clock))
+  var entries = List<Entry>()
+  for line in lines {
+    if keywords.has(line.keyword) { entries.push(read_entry(line, clock)) }
+  }
+
+  entries
 }
 
 fn read_entry(take line: Line, clock: WallClock) -> Entry {
@@ -83,8 +88,9 @@ fn Entry.with_spans(self, take spans: List<Span>) -> LaidOut {
 
 fn labeled_periods(laid_out: [LaidOut]) -> List<Period> {
   var periods = List<Period>()
+  periods.reserve(laid_out.sum(each => each.spans.size))
   for each in laid_out {
-    periods.append(each.spans.map(span => Period { span, label: each.label }))
+    for span in each.spans { periods.push(Period { span, label: each.label }) }
   }
 
   periods

@@ -78,7 +78,8 @@ fn Routine.is_due_on(self, day_number: Int) -> Bool {
   @weekdays.has(Weekday.on(day_number))
 }
 
-pub fn Routine.is_due_in(
+// This is inline since it runs for every day of every routine.
+pub inline fn Routine.is_due_in(
   self,
   minute: Instant,
   clock: WallClock,
