@@ -28,8 +28,8 @@
 - A dated time that comes only once is refused with `1st` or `2nd`. Being skipped counts as coming
   round, so on a repeated date `2nd` is the second day even if the first skips it.
 - A dated 24:00 is the end of its date, so it needs `1st` or `2nd` only if that date ends twice.
-- The time at which a clock is put back comes only once. If 02:00 becomes 01:00, a dated 02:00 means
-  an hour after the change. Where README.md refuses it as an end, `1st` or `2nd` doesn't help.
+- The time at which a clock is put back comes only once, so it takes no `1st` or `2nd`, even where
+  README.md refuses it as an end.
 - Of several mistakes, one in the ship's clock is reported before one in the voyage, the call or a
   period, wherever their lines stand.
 - A change at the voyage's very start or end is during it, but a period that only touches it isn't.
@@ -38,10 +38,10 @@
 ### Routines
 - A routine's `from` and `until` dates are both included. One that ends at an earlier time than it
   starts runs overnight, and a whole day is written 00:00-24:00.
-- A routine is due on both days of a repeated date, and not on a skipped one. It goes by the date that
-  the clock shows when it starts, or by the day before if the clock is put on over that start and past
-  midnight. So a Thursday duty isn't stood again when Friday noon becomes Thursday noon, and a
-  Thursday 23:30 watch is dropped by +25h at 23:00.
+- A routine is due on both days of a repeated date, and not on a skipped one. A Thursday morning duty
+  isn't stood again when Friday noon becomes Thursday noon, since its start doesn't come round. If the
+  clock is put on over a turn's start and past midnight, the turn goes by the day before the one
+  that's then shown, so a Thursday 23:30 watch is dropped by +25h at 23:00.
 - A duty, sleep or busy time runs in one piece from the first showing of its start that's due to the
   last showing of its end, through one change or several. So if Thursday 01:00 becomes Friday 00:00, a
   Friday watch from 00:00 starts at the change, and a Thursday one an hour before.

@@ -1,41 +1,90 @@
 # When to Call Home
 
-A full-screen terminal program for seafarers. It lines up the ship's shifting clock, your duties,
-sleep and signal with the waking hours of family at home, and finds the times when you can call.
+This is a full-screen terminal program that tells a seafarer when to call home. You write a plan with
+the ship's clock changes, your duties and sleep, the expected signal and your family's waking hours.
+The program lines them all up along one timeline, and finds the times when everyone can talk. You can
+then promise a call, and print a message that tells a relative when to expect it, in her own time.
 
-Build it with `stet build -o callhome`, and then:
+The rules for finding a call are proved. Reading your plan, drawing it and saving it are only tested.
+[What's proved](#whats-proved) and [What's only tested](#whats-only-tested) give the details.
 
-    ./callhome                        # look around a sample five-month voyage
-    ./callhome --sample > plan.txt    # start your own plan from the sample's
-    ./callhome plan.txt
-    ./callhome --for Maria plan.txt   # print the calls promised to Maria, to send to her
+## Find a call and promise it
 
-Here the ship crosses the date line, and has two Fridays to Manila's one:
+Build the program with `stet build -o callhome`, and save this as `plan.txt`:
 
 ```
-MV Bayanihan Star                        calls of 20m or more  1 column = 1h 30m
-Voyage         ┄┄┄┄━━━┄┄┄┄┄┄┄┄┄┄┄┄┄┄┄┄┄┄┄┄┄┄┄┄┄┄┄┄┄┄┄┄┄┄┄┄┄┄┄┄┄┄┄┄┄┄┄┄┄┄┄┄┄┄┄┄┄┄
-Ship                ▏Fri 15 Jan     ▏Fri 15 Jan     ▏Sat 16 Jan     ▏Sun 17 Jan
-  UTC-12        ▏18 ▏00 ▏06 ▏12 ▏18 ▏00 ▏06 ▏12│▏18 ▏00 ▏06 ▏12 ▏18 ▏00▏06 ▏12 ▏
-  Changes                           ◆ -24h date repeats              ▲ +1h
-  Duty              ██▆     ██▆     ██▆     ██▆│    ██▆    ▆██▆     ██     ▆██
-  Sleep           ▆▆   ████       ▆▆   ████    │  ▆▆   ████       ▆▆  ▆███▅
-  Signal                                       ▆██
-Manila                ▏Fri 15 Jan     ▏Sat 16 Jan     ▏Sun 17 Jan     ▏
-  UTC+8           ▏18 ▏00 ▏06 ▏12 ▏18 ▏00 ▏06 ▏12 ▏18 ▏00 ▏06 ▏12 ▏18 ▏00 ▏06 ▏
-› 1 ● Maria    ──▆███▆    ▆█─────▆███▆    ▆██████████▆    ▆█▆▅███████▆    ▆█────
-  2 ● Ana      ──████     ▅▅─────████     ▅██████████     ▅█▆▅███████     ▅▅────
-  3 ● Miguel   █████▅      ▆──▅█████▅      █████▆─██▅      █▆▅██████▅      ▆──▅█
-London         Thu 14 Jan   ▏Fri 15 Jan     ▏Sat 16 Jan     ▏Sun 17 Jan     ▏
-  UTC           ▏06 ▏12 ▏18 ▏00 ▏06 ▏12 ▏18 ▏00│▏06 ▏12 ▏18 ▏00 ▏06 ▏12 ▏18 ▏00
-  Changes                                      │
-  4 ○ Ate Liza  ▅██████████▅    ▅██████████▅   │▅██████████▅    ▅██████████▅
-Calls                                          ▆▆
-               ────────────────────────────────┸────────────────────────────────
-2h to call Maria, Ana and Miguel
-Ship           Fri 15 Jan 17:00 (2nd) to 19:00
-Manila         Sat 16 Jan 13:00 to 15:00
+voyage 2037-03-23 00:00 to 2037-04-02 00:00 "MV Bayanihan Star"
+call 30m
+
+ship UTC+12
+clock 2037-03-25 00:00 -24h   # the date line, so Tuesday comes twice
+watch daily 12:00-16:00
+sleep daily 22:00-06:00
+signal daily 10:00-20:00 until 2037-03-27
+
+person Asia/Manila "Maria"
+  awake daily 06:00-22:00
+
+person Europe/London "Liza"
+  awake daily 07:00-23:00
 ```
+
+Run `./callhome plan.txt`, and press these keys:
+
+1. Press `2` to add Liza to the call. Maria is chosen already.
+2. Press `n` to go to the next window, which is a time when you can call them both.
+3. Press Enter to promise them a call.
+
+Each clock has its own ruler, and the `Calls` row has the windows:
+
+```
+MV Bayanihan Star                           calls of 30m or more  1 column = 30m
+Voyage         ━━━━━━━━┄┄┄┄┄┄┄┄┄┄┄┄┄┄┄┄┄┄┄┄┄┄┄┄┄┄┄┄┄┄┄┄┄┄┄┄┄┄┄┄┄┄┄┄┄┄┄┄┄┄┄┄┄┄┄┄┄
+Ship           ▏Mon 23 Mar                                     ▏Tue 24 Mar
+  UTC+12       ▏00 ▏02 ▏04 ▏06 ▏08 ▏10 ▏12 ▏14 ▏16 ▏18 ▏20 ▏22 ▏00 ▏02 ▏04 ▏06 ▏
+  Changes                          │
+  Duty                             │   █watch██
+  Sleep        ███sleep████        │                       █████sleep██████
+  Signal                           ███████signal███████
+Manila                 ▏Mon 23 Mar                                     ▏
+  UTC+8        ▏20 ▏22 ▏00 ▏02 ▏04 ▏06 ▏08 ▏10 ▏12 ▏14 ▏16 ▏18 ▏20 ▏22 ▏00 ▏02 ▏
+  1 ● Maria    ████                ████████████████████████████████
+London         Sun 22 Mar              ▏Mon 23 Mar
+  UTC          ▏12 ▏14 ▏16 ▏18 ▏20 ▏22 ▏00 ▏02 ▏04 ▏06 ▏08 ▏10 ▏12 ▏14 ▏16 ▏18 ▏
+  Changes                          │
+› 2 ● Liza     ██████████████████████                ███████████████████████████
+Calls                              ██                ██
+Promised                           ✓
+               ────────────────────┸────────────────────────────────────────────
+1h to call Maria and Liza
+Ship           Mon 23 Mar 10:00 to 11:00
+Manila         Mon 23 Mar 06:00 to 07:00
+London         Sun 22 Mar 22:00 to 23:00
+
+Promised Maria and Liza a call: Mon 23 Mar 10:00 to 10:30 aboard.
+```
+
+Press `q` to quit. The promise is already saved, as the last line of `plan.txt`:
+
+```
+promise 2037-03-22 22:00 UTC to 2037-03-22 22:30 UTC "Maria" "Liza"
+```
+
+Now `./callhome --for Maria plan.txt` prints a message to send to her:
+
+```
+Calls for Maria, in Manila time
+Call: Mon 23 Mar 06:00 to 06:30, with Liza
+No signal: Sat 28 Mar 16:00 to Thu 2 Apr 20:00
+```
+
+If the ship's schedule changes, edit the plan and press `r`. The program tells you of any promise that
+you can no longer keep, and `l` and then `m` moves it to the nearest good time.
+
+To look around a whole five-month voyage, run `./callhome` with no plan. To start your own plan from
+that one, run `./callhome --sample > plan.txt`. The rest of this page is the fine print.
+
+## Keys
 
 | Keys | |
 |-|-|
@@ -47,34 +96,41 @@ Manila         Sat 16 Jan 13:00 to 15:00
 | `1`-`9`, or `↑` `↓` and Space | Add someone to the call, or take them off |
 | `↑` at the first relative | Scroll a short screen up, as far as the ship's dates. `↓`, Space or a digit goes back to the mark |
 | `[` `]` | Ask for shorter or longer calls |
-| `+` `-` | Zoom, from the whole voyage to one hour |
+| `+` `-` | Zoom, from the whole voyage to one hour. `=` does the same as `+` |
 | `v` `e` | Show the whole voyage, or this evening at home |
 | `←` `→`, PgUp PgDn, Home End, `t` | Move by a column, by half a screen, to either end, or to now |
-| `r` `?` `q` | Read the plan again, show help, quit |
+| `r` `?` | Read the plan again, or show the help |
+| `q` | Close the help or a list, or else quit |
+
+## Limits
+
+- Hours are on the 24-hour clock, so `8:00-5:00` runs overnight. Write `8:00-17:00` for a day.
+- A turn, which is one day's watch, sleep or other routine, goes by the date on which it starts, even
+  if the date line comes in the middle of it. The way round that is a dated line for that day.
+- A dated end at the very time that the clock is put back an hour means the later moment. If 02:00
+  becomes 01:00, a period that ends at 02:00 lasts until an hour after the change.
+- A promise with a past year counts as past, with no notice, even if the year is a slip.
+- A birthday's call is the nearest one to the day, so it may already be past.
+- A save parts a plan from its hard links, and the other names keep the old text.
 
 ## The plan
 
-```
-voyage 2027-01-04 08:00 to 2027-06-04 12:00 "MV Bayanihan Star"
-call 20m                      # the shortest useful call; 15m if you leave this out
+A plan needs one `voyage` line, one `ship` line and at least one `person`, each with an `awake` line.
+These are the forms that its lines take:
 
-ship UTC+12                   # the ship's clock before any change
-clock 2027-01-16 00:00 -24h   # when the clock gets to this time, it's moved by this much
-clock 2027-01-17 02:00 +1h    # list the changes in the order that they're made
-
-watch daily 00:00-04:00 until 2027-03-06
-watch daily 04:00-08:00 from 2027-03-07
-sleep daily 21:00-23:30
-duty mon-wed,sat 22:00-06:00 "Engine room"
-signal daily 17:00-22:00
-signal 2027-01-15 09:00 2nd to 2027-01-15 11:00 2nd "Passing an island"
-signal 2027-02-01 03:10 UTC to 2027-02-01 03:50 UTC
-
-person Asia/Manila "Ana"      # a time zone's name, which follows summer time, or UTC+8
-  birthday 02-11
-  awake daily 06:00-21:30
-  busy mon-fri 07:00-15:30 until 2027-03-31 "School"
-```
+| Line | Meaning |
+|-|-|
+| `voyage 2037-01-04 08:00 to 2037-06-04 12:00 "MV Star"` | The voyage has these dates, and perhaps a title. |
+| `call 20m` | This is the shortest useful call. It's 15m if you leave the line out. |
+| `ship UTC+12` | This is the ship's clock before any change. |
+| `clock 2037-01-17 02:00 +1h` | When the clock gets to this time, it's moved by this much. List the changes in the order that they're made. |
+| `duty mon-wed,sat 22:00-06:00 "Engine room"` | A routine comes every week, on these days or `daily`. |
+| `watch daily 04:00-08:00 from 2037-03-07 until 2037-04-30` | A routine may have a first date, a last date or both. |
+| `signal 2037-01-15 09:00 2nd to 2037-01-15 11:00 2nd` | A dated period comes once. |
+| `signal 2037-02-01 03:10 UTC to 2037-02-01 03:50 UTC` | A dated period may be in UTC. |
+| `person Asia/Manila "Maria"` | The `awake`, `busy` and `birthday` lines that follow are hers. |
+| `birthday 02-11` | Her birthday is on 11 February. |
+| `# buy a phone card` | A comment runs to the end of its line. |
 
 Times above the first `person` are on the ship's clock, and those under a person are on theirs.
 `watch`, `duty`, `sleep`, `signal`, `awake` and `busy` each take a weekly routine or one dated
@@ -100,12 +156,10 @@ before the start or after the end.
 
 ## Promises
 
-    promise 2027-03-28 04:00 UTC to 2027-03-28 04:30 UTC "Maria" "Liza"
-
-This line may stand anywhere in the plan. It's in UTC, so it stays at the same real minutes whatever
-happens to the ship's clock. It's refused if it isn't in UTC, doesn't end after it starts, names
-nobody, names someone twice or someone who isn't in the plan, or shares a minute with another.
-Promises don't change the windows.
+A `promise` line, like the one in the example, may stand anywhere in the plan, and you may write one by
+hand. It's in UTC, so it stays at the same real minutes whatever happens to the ship's clock. It's
+refused if it isn't in UTC, doesn't end after it starts, names nobody, names someone twice or someone
+who isn't in the plan, or shares a minute with another. Promises don't change the windows.
 
 While there are any, a `Promised` row under `Calls` marks each column that has a minute of one:
 
@@ -153,25 +207,19 @@ changes nothing, in these cases:
 
 **`--for NAME`** needs no terminal, and prints a message to paste, on that person's clock. It has
 their promises and each stretch of the voyage with no signal for 48 real hours or more, and leaves
-out whatever is over. With no promise to list, it says `No calls are promised yet.`
+out whatever is over. A broken promise starts with `Can't call:` in place of `Call:`. With no promise
+to list, it says `No calls are promised yet.`
 
-```
-Calls for Maria, in Manila time
-Call: Thu 25 Mar 06:00 to 06:30, with Ana
-Can't call: Sun 28 Mar 12:00 to 12:30, with Liza
-No signal: Mon 29 Mar 16:00 to Fri 2 Apr 20:00
-```
-
-With no plan named, it says so on standard error, prints no message and exits with 2. If the plan has
+With no plan named, `--for` says so on standard error, prints no message and exits with 2. If the plan has
 lines outside the voyage, it prints the message and exits with 0, but also warns on standard error, as
 in `callhome: Not during the voyage: line 4`.
 
 ## What's proved
 
 The proofs cover how each answer is worked out. Reading your plan, acting on a key, drawing and saving
-are only tested, as the next section says. Nor do the proofs rule out a panic.
+are only tested, as the next section says. The proofs don't rule out a panic.
 
-Calls, given the real minutes of each duty, sleep, signal, waking and busy period:
+Given the real minutes of each duty, sleep, signal, waking and busy period, these are proved of calls:
 - In every minute of a window you're off duty and awake, there's signal, and everyone chosen is
   awake and not busy. Any call that meets that rule and is long enough lies inside one window.
 - The viewer's windows are always those for the people and the length that are chosen now.
@@ -183,7 +231,7 @@ Calls, given the real minutes of each duty, sleep, signal, waking and busy perio
 - The stretch of time on the screen always has the cursor, and at the widest zoom it has the whole
   voyage.
 
-Promises, given the same:
+Given the same, these are proved of promises:
 - A promise is past once it's over, and not before. Until then it's good if every minute of it meets
   the rule for a window, with its own people. Otherwise it's broken, and its first bad minute is found.
 - The call that Enter picks is good for those chosen, has the length that's asked for, doesn't start
@@ -202,7 +250,7 @@ Promises, given the same:
 - `--for` writes no message until a file has been read. That the message is about that plan is only
   tested.
 
-Clocks, given their changes:
+Given a clock's changes, these are proved of it:
 - A change only relabels the real minutes that follow it.
 - Looking up a time finds every moment at which the clock shows it, is put on past it, or is put back
   from it over the date line, and no other moment.
@@ -211,7 +259,7 @@ Clocks, given their changes:
 - At every zoom, each tick that's picked for a ruler has a date that the clock shows in its column.
   Writing its label, and the date at the left edge, are only tested.
 
-Routines, given their days and hours. A turn is one day's watch, sleep or other period:
+Given a routine's days and hours, these are proved of its turns:
 - Each turn is unbroken from its start to its end, with a repeated time taken as NOTES.md says.
 - Every turn that's due during the voyage is there, by its weekdays, `from` and `until`.
 - Once the clock shows the start of a duty, sleep or busy time on a date when it's due, no minute of
@@ -226,33 +274,35 @@ Routines, given their days and hours. A turn is one day's watch, sleep or other 
 
 ## What's only tested
 
-- Reading the plan: its words, its dated times, the line that a mistake is reported on, which
+Tests cover the rest, and no proof does. They check:
+- how the plan is read: its words, its dated times, the line that a mistake is reported on, which
   keywords block calls and which allow them, and that every line's periods are counted.
-- That the slips above are refused, that the spellings in the message mean what it says, and which
-  lines aren't during the voyage. The viewer and `--for` are both tested to tell of those.
-- That signal and waking hours have no gap where one turn runs into the next in a repeated hour, and
+- that the slips above are refused, that the spellings in the message mean what it says, and that the
+  viewer and `--for` both tell of the lines that aren't during the voyage.
+- that signal and waking hours have no gap where one turn runs into the next in a repeated hour, and
   aren't added on a day when they aren't due.
-- Making a relative's clock from a time zone. Every zone is compared with the database that it comes
-  from, and a few with times that were worked out by hand. Each of its names is tested to be
-  accepted or refused as a person's zone.
-- Which birthdays are listed, and which real minutes each one has.
-- That the row, the list, the notice and `--for` show a promise as it was judged, and all else in the
+- that a relative's clock is made rightly from a time zone. Every zone is compared with the database
+  that it comes from, and a few with times that were worked out by hand. Each of its names is tested
+  to be accepted or refused as a person's zone.
+- which birthdays are listed, and which real minutes each one has.
+- that the row, the list, the notice and `--for` show a promise as it was judged, and all else in the
   message.
-- That the time and the people picked for a promise are what's written in its line, and that no other
+- that the time and the people picked for a promise are what's written in its line, and that no other
   byte changes. A new line is proved only to leave the old text before it.
-- That a change and its undoing leave every byte as it was, which change `u` undoes, finding its line
-  or its place after an edit, and that the screen and `--for` then show what the plan says.
-- Saving, with a plan that's changed, a disk that's full, fails or loses power, and several copies of
-  the program saving at once. An undo is saved in the same way.
-- Which key does what, choosing people, reading the plan again, and all that's drawn. That includes
-  bringing each row of the chart into view, for generated families and screens.
+- that a change and its undoing leave every byte as it was, which change `u` undoes, how it finds its
+  line or its place after an edit, and that the screen and `--for` then show what the plan says.
+- how a change or an undo is saved, with a plan that's changed, a disk that's full, fails or loses
+  power, and several copies of the program saving at once.
+- which key does what, how people are chosen, how the plan is read again, and all that's drawn. That
+  includes bringing each row of the chart into view, for generated families and screens.
 
 Two models live through generated voyages and watch the clocks, without any of the program's code.
 The fuller one has every kind of line, changes at any time of day and relatives on summer time. The
 program has to agree with it on the periods, the windows, where each jump lands, the lanes, the
-dates on the rulers, the words at the cursor and the lines that aren't during the voyage. So it
-does on promises: their marks, what's in their way, the starts in a message, and the plan's text after
-Enter, `m`, `x` and `u`. Its voyages last about eight days, and its times are on the quarter hour.
+dates on the rulers, the words at the cursor and the lines that aren't during the voyage. The two also
+have to agree on promises: their marks, what's in their way, the starts in a message, and the plan's
+text after Enter, `m`, `x` and `u`. Its voyages last about eight days, and its times are on the quarter
+hour. The smaller model lives a week an hour at a time, and checks just the windows.
 
 ## What's checked as it runs
 

@@ -55,6 +55,43 @@ fn wait_until(when: Str) {
   scenarios.wait(Moment.from_seconds(utc(when) * 60 + 5) - Clock.now())
 }
 
+// What --for prints, while the viewer is still open.
+fn sent_to(name: Str) -> Text { scenarios.run_command("--for {name} plan.txt").stdout }
+
+const readme_plan = """
+  voyage 2037-03-23 00:00 to 2037-04-02 00:00 "MV Bayanihan Star"
+  call 30m
+
+  ship UTC+12
+  clock 2037-03-25 00:00 -24h   # the date line, so Tuesday comes twice
+  watch daily 12:00-16:00
+  sleep daily 22:00-06:00
+  signal daily 10:00-20:00 until 2037-03-27
+
+  person Asia/Manila "Maria"
+    awake daily 06:00-22:00
+
+  person Europe/London "Liza"
+    awake daily 07:00-23:00
+
+  """
+
+test "the example in README.md runs as it's shown" {
+  with_viewer_open(readme_plan, exit: :quit, viewer => {
+    screen = press(viewer, "2n{enter}")
+    expect screen.contains("\n1h to call Maria and Liza\n")
+    expect screen.contains("Promised Maria and Liza a call: Mon 23 Mar 10:00 to 10:30 aboard.")
+    line = `promise 2037-03-22 22:00 UTC to 2037-03-22 22:30 UTC "Maria" "Liza"`
+    expect saved_plan() == "{readme_plan}{line}\n"
+    expect sent_to("Maria") == """
+      Calls for Maria, in Manila time
+      Call: Mon 23 Mar 06:00 to 06:30, with Liza
+      No signal: Sat 28 Mar 16:00 to Thu 2 Apr 20:00
+
+      """
+  })
+}
+
 test "r reads the plan again, and keeps who's chosen" {
   with_viewer_open(plan.sample, exit: :quit, viewer => {
     _ = press(viewer, "1")
@@ -277,9 +314,6 @@ test "no line is removed from a plan that's changed while I'm asked" {
     expect saved_plan() == with_lines(["# buy a phone card"])
   })
 }
-
-// What --for prints, while the viewer is still open.
-fn sent_to(name: Str) -> Text { scenarios.run_command("--for {name} plan.txt").stdout }
 
 test "when the ship's schedule breaks a promise, m moves it to the nearest time that isn't taken" {
   (others, from, to): (List<Text>, Str, Str) = each(
