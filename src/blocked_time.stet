@@ -152,7 +152,7 @@ fn turn_on(routine: Routine, clock: WallClock, hands: WallClock, lived_day: Int)
 }
 
 // Returns the first minute in which the start comes round under a date that's due. `longest` is the
-// turn from the first showing of its start, and nothing after it matters.
+// turn from the first showing of its start.
 fn first_due_start(
   routine: Routine,
   longest: Span,
@@ -162,14 +162,17 @@ fn first_due_start(
 ) -> Instant? {
   proved require hands.first_reaches(lived_day * day + routine.hours.start, longest.start)
   proved require hands.passes(lived_day * day + routine.hours.start, longest.start)
+  proved require hands.last_reaches(
+    lived_day * day + routine.hours.start + routine.hours.length,
+    longest.end,
+  )
   claim if result is some(start) {
     hands.passes(lived_day * day + routine.hours.start, start)
       and routine.is_due_at(start, clock, hands, lived_day)
   }
 
   claim every minute: Int {
-    if minute < longest.end
-        and hands.passes(lived_day * day + routine.hours.start, minute)
+    if hands.passes(lived_day * day + routine.hours.start, minute)
         and routine.is_due_at(minute, clock, hands, lived_day) {
       result is some(start) and start <= minute
     }
