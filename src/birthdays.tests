@@ -17,24 +17,25 @@ fn with_signal(lines: Str, birthday: Str = "02-11") -> Voyage {
 }
 
 // Only Maria is chosen, so it's up to `occasions` to think of Ana.
-fn first_call(lines: Str) -> Text? {
+fn anas_birthday_call(lines: Str) -> Text? {
   voyage = with_signal(lines)
   start = try occasions(voyage, Set.of(["Maria"]), 15)[0].call_start()
   notation.date_and_time_text(voyage.ship.clock.reading_at(start))
 }
 
 test "a birthday's call is the longest on the day" {
-  expect first_call("signal daily 08:00-08:30\nsignal daily 18:00-19:00") == "Thu 11 Feb 18:00"
+  expect anas_birthday_call("signal daily 08:00-08:30\nsignal daily 18:00-19:00")
+    == "Thu 11 Feb 18:00"
 }
 
 test "with no call on a birthday, the nearer side wins, and the earlier in a tie" {
-  expect first_call("signal wed 10:00-11:00\nsignal fri 12:59-14:00") == "Fri 12 Feb 12:59"
-  expect first_call("signal wed 10:00-11:00\nsignal fri 13:00-14:00") == "Wed 10 Feb 10:00"
+  expect anas_birthday_call("signal wed 10:00-11:00\nsignal fri 12:59-14:00") == "Fri 12 Feb 12:59"
+  expect anas_birthday_call("signal wed 10:00-11:00\nsignal fri 13:00-14:00") == "Wed 10 Feb 10:00"
 }
 
 test "the one whose birthday it is has to be free" {
-  expect first_call("signal thu 22:00-23:00\nsignal sat 10:00-11:00") == "Sat 13 Feb 10:00"
-  expect first_call("signal thu 22:00-23:00") is none
+  expect anas_birthday_call("signal thu 22:00-23:00\nsignal sat 10:00-11:00") == "Sat 13 Feb 10:00"
+  expect anas_birthday_call("signal thu 22:00-23:00") is none
 }
 
 test "those who are chosen have to be free for a birthday's call" {
@@ -49,8 +50,8 @@ test "those who are chosen have to be free for a birthday's call" {
 }
 
 test "a window that's too short is passed over, even on the day" {
-  expect first_call("signal thu 10:00-10:14\nsignal sat 10:00-10:15") == "Sat 13 Feb 10:00"
-  expect first_call("signal thu 10:00-10:14") is none
+  expect anas_birthday_call("signal thu 10:00-10:14\nsignal sat 10:00-10:15") == "Sat 13 Feb 10:00"
+  expect anas_birthday_call("signal thu 10:00-10:14") is none
 }
 
 test "a call that runs into the birthday is joined at midnight, and any other at its start" {

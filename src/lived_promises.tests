@@ -181,7 +181,7 @@ fn Desk.press(edit self, keys: Str) {
   @open.carry_out_request("plan.txt")
 }
 
-fn saved_plan() -> Text { io.read_text("plan.txt") }
+fn file_text() -> Text { io.read_text("plan.txt") }
 
 // Whether a promise could be made, but for the one that's `ignored`.
 fn Trial.allows(self, promise: LivedPromise, ignored: LivedPromise? = none) -> Bool {
@@ -237,7 +237,7 @@ fn check_undo(edit trial: Trial, edit desk: Desk, take earlier: Earlier, is_in_l
   (trial.text, trial.promised) = (earlier.text, earlier.promised)
   before = copy desk.open.viewer.app
   desk.press(if is_in_list { "lu" } else { "u" })
-  expect saved_plan() == trial.text
+  expect file_text() == trial.text
   expect (desk.open.viewer.notice else "").starts_with(
     "Undone: {news} at {shown_at(trial.lived.log, minute_of(start))} "
   )
@@ -276,7 +276,7 @@ fn check_changes(seed: u64) -> List<Text> {
     }
 
     desk.press(if keys == enter { enter } else { "l" })
-    expect saved_plan() == trial.text
+    expect file_text() == trial.text
     if trial.text != before.text {
       effective.push(keys)
       history.push(before)
@@ -292,7 +292,7 @@ fn check_changes(seed: u64) -> List<Text> {
   }
 
   desk.press("u")
-  expect desk.open.viewer.notice == "Nothing to undo." and saved_plan() == trial.text
+  expect desk.open.viewer.notice == "Nothing to undo." and file_text() == trial.text
   effective
 }
 

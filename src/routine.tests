@@ -186,7 +186,7 @@ test "duties that start among three changes in as many hours agree with living e
 
 fn utc_span(from: Str, to: Str) -> Span { Span { start: utc(from), end: utc(to) } }
 
-fn sent(voyage: Voyage) -> Text { message.write(voyage, voyage.relatives[0], 0) }
+fn sent_to_maria(voyage: Voyage) -> Text { message.write(voyage, voyage.relatives[0], 0) }
 
 const cannot_call = "Calls for Maria, in Manila time\nCan't call: Thu 11 Feb 20:00 to 20:15"
 
@@ -207,7 +207,7 @@ fn duty_row(voyage: Voyage) -> Text {
 test "a watch that's due only by the second date is stood from the second showing" {
   watch = each("watch daily 00:00-04:00 from 2027-02-12", "watch fri 00:00-04:00")
   voyage = plan.parse(plan_with(watch))
-  expect sent(voyage) == cannot_call and voyage.lines_outside().is_empty()
+  expect sent_to_maria(voyage) == cannot_call and voyage.lines_outside().is_empty()
   expect window_at(voyage, "02-10 22:00") == "Thu 11 Feb 06:00 to 20:00"
   expect voyage.ship.duty.periods[0].span == utc_span("02-11 12:00", "02-11 16:00")
   expect duty_row(voyage) == "   ████ "
@@ -233,7 +233,7 @@ test "I sleep on both Thursdays, and not in the hour of Friday between them" {
     == [utc_span("02-10 11:00", "02-10 15:00"), utc_span("02-11 12:00", "02-11 16:00")]
   expect window_at(voyage, "02-09 22:00") == "Wed 10 Feb 06:00 to 19:00"
   expect window_at(voyage, "02-10 22:00") == "Thu 11 Feb 06:00 to 20:00"
-  expect sent(voyage) == cannot_call
+  expect sent_to_maria(voyage) == cannot_call
 }
 
 test "signal whose start has two dates goes by the one from which it's sure to have started" {

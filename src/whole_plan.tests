@@ -123,7 +123,12 @@ test "the viewer goes to the calls that are lived" (seed: u64, actions: [Action;
 }
 
 // Returns the ticks whose cells in this row are drawn, with a column for each tick of the voyage.
-fn drawn(lived: LivedPlan, rows: [Row], name: Str, is_drawn: fn(Char) -> Bool) -> List<(Int, Int)> {
+fn drawn_ticks(
+  lived: LivedPlan,
+  rows: [Row],
+  name: Str,
+  is_drawn: fn(Char) -> Bool,
+) -> List<(Int, Int)> {
   row = rows.first_where(each => each.name.ends_with(name)) else panic("there's no row for {name}")
   cells = row.timeline.text().char_list()
   lived.runs(tick => is_drawn(cells.get(tick - lived.start) else ' '))
@@ -148,15 +153,15 @@ test "each lane draws its own minutes, and so does the row of calls" (
   }
 
   rows = chart.rows(app, shown, 0, 50)
-  expect drawn(lived, rows, "Calls", is_bar) == lived.windows(app.chosen_names())
-  expect drawn(lived, rows, "Duty", is_bar) == lived.runs(tick => lived.duty[tick])
-  expect drawn(lived, rows, "Sleep", is_bar) == lived.runs(tick => lived.sleep[tick])
-  expect drawn(lived, rows, "Signal", is_bar) == lived.runs(tick => lived.signal[tick])
+  expect drawn_ticks(lived, rows, "Calls", is_bar) == lived.windows(app.chosen_names())
+  expect drawn_ticks(lived, rows, "Duty", is_bar) == lived.runs(tick => lived.duty[tick])
+  expect drawn_ticks(lived, rows, "Sleep", is_bar) == lived.runs(tick => lived.sleep[tick])
+  expect drawn_ticks(lived, rows, "Signal", is_bar) == lived.runs(tick => lived.signal[tick])
   for person in lived.people {
     name = "{if app.chosen.has(person.name) { "●" } else { "○" }} {person.name}"
-    expect drawn(lived, rows, name, cell => cell == '█')
+    expect drawn_ticks(lived, rows, name, cell => cell == '█')
       == lived.runs(tick => person.awake[tick] and not person.busy[tick])
-    expect drawn(lived, rows, name, cell => is_bar(cell) and cell != '█')
+    expect drawn_ticks(lived, rows, name, cell => is_bar(cell) and cell != '█')
       == lived.runs(tick => person.busy[tick])
   }
 }
