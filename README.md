@@ -79,7 +79,7 @@ No signal: Sat 28 Mar 16:00 to Thu 2 Apr 20:00
 ```
 
 If the ship's schedule changes, edit the plan and press `r`. The program tells you of any promise that
-you can no longer keep, and `l` and then `m` moves it to the nearest good time.
+you can no longer keep. Press `l` to list the promises, and `m` to move that one to a good time.
 
 To look around a whole five-month voyage, run `./callhome` with no plan. To start your own plan from
 that one, run `./callhome --sample > plan.txt`. The rest of this page is the fine print.
@@ -210,9 +210,9 @@ their promises and each stretch of the voyage with no signal for 48 real hours o
 out whatever is over. A broken promise starts with `Can't call:` in place of `Call:`. With no promise
 to list, it says `No calls are promised yet.`
 
-With no plan named, `--for` says so on standard error, prints no message and exits with 2. If the plan has
-lines outside the voyage, it prints the message and exits with 0, but also warns on standard error, as
-in `callhome: Not during the voyage: line 4`.
+With no plan named, `--for` says so on standard error, prints no message and exits with 2. If the
+plan has lines outside the voyage, it prints the message and exits with 0, but also warns on standard
+error, as in `callhome: Not during the voyage: line 4`.
 
 ## What's proved
 
